@@ -1,0 +1,92 @@
+// Records who owns each file before anything changes, and splits the records into subtrees.
+//
+// A file's present owner can't say whether it has been shifted, since the old and new mappings may
+// share IDs. So a new owner is only ever worked out from the owner that's recorded here.
+import file_details
+import file_trees
+import io
+import system
+import unix
+import ./mapping { Id, Owner }
+
+pub type Kind = regular | folder | other
+
+// One name in the tree. `path` is relative to the tree's top, whose own path is empty.
+pub data Record { path: Text, kind: Kind, inode: Int, owner: Owner }
+
+// The folder at `root` and all that's below it, apart from the subtrees whose roots are `nested`.
+pub data Subtree { root: Text, records: List<Record>, nested: List<Text> }
+
+pub fn owner_of(metadata: unix.Metadata) -> Owner {
+  user = Id.of(metadata.user) else panic("the system reports a valid user")
+  group = Id.of(metadata.group) else panic("the system reports a valid group")
+  Owner { user, group }
+}
+
+pub table kind_of(kind: system.FileKind) -> Kind {
+  :file   => :regular
+  :folder => :folder
+  else    => :other
+}
+
+fn record_of(path: Str, metadata: unix.Metadata) -> Record {
+  Record { path, kind: kind_of(metadata.kind), inode: metadata.inode, owner: owner_of(metadata) }
+}
+
+// Collects the records of a depth-first walk, in which all that's below a folder comes right after
+// that folder. So a subtree is always cut off the ends of the lists.
+type Splitter {
+  min_size: Int,
+  records: List<Record> = [],
+  nested: List<Text> = [],
+  open_folders: List<Position> = [],
+}
+
+// Where a folder's part of each list begins.
+type Position { records: Size, nested: Size }
+
+fn Splitter.add(edit self, take record: Record) {
+  if record.kind is :folder {
+    @open_folders.push(Position { records: @records.size, nested: @nested.size })
+  }
+
+  @records.push(record)
+}
+
+// Returns the folder that has just ended as a subtree, unless it's small enough to join its parent.
+fn Splitter.leave_folder(edit self) -> Subtree? {
+  start = @open_folders.pop() else panic("a folder is entered before it's left")
+  is_top = @open_folders.is_empty()
+  if not is_top and @records.size - start.records < @min_size { return none }
+
+  records = @records.split_off(start.records)
+  nested = @nested.split_off(start.nested)
+  root = copy records[0].path
+  @nested.push(root)
+  Subtree { root, records, nested }
+}
+
+// Passes each subtree to `keep`. Every one but the last, which is the top's, has at least
+// `min_size` records. Fails if any part of the tree can't be read.
+pub fn split<E>(tree: io.Folder, min_size: Int, keep: fn(Subtree) fails E | io.Error) {
+  var splitter = Splitter { min_size }
+  splitter.add(record_of("", file_details.metadata_of(tree)))
+
+  file_trees.walk_in(tree, entry => {
+    match entry.event {
+      :found(kind) => {
+        metadata = file_trees.metadata_of(entry) else fail file_trees.error_at(entry, :missing)
+        if metadata.kind != kind { fail file_trees.error_at(entry, :changed) }
+        splitter.add(record_of(system.decode_file_name(entry.relative_path), metadata))
+      }
+      :leaving(_) => if splitter.leave_folder() is some(subtree) { keep(subtree) }
+      :failed(reason) => fail file_trees.error_at(entry, reason)
+    }
+
+    :enter
+  })
+
+  // The walk doesn't say when it gives up on a folder that was moved away.
+  if splitter.open_folders.size != 1 { fail tree.error("", :changed) }
+  keep(splitter.leave_folder() else panic("the top is always a subtree"))
+}
