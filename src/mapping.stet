@@ -1,4 +1,5 @@
 // ID mappings, and the arithmetic of moving an owner from one mapping to another.
+import bytes { Bytes }
 
 // The next number, 2^32 - 1, tells the system to leave an owner as it is.
 const max_id = 0xffff_fffe
@@ -55,6 +56,7 @@ pub type Translation { pub readonly from: Mapping, pub readonly to: Mapping }
   }
 
 pub Translation is Equal
+pub Translation is Bytes
 
 // Returns none if the new ranges overlap, since two IDs could then become one.
 pub fn Translation.between(from: Mapping, to: Mapping) -> Translation? {
@@ -110,6 +112,8 @@ pub proof fn ids_never_merge(translation: Translation, first: Id, second: Id) {
 }
 
 pub data Owner { user: Id, group: Id }
+
+pub Owner is Bytes
 
 pub Owner is Shown {
   fn text(self) -> Text { "{@user}:{@group}" }

@@ -2,6 +2,7 @@
 //
 // A file's present owner can't say whether it has been shifted, since the old and new mappings may
 // share IDs. So a new owner is only ever worked out from the owner that's recorded here.
+import bytes { Bytes }
 import file_details
 import file_trees
 import io
@@ -16,6 +17,8 @@ pub data Record { path: Text, kind: Kind, inode: Int, owner: Owner }
 
 // The folder at `root` and all that's below it, apart from the subtrees whose roots are `nested`.
 pub data Subtree { root: Text, records: List<Record>, nested: List<Text> }
+
+pub Subtree is Bytes { is_saved = true }
 
 pub fn owner_of(metadata: unix.Metadata) -> Owner {
   user = Id.of(metadata.user) else panic("the system reports a valid user")

@@ -1,0 +1,9 @@
+import ./mapping { Mapping, Shift, Translation }
+
+// The same shift for users and for groups.
+pub fn shift_between(from: Str, to: Str) -> Shift {
+  old_mapping = Mapping.read(from) else panic("a test's mapping is valid")
+  new_mapping = Mapping.read(to) else panic("a test's mapping is valid")
+  ids = Translation.between(old_mapping, new_mapping) else panic("a test's new ranges are apart")
+  Shift { users: ids, groups: ids }
+}

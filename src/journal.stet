@@ -1,0 +1,103 @@
+// The journal is a folder beside the tree, whose files each appear whole or not at all:
+//
+//   subtree-N  the survey of one subtree
+//   plan       the mappings and the number of subtrees, saved once the whole survey is durable
+//   done-N     an empty file, saved once that subtree's worker has exited successfully
+import bytes { Bytes }
+import error
+import file_details
+import io
+import system
+import unix
+import ./mapping { Shift }
+import ./survey { Subtree }
+
+// Tells a tree from one that was later put at the same path. It has no device number, since that
+// can change when the machine restarts.
+pub data TreeId { inode: Int, created: Int? }
+
+pub data Plan { tree: TreeId, shift: Shift, subtree_count: Size }
+
+Plan is Bytes { is_saved = true }
+
+pub type Journal { folder: io.Folder }
+
+// Creates the journal's folder if it's missing.
+pub fn Journal.open(path: Path) -> Journal {
+  io.make_private_folders(path)
+  io.sync_parent(path)  // An earlier run may have been killed before it synced the folder's name.
+  journal = Journal { folder: io.Folder.open_to_edit(path) }
+
+  // Whoever can write the journal decides what the workers do to the tree.
+  metadata = file_details.metadata_of(journal.folder)
+  if metadata.user != Process.user() or (metadata.mode & 0o022) != 0 {
+    fail error.other("another user can write to the journal {journal.name()}")
+  }
+
+  journal
+}
+
+pub fn Journal.name(self) -> Str { @folder.name }
+
+// Keeps other runs out until the result is dropped.
+pub fn Journal.lock(self) -> io.Lock {
+  @folder.lock(0s) catch io.Error { reason: :busy, .. } {
+    fail error.other("another run is shifting this tree")
+  }
+}
+
+fn Journal.damage(self, file: Str) -> error.Error {
+  error.other("the journal is damaged: {@folder.name_of(file)} is missing or unreadable")
+}
+
+// Returns none if no survey has been finished, in which case no owner has been changed.
+pub fn Journal.read_plan(self) -> Plan? {
+  saved = @folder.read("plan") catch io.Error { reason: :missing, .. } {
+    if @folder.list_names().any(name => name.starts_with("done-")) { fail @damage("plan") }
+    return none
+  }
+
+  some(bytes.try_decode<Plan>(saved) else fail @damage("plan"))
+}
+
+pub fn Journal.read_subtree(self, number: Int) -> Subtree {
+  file = "subtree-{number}"
+  bytes.try_decode<Subtree>(@folder.read(file)) else fail @damage(file)
+}
+
+// Saves the subtrees that `fill` adds, durably, and returns their count. They're numbered from 0.
+pub fn Journal.save_survey<E>(
+  self,
+  fill: fn(fn(Subtree) fails io.Error) fails E | io.Error,
+) -> Size {
+  var files = List<Text>()
+  fill(subtree => {
+    file = "subtree-{files.size}"
+    @folder.save(file, bytes.encode(subtree), durable: false)
+    files.push(file)
+  })
+
+  @folder.sync_all(files)
+  @folder.sync()
+  files.size
+}
+
+pub fn Journal.save_plan(self, plan: Plan) { @folder.save("plan", bytes.encode(plan)) }
+
+pub fn Journal.is_done(self, number: Int) -> Bool { @folder.exists("done-{number}") }
+
+// A subtree that this run has taken on. It has to be either journaled as done or released.
+pub unique type Claim { pub readonly number: Int } must finish
+
+// Returns none if the subtree is already done.
+pub fn Journal.try_claim(self, number: Int) -> Claim? {
+  if @is_done(number) { none } else { Claim { number } }
+}
+
+pub fn Journal.mark_done(self, take claimed: Claim) {
+  Claim { number } = take claimed
+  @folder.save("done-{number}", [])
+}
+
+// Leaves the subtree for the next run.
+pub fn Claim.release(take self) { Claim { number: _ } = take self }

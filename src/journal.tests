@@ -1,0 +1,78 @@
+import clock { FakeRandom }
+import system { FakeDisk }
+import unix { FakeProcess }
+import ./helpers { shift_between }
+
+with Fs, Disk, FileInfo, FileControl = FakeDisk.new(),
+  Process = FakeProcess.new(),
+  Random = FakeRandom.new()
+
+fn subtree_at(root: Str) -> Subtree { Subtree { root, records: [], nested: [] } }
+
+fn plan_of(subtree_count: Size) -> Plan {
+  Plan { tree: TreeId { inode: 2, created: 5 }, shift: shift_between("0:9", "5:9"), subtree_count }
+}
+
+fn fill_journal() {
+  journal = Journal.open("journal")
+  count = journal.save_survey(add => for root in ["usr", ""] { add(subtree_at(root)) })
+  journal.save_plan(plan_of(count))
+}
+
+test "a new journal has no plan" { expect Journal.open("journal").read_plan() is none }
+
+test "whenever the power fails, a plan that's there has all of its subtrees" {
+  cut = each(0..40)
+  Disk.power_loss_after = cut
+  has_saved = {
+    fill_journal()
+    true
+  } catch _ {
+    false
+  }
+
+  if cut == 39 { expect has_saved }  // So every step has been tried.
+  Disk.restart(each(0..6))
+
+  journal = Journal.open("journal")
+  plan = journal.read_plan()
+  if has_saved or plan is not none {
+    expect plan == plan_of(2)
+    expect journal.read_subtree(0) == subtree_at("usr")
+    expect journal.read_subtree(1) == subtree_at("")
+  }
+}
+
+// Ends the claim as `succeeded` says, and returns whether there was one.
+fn work_on(journal: Journal, number: Int, succeeded: Bool) -> Bool {
+  claimed = journal.try_claim(number) else return false
+  if succeeded { journal.mark_done(take claimed) } else { claimed.release() }
+  true
+}
+
+test "a released subtree can be claimed again, and a done one can't" {
+  journal = Journal.open("journal")
+  expect work_on(journal, 1, succeeded: false)
+  expect work_on(journal, 1, succeeded: true)
+  expect not work_on(journal, 1, succeeded: true)
+  expect not journal.is_done(0)
+}
+
+test "a plan that's damaged or lost isn't taken for a fresh start" {
+  fill_journal()
+  journal = Journal.open("journal")
+  _ = work_on(journal, 0, succeeded: true)
+  if each(true, false) { io.remove("journal/plan") } else { io.save("journal/plan", "junk") }
+  expect journal.read_plan() fails e and "{e}".contains("the journal is damaged")
+}
+
+test "a journal that another user can write is refused" {
+  fill_journal()
+  if each(true, false) {
+    file_details.chown("journal", 1000, none)
+  } else {
+    file_details.chmod("journal", 0o770)
+  }
+
+  expect Journal.open("journal") fails e and "{e}".contains("another user can write")
+}
