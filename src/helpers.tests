@@ -1,3 +1,5 @@
+import file_details
+import system
 import ./mapping { Mapping, Shift, Translation }
 
 // The same shift for users and for groups.
@@ -6,4 +8,10 @@ pub fn shift_between(from: Str, to: Str) -> Shift {
   new_mapping = Mapping.read(to) else panic("a test's mapping is valid")
   ids = Translation.between(old_mapping, new_mapping) else panic("a test's new ranges are apart")
   Shift { users: ids, groups: ids }
+}
+
+// Returns the owner of a file, or of a link itself, as USER:GROUP.
+pub fn owner_at(path: Path) -> Text {
+  found = file_details.metadata(path, follow: false) else panic("a test's file exists")
+  "{found.user}:{found.group}"
 }

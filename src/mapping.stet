@@ -51,6 +51,7 @@ fn are_apart(ranges: [Range]) -> Bool {
 
 // Moves user IDs, or group IDs, from each old range to the new range at the same position.
 pub type Translation { pub readonly from: Mapping, pub readonly to: Mapping }
+  // allow(slow-guard): The ranges come from a command line, and Linux takes only 340 in a mapping.
   claim every later in 0..@to.ranges.size {
     every earlier in 0..later { not @to.ranges[earlier].overlaps(@to.ranges[later]) }
   }

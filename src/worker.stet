@@ -1,0 +1,124 @@
+// The work of one worker process, which gives each file of a subtree its new owner.
+//
+// That owner follows from the survey alone. So a worker can be stopped anywhere and run again, and
+// two workers that meet two names of one file both give it the same owner.
+import file_details
+import io
+import system
+import unix
+import ./mapping { Owner, Shift }
+import ./survey { Record, Subtree }
+
+// The survey says nothing about a file that was added or changed later, so it's left alone.
+pub type Reason = added | changed | failed(system.FsError)
+
+pub Reason is Shown {
+  fn text(self) -> Text {
+    match self {
+      :added => "added since the survey, so left alone"
+      :changed => "changed since the survey, so left alone"
+      :failed(cause) => "{cause}"
+    }
+  }
+}
+
+pub data Problem { path: Text, reason: Reason }
+
+// Whether `found` is the file that was surveyed, either before its shift or after it. The user and
+// the group are judged apart, since a look during another worker's change may see one of each.
+fn is_as_surveyed(found: unix.Metadata, record: Record, new_owner: Owner) -> Bool {
+  found.inode == record.inode
+    and survey.kind_of(found.kind) == record.kind
+    and (found.user == record.owner.user or found.user == new_owner.user)
+    and (found.group == record.owner.group or found.group == new_owner.group)
+}
+
+// Sets the owner even if it's already right, since that may not have reached the disk.
+fn set_owner(tree: io.Folder, record: Record, owner: Owner) {
+  if record.kind is :regular {
+    // One handle for the check and the change, so that the file can't be swapped between them.
+    file = tree.open(record.path)
+    if not is_as_surveyed(file_details.metadata_of(file), record, owner) { fail Reason.changed }
+    file_details.set_metadata(file, user: owner.user, group: owner.group)
+  } else {
+    found = file_details.metadata_in(tree, record.path) else fail Reason.failed(:missing)
+    if not is_as_surveyed(found, record, owner) { fail Reason.changed }
+    file_details.set_metadata(tree, record.path, user: owner.user, group: owner.group)
+  }
+}
+
+fn find_added_files(tree: io.Folder, subtree: Subtree, edit problems: List<Problem>) {
+  var known = Set.of(subtree.nested)
+  for record in subtree.records { known.add(record.path) }
+
+  for record in subtree.records {
+    if record.kind is not :folder { continue }
+    names = tree.list_names(record.path) catch e {
+      problems.push_unique(Problem { path: record.path, reason: :failed(e.reason) })
+      continue
+    }
+
+    for name in names {
+      path = if record.path.is_empty() { copy name } else { "{record.path}/{name}" }
+      if not known.has(path) { problems.push(Problem { path, reason: :added }) }
+    }
+  }
+}
+
+fn sync_with_owner(handle: system.OpenFile) {
+  if Disk.sync(handle, whole: true) is :failed(cause) { fail cause }
+}
+
+// `sync_tree` won't do here, since it promises only contents and names, and not owners.
+fn sync_each(tree: io.Folder, subtree: Subtree) {
+  for record in subtree.records {
+    match record.kind {
+      :regular => sync_with_owner(tree.open(record.path).handle)
+      :folder if record.path.is_empty() => sync_with_owner(tree.handle)
+      :folder => sync_with_owner(tree.subfolder(record.path).handle)
+      :other => {}  // A link or a device can't be synced by itself.
+    } catch system.FsError(cause) {
+      fail tree.error(record.path, cause)
+    }
+  }
+}
+
+fn make_durable(tree: io.Folder, subtree: Subtree) {
+  match FileControl.sync_filesystem(tree.handle) {
+    :done => {}
+    :failed(:invalid) => sync_each(tree, subtree)  // It can't be relied on for this file system.
+    :failed(cause) => fail tree.error(subtree.root, cause)
+    :timed_out | :canceled | :malformed => fail tree.error(subtree.root, :other)
+  }
+}
+
+// Goes on past a file that it can't shift. If it returns no problems, every file whose owner maps
+// has its new owner, durably.
+pub fn shift_subtree(tree: io.Folder, shift: Shift, subtree: Subtree) -> List<Problem> {
+  // A file only ever gets the owner that its surveyed one maps to, and keeps one that doesn't map.
+  claim before set_owner(_, record, owner) {
+    subtree.records.has(record) and shift.new_owner(record.owner) == owner
+  }
+
+  claim never uses file_details.set_metadata except [set_owner]
+
+  var problems = List<Problem>()
+  for record in subtree.records {
+    owner = shift.new_owner(record.owner) else continue
+    set_owner(tree, record, owner) catch e {
+      reason = match e {
+        Reason(own) => own
+        io.Error(error) => Reason.failed(error.reason)
+      }
+
+      problems.push(Problem { path: record.path, reason })
+    }
+  }
+
+  find_added_files(tree, subtree, edit problems)
+  make_durable(tree, subtree) catch e {
+    problems.push(Problem { path: subtree.root, reason: :failed(e.reason) })
+  }
+
+  problems
+}

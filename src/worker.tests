@@ -1,0 +1,95 @@
+import system { FakeDisk }
+import ./helpers { owner_at, shift_between }
+
+with Fs, Disk, FileInfo, FileControl = FakeDisk.new()
+
+fn add_file(path: Path, user: u16, group: u16) {
+  io.save(path, "")
+  file_details.chown(path, user, group)
+}
+
+// Surveys a small tree as one subtree, after `extend` has added to it.
+fn surveyed(extend: fn() fails io.Error) -> Subtree {
+  io.make_folders("tree/etc")
+  add_file("tree/etc/hosts", 1, 2)
+  add_file("tree/note", 3, 3)
+  extend()
+  io.sync_tree(".")
+
+  var found = List<Subtree>()
+  survey.split(io.Folder.open_to_read("tree"), 1000, subtree => found.push(subtree))
+  found.remove(0)
+}
+
+// The mappings overlap, so a second shift would show.
+fn work(subtree: Subtree) -> List<Problem> {
+  shift_subtree(io.Folder.open_to_edit("tree"), shift_between("0:100", "10:100"), subtree)
+}
+
+test "files and folders are shifted once, however often the worker runs" {
+  subtree = surveyed(() => {})
+  for _ in 0..each(1, 3) { expect work(subtree) == [] }
+  expect owner_at("tree") == "10:10" and owner_at("tree/etc") == "10:10"
+  expect owner_at("tree/etc/hosts") == "11:12" and owner_at("tree/note") == "13:13"
+}
+
+test "a file with two names is shifted once" {
+  expect work(surveyed(() => file_details.make_hard_link("tree/note", "tree/etc/note"))) == []
+  expect owner_at("tree/note") == "13:13"
+}
+
+test "a link is shifted, and what it leads to isn't" {
+  add_file("outside", 5, 5)
+  expect work(surveyed(() => file_details.make_symlink("../outside", "tree/link"))) == []
+  expect owner_at("tree/link") == "10:10" and owner_at("outside") == "5:5"
+}
+
+test "a file keeps its user and its group if either doesn't map" {
+  (user, group) = each((u16(100), u16(1)), (1, 100), (100, 100))
+  expect work(surveyed(() => add_file("tree/stray", user, group))) == []
+  expect owner_at("tree/stray") == "{user}:{group}"
+}
+
+test "the new owners survive a power loss" {
+  Fs.syncs_like_mac = each(false, true)
+  expect work(surveyed(() => {})) == []
+  Disk.restart(each(0..6))
+  expect owner_at("tree/etc/hosts") == "11:12" and owner_at("tree") == "10:10"
+}
+
+test "a failed sync is a problem" {
+  subtree = surveyed(() => {})
+  FileControl.sync_filesystem.answer_next(:failed(:full))
+  expect work(subtree) == [Problem { path: "", reason: :failed(:full) }]
+}
+
+test "a file that was replaced or given away since the survey is left alone" {
+  subtree = surveyed(() => {})
+  if each(true, false) {
+    add_file("tree/etc/hosts", 1, 2)
+  } else {
+    file_details.chown("tree/etc/hosts", 1, 50)
+  }
+
+  before = owner_at("tree/etc/hosts")
+  expect work(subtree) == [Problem { path: "etc/hosts", reason: :changed }]
+  expect owner_at("tree/etc/hosts") == before and owner_at("tree/note") == "13:13"
+}
+
+test "a file that was added or removed since the survey is a problem" {
+  subtree = surveyed(() => {})
+  io.rename("tree/note", "tree/etc/moved")
+  expect work(subtree) == [
+    Problem { path: "note", reason: :failed(:missing) },
+    Problem { path: "etc/moved", reason: :added },
+  ]
+  expect owner_at("tree/etc/moved") == "3:3"
+}
+
+test "a link that has taken a folder's place isn't followed" {
+  subtree = surveyed(() => {})
+  io.rename("tree/etc", "elsewhere")
+  file_details.make_symlink("../elsewhere", "tree/etc")
+  expect work(subtree).has(Problem { path: "etc", reason: :changed })
+  expect owner_at("elsewhere") == "0:0" and owner_at("elsewhere/hosts") == "1:2"
+}
