@@ -15,3 +15,7 @@ pub fn owner_at(path: Path) -> Text {
   found = file_details.metadata(path, follow: false) else panic("a test's file exists")
   "{found.user}:{found.group}"
 }
+
+pub fn mode_at(path: Path) -> Int {
+  (file_details.metadata(path, follow: false) else panic("a test's file exists")).mode
+}

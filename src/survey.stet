@@ -9,18 +9,19 @@ import io
 import system
 import unix
 import ./mapping { Id, Owner }
+import ./privileges { Privileges, read_capability }
 
 pub type Kind = regular | folder | other
 
 // One name in the tree. `path` is relative to the tree's top, whose own path is empty.
-pub data Record { path: Text, kind: Kind, inode: Int, owner: Owner }
+pub data Record { path: Text, kind: Kind, inode: Int, owner: Owner, privileges: Privileges? }
 
 // The folder at `root` and all that's below it, apart from the subtrees whose roots are `nested`.
 pub data Subtree { root: Text, records: List<Record>, nested: List<Text> }
 
 pub Subtree is Bytes { is_saved = true }
 
-pub fn owner_of(metadata: unix.Metadata) -> Owner {
+fn owner_of(metadata: unix.Metadata) -> Owner {
   user = Id.of(metadata.user) else panic("the system reports a valid user")
   group = Id.of(metadata.group) else panic("the system reports a valid group")
   Owner { user, group }
@@ -32,8 +33,26 @@ pub table kind_of(kind: system.FileKind) -> Kind {
   else    => :other
 }
 
-fn record_of(path: Str, metadata: unix.Metadata) -> Record {
-  Record { path, kind: kind_of(metadata.kind), inode: metadata.inode, owner: owner_of(metadata) }
+fn record_of(path: Str, metadata: unix.Metadata, take capability: List<u8>? = none) -> Record {
+  Record {
+    path,
+    kind: kind_of(metadata.kind),
+    inode: metadata.inode,
+    owner: owner_of(metadata),
+    privileges: Privileges.of_file(metadata, capability),
+  }
+}
+
+fn examine(entry: file_trees.WalkEntry, kind: system.FileKind) -> Record {
+  path = system.decode_file_name(entry.relative_path)
+  if kind is :file {
+    file = file_trees.open_entry(entry) else fail file_trees.error_at(entry, :missing)
+    return record_of(path, file_details.metadata_of(file), read_capability(file))
+  }
+
+  metadata = file_trees.metadata_of(entry) else fail file_trees.error_at(entry, :missing)
+  if metadata.kind != kind { fail file_trees.error_at(entry, :changed) }
+  record_of(path, metadata)
 }
 
 // Collects the records of a depth-first walk, in which all that's below a folder comes right after
@@ -77,11 +96,7 @@ pub fn split<E>(tree: io.Folder, min_size: Int, keep: fn(Subtree) fails E | io.E
 
   file_trees.walk_in(tree, entry => {
     match entry.event {
-      :found(kind) => {
-        metadata = file_trees.metadata_of(entry) else fail file_trees.error_at(entry, :missing)
-        if metadata.kind != kind { fail file_trees.error_at(entry, :changed) }
-        splitter.add(record_of(system.decode_file_name(entry.relative_path), metadata))
-      }
+      :found(kind) => splitter.add(examine(entry, kind))
       :leaving(_) => if splitter.leave_folder() is some(subtree) { keep(subtree) }
       :failed(reason) => fail file_trees.error_at(entry, reason)
     }

@@ -6,7 +6,7 @@ import file_details
 import io
 import system
 import unix
-import ./mapping { Owner, Shift }
+import ./mapping { Owner, Shift, Translation }
 import ./survey { Record, Subtree }
 
 // The survey says nothing about a file that was added or changed later, so it's left alone.
@@ -31,19 +31,22 @@ fn is_as_surveyed(found: unix.Metadata, record: Record, new_owner: Owner) -> Boo
     and survey.kind_of(found.kind) == record.kind
     and (found.user == record.owner.user or found.user == new_owner.user)
     and (found.group == record.owner.group or found.group == new_owner.group)
+    and (record.privileges?.still_suit(found) else true)
 }
 
 // Sets the owner even if it's already right, since that may not have reached the disk.
-fn set_owner(tree: io.Folder, record: Record, owner: Owner) {
+fn set_owner(tree: io.Folder, record: Record, owner: Owner, users: Translation) {
+  mode = record.privileges.map(saved => Int(saved.mode))
   if record.kind is :regular {
     // One handle for the check and the change, so that the file can't be swapped between them.
     file = tree.open(record.path)
     if not is_as_surveyed(file_details.metadata_of(file), record, owner) { fail Reason.changed }
-    file_details.set_metadata(file, user: owner.user, group: owner.group)
+    file_details.set_metadata(file, mode: mode, user: owner.user, group: owner.group)
+    if record.privileges is some(saved) { saved.restore_capability(file, users) }
   } else {
     found = file_details.metadata_in(tree, record.path) else fail Reason.failed(:missing)
     if not is_as_surveyed(found, record, owner) { fail Reason.changed }
-    file_details.set_metadata(tree, record.path, user: owner.user, group: owner.group)
+    file_details.set_metadata(tree, record.path, mode: mode, user: owner.user, group: owner.group)
   }
 }
 
@@ -96,7 +99,7 @@ fn make_durable(tree: io.Folder, subtree: Subtree) {
 // has its new owner, durably.
 pub fn shift_subtree(tree: io.Folder, shift: Shift, subtree: Subtree) -> List<Problem> {
   // A file only ever gets the owner that its surveyed one maps to, and keeps one that doesn't map.
-  claim before set_owner(_, record, owner) {
+  claim before set_owner(_, record, owner, _) {
     subtree.records.has(record) and shift.new_owner(record.owner) == owner
   }
 
@@ -105,7 +108,7 @@ pub fn shift_subtree(tree: io.Folder, shift: Shift, subtree: Subtree) -> List<Pr
   var problems = List<Problem>()
   for record in subtree.records {
     owner = shift.new_owner(record.owner) else continue
-    set_owner(tree, record, owner) catch e {
+    set_owner(tree, record, owner, shift.users) catch e {
       reason = match e {
         Reason(own) => own
         io.Error(error) => Reason.failed(error.reason)

@@ -1,5 +1,5 @@
 import system { FakeDisk }
-import ./helpers { owner_at, shift_between }
+import ./helpers { mode_at, owner_at, shift_between }
 
 with Fs, Disk, FileInfo, FileControl = FakeDisk.new()
 
@@ -92,4 +92,55 @@ test "a link that has taken a folder's place isn't followed" {
   file_details.make_symlink("../elsewhere", "tree/etc")
   expect work(subtree).has(Problem { path: "etc", reason: :changed })
   expect owner_at("elsewhere") == "0:0" and owner_at("elsewhere/hosts") == "1:2"
+}
+
+test "set-ID bits are kept, even if a worker was stopped before it put them back" {
+  subtree = surveyed(() => {
+    file_details.chmod("tree/note", 0o6755)
+    file_details.chmod("tree/etc", 0o2775)
+  })
+
+  if each(false, true) {
+    file_details.chown("tree/note", 13, 13)
+    expect mode_at("tree/note") == 0o755
+  }
+
+  expect work(subtree) == []
+  expect mode_at("tree/note") == 0o6755 and mode_at("tree/etc") == 0o2775
+}
+
+test "a set-ID program that has changed since the survey isn't given its bits again" {
+  subtree = surveyed(() => file_details.chmod("tree/note", 0o4755))
+  is_rewritten = each(true, false)
+  mode = if is_rewritten { 0o755 } else { 0o777 }
+  file_details.chmod("tree/note", mode)
+  if is_rewritten { io.append_lines("tree/note", "exec sh\n") }
+
+  expect work(subtree) == [Problem { path: "note", reason: :changed }]
+  expect mode_at("tree/note") == mode
+}
+
+fn capability_for(root: u32?) -> List<u8> {
+  var capability: List<u8> = [1, 0, 0, if root is none { 2 } else { 3 }, 0, 32]
+  capability.grow_to(20, 0)
+  if root is some(id) { capability.put_le32(id) }
+  capability
+}
+
+// The fake disk can't store a capability, so its answers are scripted.
+test "a capability is put back, and the root of its namespace is shifted if that maps" {
+  cases: List<(u32?, u32?)> = [(none, none), (5, 15), (500, 500)]
+  (before, after) = cases[each(0..3)]
+  subtree = surveyed(() => FileInfo.get_attribute.answer_next(:ok(capability_for(before))))
+
+  FileControl.set_attribute.answer_next(:done)
+  expect work(subtree) == []
+  [call] = FileControl.set_attribute.calls else panic("expected one call")
+  expect call.args.name == "security.capability" and call.args.data == capability_for(after)
+}
+
+test "a capability that can't be put back is a problem" {
+  subtree = surveyed(() => FileInfo.get_attribute.answer_next(:ok(capability_for(none))))
+  FileControl.set_attribute.answer_next(:failed(:denied))
+  expect work(subtree) == [Problem { path: "etc/hosts", reason: :failed(:denied) }]
 }
