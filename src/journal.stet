@@ -89,9 +89,14 @@ pub fn Journal.is_done(self, number: Int) -> Bool { @folder.exists("done-{number
 // A subtree that this run has taken on. It has to be either journaled as done or released.
 pub unique type Claim { pub readonly number: Int } must finish
 
-// Returns none if the subtree is already done.
-pub fn Journal.try_claim(self, number: Int) -> Claim? {
-  if @is_done(number) { none } else { Claim { number } }
+// Claims every subtree that isn't done, and puts the one with the lowest number last.
+pub fn Journal.claim_unfinished(self, subtree_count: Size) -> List<Claim> {
+  unfinished =
+    List.filled_by(subtree_count, number => number).filter(number => not @is_done(number))
+
+  var claims = List<Claim>()
+  for number in reverse unfinished { claims.push(Claim { number }) }
+  claims
 }
 
 pub fn Journal.mark_done(self, take claimed: Claim) {

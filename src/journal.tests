@@ -43,25 +43,33 @@ test "whenever the power fails, a plan that's there has all of its subtrees" {
   }
 }
 
-// Ends the claim as `succeeded` says, and returns whether there was one.
-fn work_on(journal: Journal, number: Int, succeeded: Bool) -> Bool {
-  claimed = journal.try_claim(number) else return false
-  if succeeded { journal.mark_done(take claimed) } else { claimed.release() }
-  true
+// Marks one of three subtrees as done and releases the others. Returns those that were claimed.
+fn finish_only(journal: Journal, finished: Int) -> List<Int> {
+  var numbers = List<Int>()
+  for claimed in take journal.claim_unfinished(3) {
+    numbers.push(claimed.number)
+    if claimed.number == finished {
+      journal.mark_done(take claimed) catch e { panic("the disk works: {e}") }
+    } else {
+      claimed.release()
+    }
+  }
+
+  numbers
 }
 
 test "a released subtree can be claimed again, and a done one can't" {
   journal = Journal.open("journal")
-  expect work_on(journal, 1, succeeded: false)
-  expect work_on(journal, 1, succeeded: true)
-  expect not work_on(journal, 1, succeeded: true)
-  expect not journal.is_done(0)
+  expect finish_only(journal, 1) == [2, 1, 0]
+  expect finish_only(journal, 2) == [2, 0]
+  expect finish_only(journal, 0) == [0]
+  expect finish_only(journal, 0) == []
 }
 
 test "a plan that's damaged or lost isn't taken for a fresh start" {
   fill_journal()
   journal = Journal.open("journal")
-  _ = work_on(journal, 0, succeeded: true)
+  _ = finish_only(journal, 0)
   if each(true, false) { io.remove("journal/plan") } else { io.save("journal/plan", "junk") }
   expect journal.read_plan() fails e and "{e}".contains("the journal is damaged")
 }

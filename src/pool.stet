@@ -1,0 +1,92 @@
+// Runs a worker process for each subtree that isn't done, several at once, and journals the ones
+// that succeed.
+import children
+import exec
+import io
+import system
+import tasks
+import ./journal { Claim, Journal }
+
+pub type Cause = worker(exec.ExitStatus) | not_journaled(io.Error)
+
+// A subtree that's left for the next run, with all that its worker wrote to standard error.
+pub data Failure { number: Int, cause: Cause, error_output: List<u8> }
+
+data Exit { number: Int, status: exec.ExitStatus, error_output: List<u8> }
+
+// The running processes, by the numbers of their subtrees.
+type Workers { processes: children.Children<Int>, error_outputs: Map<Int, List<u8>> = Map() }
+
+fn Workers.start(edit self, tree: Path, number: Int) {
+  command: Command = "/proc/self/exe worker -- {exec.any_argument(tree)} {number}"
+  if not @processes.add(number, exec.start(command, exec.Start { error: :pipe })) {
+    panic("a run claims each subtree once")
+  }
+}
+
+// A worker that couldn't be started counts as one that has exited. Returns none after a cancel.
+fn Workers.next_exit(edit self) -> Exit? {
+  while not tasks.is_canceled() {
+    match take @processes.next() {
+      some(:error(number, text)) => @error_outputs.get_or_insert(number, []).extend(text)
+      some(:exited(number, ending)) => {
+        error_output = @error_outputs.swap_remove(number) else []
+        return Exit { number, status: ending.status, error_output }
+      }
+      some(:output(..) | :writable(_)) => panic("a worker's only pipe is for its errors")
+      none => @processes.wait()
+    }
+  }
+
+  none
+}
+
+// Journals the subtree if its worker succeeded, and otherwise releases it.
+fn settle(log: Journal, take claimed: Claim, ended: Exit) -> Cause? {
+  if ended.status is not :exited(0) {
+    claimed.release()
+    return :worker(ended.status)
+  }
+
+  log.mark_done(take claimed) catch e { return :not_journaled(e) }
+  none
+}
+
+// Returns the subtrees that failed, in order. One that fails doesn't stop the others.
+pub fn run(log: Journal, tree: Path, subtree_count: Size, max_workers: Int) -> List<Failure> {
+  require max_workers >= 1
+
+  claim before Journal.mark_done(_, claimed) {
+    last Workers.next_exit returned some(ended)
+      and ended.number == claimed.number
+      and ended.status is :exited(0)
+  }
+
+  var waiting = log.claim_unfinished(subtree_count), running = List<Claim>()
+  var workers = Workers { processes: children.Children<Int>.new(0) }
+  var failures = List<Failure>()
+
+  while waiting.size + running.size > 0 {
+    while running.size < max_workers {
+      claimed = waiting.pop() else break
+      workers.start(tree, claimed.number)
+      running.push(take claimed)
+    }
+
+    ended = workers.next_exit() else break
+    position = running.find_where(claimed => claimed.number == ended.number)
+      else panic("every worker has a claim")
+    if settle(log, running.swap_remove(position), ended) is some(cause) {
+      failures.push(Failure { number: ended.number, cause, error_output: ended.error_output })
+    }
+  }
+
+  // Claims are left only if the task was canceled.
+  for claimed in take running { waiting.push(take claimed) }
+  for claimed in take waiting {
+    failures.push(Failure { number: claimed.number, cause: :worker(:canceled), error_output: [] })
+    claimed.release()
+  }
+
+  failures.sorted_by(failure => failure.number)
+}
