@@ -1,0 +1,68 @@
+// What a run prints at its end. The unmappable files come from the survey, so the list is whole
+// whichever run did the work.
+import system
+import ./mapping { Owner, Shift }
+import ./pool { Cause, Failure }
+import ./survey { Record, Subtree }
+
+// Escapes what could break a line or control a terminal, so that no two paths look alike.
+pub fn shown_path(path: Str) -> Text {
+  if path.is_empty() { "." } else { "./{system.unquoted_line(path.replace(`\`, `\\`))}" }
+}
+
+pub type Report {
+  shift: Shift,
+  roots: List<Text> = [],
+  file_count: Size = 0,
+  unmappable: List<Record> = [],
+}
+
+pub fn Report.new(take shift: Shift) -> Report { Report { shift } }
+
+// Takes the subtrees in the order of their numbers.
+pub fn Report.add_subtree(edit self, subtree: Subtree) {
+  claim @unmappable
+    == old @unmappable + subtree.records.filter(record => @shift.new_owner(record.owner) is none)
+
+  @roots.push(subtree.root)
+  @file_count += subtree.records.size
+  @unmappable.append(subtree.records.filter(record => @shift.new_owner(record.owner) is none))
+}
+
+pub fn Report.has_unmappable(self) -> Bool { not @unmappable.is_empty() }
+
+fn unmappable_ids(shift: Shift, owner: Owner) -> Text {
+  var ids = List<Text>()
+  if shift.users.new_id(owner.user) is none { ids.push("user {owner.user}") }
+  if shift.groups.new_id(owner.group) is none { ids.push("group {owner.group}") }
+  ids.join(" and ")
+}
+
+fn describe(cause: Cause) -> Text {
+  match cause {
+    :worker(:exited(code)) => "its worker exited with code {code}"
+    :worker(:killed(signal)) => "its worker was killed by signal {signal}"
+    :worker(:not_runnable) => "its worker couldn't be started"
+    :worker(:failed(reason)) => "its worker couldn't be started: {reason}"
+    :worker(:timed_out | :needs_terminal | :too_large | :canceled) => "its worker was stopped"
+    :not_journaled(error) => "it couldn't be journaled: {error}"
+  }
+}
+
+pub fn Report.text(self, failures: [Failure]) -> Text {
+  var text = ""
+  for record in @unmappable.sorted_by(record => record.path[..]) {
+    text.add("unmappable {unmappable_ids(@shift, record.owner)}: {shown_path(record.path)}\n")
+  }
+
+  for failure in failures {
+    text.add("failed subtree {shown_path(@roots[failure.number])}: {describe(failure.cause)}\n")
+    for line in system.decode_file_name(failure.error_output).lines() {
+      text.add("    {system.unquoted_line(line)}\n")
+    }
+  }
+
+  files = "{@file_count.with_noun("file", "files")}, {@unmappable.size} unmappable"
+  text.add("{files}; {@roots.size.with_noun("subtree", "subtrees")}, {failures.size} failed\n")
+  text
+}
