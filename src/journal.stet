@@ -22,20 +22,23 @@ Plan is Bytes { is_saved = true }
 
 pub type Journal { folder: io.Folder }
 
-// Creates the journal's folder if it's missing.
-pub fn Journal.open(path: Path) -> Journal {
-  io.make_private_folders(path)
-  io.sync_parent(path)  // An earlier run may have been killed before it synced the folder's name.
-  journal = Journal { folder: io.Folder.open_to_edit(path) }
-
-  // Whoever can write the journal decides what the workers do to the tree.
-  metadata = file_details.metadata_of(journal.folder)
+// Whoever can write the journal decides what the workers do to the tree.
+fn trusted(take folder: io.Folder) -> Journal {
+  metadata = file_details.metadata_of(folder)
   if metadata.user != Process.user() or (metadata.mode & 0o022) != 0 {
-    fail error.other("another user can write to the journal {journal.name()}")
+    fail error.other("another user can write to the journal {folder.name}")
   }
 
-  journal
+  Journal { folder }
 }
+
+pub fn Journal.open_or_create(path: Path) -> Journal {
+  io.make_private_folders(path)
+  io.sync_parent(path)  // An earlier run may have been killed before it synced the folder's name.
+  trusted(io.Folder.open_to_edit(path))
+}
+
+pub fn Journal.open_to_read(path: Path) -> Journal { trusted(io.Folder.open_to_read(path)) }
 
 pub fn Journal.name(self) -> Str { @folder.name }
 
@@ -86,16 +89,18 @@ pub fn Journal.save_plan(self, plan: Plan) { @folder.save("plan", bytes.encode(p
 
 pub fn Journal.is_done(self, number: Int) -> Bool { @folder.exists("done-{number}") }
 
+pub fn Journal.unfinished(self, subtree_count: Size) -> List<Int> {
+  List.filled_by(subtree_count, number => number).filter(number => not @is_done(number))
+}
+
 // A subtree that this run has taken on. It has to be either journaled as done or released.
 pub unique type Claim { pub readonly number: Int } must finish
 
 // Claims every subtree that isn't done, and puts the one with the lowest number last.
 pub fn Journal.claim_unfinished(self, subtree_count: Size) -> List<Claim> {
-  unfinished =
-    List.filled_by(subtree_count, number => number).filter(number => not @is_done(number))
-
+  numbers = @unfinished(subtree_count)
   var claims = List<Claim>()
-  for number in reverse unfinished { claims.push(Claim { number }) }
+  for number in reverse numbers { claims.push(Claim { number }) }
   claims
 }
 

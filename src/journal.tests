@@ -14,12 +14,12 @@ fn plan_of(subtree_count: Size) -> Plan {
 }
 
 fn fill_journal() {
-  journal = Journal.open("journal")
+  journal = Journal.open_or_create("journal")
   count = journal.save_survey(add => for root in ["usr", ""] { add(subtree_at(root)) })
   journal.save_plan(plan_of(count))
 }
 
-test "a new journal has no plan" { expect Journal.open("journal").read_plan() is none }
+test "a new journal has no plan" { expect Journal.open_or_create("journal").read_plan() is none }
 
 test "whenever the power fails, a plan that's there has all of its subtrees" {
   cut = each(0..40)
@@ -34,7 +34,7 @@ test "whenever the power fails, a plan that's there has all of its subtrees" {
   if cut == 39 { expect has_saved }  // So every step has been tried.
   Disk.restart(each(0..6))
 
-  journal = Journal.open("journal")
+  journal = Journal.open_or_create("journal")
   plan = journal.read_plan()
   if has_saved or plan is not none {
     expect plan == plan_of(2)
@@ -59,7 +59,7 @@ fn finish_only(journal: Journal, finished: Int) -> List<Int> {
 }
 
 test "a released subtree can be claimed again, and a done one can't" {
-  journal = Journal.open("journal")
+  journal = Journal.open_or_create("journal")
   expect finish_only(journal, 1) == [2, 1, 0]
   expect finish_only(journal, 2) == [2, 0]
   expect finish_only(journal, 0) == [0]
@@ -68,7 +68,7 @@ test "a released subtree can be claimed again, and a done one can't" {
 
 test "a plan that's damaged or lost isn't taken for a fresh start" {
   fill_journal()
-  journal = Journal.open("journal")
+  journal = Journal.open_or_create("journal")
   _ = finish_only(journal, 0)
   if each(true, false) { io.remove("journal/plan") } else { io.save("journal/plan", "junk") }
   expect journal.read_plan() fails e and "{e}".contains("the journal is damaged")
@@ -82,5 +82,5 @@ test "a journal that another user can write is refused" {
     file_details.chmod("journal", 0o770)
   }
 
-  expect Journal.open("journal") fails e and "{e}".contains("another user can write")
+  expect Journal.open_or_create("journal") fails e and "{e}".contains("another user can write")
 }

@@ -17,7 +17,7 @@ data Exit { number: Int, status: exec.ExitStatus, error_output: List<u8> }
 // The running processes, by the numbers of their subtrees.
 type Workers { processes: children.Children<Int>, error_outputs: Map<Int, List<u8>> = Map() }
 
-fn Workers.start(edit self, tree: Path, number: Int) {
+fn Workers.start(edit self, tree: Str, number: Int) {
   command: Command = "/proc/self/exe worker -- {exec.any_argument(tree)} {number}"
   if not @processes.add(number, exec.start(command, exec.Start { error: :pipe })) {
     panic("a run claims each subtree once")
@@ -53,7 +53,7 @@ fn settle(log: Journal, take claimed: Claim, ended: Exit) -> Cause? {
 }
 
 // Returns the subtrees that failed, in order. One that fails doesn't stop the others.
-pub fn run(log: Journal, tree: Path, subtree_count: Size, max_workers: Int) -> List<Failure> {
+pub fn run(log: Journal, tree: Str, subtree_count: Size, max_workers: Int) -> List<Failure> {
   require max_workers >= 1
 
   claim before Journal.mark_done(_, claimed) {

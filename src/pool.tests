@@ -13,10 +13,10 @@ with Fs, Disk, FileInfo, FileControl = FakeDisk.new(),
 
 fn run_scripts(scripts: [Script], max_workers: Int) -> List<Failure> {
   for number, script in scripts { Exec.register("/proc/self/exe", script, ["{number}"]) }
-  run(Journal.open("journal"), "tree", scripts.size, max_workers)
+  run(Journal.open_or_create("journal"), "tree", scripts.size, max_workers)
 }
 
-fn is_done(number: Int) -> Bool { Journal.open("journal").is_done(number) }
+fn is_done(number: Int) -> Bool { Journal.open_or_create("journal").is_done(number) }
 
 fn taking(time: Duration, code: Int = 0) -> Script { Script { steps: [:sleep(time)], code } }
 

@@ -1,0 +1,91 @@
+// The steps of a run, and those of one of its workers.
+import error
+import io
+import system
+import ./journal { Journal, Plan }
+import ./mapping { Shift }
+import ./pool
+import ./report { Report, shown_path }
+import ./survey
+import ./tree { Tree }
+import ./worker
+
+pub table Outcome   | exit_code: u8 {
+  all_shifted       | 0
+  unfinished        | 1
+  could_not_proceed | 2
+  some_unmappable   | 3
+}
+
+fn check_same_tree(log: Journal, plan: Plan, target: Tree) {
+  if plan.tree != target.id() {
+    fail error.other("the journal {log.name()} is for another tree that was once at this path")
+  }
+}
+
+// Any other mappings would be applied on top of these, to the files that are already shifted.
+fn check_same_shift(log: Journal, plan: Plan, shift: Shift) {
+  if plan.shift == shift { return }
+
+  Shift { users, groups } = plan.shift
+  options = system.unquoted_line(
+    "--from {users.from} --to {users.to} --from-groups {groups.from} --to-groups {groups.to}"
+  )
+
+  if log.unfinished(plan.subtree_count).is_empty() {
+    fail error.other("this tree was shifted with {options}. To shift it again, remove {log.name()}")
+  }
+
+  fail error.other("this tree is partly shifted. Finish that first, with {options}")
+}
+
+// A tree is surveyed only while it has no plan, which is before any worker has started.
+fn find_or_make_plan(log: Journal, target: Tree, shift: Shift, subtree_size: Int) -> Plan {
+  claim before survey.split(_, _, _) { Journal.read_plan returned none }
+  claim if succeeds { result.shift == shift }
+
+  if log.read_plan() is some(plan) {
+    check_same_tree(log, plan, target)
+    check_same_shift(log, plan, shift)
+    return plan
+  }
+
+  subtree_count = log.save_survey(add => survey.split(target.folder, subtree_size, add))
+  Plan { tree: target.id(), shift, subtree_count }
+}
+
+pub fn shift_tree(named: Path, shift: Shift, max_workers: Int, subtree_size: Int) -> Outcome {
+  claim before pool.run(_, _, _, _) { Journal.save_plan returned _ }
+
+  target = Tree.open(named)
+  log = Journal.open_or_create(target.journal_path())
+  _lock = log.lock()
+
+  plan = find_or_make_plan(log, target, shift, subtree_size)
+  var summary = Report.new(shift)
+  for number in 0..plan.subtree_count { summary.add_subtree(log.read_subtree(number)) }
+
+  // Even a plan that was just read is saved again, since the run that wrote it may have ended
+  // before it was durable. If a power cut then lost it, shifted files would be surveyed afresh.
+  log.save_plan(plan)
+  failures = pool.run(log, target.path, plan.subtree_count, max_workers)
+
+  io.write_stdout(summary.text(failures))
+  if not failures.is_empty() { return :unfinished }
+  if summary.has_unmappable() { :some_unmappable } else { :all_shifted }
+}
+
+pub fn work_on_subtree(named: Path, number: Int) -> Outcome {
+  target = Tree.open(named)
+  log = Journal.open_to_read(target.journal_path())
+  plan = log.read_plan() else fail error.other("this tree hasn't been surveyed")
+  check_same_tree(log, plan, target)
+  if number >= plan.subtree_count { fail error.other("there's no subtree {number}") }
+
+  problems = worker.shift_subtree(target.folder, plan.shift, log.read_subtree(number))
+  for problem in problems {
+    io.print_error("{shown_path(problem.path)}: {problem.reason}")
+  }
+
+  if problems.is_empty() { :all_shifted } else { :unfinished }
+}
