@@ -4,5 +4,6 @@ stet 55 sha384:26ddffcae810c9e652173bd82c143449b901fbec22662ef3d37be99e9c436ea6b
 limits src/main.stet
   // The journal is beside the tree, so the folder that holds them both is listed too.
   may edit $1, $1/..
+  may read /proc/self/mountinfo
   may run /proc/self/exe worker -- *
   only src/tree may use system.any_path

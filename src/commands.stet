@@ -58,6 +58,7 @@ pub fn shift_tree(named: Path, shift: Shift, max_workers: Int, subtree_size: Int
   claim before pool.run(_, _, _, _) { Journal.save_plan returned _ }
 
   target = Tree.open(named)
+  target.check_no_mounts()
   log = Journal.open_or_create(target.journal_path())
   _lock = log.lock()
 

@@ -33,8 +33,14 @@ fn make_tree() {
   })
 }
 
+fn set_mounts(mount_points: [Str]) {
+  lines = mount_points.map(mount_point => "26 1 0:24 / {mount_point} rw - ext4 /dev/vda rw\n")
+  write_file("/proc/self/mountinfo", lines.join(""))
+}
+
 fn with_tree(scene: fn()) {
   scenarios.run(main, autostart: false, other_programs: _ => main(), () => {
+    set_mounts(["/", "/proc"])
     make_tree()
     scene()
   })
@@ -172,5 +178,16 @@ test "a mistake in the command changes nothing" with scenarios {
     expect_refusal("shift tree/up/tree --from 0:9 --to 9:9", "access is denied")
     expect_refusal("worker tree 0", "no such file or folder")
     expect_shifted_by(0)
+  })
+}
+
+test "a tree may be a mount, but may not hold one" with scenarios {
+  with_tree(() => {
+    set_mounts(["/", "/here/tree/etc/hosts"])
+    expect_refusal(shift_command, "Unmount /here/tree/etc/hosts")
+    expect_shifted_by(0)
+
+    set_mounts(["/", "/here/tree", "/here/tree2/proc"])
+    expect run_command(shift_command).exit_code == 0
   })
 }

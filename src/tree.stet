@@ -1,4 +1,4 @@
-// Finds the tree that the operator named, and the place of its journal.
+// The tree that the operator named, and the place of its journal.
 import error
 import file_details
 import io
@@ -32,4 +32,25 @@ pub fn Tree.id(self) -> TreeId {
   }
 
   TreeId { inode: file_details.metadata_of(@folder).inode, created }
+}
+
+// Returns the first mount point that's below the folder at `path`, as the table spells it.
+fn mount_below(path: Str, mount_table: Str) -> Text? {
+  escaped =
+    path.replace(`\`, `\134`).replace(" ", `\040`).replace("\t", `\011`).replace("\n", `\012`)
+  for line in mount_table.split('\n') {
+    mount_point = line.split(' ').get(4) else continue
+    if mount_point.starts_with("{escaped}/") { return copy mount_point }
+  }
+
+  none
+}
+
+// A mount brings in files that aren't the container's, and hides ones that are. Device numbers
+// wouldn't show a bind mount, so this asks the system's table.
+pub fn Tree.check_no_mounts(self) {
+  mount_table = system.decode_file_name(io.read("/proc/self/mountinfo"))
+  if mount_below(@path, mount_table) is some(mount_point) {
+    fail error.other("something is mounted inside the tree. Unmount {mount_point} first")
+  }
 }
