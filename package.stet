@@ -5,5 +5,5 @@ limits src/main.stet
   // The journal is beside the tree, so the folder that holds them both is listed too.
   may edit $1, $1/..
   may read /proc/self/mountinfo
-  may run /proc/self/exe worker -- *
+  may run /proc/self/exe worker -- *, sync -f -- *
   only src/tree may use system.any_path

@@ -1,6 +1,10 @@
 // These tests run the real main, and its real workers, on a simulated machine.
 import file_details
-import server/scenarios { CommandResult, main_host, run_command, write_file }
+import sim
+import tasks
+import server/scenarios {
+  CommandResult, current_failure, kill, main_host, power_loss, run_command, write_file,
+}
 import ./helpers { mode_at, owner_at }
 
 // The mappings overlap, so a second shift would show. The tree makes four subtrees.
@@ -38,8 +42,19 @@ fn set_mounts(mount_points: [Str]) {
   write_file("/proc/self/mountinfo", lines.join(""))
 }
 
+// Stands in for the system's sync program. That works where std declines to, but in a run with the
+// fault `unsupported`, nothing can sync the whole simulated disk, so there this does nothing.
+fn sync_program() -> u8 {
+  folder = io.Folder.open_to_edit("tree") catch _ { return 1 }
+  if FileControl.sync_filesystem(folder.handle) is :done | :failed(:invalid) { 0 } else { 1 }
+}
+
+fn run_program(name: Str) -> u8 {
+  if name == "sync" { sync_program() } else { main() }
+}
+
 fn with_tree(scene: fn()) {
-  scenarios.run(main, autostart: false, other_programs: _ => main(), () => {
+  scenarios.run(main, autostart: false, other_programs: run_program, () => {
     set_mounts(["/", "/proc"])
     make_tree()
     scene()
@@ -54,11 +69,16 @@ fn expect_shifted_by(offset: Int) {
     expect owner(system.any_path("tree/{name}")) == "{offset + user}:{offset + group}"
   }
 
-  for name in ["", "/etc", "/home", "/usr", "/usr/link"] {
+  for name in ["", "/etc", "/home", "/usr"] {
     expect owner(system.any_path("tree{name}")) == "{offset}:{offset}"
   }
 
   expect on_disk(() => mode_at("tree/usr/su")) == 0o4755
+
+  // A link depends on `sync_program` under this fault, so that case has a test of its own.
+  if current_failure() is not some(:unsupported) {
+    expect owner("tree/usr/link") == "{offset}:{offset}"
+  }
 }
 
 const all_done = "10 files, 0 unmappable; 4 subtrees, 0 failed\n"
@@ -189,5 +209,86 @@ test "a tree may be a mount, but may not hold one" with scenarios {
 
     set_mounts(["/", "/here/tree", "/here/tree2/proc"])
     expect run_command(shift_command).exit_code == 0
+  })
+}
+
+// Runs the command once more, and checks that its work is complete and durable.
+fn expect_next_run_to_finish() {
+  expect run_command(shift_command) == CommandResult { stdout: all_done }
+  power_loss()
+  expect_shifted_by(10)
+}
+
+test "a link's new owner is durable even where std won't sync the file system" with scenarios {
+  with_tree(() => {
+    FileControl.sync_filesystem.answer_next(:failed(:invalid))
+    expect run_command("shift tree --from 0:100 --to 10:100").exit_code == 0
+    power_loss()
+    expect_shifted_by(10)
+  })
+}
+
+test "whatever fails, the next run leaves every file shifted once" with scenarios {
+  set_time_limit(120s)
+  with_tree(() => {
+    ending = simulate(() => run_command(shift_command))
+    if ending.exit_code == 0 { expect_shifted_by(10) }
+    expect_next_run_to_finish()
+  })
+}
+
+type Interruption = kill | power_loss
+
+// Interrupts a run just before that file operation. Returns false if it had ended by then.
+fn interrupt_run(operation: Int, how: Interruption) -> Bool {
+  (_, interrupted) = sim.pause_at_file_operation(
+    operation,
+    1m,
+    () => run_command(shift_command),
+    _ => {
+      match how {
+        :kill => kill()
+        :power_loss => power_loss()
+      }
+
+      true
+    },
+  )
+
+  interrupted is not none
+}
+
+const max_operations = 400
+
+type Operation = Int where 1 <= it <= max_operations
+
+test "a run can be interrupted at any of its file operations" with scenarios {
+  set_time_limit(120s)
+  with_tree(() => {
+    operation = each(1..=max_operations)
+    was_interrupted = interrupt_run(operation, each(Interruption.all))
+    if operation == max_operations { expect not was_interrupted }  // So none was left out.
+    expect_next_run_to_finish()
+  })
+}
+
+test "every file is shifted once across many interruptions" (
+  interruptions: [(Operation, Interruption); 5],
+) with scenarios {
+  set_time_limit(120s)
+  with_tree(() => {
+    for (operation, how) in interruptions { _ = interrupt_run(operation, how) }
+    expect_next_run_to_finish()
+  })
+}
+
+test "of two runs at once, one may be refused, and every file is shifted once" with scenarios {
+  set_time_limit(120s)
+  with_tree(() => {
+    endings = simulate(only: [], () => tasks.map_index(2, _ => run_command(shift_command)))
+    finished = CommandResult { stdout: all_done }
+    refused = CommandResult { exit_code: 2, stderr: "idshift: another run is shifting this tree\n" }
+    expect endings.has(finished) and endings.all(ending => ending == finished or ending == refused)
+    expect_shifted_by(10)
   })
 }

@@ -2,6 +2,7 @@
 //
 // That owner follows from the survey alone. So a worker can be stopped anywhere and run again, and
 // two workers that meet two names of one file both give it the same owner.
+import exec
 import file_details
 import io
 import system
@@ -9,14 +10,15 @@ import unix
 import ./mapping { Owner, Shift, Translation }
 import ./survey { Record, Subtree }
 
-// The survey says nothing about a file that was added or changed later, so it's left alone.
-pub type Reason = added | changed | failed(system.FsError)
+// The survey says nothing about a file that was added or changed later, so that's left alone.
+pub type Reason = added | changed | not_synced | failed(system.FsError)
 
 pub Reason is Shown {
   fn text(self) -> Text {
     match self {
       :added => "added since the survey, so left alone"
       :changed => "changed since the survey, so left alone"
+      :not_synced => "the new owners couldn't be synced to disk"
       :failed(cause) => "{cause}"
     }
   }
@@ -69,7 +71,7 @@ fn find_added_files(tree: io.Folder, subtree: Subtree, edit problems: List<Probl
 }
 
 fn sync_with_owner(handle: system.OpenFile) {
-  if Disk.sync(handle, whole: true) is :failed(cause) { fail cause }
+  if Disk.sync(handle, whole: true) is :failed(cause) { fail Reason.failed(cause) }
 }
 
 // `sync_tree` won't do here, since it promises only contents and names, and not owners.
@@ -80,18 +82,29 @@ fn sync_each(tree: io.Folder, subtree: Subtree) {
       :folder if record.path.is_empty() => sync_with_owner(tree.handle)
       :folder => sync_with_owner(tree.subfolder(record.path).handle)
       :other => {}  // A link or a device can't be synced by itself.
-    } catch system.FsError(cause) {
-      fail tree.error(record.path, cause)
     }
   }
+}
+
+// std declines to sync a whole file system where that might fail silently, as on an overlay or an
+// older kernel. Yet it's the only way to cover links and devices. So the system's own program does
+// it, and the files and folders are then synced one by one, which does report a failure.
+fn sync_in_two_steps(tree: io.Folder, subtree: Subtree) {
+  options = exec.Start { error: :inherit }
+  ending = exec.run("sync -f -- {exec.any_argument(tree.name)}", options) catch _ {
+    fail Reason.not_synced
+  }
+
+  if ending.status is not :exited(0) { fail Reason.not_synced }
+  sync_each(tree, subtree)
 }
 
 fn make_durable(tree: io.Folder, subtree: Subtree) {
   match FileControl.sync_filesystem(tree.handle) {
     :done => {}
-    :failed(:invalid) => sync_each(tree, subtree)  // It can't be relied on for this file system.
-    :failed(cause) => fail tree.error(subtree.root, cause)
-    :timed_out | :canceled | :malformed => fail tree.error(subtree.root, :other)
+    :failed(:invalid) => sync_in_two_steps(tree, subtree)
+    :failed(cause) => fail Reason.failed(cause)
+    :timed_out | :canceled | :malformed => fail Reason.not_synced
   }
 }
 
@@ -120,7 +133,12 @@ pub fn shift_subtree(tree: io.Folder, shift: Shift, subtree: Subtree) -> List<Pr
 
   find_added_files(tree, subtree, edit problems)
   make_durable(tree, subtree) catch e {
-    problems.push(Problem { path: subtree.root, reason: :failed(e.reason) })
+    reason = match e {
+      Reason(own) => own
+      io.Error(error) => Reason.failed(error.reason)
+    }
+
+    problems.push(Problem { path: subtree.root, reason })
   }
 
   problems

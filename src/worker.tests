@@ -1,7 +1,11 @@
+import exec { FakeExec, FakeStreams, Script, Scripts }
+import net
 import system { FakeDisk }
 import ./helpers { mode_at, owner_at, shift_between }
 
-with Fs, Disk, FileInfo, FileControl = FakeDisk.new()
+with Fs, Disk, FileInfo, FileControl = FakeDisk.new(),
+  Exec, Scripts = FakeExec.new(),
+  Net = FakeStreams.new()
 
 fn add_file(path: Path, user: u16, group: u16) {
   io.save(path, "")
@@ -52,6 +56,7 @@ test "a file keeps its user and its group if either doesn't map" {
 
 test "the new owners survive a power loss" {
   Fs.syncs_like_mac = each(false, true)
+  Exec.register("sync", Script {})  // It does nothing here, so each file has to be synced.
   expect work(surveyed(() => {})) == []
   Disk.restart(each(0..6))
   expect owner_at("tree/etc/hosts") == "11:12" and owner_at("tree") == "10:10"
@@ -61,6 +66,13 @@ test "a failed sync is a problem" {
   subtree = surveyed(() => {})
   FileControl.sync_filesystem.answer_next(:failed(:full))
   expect work(subtree) == [Problem { path: "", reason: :failed(:full) }]
+}
+
+test "a failure of the sync program is a problem" {
+  Fs.syncs_like_mac = true
+  Exec.register("sync", each(Script { code: 1 }, Script { runnable: false }))
+  expect work(surveyed(() => {})) == [Problem { path: "", reason: :not_synced }]
+  expect Exec.calls == [["sync", "-f", "--", "tree"]]
 }
 
 test "a file that was replaced or given away since the survey is left alone" {
