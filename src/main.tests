@@ -3,7 +3,8 @@ import file_details
 import sim
 import tasks
 import server/scenarios {
-  CommandResult, current_failure, kill, main_host, power_loss, run_command, write_file,
+  CommandResult, current_failure, kill, main_host, power_loss, run_command, start_command, wait,
+  write_file,
 }
 import ./helpers { mode_at, owner_at }
 
@@ -22,6 +23,10 @@ fn on_disk<R>(step: fn() -> R fails io.Error) -> R {
   main_host().run_function(() => step() catch e { panic("a test's own step failed: {e}") })
 }
 
+fn sync_tree_disk() {
+  expect on_disk(() => FileControl.sync_filesystem(io.Folder.open_to_edit("tree").handle)) == :done
+}
+
 fn make_tree() {
   for (name, user, group) in files {
     path = system.any_path("tree/{name}")
@@ -33,8 +38,9 @@ fn make_tree() {
     file_details.chmod("tree/usr/su", 0o4755)
     file_details.make_hard_link("tree/usr/su", "tree/home/su")
     file_details.make_symlink("su", "tree/usr/link")
-    _ = FileControl.sync_filesystem(io.Folder.open_to_edit(".").handle)
   })
+
+  sync_tree_disk()
 }
 
 fn set_mounts(mount_points: [Str]) {
@@ -268,6 +274,23 @@ test "a run can be interrupted at any of its file operations" with scenarios {
     operation = each(1..=max_operations)
     was_interrupted = interrupt_run(operation, each(Interruption.all))
     if operation == max_operations { expect not was_interrupted }  // So none was left out.
+    expect_next_run_to_finish()
+  })
+}
+
+// A kill can leave a plan that's visible but not durable, and on another disk than the tree, no
+// worker's sync saves it.
+test "a power cut as a resumed run begins its changes doesn't lose the plan" with scenarios {
+  set_time_limit(120s)
+  run_as_written()
+  with_tree(() => {
+    main_host().edit_disk(disk => disk.mount("tree"))
+    _ = interrupt_run(each(1..=max_operations), :kill)
+
+    _ = start_command(shift_command)
+    while owner("tree/etc") == "0:0" { wait(1ms) }
+    sync_tree_disk()
+    power_loss()
     expect_next_run_to_finish()
   })
 }
