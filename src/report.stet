@@ -62,7 +62,8 @@ pub fn Report.text(self, failures: [Failure]) -> Text {
     }
   }
 
-  files = "{@file_count.with_noun("file", "files")}, {@unmappable.size} unmappable"
-  text.add("{files}; {@roots.size.with_noun("subtree", "subtrees")}, {failures.size} failed\n")
+  files = "{@file_count.with_noun("file", "files")}, {@unmappable.size.with_commas()} unmappable"
+  subtrees = "{@roots.size.with_noun("subtree", "subtrees")}, {failures.size.with_commas()} failed"
+  text.add("{files}; {subtrees}\n")
   text
 }
