@@ -16,3 +16,19 @@
 5. A file whose owner can't be mapped keeps its owner, and is in the report.
 6. A subtree whose worker failed is in the report with that worker's errors, and the next run tries it again.
 7. Nothing outside the tree changes, apart from the journal.
+
+## Other rules
+
+- New ranges that overlap each other are refused. Old ones may overlap, and an ID in the overlap doesn't map.
+- IDs run from 0 to 4294967294.
+- The tree's top folder is shifted too, and so are symbolic links themselves, devices, pipes and sockets.
+- A file with several names is counted and reported under each. If it also has a name outside the tree, it's still shifted, since it's the same file. So two trees that share hard links mustn't both be shifted.
+- Set-user-ID and set-group-ID bits and file capabilities are put back after the change of owner. A capability that's tied to a user namespace has that namespace's root ID shifted, if it maps.
+- A folder becomes a subtree if it holds at least `--subtree-size` names, counting itself but not the subtrees below it. The top folder's subtree has the rest. A resumed run keeps the first run's subtrees.
+- If any part of the tree can't be read during the survey, the run stops and no owner has changed.
+- If a file of an unfinished subtree was added, removed, replaced or given to someone else since the survey, its worker leaves it alone, names it, shifts the rest and fails. So does one that finds a set-ID or capable program rewritten. Changes in a finished subtree aren't noticed.
+- A tree is refused if something is mounted inside it, if it's `/`, or if its name is a symbolic link. A link earlier in its path is followed, unless that link is somewhere inside the folder that holds the tree.
+- A journal is refused if it's for other mappings, or for an earlier tree at the same path, or if another user can write to it. A copy of a tree counts as another tree.
+- A second run on the same tree is refused while the first is going.
+- Where the runtime won't sync a whole file system, as on an overlay or before Linux 5.17, workers need the system's `sync` program.
+- In a sticky folder that everyone can write, such as the tree's tmp/, the runtime won't change a symbolic link, pipe or device that has a second hard link. Its worker names it, shifts the rest and fails.
