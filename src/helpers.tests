@@ -2,12 +2,15 @@ import file_details
 import system
 import ./mapping { Mapping, Shift, Translation }
 
-// The same shift for users and for groups.
-pub fn shift_between(from: Str, to: Str) -> Shift {
+pub fn translation(from: Str, to: Str) -> Translation {
   old_mapping = Mapping.read(from) else panic("a test's mapping is valid")
   new_mapping = Mapping.read(to) else panic("a test's mapping is valid")
-  ids = Translation.between(old_mapping, new_mapping) else panic("a test's new ranges are apart")
-  Shift { users: ids, groups: ids }
+  Translation.between(old_mapping, new_mapping) else panic("a test's new ranges are apart")
+}
+
+// The same shift for users and for groups.
+pub fn shift_between(from: Str, to: Str) -> Shift {
+  Shift { users: translation(from, to), groups: translation(from, to) }
 }
 
 // Returns the owner of a file, or of a link itself, as USER:GROUP.

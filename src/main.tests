@@ -3,8 +3,8 @@ import file_details
 import sim
 import tasks
 import server/scenarios {
-  CommandResult, current_failure, kill, main_host, power_loss, run_command, start_command, wait,
-  write_file,
+  CommandResult, current_failure, kill, main_host, power_loss, remove_file, run_command,
+  start_command, wait, write_file,
 }
 import ./helpers { mode_at, owner_at }
 
@@ -158,6 +158,25 @@ test "a failed subtree is listed with its errors, and the next run finishes it" 
   })
 }
 
+test "a shift that's unfinished says so, even if it also has unmappable files" with scenarios {
+  with_tree(() => {
+    command = "shift tree --from 0:90 --to 10:90"
+    FileControl.chown_in.answer_next(:failed(:denied))
+    expect run_command(command) == CommandResult {
+      exit_code: 1,
+      stdout: """
+        unmappable user 95: ./home/note
+        failed subtree .: its worker exited with code 1
+            .: access is denied
+        10 files, 1 unmappable; 1 subtree, 1 failed
+
+        """,
+    }
+
+    expect run_command(command).exit_code == 3
+  })
+}
+
 fn expect_refusal(arguments: Str, reason: Str) {
   ending = run_command(arguments)
   expect ending.exit_code == 2 and ending.stdout == "" and ending.stderr.contains(reason)
@@ -168,6 +187,11 @@ test "other mappings are refused until the journal is removed" with scenarios {
     back = "shift tree --from 10:100 --to 0:100"
     _ = run_with_a_failure()
     expect_refusal(back, "partly shifted. Finish that first, with --from 0:100 --to 10:100")
+    for option in ["--from-groups 1:100", "--to-groups 11:100"] {
+      expect_refusal("{shift_command} {option}", "partly shifted")
+    }
+
+    expect_refusal("{back} --from-groups 0:100 --to-groups 10:100", "partly shifted")
     expect run_command(shift_command).exit_code == 0
     expect_refusal(back, "To shift it again, remove /here/tree.idshift")
     expect_shifted_by(10)
@@ -185,6 +209,34 @@ test "a journal isn't used for another tree at the same path" with scenarios {
     make_tree()
     expect_refusal(shift_command, "is for another tree")
     expect_shifted_by(0)
+  })
+}
+
+test "a worker refuses a tree that was swapped for the surveyed one" with scenarios {
+  with_tree(() => {
+    _ = run_with_a_failure()
+
+    // The unfinished subtree's files are the surveyed ones, so only the tree's top gives it away.
+    on_disk(() => {
+      io.rename("tree", "earlier")
+      io.make_folders("tree")
+      io.rename("earlier/etc", "tree/etc")
+    })
+
+    expect_refusal("worker tree 0", "is for another tree")
+    expect owner("tree/etc") == "0:0"
+  })
+}
+
+test "a worker refuses a subtree that isn't in a finished survey" with scenarios {
+  with_tree(() => {
+    _ = run_with_a_failure()
+    on_disk(() => io.copy_file("tree.idshift/subtree-0", "tree.idshift/subtree-4"))
+    expect_refusal("worker tree 4", "there's no subtree 4")
+
+    for name in ["plan", "done-1", "done-2", "done-3"] { remove_file("tree.idshift/{name}") }
+    expect_refusal("worker tree 0", "hasn't been surveyed")
+    expect owner("tree/etc") == "0:0"
   })
 }
 

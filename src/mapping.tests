@@ -1,8 +1,6 @@
-fn parsed(text: Str) -> Mapping { Mapping.read(text) else panic("a test's mapping is valid") }
+import ./helpers { translation }
 
-fn translation(from: Str, to: Str) -> Translation {
-  Translation.between(parsed(from), parsed(to)) else panic("a test's new ranges are apart")
-}
+fn parsed(text: Str) -> Mapping { Mapping.read(text) else panic("a test's mapping is valid") }
 
 test "a mapping reads back as it's written" {
   text = each("0:1", "100000:65536", "5:1,0:3", "0:4294967295", "4294967294:1")

@@ -1,4 +1,4 @@
-import ./helpers { shift_between }
+import ./helpers { shift_between, translation }
 
 fn subtree_of(root: Str, files: [(Str, u16, u16)]) -> Subtree {
   records = files.map(((path, user, group)) => {
@@ -17,6 +17,19 @@ test "every unmappable file is listed in order, with the IDs that have no place"
     unmappable user 10: ./usr/a
     unmappable group 11: ./usr/b
     4 files, 3 unmappable; 2 subtrees, 0 failed
+
+    """
+}
+
+test "a user is judged by the users' mapping, and a group by the groups'" {
+  shift = Shift { users: translation("0:10", "100:10"), groups: translation("20:10", "200:10") }
+  var report = Report.new(shift)
+  report.add_subtree(subtree_of("", [("a", 0, 20), ("b", 0, 0), ("c", 20, 20), ("d", 20, 0)]))
+  expect report.text([]) == """
+    unmappable group 0: ./b
+    unmappable user 20: ./c
+    unmappable user 20 and group 0: ./d
+    4 files, 3 unmappable; 1 subtree, 0 failed
 
     """
 }

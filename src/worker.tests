@@ -1,7 +1,7 @@
 import exec { FakeExec, FakeStreams, Script, Scripts }
 import net
 import system { FakeDisk }
-import ./helpers { mode_at, owner_at, shift_between }
+import ./helpers { mode_at, owner_at, shift_between, translation }
 
 with Fs, Disk, FileInfo, FileControl = FakeDisk.new(),
   Exec, Scripts = FakeExec.new(),
@@ -75,17 +75,35 @@ test "a failure of the sync program is a problem" {
   expect Exec.calls == [["sync", "-f", "--", "tree"]]
 }
 
+type Change = replaced | new_user | new_group
+
 test "a file that was replaced or given away since the survey is left alone" {
   subtree = surveyed(() => {})
-  if each(true, false) {
-    add_file("tree/etc/hosts", 1, 2)
-  } else {
-    file_details.chown("tree/etc/hosts", 1, 50)
+  match each(Change.all) {
+    :replaced => add_file("tree/etc/hosts", 1, 2)
+    :new_user => file_details.chown("tree/etc/hosts", 50, 2)
+    :new_group => file_details.chown("tree/etc/hosts", 1, 50)
   }
 
   before = owner_at("tree/etc/hosts")
   expect work(subtree) == [Problem { path: "etc/hosts", reason: :changed }]
   expect owner_at("tree/etc/hosts") == before and owner_at("tree/note") == "13:13"
+}
+
+test "a folder that was given away since the survey is left alone, but not what's in it" {
+  subtree = surveyed(() => {})
+  (user, group) = each((50, 0), (0, 50))
+  file_details.chown("tree/etc", user, group)
+  expect work(subtree) == [Problem { path: "etc", reason: :changed }]
+  expect owner_at("tree/etc") == "{user}:{group}" and owner_at("tree/etc/hosts") == "11:12"
+}
+
+test "a link that has taken the inode number of a folder is left alone" {
+  var subtree = surveyed(() => file_details.make_symlink("note", "tree/link"))
+  edit link = subtree.records.first_where(record => record.path == "link") else panic("it's there")
+  link.kind = :folder
+  expect work(subtree).has(Problem { path: "link", reason: :changed })
+  expect owner_at("tree/link") == "0:0"
 }
 
 test "a file that was added or removed since the survey is a problem" {
@@ -145,8 +163,11 @@ test "a capability is put back, and the root of its namespace is shifted if that
   (before, after) = cases[each(0..3)]
   subtree = surveyed(() => FileInfo.get_attribute.answer_next(:ok(capability_for(before))))
 
+  // The root is a user, so the groups' mapping has no say, whether or not it has that ID.
+  groups = translation(each("0:4", "0:1000"), "7000:1000")
+  shift = Shift { users: translation("0:100", "10:100"), groups }
   FileControl.set_attribute.answer_next(:done)
-  expect work(subtree) == []
+  expect shift_subtree(io.Folder.open_to_edit("tree"), shift, subtree) == []
   [call] = FileControl.set_attribute.calls else panic("expected one call")
   expect call.args.name == "security.capability" and call.args.data == capability_for(after)
 }
