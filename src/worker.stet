@@ -36,6 +36,11 @@ fn is_as_surveyed(found: unix.Metadata, record: Record, new_owner: Owner) -> Boo
     and (record.privileges?.still_suit(found) else true)
 }
 
+fn check_as_surveyed(tree: io.Folder, record: Record, new_owner: Owner) {
+  found = file_details.metadata_in(tree, record.path) else fail Reason.failed(:missing)
+  if not is_as_surveyed(found, record, new_owner) { fail Reason.changed }
+}
+
 // Sets the owner even if it's already right, since that may not have reached the disk.
 fn set_owner(tree: io.Folder, record: Record, owner: Owner, users: Translation) {
   mode = record.privileges.map(saved => Int(saved.mode))
@@ -46,9 +51,16 @@ fn set_owner(tree: io.Folder, record: Record, owner: Owner, users: Translation) 
     file_details.set_metadata(file, mode: mode, user: owner.user, group: owner.group)
     if record.privileges is some(saved) { saved.restore_capability(file, users) }
   } else {
-    found = file_details.metadata_in(tree, record.path) else fail Reason.failed(:missing)
-    if not is_as_surveyed(found, record, owner) { fail Reason.changed }
+    check_as_surveyed(tree, record, owner)
     file_details.set_metadata(tree, record.path, mode: mode, user: owner.user, group: owner.group)
+  }
+}
+
+// A file that doesn't map is still looked at, since the report will say that it has this owner.
+fn shift_file(tree: io.Folder, shift: Shift, record: Record) {
+  match shift.new_owner(record.owner) {
+    some(owner) => set_owner(tree, record, owner, shift.users)
+    none => check_as_surveyed(tree, record, record.owner)
   }
 }
 
@@ -120,8 +132,7 @@ pub fn shift_subtree(tree: io.Folder, shift: Shift, subtree: Subtree) -> List<Pr
 
   var problems = List<Problem>()
   for record in subtree.records {
-    owner = shift.new_owner(record.owner) else continue
-    set_owner(tree, record, owner, shift.users) catch e {
+    shift_file(tree, shift, record) catch e {
       reason = match e {
         Reason(own) => own
         io.Error(error) => Reason.failed(error.reason)

@@ -116,6 +116,29 @@ test "a file that was added or removed since the survey is a problem" {
   expect owner_at("tree/etc/moved") == "3:3"
 }
 
+test "an unmappable file that has changed since the survey is a problem too" {
+  subtree = surveyed(() => add_file("tree/stray", 100, 1))
+  match each(Change.all) {
+    :replaced => add_file("tree/stray", 100, 1)
+    :new_user => file_details.chown("tree/stray", 1, 1)
+    :new_group => file_details.chown("tree/stray", 100, 2)
+  }
+
+  before = owner_at("tree/stray")
+  expect work(subtree) == [Problem { path: "stray", reason: :changed }]
+  expect owner_at("tree/stray") == before and owner_at("tree/note") == "13:13"
+}
+
+test "a folder that has taken an unmappable file's place doesn't hide what's in it" {
+  subtree = surveyed(() => add_file("tree/stray", 100, 1))
+  io.remove("tree/stray")
+  expect work(subtree) == [Problem { path: "stray", reason: :failed(:missing) }]
+
+  io.make_folders("tree/stray")
+  add_file("tree/stray/unshifted", 1, 1)
+  expect work(subtree) == [Problem { path: "stray", reason: :changed }]
+}
+
 test "a link that has taken a folder's place isn't followed" {
   subtree = surveyed(() => {})
   io.rename("tree/etc", "elsewhere")
