@@ -28,7 +28,7 @@
 - If any part of the tree can't be read during the survey, the run stops and no owner has changed.
 - If a file of an unfinished subtree was added, removed, replaced or given to someone else since the survey, its worker leaves it alone, names it, shifts the rest and fails. So does one that finds a set-ID or capable program rewritten. Changes in a finished subtree aren't noticed.
 - A tree is refused if something is mounted inside it, if it's `/`, or if its name is a symbolic link. A link earlier in its path is followed, unless that link is somewhere inside the folder that holds the tree.
-- A journal is refused if it's for other mappings, or for an earlier tree at the same path, or if another user can write to it. A copy of a tree counts as another tree.
+- A journal is refused if it's for other mappings or for an earlier tree at the same path, if another user can write to it, or if it's a symbolic link. A copy of a tree counts as another tree.
 - A second run on the same tree is refused while the first is going.
 - Where the runtime won't sync a whole file system, as on an overlay or before Linux 5.17, workers need the system's `sync` program.
 - In a sticky folder that everyone can write, such as the tree's tmp/, the runtime won't change a symbolic link, pipe or device that has a second hard link. Its worker names it, shifts the rest and fails.

@@ -32,7 +32,15 @@ fn trusted(take folder: io.Folder) -> Journal {
   Journal { folder }
 }
 
+// A link could lead into the tree, where the journal would be given away, or into another tree.
+fn check_not_link(path: Path) {
+  if file_details.metadata(path, follow: false)?.kind == :link {
+    fail error.other("the journal {path.display()} is a symbolic link")
+  }
+}
+
 pub fn Journal.open_or_create(path: Path) -> Journal {
+  check_not_link(path)
   io.make_private_folders(path)
   io.sync_parent(path)  // An earlier run may have been killed before it synced the folder's name.
   trusted(io.Folder.open_to_edit(path))

@@ -3,7 +3,7 @@ import file_details
 import sim
 import tasks
 import server/scenarios {
-  CommandResult, current_failure, kill, main_host, power_loss, remove_file, run_command,
+  CommandResult, current_failure, kill, main_host, power_loss, read_file, remove_file, run_command,
   start_command, wait, write_file,
 }
 import ./helpers { mode_at, owner_at }
@@ -255,6 +255,20 @@ test "a mistake in the command changes nothing" with scenarios {
     on_disk(() => file_details.make_symlink("/here", "tree/up"))
     expect_refusal("shift tree/up/tree --from 0:9 --to 9:9", "access is denied")
     expect_refusal("worker tree 0", "no such file or folder")
+    expect_shifted_by(0)
+  })
+}
+
+test "a link that was planted in the journal's place isn't followed" with scenarios {
+  with_tree(() => {
+    folder = each("other", "tree/etc")
+    on_disk(() => {
+      io.make_folders("other")
+      file_details.make_symlink(system.any_path(folder), "tree.idshift")
+    })
+
+    expect_refusal(shift_command, "tree.idshift is a symbolic link")
+    expect read_file("{folder}/plan") is none
     expect_shifted_by(0)
   })
 }
