@@ -122,6 +122,14 @@ pub Owner is Shown {
 
 pub data Shift { users: Translation, groups: Translation }
 
+// Whether these are the new user and the new group of a file that had this owner.
+pub spec fn Shift.maps_to(self, owner: Owner, user: Int?, group: Int?) -> Bool {
+  @users.new_id(owner.user) is some(new_user)
+    and @groups.new_id(owner.group) is some(new_group)
+    and user == new_user
+    and group == new_group
+}
+
 // Returns none unless both the user and the group map, so that no file ends up half shifted.
 pub fn Shift.new_owner(self, owner: Owner) -> Owner? {
   claim match result {

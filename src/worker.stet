@@ -41,8 +41,33 @@ fn check_as_surveyed(tree: io.Folder, record: Record, new_owner: Owner) {
   if not is_as_surveyed(found, record, new_owner) { fail Reason.changed }
 }
 
+// Whether `found` has the surveyed inode, and belongs to nobody but its old owner or its new one.
+spec fn is_ours_to_change(found: unix.Metadata, record: Record, owner: Owner) -> Bool {
+  found.inode == record.inode
+    and [record.owner.user, owner.user].has(found.user)
+    and [record.owner.group, owner.group].has(found.group)
+}
+
 // Sets the owner even if it's already right, since that may not have reached the disk.
 fn set_owner(tree: io.Folder, record: Record, owner: Owner, users: Translation) {
+  claim never uses files except [files.read, file_details.set_metadata, FileControl.set_attribute]
+
+  // Only the file at the record's path is changed, and only once it's been seen to be as surveyed.
+  claim before file_details.set_metadata<io.File>(file, path) {
+    file.name == tree.name_of(record.path)
+      and path == ""
+      and any file_details.metadata_of<io.File>(seen) returned found {
+        seen.name == file.name and is_ours_to_change(found, record, owner)
+      }
+  }
+
+  claim before file_details.set_metadata<io.Folder>(folder, path) {
+    folder.name == tree.name
+      and path == record.path
+      and last file_details.metadata_in(_, path) returned some(found)
+      and is_ours_to_change(found, record, owner)
+  }
+
   mode = record.privileges.map(saved => Int(saved.mode))
   if record.kind is :regular {
     // One handle for the check and the change, so that the file can't be swapped between them.
@@ -58,6 +83,18 @@ fn set_owner(tree: io.Folder, record: Record, owner: Owner, users: Translation) 
 
 // A file that doesn't map is still looked at, since the report will say that it has this owner.
 fn shift_file(tree: io.Folder, shift: Shift, record: Record) {
+  // The system is only ever asked for the owner that this file's surveyed one maps to.
+  claim before FileControl.chown_in(_, _, user, group) { shift.maps_to(record.owner, user, group) }
+
+  // If that maps, success means that the system has made the change.
+  claim if succeeds and shift.new_owner(record.owner) is not none {
+    FileControl.chown_in returned :done
+  }
+
+  // If it doesn't, nothing about the file changes.
+  claim if shift.new_owner(record.owner) is none { set_owner never called }
+  claim never uses files except [files.read, set_owner]
+
   match shift.new_owner(record.owner) {
     some(owner) => set_owner(tree, record, owner, shift.users)
     none => check_as_surveyed(tree, record, record.owner)
@@ -112,6 +149,12 @@ fn sync_in_two_steps(tree: io.Folder, subtree: Subtree) {
 }
 
 fn make_durable(tree: io.Folder, subtree: Subtree) {
+  claim never uses files except [files.read, FileControl.sync_filesystem, Disk.sync, exec.run]
+  claim if succeeds {
+    FileControl.sync_filesystem returned :done
+      or (any exec.run returned ending { ending.status is :exited(0) }) and sync_each returned _
+  }
+
   match FileControl.sync_filesystem(tree.handle) {
     :done => {}
     :failed(:invalid) => sync_in_two_steps(tree, subtree)
@@ -128,7 +171,22 @@ pub fn shift_subtree(tree: io.Folder, shift: Shift, subtree: Subtree) -> List<Pr
     subtree.records.has(record) and shift.new_owner(record.owner) == owner
   }
 
+  // Nothing is changed except by `shift_file`, for a surveyed file of this tree.
+  claim before shift_file(folder, used, record) {
+    folder.name == tree.name and used == shift and subtree.records.has(record)
+  }
+
   claim never uses file_details.set_metadata except [set_owner]
+  claim never uses files except [files.read, shift_file, make_durable]
+
+  // No problems means that no file was skipped, and that the last change was followed by a sync.
+  claim if result.is_empty() {
+    every record in subtree.records { shift_file(record: record) returned _ }
+  }
+
+  claim if result.is_empty() {
+    after shift_file returned _ { make_durable returned _ }
+  }
 
   var problems = List<Problem>()
   for record in subtree.records {
