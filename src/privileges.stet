@@ -38,6 +38,18 @@ pub fn Privileges.still_suit(self, found: unix.Metadata) -> Bool {
   found.modified == @modified and (found.mode | set_id_bits) == (@mode | set_id_bits)
 }
 
+// Whether `written` grants just what `saved` did, to the same root under its new ID if it has one.
+pub spec fn is_shifted_capability(written: [u8], saved: [u8], users: Translation) -> Bool {
+  if saved.size == 24
+      and saved.le32(20) is some(root)
+      and Id.of(root) is some(id)
+      and users.new_id(id) is some(moved) {
+    written.size == 24 and written[..20] == saved[..20] and written.le32(20) == u32(moved)
+  } else {
+    written == saved
+  }
+}
+
 // Otherwise the capability would work in the old mapping's containers, and not in this one.
 fn with_shifted_root(capability: [u8], users: Translation) -> List<u8>? {
   if capability.size != namespaced_capability_size { return none }

@@ -8,6 +8,7 @@ import io
 import system
 import unix
 import ./mapping { Owner, Shift, Translation }
+import ./privileges
 import ./survey { Record, Subtree }
 
 // The survey says nothing about a file that was added or changed later, so that's left alone.
@@ -89,6 +90,21 @@ fn shift_file(tree: io.Folder, shift: Shift, record: Record) {
   // If that maps, success means that the system has made the change.
   claim if succeeds and shift.new_owner(record.owner) is not none {
     FileControl.chown_in returned :done
+  }
+
+  // It gets no privilege that it didn't have, and a namespace's root moves as a user does.
+  claim before FileControl.chmod_in(_, _, mode) { record.privileges?.mode == mode }
+  claim before FileControl.set_attribute(_, _, written) {
+    record.privileges?.capability is some(saved)
+      and privileges.is_shifted_capability(written, saved, shift.users)
+  }
+
+  // And a regular file gets back those that it had, after the change that drops them.
+  claim if succeeds and record.kind is :regular and record.privileges is some(saved) {
+    after FileControl.chown_in returned _ {
+      FileControl.chmod_in returned :done
+        and (saved.capability is none or FileControl.set_attribute returned :done)
+    }
   }
 
   // If it doesn't, nothing about the file changes.
