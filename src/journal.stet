@@ -98,6 +98,12 @@ pub fn Journal.save_plan(self, plan: Plan) { @folder.save("plan", bytes.encode(p
 pub fn Journal.is_done(self, number: Int) -> Bool { @folder.exists("done-{number}") }
 
 pub fn Journal.unfinished(self, subtree_count: Size) -> List<Int> {
+  claim if succeeds {
+    every number in 0..subtree_count {
+      result.has(number) or Journal.is_done(_, number) returned true
+    }
+  }
+
   List.filled_by(subtree_count, number => number).filter(number => not @is_done(number))
 }
 
@@ -106,6 +112,12 @@ pub unique type Claim { pub readonly number: Int } must finish
 
 // Claims every subtree that isn't done, and puts the one with the lowest number last.
 pub fn Journal.claim_unfinished(self, subtree_count: Size) -> List<Claim> {
+  claim if succeeds {
+    every number in 0..subtree_count {
+      Journal.is_done(_, number) returned true or any claimed in result { claimed.number == number }
+    }
+  }
+
   numbers = @unfinished(subtree_count)
   var claims = List<Claim>()
   for number in reverse numbers { claims.push(Claim { number }) }
@@ -115,6 +127,12 @@ pub fn Journal.claim_unfinished(self, subtree_count: Size) -> List<Claim> {
 pub fn Journal.mark_done(self, take claimed: Claim) {
   Claim { number } = take claimed
   @folder.save("done-{number}", [])
+}
+
+// Whether the subtree has been found to be done, or has been marked as done.
+pub spec fn is_journaled(number: Int) -> Bool {
+  Journal.is_done(_, number) returned true
+    or any Journal.mark_done(_, claimed) returned _ { claimed.number == number }
 }
 
 // Leaves the subtree for the next run.

@@ -26,6 +26,12 @@ fn Workers.start(edit self, tree: Str, number: Int) {
 
 // A worker that couldn't be started counts as one that has exited. Returns none after a cancel.
 fn Workers.next_exit(edit self) -> Exit? {
+  claim if result is some(ended) {
+    last children.Children<Int>.next returned some(:exited(number, ending))
+      and ended.number == number
+      and ended.status == ending.status
+  }
+
   while not tasks.is_canceled() {
     match take @processes.next() {
       some(:error(number, text)) => @error_outputs.get_or_insert(number, []).extend(text)
@@ -52,6 +58,33 @@ fn settle(log: Journal, take claimed: Claim, ended: Exit) -> Cause? {
   none
 }
 
+fn cancel(take claims: List<Claim>) -> List<Failure> {
+  claim every claimed in old claims {
+    any failure in result { failure.number == claimed.number }
+  }
+
+  failures = claims.map(claimed => {
+    Failure { number: claimed.number, cause: :worker(:canceled), error_output: [] }
+  })
+
+  for claimed in take claims { claimed.release() }
+  failures
+}
+
+spec fn is_all_accounted_for(
+  subtree_count: Int,
+  waiting: [Claim],
+  running: [Claim],
+  failures: [Failure],
+) -> Bool {
+  every number in 0..subtree_count {
+    journal.is_journaled(number)
+      or (any claimed in waiting { claimed.number == number })
+      or (any claimed in running { claimed.number == number })
+      or any failure in failures { failure.number == number }
+  }
+}
+
 // Returns the subtrees that failed, in order. One that fails doesn't stop the others.
 pub fn run(log: Journal, tree: Str, subtree_count: Size, max_workers: Int) -> List<Failure> {
   require max_workers >= 1
@@ -62,12 +95,23 @@ pub fn run(log: Journal, tree: Str, subtree_count: Size, max_workers: Int) -> Li
       and ended.status is :exited(0)
   }
 
+  // No subtree is forgotten.
+  claim if succeeds {
+    every number in 0..subtree_count {
+      journal.is_journaled(number) or any failure in result { failure.number == number }
+    }
+  }
+
   var waiting = log.claim_unfinished(subtree_count), running = List<Claim>()
   var workers = Workers { processes: children.Children<Int>.new(0) }
   var failures = List<Failure>()
 
   while waiting.size + running.size > 0 {
+    invariant is_all_accounted_for(subtree_count, waiting, running, failures)
+
     while running.size < max_workers {
+      invariant is_all_accounted_for(subtree_count, waiting, running, failures)
+
       claimed = waiting.pop() else break
       workers.start(tree, claimed.number)
       running.push(take claimed)
@@ -82,11 +126,7 @@ pub fn run(log: Journal, tree: Str, subtree_count: Size, max_workers: Int) -> Li
   }
 
   // Claims are left only if the task was canceled.
-  for claimed in take running { waiting.push(take claimed) }
-  for claimed in take waiting {
-    failures.push(Failure { number: claimed.number, cause: :worker(:canceled), error_output: [] })
-    claimed.release()
-  }
-
+  failures.append(cancel(take running))
+  failures.append(cancel(take waiting))
   failures.sorted_by(failure => failure.number)
 }
