@@ -42,7 +42,12 @@ fn check_same_shift(log: Journal, plan: Plan, shift: Shift) {
 // A tree is surveyed only while it has no plan, which is before any worker has started.
 fn find_or_make_plan(log: Journal, target: Tree, shift: Shift, subtree_size: Int) -> Plan {
   claim before survey.split(_, _, _) { Journal.read_plan returned none }
-  claim if succeeds { result.shift == shift }
+  claim if succeeds { result.shift == shift and Tree.id returned result.tree }
+
+  // A plan that's there is never replaced by another.
+  claim if succeeds {
+    every Journal.read_plan returned found { found is none or found == result }
+  }
 
   if log.read_plan() is some(plan) {
     check_same_tree(log, plan, target)
@@ -55,7 +60,17 @@ fn find_or_make_plan(log: Journal, target: Tree, shift: Shift, subtree_size: Int
 }
 
 pub fn shift_tree(named: Path, shift: Shift, max_workers: Int, subtree_size: Int) -> Outcome {
-  claim before pool.run(_, _, _, _) { Journal.save_plan returned _ }
+  claim before pool.run(_, _, subtree_count, _) {
+    last Journal.save_plan(_, plan) returned _
+      and plan.shift == shift
+      and plan.subtree_count == subtree_count
+  }
+
+  claim before Journal.save_plan(_, plan) { find_or_make_plan returned plan }
+  claim before Journal.read_plan { Tree.check_no_mounts returned _ and Journal.lock returned _ }
+
+  // A survey that workers may have acted on is never overwritten.
+  claim before Journal.save_survey { Journal.read_plan returned none and pool.run never called }
 
   target = Tree.open(named)
   target.check_no_mounts()
@@ -77,6 +92,19 @@ pub fn shift_tree(named: Path, shift: Shift, max_workers: Int, subtree_size: Int
 }
 
 pub fn work_on_subtree(named: Path, number: Int) -> Outcome {
+  // A worker goes by the journal alone, and only on the tree that the journal is for.
+  claim before worker.shift_subtree(_, shift, subtree) {
+    Journal.read_subtree(_, number) returned subtree
+      and last Journal.read_plan returned some(plan)
+      and shift == plan.shift
+      and number < plan.subtree_count
+      and Tree.id returned plan.tree
+  }
+
+  claim if succeeds and result is :all_shifted {
+    any worker.shift_subtree returned problems { problems.is_empty() }
+  }
+
   target = Tree.open(named)
   log = Journal.open_to_read(target.journal_path())
   plan = log.read_plan() else fail error.other("this tree hasn't been surveyed")

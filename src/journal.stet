@@ -63,6 +63,15 @@ fn Journal.damage(self, file: Str) -> error.Error {
 
 // Returns none if no survey has been finished, in which case no owner has been changed.
 pub fn Journal.read_plan(self) -> Plan? {
+  claim if succeeds {
+    match result {
+      some(plan) => any io.Folder.read(_, file) returned saved {
+        file == "plan" and bytes.try_decode<Plan>(saved) == plan
+      }
+      none => io.Folder.read(_, "plan") failed io.Error { reason: :missing, .. }
+    }
+  }
+
   saved = @folder.read("plan") catch io.Error { reason: :missing, .. } {
     if @folder.list_names().any(name => name.starts_with("done-")) { fail @damage("plan") }
     return none
@@ -72,6 +81,12 @@ pub fn Journal.read_plan(self) -> Plan? {
 }
 
 pub fn Journal.read_subtree(self, number: Int) -> Subtree {
+  claim if succeeds {
+    any io.Folder.read(_, name) returned saved {
+      name == "subtree-{number}" and bytes.try_decode<Subtree>(saved) == result
+    }
+  }
+
   file = "subtree-{number}"
   bytes.try_decode<Subtree>(@folder.read(file)) else fail @damage(file)
 }
@@ -93,7 +108,13 @@ pub fn Journal.save_survey<E>(
   files.size
 }
 
-pub fn Journal.save_plan(self, plan: Plan) { @folder.save("plan", bytes.encode(plan)) }
+pub fn Journal.save_plan(self, plan: Plan) {
+  claim if succeeds {
+    io.Folder.save(_, "plan", bytes.encode(plan), durable: true) returned _
+  }
+
+  @folder.save("plan", bytes.encode(plan))
+}
 
 pub fn Journal.is_done(self, number: Int) -> Bool { @folder.exists("done-{number}") }
 

@@ -1,11 +1,16 @@
 // The command line of idshift.
 import cli
 import error
+import exec
 import io
 import system
 import unix
 import ./commands { Outcome }
+import ./journal { Journal }
 import ./mapping { Mapping, Shift, Translation }
+import ./pool
+import ./tree { Tree }
+import ./worker
 
 // Shifts the owners of a tree's files from one ID mapping to another.
 type Action =
@@ -53,6 +58,32 @@ fn perform(action: Action) -> Outcome {
     :worker(tree, subtree) => commands.work_on_subtree(tree.path(), subtree)
   }
 }
+
+// However often a worker is run, it asks the system for the same owners: those that the saved
+// mappings give to the saved survey's. A file's present owner never enters into it.
+claim before FileControl.chown_in(_, _, user, group) inside commands.work_on_subtree {
+  last Journal.read_plan returned some(plan)
+    and last Journal.read_subtree returned subtree
+    and any record in subtree.records { plan.shift.maps_to(record.owner, user, group) }
+}
+
+// There's no other way to change the tree or the journal than those that have claims.
+claim never uses files except [
+  files.read,
+  Tree.open,
+  Journal.open_or_create,
+  Journal.lock,
+  Journal.save_survey,
+  Journal.save_plan,
+  Journal.mark_done,
+  exec.start,
+  worker.shift_subtree,
+]
+
+claim never uses Journal.save_survey except [commands.shift_tree]
+claim never uses Journal.save_plan except [commands.shift_tree]
+claim never uses Journal.mark_done except [pool.run]
+claim never uses pool.run except [commands.shift_tree]
 
 fn main() -> u8 {
   action = cli.read<Action>("idshift") catch e { return cli.report(e) }
