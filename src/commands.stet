@@ -59,6 +59,16 @@ fn find_or_make_plan(log: Journal, target: Tree, shift: Shift, subtree_size: Int
   Plan { tree: target.id(), shift, subtree_count }
 }
 
+// Whether this many subtrees have been read from the journal, and all of their files map.
+spec fn do_all_map(shift: Shift, subtree_count: Int) -> Bool {
+  every number in 0..subtree_count {
+    any Journal.read_subtree(_, asked) returned subtree {
+      asked == number
+        and every record in subtree.records { shift.new_owner(record.owner) is not none }
+    }
+  }
+}
+
 pub fn shift_tree(named: Path, shift: Shift, max_workers: Int, subtree_size: Int) -> Outcome {
   claim before pool.run(_, _, subtree_count, _) {
     last Journal.save_plan(_, plan) returned _
@@ -72,6 +82,17 @@ pub fn shift_tree(named: Path, shift: Shift, max_workers: Int, subtree_size: Int
   // A survey that workers may have acted on is never overwritten.
   claim before Journal.save_survey { Journal.read_plan returned none and pool.run never called }
 
+  // A shift is called finished just if no subtree failed.
+  claim if succeeds {
+    last pool.run returned failures
+      and failures.is_empty() == (result is :all_shifted | :some_unmappable)
+  }
+
+  // And it's called complete only if every file of every subtree maps.
+  claim if succeeds and result is :all_shifted {
+    last Journal.save_plan(_, plan) returned _ and do_all_map(shift, plan.subtree_count)
+  }
+
   target = Tree.open(named)
   target.check_no_mounts()
   log = Journal.open_or_create(target.journal_path())
@@ -79,7 +100,12 @@ pub fn shift_tree(named: Path, shift: Shift, max_workers: Int, subtree_size: Int
 
   plan = find_or_make_plan(log, target, shift, subtree_size)
   var summary = Report.new(shift)
-  for number in 0..plan.subtree_count { summary.add_subtree(log.read_subtree(number)) }
+  for number in 0..plan.subtree_count {
+    invariant summary.shift == shift
+    invariant summary.has_unmappable() or do_all_map(shift, number)
+
+    summary.add_subtree(log.read_subtree(number))
+  }
 
   // Even a plan that was just read is saved again, since the run that wrote it may have ended
   // before it was durable. If a power cut then lost it, shifted files would be surveyed afresh.

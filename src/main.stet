@@ -43,6 +43,13 @@ fn translation(from: Mapping, to: Mapping) -> Translation {
 }
 
 fn Options.shift(self) -> Shift {
+  claim if succeeds {
+    result.users.from == @from
+      and result.users.to == @to
+      and result.groups.from == (@from_groups else @from)
+      and result.groups.to == (@to_groups else @to)
+  }
+
   Shift {
     users: translation(@from, @to),
     groups: translation(@from_groups else @from, @to_groups else @to),
@@ -50,6 +57,10 @@ fn Options.shift(self) -> Shift {
 }
 
 fn perform(action: Action) -> Outcome {
+  claim if succeeds {
+    commands.shift_tree returned result or commands.work_on_subtree returned result
+  }
+
   match action {
     :shift(tree, options) => {
       max_workers = options.workers else Process.cpu_count()
@@ -86,6 +97,18 @@ claim never uses Journal.mark_done except [pool.run]
 claim never uses pool.run except [commands.shift_tree]
 
 fn main() -> u8 {
+  // The exit codes that scripts rely on.
+  claim every perform returned outcome {
+    result == match outcome {
+      :all_shifted => 0
+      :unfinished => 1
+      :could_not_proceed => 2
+      :some_unmappable => 3
+    }
+  }
+
+  claim if perform failed _ { result == 2 }
+
   action = cli.read<Action>("idshift") catch e { return cli.report(e) }
   outcome = perform(action) catch e {
     return io.report(Outcome.could_not_proceed.exit_code, "idshift: {e}")

@@ -12,6 +12,8 @@ pub data Range { start: Id, count: Count } where start + count - 1 <= max_id
 fn Range.has(self, id: Int) -> Bool { @start <= id < @start + @count }
 
 fn Range.overlaps(self, other: Range) -> Bool {
+  claim result == (@has(other.start) or other.has(@start))
+
   @start < other.start + other.count and other.start < @start + @count
 }
 
