@@ -6,7 +6,9 @@ import server/scenarios {
   CommandResult, current_failure, kill, main_host, power_loss, read_file, remove_file, run_command,
   start_command, wait, write_file,
 }
+import ./capabilities { WithCapabilities }
 import ./helpers { mode_at, owner_at }
+import ./model { ModelTree, Node, mixed_mappings }
 
 // The mappings overlap, so a second shift would show. The tree makes four subtrees.
 const shift_command = "shift tree --from 0:100 --to 10:100 --subtree-size 3 -j 2"
@@ -312,11 +314,11 @@ test "whatever fails, the next run leaves every file shifted once" with scenario
 type Interruption = kill | power_loss
 
 // Interrupts a run just before that file operation. Returns false if it had ended by then.
-fn interrupt_run(operation: Int, how: Interruption) -> Bool {
+fn interrupt_run(operation: Int, how: Interruption, command: Str = shift_command) -> Bool {
   (_, interrupted) = sim.pause_at_file_operation(
     operation,
     1m,
-    () => run_command(shift_command),
+    () => run_command(command),
     _ => {
       match how {
         :kill => kill()
@@ -379,5 +381,101 @@ test "of two runs at once, one may be refused, and every file is shifted once" w
     refused = CommandResult { exit_code: 2, stderr: "idshift: another run is shifting this tree\n" }
     expect endings.has(finished) and endings.all(ending => ending == finished or ending == refused)
     expect_shifted_by(10)
+  })
+}
+
+// The tests from here on have several ranges, other mappings for groups, and every kind of file.
+const mixed_command = "shift tree {mixed_mappings} --subtree-size 1 -j 2"
+
+const mixed_files: List<Node> = [
+  Node { form: :capable(5), user: 0, group: 5, place: :bin, second_place: :usr },
+  Node { form: :set_id, user: 5, group: 1, place: :usr, second_place: :top },
+  Node { form: :capable(0), user: 3, group: 0, place: :bin },
+  Node { form: :set_id, user: 2, group: 4, place: :top },
+  Node { form: :plain, user: 6, group: 7, place: :usr },
+  Node { form: :folder, user: 7, group: 4, place: :top },
+  Node { form: :link, user: 4, group: 3, place: :bin },
+  Node { form: :pipe, user: 1, group: 2, place: :top },
+]
+
+fn main_with_capabilities() -> u8 {
+  with FileInfo = WithCapabilities {}, FileControl = WithCapabilities {} { main() }
+}
+
+fn run_with_capabilities(name: Str) -> u8 {
+  if name == "sync" { sync_program() } else { main_with_capabilities() }
+}
+
+fn with_model_tree(nodes: [Node], scene: fn(ModelTree)) {
+  scenarios.run(
+    main_with_capabilities,
+    autostart: false,
+    other_programs: run_with_capabilities,
+    () => {
+      set_mounts(["/", "/proc"])
+      model = on_disk(() => ModelTree.create(nodes))
+      sync_tree_disk()
+      scene(model)
+    },
+  )
+}
+
+fn expect_next_run_to_match(model: ModelTree) {
+  on_disk(() => model.expect_no_harm())
+  expect run_command(mixed_command)
+    == CommandResult { exit_code: model.exit_code(), stdout: model.report() }
+  power_loss()
+  on_disk(() => model.expect_shifted())
+}
+
+const max_mixed_operations = 600
+
+type MixedOperation = Int where 1 <= it <= max_mixed_operations
+
+test "a mixed tree's shift can be interrupted at any of its file operations" with scenarios {
+  set_time_limit(120s)
+  with_model_tree(mixed_files, model => {
+    operation = each(1..=max_mixed_operations)
+    was_interrupted = interrupt_run(operation, each(Interruption.all), mixed_command)
+    if operation == max_mixed_operations { expect not was_interrupted }  // So none was left out.
+    expect_next_run_to_match(model)
+  })
+}
+
+type Nodes = List<Node> where it.size <= 10
+
+test "any tree ends up as the model says, across many interruptions" (
+  nodes: Nodes,
+  interruptions: [(MixedOperation, Interruption); 4],
+) with scenarios {
+  set_time_limit(120s)
+  with_model_tree(nodes, model => {
+    for (operation, how) in interruptions {
+      _ = interrupt_run(operation, how, mixed_command)
+      on_disk(() => model.expect_no_harm())
+    }
+
+    expect_next_run_to_match(model)
+  })
+}
+
+// Under the fault `unsupported`, `sync_program` says that it has synced and hasn't, which no
+// program could tell. Links and pipes depend on it, so they're left to the next test, where it
+// works.
+test "whatever fails, a mixed tree ends up as the model says" with scenarios {
+  set_time_limit(120s)
+  with_model_tree(mixed_files.filter(node => node.form is not :link | :pipe), model => {
+    ending = simulate(() => run_command(mixed_command))
+    if ending.exit_code is 0 | 3 { on_disk(() => model.expect_shifted()) }
+    expect_next_run_to_match(model)
+  })
+}
+
+test "a mixed tree's shift is durable even where std won't sync the file system" with scenarios {
+  with_model_tree(mixed_files, model => {
+    FileControl.sync_filesystem.answer_next(:failed(:invalid))
+    expect run_command("shift tree {mixed_mappings}").exit_code == 3
+    power_loss()
+    on_disk(() => model.expect_shifted())
   })
 }

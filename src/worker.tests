@@ -1,6 +1,7 @@
 import exec { FakeExec, FakeStreams, Script, Scripts }
 import net
 import system { FakeDisk }
+import ./capabilities { capability_for }
 import ./helpers { mode_at, owner_at, shift_between, translation }
 
 with Fs, Disk, FileInfo, FileControl = FakeDisk.new(),
@@ -171,13 +172,6 @@ test "a set-ID program that has changed since the survey isn't given its bits ag
 
   expect work(subtree) == [Problem { path: "note", reason: :changed }]
   expect mode_at("tree/note") == mode
-}
-
-fn capability_for(root: u32?) -> List<u8> {
-  var capability: List<u8> = [1, 0, 0, if root is none { 2 } else { 3 }, 0, 32]
-  capability.grow_to(20, 0)
-  if root is some(id) { capability.put_le32(id) }
-  capability
 }
 
 // The fake disk can't store a capability, so its answers are scripted.

@@ -1,0 +1,141 @@
+// Trees with every kind of file, and what a shift should make of them, worked out by hand from
+// SPEC.md. It shares no code with the program.
+import file_details
+import io
+import system
+import ./capabilities { capability_at, capability_for, set_capability }
+import ./helpers { mode_at, owner_at }
+
+// Some IDs trade places and some move up by one, so a second shift would show. The users and the
+// groups never agree, so a mix-up would too.
+pub const mixed_mappings =
+  "--from 0:2,2:2,3:2,5:3 --to 2:2,0:2,8:2,6:2 --from-groups 0:4,5:3 --to-groups 4:4,1:3"
+
+// User 3 is in two old ranges, user 7's new range is too short, and group 4 is in no range.
+const new_users: List<u32?> = [2, 3, 0, none, 9, 6, 7, none]
+const new_groups: List<u32?> = [4, 5, 6, 7, none, 1, 2, 3]
+
+pub type SmallId = u32 where it <= 7
+pub type Form = folder | plain | set_id | capable(root: SmallId?) | link | pipe
+
+pub table Place | path: Str {
+  top           | "."
+  usr           | "./usr"
+  bin           | "./usr/bin"
+}
+
+// A regular file with a `second_place` has a hard link there.
+pub data Node {
+  form: Form,
+  user: SmallId,
+  group: SmallId,
+  place: Place,
+  second_place: Place? = none,
+}
+
+fn Node.is_regular(self) -> Bool { @form is :plain | :set_id | :capable(_) }
+
+fn Node.mode(self) -> Int {
+  match @form {
+    :set_id => 0o6755
+    :link => 0o777
+    else => 0o755
+  }
+}
+
+pub data State { owner: Text, mode: Int, capability: List<u8> }
+
+fn Node.before(self) -> State {
+  capability = if @form is :capable(root) { capability_for(root) } else { [] }
+  State { owner: "{@user}:{@group}", mode: @mode(), capability }
+}
+
+fn Node.after(self) -> State {
+  (some(user), some(group)) = (new_users[@user], new_groups[@group]) else return @before()
+  var state = State { ..@before(), owner: "{user}:{group}" }
+  if @form is :capable(some(root)) { state.capability = capability_for(new_users[root] else root) }
+  state
+}
+
+// Each name in a tree, as the report spells it, with its file.
+pub type ModelTree { nodes: Map<Text, Node> }
+
+fn path_of(name: Str) -> Path { system.any_path("tree{name[1..]}") }
+
+fn create(path: Path, node: Node) {
+  match node.form {
+    :folder => io.make_folders(path)
+    :link => file_details.make_symlink("nowhere", path)
+    :pipe => file_details.make_pipe(path, 0o600)
+    :plain | :set_id | :capable(_) => io.save(path, "")
+  }
+
+  file_details.chown(path, node.user, node.group)
+  if node.form is not :link { file_details.chmod(path, node.mode()) }
+  if node.form is :capable(root) { set_capability(path, capability_for(root)) }
+}
+
+// Makes the folder "tree", with these files in it.
+pub fn ModelTree.create(files: [Node]) -> ModelTree {
+  var nodes = Map<Text, Node>()
+  for place in Place.all {
+    nodes[place.path] = Node { form: :folder, user: 0, group: 0, place }
+  }
+
+  for name, folder in nodes { create(path_of(name), folder) }
+
+  for number, node in files {
+    name = "{node.place.path}/{number}"
+    create(path_of(name), node)
+    nodes[name] = node
+    if node.is_regular() and node.second_place is some(place) {
+      second_name = "{place.path}/{number}-again"
+      file_details.make_hard_link(path_of(name), path_of(second_name))
+      nodes[second_name] = node
+    }
+  }
+
+  ModelTree { nodes }
+}
+
+fn state_of(name: Str, node: Node) -> State {
+  path = path_of(name)
+  capability = if node.is_regular() { capability_at(path) } else { [] }
+  State { owner: owner_at(path), mode: mode_at(path), capability }
+}
+
+// What has to hold at any moment: no file has a third owner, and one that doesn't map is untouched.
+pub fn ModelTree.expect_no_harm(self) {
+  for name, node in @nodes {
+    found = state_of(name, node)
+    expect [node.before().owner, node.after().owner].has(found.owner)
+    if node.before() == node.after() { expect (name, found) == (name, node.before()) }
+  }
+}
+
+pub fn ModelTree.expect_shifted(self) {
+  for name, node in @nodes { expect (name, state_of(name, node)) == (name, node.after()) }
+}
+
+fn ModelTree.unmappable_lines(self) -> List<Text> {
+  @nodes.entry_list().sorted_by(entry => entry.key[..]).filter_map(entry => {
+    Node { user, group, .. } = entry.value
+    match (new_users[user], new_groups[group]) {
+      (none, none) => "unmappable user {user} and group {group}: {entry.key}\n"
+      (none, _) => "unmappable user {user}: {entry.key}\n"
+      (_, none) => "unmappable group {group}: {entry.key}\n"
+      else => none
+    }
+  })
+}
+
+pub fn ModelTree.exit_code(self) -> Int {
+  if @unmappable_lines().is_empty() { 0 } else { 3 }
+}
+
+// The report of a finished shift in which every folder is a subtree.
+pub fn ModelTree.report(self) -> Text {
+  lines = @unmappable_lines()
+  folders = @nodes.count((_, node) => node.form is :folder)
+  "{lines.join("")}{@nodes.size} files, {lines.size} unmappable; {folders} subtrees, 0 failed\n"
+}
