@@ -1,20 +1,45 @@
 #!/usr/bin/env python3
 """Kills the built program again and again while it shifts a large tree, and checks every owner."""
+import errno
 import glob
 import os
 import signal
+import struct
 import subprocess
 import sys
 import time
 
-FOLDERS, FILES_PER_FOLDER, OFFSET = 200, 250, 1000
+FOLDERS, FILES_PER_FOLDER = 200, 250
+CAPABILITY = "security.capability"
 
-# The mappings overlap, so a second shift would show.
-COMMAND = [os.environ["PROGRAM"], "shift", "rootfs", "--from", "0:65536", "--to", f"{OFFSET}:65536",
+# Every new ID is an old one too, so a second shift would show. Two ranges of users trade places,
+# the groups all move up, and the tree's last user and last group don't map.
+COMMAND = [os.environ["PROGRAM"], "shift", "rootfs",
+           "--from", "0:100,100:149", "--to", "149:100,0:149",
+           "--from-groups", "0:199,200:65536", "--to-groups", "1000:199,1200:65536",
            "--workers", "4", "--subtree-size", str(FILES_PER_FOLDER)]
+NEW_USERS = dict(enumerate([*range(149, 249), *range(149)]))
+NEW_GROUPS = {group: group + 1000 for group in range(199)}
+
+
+def capability_for(root):
+    """Lets a program use raw sockets in the user namespace that has this root."""
+    return struct.pack("<6I", 0x03000001, 1 << 13, 0, 0, 0, root)
+
+
+def can_set_capabilities():
+    open("probe", "w").close()
+    try:
+        os.setxattr("probe", CAPABILITY, capability_for(1))
+    except OSError as error:
+        if error.errno not in (errno.EPERM, errno.ENOTSUP):
+            raise
+        return False
+    return True
 
 
 def make_tree():
+    has_capabilities = can_set_capabilities()
     for folder in range(FOLDERS):
         os.makedirs(f"rootfs/{folder}")
         for number in range(FILES_PER_FOLDER):
@@ -25,11 +50,29 @@ def make_tree():
                 os.close(os.open(path, os.O_CREAT))
                 os.chown(path, number, folder)
                 os.chmod(path, 0o6755 if number % 5 == 0 else 0o644)
+                if has_capabilities and number % 7 == 1:
+                    os.setxattr(path, CAPABILITY, capability_for(number))
 
 
-def owners_and_modes():
-    found = {path: os.lstat(path) for path in glob.glob("rootfs/**", recursive=True)}
-    return {path: (status.st_uid, status.st_gid, status.st_mode) for path, status in found.items()}
+def state_of(path):
+    status = os.lstat(path)
+    capability = os.getxattr(path, CAPABILITY) if CAPABILITY in os.listxattr(path) else None
+    return status.st_uid, status.st_gid, status.st_mode, capability
+
+
+def states():
+    return {path: state_of(path) for path in glob.glob("rootfs/**", recursive=True)}
+
+
+def unmappable_ids(user, group, *_):
+    return " and ".join([f"user {user}"] * (user not in NEW_USERS)
+                        + [f"group {group}"] * (group not in NEW_GROUPS))
+
+
+def shifted(user, group, mode, capability):
+    if unmappable_ids(user, group):
+        return user, group, mode, capability
+    return NEW_USERS[user], NEW_GROUPS[group], mode, capability and capability_for(NEW_USERS[user])
 
 
 def count_in_journal(prefix):
@@ -42,8 +85,8 @@ def kill_at(prefix, count, kill_signal):
     while run.poll() is None and count_in_journal(prefix) < count:
         time.sleep(0.001)
     run.send_signal(kill_signal)
-    assert run.wait() in (0, -kill_signal), run.returncode
-    return run.returncode != 0
+    assert run.wait() in (3, -kill_signal), run.returncode
+    return run.returncode != 3
 
 
 try:
@@ -55,8 +98,7 @@ except OSError as error:
         reason.write("only root can give files away")
     sys.exit(0)
 
-expected = {path: (user + OFFSET, group + OFFSET, mode)
-            for path, (user, group, mode) in owners_and_modes().items()}
+before = states()
 
 kills = kill_at("subtree", FOLDERS // 2, signal.SIGKILL)
 for done in range(1, FOLDERS, 10):
@@ -64,6 +106,8 @@ for done in range(1, FOLDERS, 10):
 assert kills >= 2, "the runs ended before they could be killed"
 
 last = subprocess.run(COMMAND, capture_output=True, text=True)
-summary = f"{len(expected):,} files, 0 unmappable; {FOLDERS + 1} subtrees, 0 failed\n"
-assert (last.returncode, last.stdout, last.stderr) == (0, summary, ""), last
-assert owners_and_modes() == expected
+lines = [f"unmappable {ids}: {path.replace('rootfs', '.')}\n"
+         for path, state in sorted(before.items()) if (ids := unmappable_ids(*state))]
+summary = f"{len(before):,} files, {len(lines)} unmappable; {FOLDERS + 1} subtrees, 0 failed\n"
+assert (last.returncode, last.stdout, last.stderr) == (3, "".join(lines) + summary, ""), last
+assert states() == {path: shifted(*state) for path, state in before.items()}
