@@ -1,7 +1,8 @@
 import clock { FakeRandom }
 import system { FakeDisk }
 import unix { FakeProcess }
-import ./helpers { shift_between }
+import ./helpers { shift_between, translation }
+import ./mapping { Mapping, Range, Translation }
 
 with Fs, Disk, FileInfo, FileControl = FakeDisk.new(),
   Process = FakeProcess.new(),
@@ -79,8 +80,51 @@ test "a journal that another user can write is refused" {
   if each(true, false) {
     file_details.chown("journal", 1000, none)
   } else {
-    file_details.chmod("journal", 0o770)
+    file_details.chmod("journal", each(0o770, 0o707))
   }
 
   expect Journal.open_or_create("journal") fails e and "{e}".contains("another user can write")
+  expect Journal.open_to_read("journal") fails e and "{e}".contains("another user can write")
+}
+
+test "a damaged subtree isn't taken for an empty one" {
+  fill_journal()
+  io.save("journal/subtree-1", each("", "junk"))
+  expect Journal.open_to_read("journal").read_subtree(1) fails e and "{e}".contains("is damaged")
+}
+
+test "the journal lasts, even if the run that made its folder was killed before syncing it" {
+  file_details.make_folder("journal", 0o700, durable: false)
+  fill_journal()
+  _ = finish_only(Journal.open_or_create("journal"), 1)
+  Disk.restart(each(0..6))
+
+  journal = Journal.open_to_read("journal")
+  expect journal.read_plan() == plan_of(2) and journal.unfinished(2) == [0]
+}
+
+// A command line can't give a mapping that has no ranges.
+type Ranges = List<Range> where not it.is_empty()
+
+test "workers read the very plan and subtree that were saved" (
+  tree: TreeId,
+  old_ranges: Ranges,
+  new_range: Range,
+  drawn: Subtree,
+) {
+  // The system only reports a time whose nanoseconds are part of a second.
+  records = drawn.records.filter(
+    record => 0 <= (record.privileges?.modified.subsecond_nanos else 0) < 1_000_000_000
+  )
+  subtree = Subtree { ..drawn, records }
+
+  users = Translation.between(Mapping { ranges: old_ranges }, Mapping { ranges: [new_range] })
+    else panic("one range overlaps no other")
+  groups = translation("0:9,20:9", "50:9,5:9")
+  plan = Plan { tree, shift: Shift { users, groups }, subtree_count: 1 }
+
+  journal = Journal.open_or_create("journal")
+  _ = journal.save_survey(add => add(subtree))
+  journal.save_plan(plan)
+  expect journal.read_plan() == plan and journal.read_subtree(0) == subtree
 }
