@@ -73,6 +73,11 @@ test "each failure has its own worker's errors, and only failures run again" {
   expect Exec.calls.map(words => copy words[4]) == ["0", "1", "2", "0", "2"]
 }
 
+test "failures are in the order of their subtrees, whichever ended first" {
+  failures = run_scripts([taking(3s, code: 1), taking(1s, code: 1), taking(2s, code: 1)], 3)
+  expect failures.map(failure => failure.number) == [0, 1, 2]
+}
+
 test "a worker that can't start is a failure" {
   [failure] = run_scripts([Script { runnable: false }, Script {}], 1) else panic("expected one")
   expect failure.cause == :worker(:not_runnable) and not is_done(0) and is_done(1)

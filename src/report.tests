@@ -57,3 +57,10 @@ test "a file's name can't forge a line, and isn't cut short" {
   expect shown_path(system.decode_file_name([0xff])) == `./\x{ff}`
   expect shown_path("x".repeat(5000)).size == 5002
 }
+
+test "a worker's errors can't control the terminal" {
+  var report = Report.new(shift_between("0:10", "100:10"))
+  report.add_subtree(subtree_of("", []))
+  failure = Failure { number: 0, cause: :worker(:exited(1)), error_output: ['a', 0x1b, 0xff] }
+  expect report.text([failure]).lines()[1] == `    a\x1b\x{ff}`
+}

@@ -44,6 +44,27 @@ test "a folder that can't be read fails the survey" {
   expect subtrees(1) fails io.Error { reason: :denied, .. }
 }
 
+test "a link that turns into a program during the survey fails it" {
+  add_files(["a/file"])
+  file_details.make_symlink("a", "tree/link")
+
+  // By the time that the first subtree is cut off, the top folder has been listed.
+  expect split(io.Folder.open_to_read("tree"), 1, _ => {
+    io.remove("tree/link")
+    io.save("tree/link", "")
+  }) fails io.Error { reason: :changed, .. }
+}
+
+// The walk closes the upper folders of a deep tree, and has to find them again by name.
+test "a folder that's moved away during the survey fails it" {
+  add_files(["{"a/".repeat(100)}file", "a/a/later"])
+  var has_moved = false
+  expect split(io.Folder.open_to_read("tree"), 1, _ => {
+    if not has_moved { io.rename("tree/a", "elsewhere") }
+    has_moved = true
+  }) fails io.Error { reason: :changed, .. }
+}
+
 type Name = a | b | c
 
 test "every name is in exactly one subtree" (folders: List<List<Name>>, size: u8) {

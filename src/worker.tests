@@ -117,6 +117,12 @@ test "a file that was added or removed since the survey is a problem" {
   expect owner_at("tree/etc/moved") == "3:3"
 }
 
+test "a folder that can't be searched for added files is a problem" {
+  subtree = surveyed(() => {})
+  Fs.list.answer_next(:failed(:denied))
+  expect work(subtree) == [Problem { path: "", reason: :failed(:denied) }]
+}
+
 test "an unmappable file that has changed since the survey is a problem too" {
   subtree = surveyed(() => add_file("tree/stray", 100, 1))
   match each(Change.all) {
@@ -161,6 +167,25 @@ test "set-ID bits are kept, even if a worker was stopped before it put them back
 
   expect work(subtree) == []
   expect mode_at("tree/note") == 0o6755 and mode_at("tree/etc") == 0o2775
+}
+
+test "either set-ID bit is kept by itself, on a program or a pipe" {
+  mode = each(0o4755, 0o2755)
+  subtree = surveyed(() => {
+    file_details.make_pipe("tree/pipe", 0o600)
+    file_details.chmod("tree/pipe", mode)
+    file_details.chmod("tree/note", mode)
+  })
+
+  expect work(subtree) == []
+  expect mode_at("tree/note") == mode and mode_at("tree/pipe") == mode
+}
+
+test "a set-group-ID folder is shifted even if a file has been added to it" {
+  subtree = surveyed(() => file_details.chmod("tree/etc", 0o2775))
+  add_file("tree/etc/new", 1, 1)
+  expect work(subtree) == [Problem { path: "etc/new", reason: :added }]
+  expect owner_at("tree/etc") == "10:10" and owner_at("tree/etc/new") == "1:1"
 }
 
 test "a set-ID program that has changed since the survey isn't given its bits again" {
