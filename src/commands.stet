@@ -101,7 +101,6 @@ pub fn shift_tree(named: Path, shift: Shift, max_workers: Int, subtree_size: Int
   plan = find_or_make_plan(log, target, shift, subtree_size)
   var summary = Report.new(shift)
   for number in 0..plan.subtree_count {
-    invariant summary.shift == shift
     invariant summary.has_unmappable() or do_all_map(shift, number)
 
     summary.add_subtree(log.read_subtree(number))

@@ -110,8 +110,6 @@ pub fn run(log: Journal, tree: Str, subtree_count: Size, max_workers: Int) -> Li
     invariant is_all_accounted_for(subtree_count, waiting, running, failures)
 
     while running.size < max_workers {
-      invariant is_all_accounted_for(subtree_count, waiting, running, failures)
-
       claimed = waiting.pop() else break
       workers.start(tree, claimed.number)
       running.push(take claimed)

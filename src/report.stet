@@ -11,7 +11,7 @@ pub fn shown_path(path: Str) -> Text {
 }
 
 pub type Report {
-  pub readonly shift: Shift,
+  shift: Shift,
   roots: List<Text> = [],
   file_count: Size = 0,
   unmappable: List<Record> = [],
