@@ -37,7 +37,7 @@ chown -hR 100000:100005 rootfs outside
 chown 7:100000 rootfs/home/stray
 chmod 1777 rootfs/tmp
 chmod 2775 rootfs/home
-chmod 6755 rootfs/bin/su
+chmod 6755 rootfs/bin/su rootfs/dev/pipe  # Linux drops a pipe's bits too, unlike the fake disk.
 has_capabilities=false
 if setcap cap_net_raw=ep rootfs/bin/ping && setcap -n 100000 cap_net_raw=ep rootfs/bin/arping; then
   has_capabilities=true
