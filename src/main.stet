@@ -108,6 +108,7 @@ fn main() -> u8 {
   }
 
   claim if perform failed _ { result == 2 }
+  claim cli.read<Action> failed _ or perform called
 
   action = cli.read<Action>("idshift") catch e { return cli.report(e) }
   outcome = perform(action) catch e {
