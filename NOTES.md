@@ -6,6 +6,7 @@
 - **What if the matching range is shorter, or missing?** Read alone, "an ID maps when it falls in exactly one range of the old mapping" would move such an ID to a number outside the new mapping, which may be someone else's. Here it "has no place in the new mapping", so it's kept and reported.
 - **What if only one of a file's user and group maps?** Here the file keeps both, and the report says which one has no place. Shifting the other would leave the file half in each mapping.
 - **Should the IDs in access control lists be shifted too?** SPEC.md speaks only of a file's owner and group, so those lists are left as they are.
+- **How should an operator accept a change that was made during an unfinished shift?** Here there's no way but to undo it. A subtree with a removed or replaced file, even an unmappable one, fails on every run, though the rest of its files are shifted.
 
 ## Rules that must always hold
 
@@ -26,7 +27,7 @@
 - Set-user-ID and set-group-ID bits and file capabilities are put back after the change of owner. A capability that's tied to a user namespace has that namespace's root ID shifted, if it maps.
 - A folder becomes a subtree if it holds at least `--subtree-size` names, counting itself but not the subtrees below it. The top folder's subtree has the rest. A resumed run keeps the first run's subtrees.
 - If any part of the tree can't be read during the survey, the run stops and no owner has changed.
-- If a file of an unfinished subtree was added, removed, replaced or given to someone else since the survey, its worker leaves it alone, names it, shifts the rest and fails. So does one that finds a set-ID or capable program rewritten. Changes in a finished subtree aren't noticed.
+- If a file of an unfinished subtree was added, removed, replaced or given to someone else since the survey, its worker leaves it alone, names it, shifts the rest and fails. That goes for an unmappable file too, and for a set-ID or capable program that was rewritten. Changes in a finished subtree aren't noticed.
 - A tree is refused if something is mounted inside it, if it's `/`, or if its name is a symbolic link. A link earlier in its path is followed, unless that link is somewhere inside the folder that holds the tree.
 - A journal is refused if it's for other mappings or for an earlier tree at the same path, if another user can write to it, or if it's a symbolic link. A copy of a tree counts as another tree.
 - A second run on the same tree is refused while the first is going.
