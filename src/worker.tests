@@ -199,6 +199,25 @@ test "a set-ID program that has changed since the survey isn't given its bits ag
   expect mode_at("tree/note") == mode
 }
 
+// Writes over a file in place and puts its time back, as `cp -p` does where all files have one
+// time.
+fn rewrite(path: Path, contents: [u8]) {
+  file = io.open_to_write(path)
+  modified = file_details.metadata_of(file).modified
+  file.resize(0)
+  file.add(contents)
+  file_details.set_metadata(file, modified: modified)
+}
+
+test "a rewritten program isn't given the old one's bits, even if it has the old one's time" {
+  subtree = surveyed(() => file_details.chmod("tree/note", 0o4755))
+  file_details.chmod("tree/note", 0o755)
+  rewrite("tree/note", "exec sh\n")
+
+  expect work(subtree) == [Problem { path: "note", reason: :changed }]
+  expect mode_at("tree/note") == 0o755
+}
+
 // The fake disk can't store a capability, so its answers are scripted.
 test "a capability is put back, and the root of its namespace is shifted if that maps" {
   cases: List<(u32?, u32?)> = [(none, none), (5, 15), (500, 500)]
