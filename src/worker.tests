@@ -1,7 +1,7 @@
 import exec { FakeExec, FakeStreams, Script, Scripts }
 import net
 import system { FakeDisk }
-import ./capabilities { capability_for }
+import ./capabilities { WithCapabilities, capability_at, capability_for, set_capability }
 import ./helpers { mode_at, owner_at, shift_between, translation }
 
 with Fs, Disk, FileInfo, FileControl = FakeDisk.new(),
@@ -216,6 +216,42 @@ test "a rewritten program isn't given the old one's bits, even if it has the old
 
   expect work(subtree) == [Problem { path: "note", reason: :changed }]
   expect mode_at("tree/note") == 0o755
+}
+
+type Privilege = set_user | set_group | capability
+
+fn grant(path: Path, privilege: Privilege) {
+  match privilege {
+    :set_user => file_details.chmod(path, 0o4755)
+    :set_group => file_details.chmod(path, 0o2755)
+    :capability => set_capability(path, capability_for(none))
+  }
+}
+
+fn is_privileged(path: Path) -> Bool { mode_at(path) != 0o755 or capability_at(path) != [] }
+
+test "privileges go back to the contents that had them, and to no others" (
+  contents: List<u8>,
+  other: List<u8>,
+  privilege: Privilege,
+) {
+  with FileInfo = WithCapabilities {}, FileControl = WithCapabilities {} {
+    subtree = surveyed(() => {
+      rewrite("tree/note", contents)
+      file_details.chmod("tree/note", 0o755)
+      grant("tree/note", privilege)
+    })
+
+    // A worker may have been stopped just after the change of owner. Either drops the privileges.
+    id = each(3, 13)
+    file_details.set_metadata(io.open_to_write("tree/note"), mode: 0o755, user: id, group: id)
+    later = [contents, other, contents.reversed(), contents + other][each(0..4)]
+    rewrite("tree/note", later)
+
+    is_same = later == contents
+    expect work(subtree) == if is_same { [] } else { [Problem { path: "note", reason: :changed }] }
+    expect is_privileged("tree/note") == is_same
+  }
 }
 
 // The fake disk can't store a capability, so its answers are scripted.
