@@ -2,6 +2,7 @@
 // capabilities, without which programs such as su and ping don't work. So the survey records them,
 // and the worker puts them back.
 import io
+import sha256 { Sha256 }
 import system
 import unix
 import ./mapping { Id, Translation }
@@ -13,11 +14,27 @@ const capability_attribute = "security.capability"
 const namespaced_capability_size = 24
 const root_id_offset = 20
 
+// Anything larger is taken for data, such as a disk image, which could take hours to read.
+const max_program_bytes = 1 << 30
+
 type Mode = Int where 0 <= it <= 0o7777
+type Digest = [u8; 32]
 
-pub data Privileges { mode: Mode, capability: List<u8>?, modified: system.FileTime }
+pub data Privileges {
+  mode: Mode,
+  capability: List<u8>?,
+  modified: system.FileTime,
+  digest: Digest? = none,  // of a program's contents, since its owner can set its time
+}
 
-pub fn read_capability(file: io.File) -> List<u8>? {
+fn digest_of(file: io.File) -> Digest? {
+  if file.size() > max_program_bytes { return none }
+  var hash = Sha256.new()
+  file.read_with(chunk => hash.add(chunk))
+  hash.digest()
+}
+
+fn read_capability(file: io.File) -> List<u8>? {
   match FileInfo.get_attribute(file.handle, capability_attribute) {
     :ok(capability) => copy capability
     :failed(:missing | :unsupported) => none
@@ -26,16 +43,28 @@ pub fn read_capability(file: io.File) -> List<u8>? {
 }
 
 // Returns none if the file has nothing to lose.
-pub fn Privileges.of_file(metadata: unix.Metadata, take capability: List<u8>?) -> Privileges? {
+pub fn Privileges.of_file(
+  metadata: unix.Metadata,
+  take capability: List<u8>? = none,
+) -> Privileges? {
   if metadata.kind is :folder { return none }  // A folder keeps its bits.
   if (metadata.mode & set_id_bits) == 0 and capability is none { return none }
   mode = Mode.of(metadata.mode) else panic("the system reports a valid mode")
   Privileges { mode, capability, modified: metadata.modified }
 }
 
+pub fn Privileges.of_regular_file(file: io.File, metadata: unix.Metadata) -> Privileges? {
+  found = try Privileges.of_file(metadata, read_capability(file))
+  Privileges { ..found, digest: digest_of(file) }
+}
+
 // A program that has been rewritten or opened up since the survey mustn't inherit its privileges.
 pub fn Privileges.still_suit(self, found: unix.Metadata) -> Bool {
   found.modified == @modified and (found.mode | set_id_bits) == (@mode | set_id_bits)
+}
+
+pub fn Privileges.suit_contents_of(self, file: io.File) -> Bool {
+  @digest is none or @digest == digest_of(file)
 }
 
 // Whether `written` grants just what `saved` did, to the same root under its new ID if it has one.

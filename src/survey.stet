@@ -9,7 +9,7 @@ import io
 import system
 import unix
 import ./mapping { Id, Owner }
-import ./privileges { Privileges, read_capability }
+import ./privileges { Privileges }
 
 pub type Kind = regular | folder | other
 
@@ -33,13 +33,13 @@ pub table kind_of(kind: system.FileKind) -> Kind {
   else    => :other
 }
 
-fn record_of(path: Str, metadata: unix.Metadata, take capability: List<u8>? = none) -> Record {
+fn record_of(path: Str, metadata: unix.Metadata) -> Record {
   Record {
     path,
     kind: kind_of(metadata.kind),
     inode: metadata.inode,
     owner: owner_of(metadata),
-    privileges: Privileges.of_file(metadata, capability),
+    privileges: Privileges.of_file(metadata),
   }
 }
 
@@ -47,7 +47,9 @@ fn examine(entry: file_trees.WalkEntry, kind: system.FileKind) -> Record {
   path = system.decode_file_name(entry.relative_path)
   if kind is :file {
     file = file_trees.open_entry(entry) else fail file_trees.error_at(entry, :missing)
-    return record_of(path, file_details.metadata_of(file), read_capability(file))
+    metadata = file_details.metadata_of(file)
+    privileges = Privileges.of_regular_file(file, metadata)
+    return Record { ..record_of(path, metadata), privileges }
   }
 
   metadata = file_trees.metadata_of(entry) else fail file_trees.error_at(entry, :missing)

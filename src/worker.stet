@@ -74,6 +74,7 @@ fn set_owner(tree: io.Folder, record: Record, owner: Owner, users: Translation) 
     // One handle for the check and the change, so that the file can't be swapped between them.
     file = tree.open(record.path)
     if not is_as_surveyed(file_details.metadata_of(file), record, owner) { fail Reason.changed }
+    if not (record.privileges?.suit_contents_of(file) else true) { fail Reason.changed }
     file_details.set_metadata(file, mode: mode, user: owner.user, group: owner.group)
     if record.privileges is some(saved) { saved.restore_capability(file, users) }
   } else {

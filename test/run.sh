@@ -23,6 +23,8 @@ expect_exit() {
 mkdir -p rootfs/bin rootfs/dev rootfs/tmp rootfs/home
 touch outside rootfs/bin/su rootfs/bin/ping rootfs/bin/arping rootfs/tmp/scratch rootfs/home/stray
 touch "rootfs/home/$(printf 'two\nlines')" "rootfs/home/$(printf 'not\377utf8')"
+cp /bin/true rootfs/bin/su
+truncate -s 1T rootfs/home/image  # It's set-ID too, but is too large to read as a program.
 ln rootfs/bin/su rootfs/tmp/su
 ln -s "$PWD/outside" rootfs/home/link
 ln -s nowhere rootfs/tmp/dangling
@@ -36,7 +38,7 @@ long=$(printf '%0250d' 0)
 chown -hR 100000:100005 rootfs outside
 chown 7:100000 rootfs/home/stray
 chmod 1777 rootfs/tmp
-chmod 2775 rootfs/home
+chmod 2775 rootfs/home rootfs/home/image
 chmod 6755 rootfs/bin/su rootfs/dev/pipe  # Linux drops a pipe's bits too, unlike the fake disk.
 has_capabilities=false
 if setcap cap_net_raw=ep rootfs/bin/ping && setcap -n 100000 cap_net_raw=ep rootfs/bin/arping; then
