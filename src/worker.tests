@@ -274,3 +274,12 @@ test "a capability that can't be put back is a problem" {
   FileControl.set_attribute.answer_next(:failed(:denied))
   expect work(subtree) == [Problem { path: "etc/hosts", reason: :failed(:denied) }]
 }
+
+test "privileges that were given since the survey aren't silently taken away" {
+  with FileInfo = WithCapabilities {}, FileControl = WithCapabilities {} {
+    subtree = surveyed(() => file_details.chmod("tree/note", 0o755))
+    grant("tree/note", each(Privilege.all))
+    expect work(subtree) == [Problem { path: "note", reason: :changed }]
+    expect is_privileged("tree/note")
+  }
+}
