@@ -3,6 +3,7 @@ import net
 import system { FakeDisk }
 import ./capabilities { WithCapabilities, capability_at, capability_for, set_capability }
 import ./helpers { mode_at, owner_at, shift_between, translation }
+import ./model { SmallId }
 
 with Fs, Disk, FileInfo, FileControl = FakeDisk.new(),
   Exec, Scripts = FakeExec.new(),
@@ -281,5 +282,47 @@ test "privileges that were given since the survey aren't silently taken away" {
     grant("tree/note", each(Privilege.all))
     expect work(subtree) == [Problem { path: "note", reason: :changed }]
     expect is_privileged("tree/note")
+  }
+}
+
+type SetIdBits = Int where 0 <= it <= 3
+type Capability = absent | anywhere | in_namespace(root: SmallId) | other_rights
+
+data Grant { bits: SetIdBits, capability: Capability }
+
+fn Grant.mode(self) -> Int { 0o755 + @bits * 0o2000 }
+
+fn Grant.bytes(self) -> List<u8> {
+  match @capability {
+    :absent => []
+    :anywhere => capability_for(none)
+    :in_namespace(root) => capability_for(root)
+    :other_rights => capability_for(none).replace([32], [128])
+  }
+}
+
+fn Grant.apply_to(self, path: Path) {
+  file_details.chmod(path, @mode())
+  set_capability(path, @bytes())
+}
+
+test "a file that has any privilege that the survey didn't see is left alone" (
+  at_survey: Grant,
+  later: Grant,
+) {
+  with FileInfo = WithCapabilities {}, FileControl = WithCapabilities {} {
+    subtree = surveyed(() => at_survey.apply_to("tree/note"))
+    later.apply_to("tree/note")
+
+    has_new_bits = (later.bits & ~at_survey.bits) != 0
+    has_new_capability = later.capability != :absent and later.capability != at_survey.capability
+    if has_new_bits or has_new_capability {
+      expect work(subtree) == [Problem { path: "note", reason: :changed }]
+      expect (mode_at("tree/note"), capability_at("tree/note")) == (later.mode(), later.bytes())
+    } else {
+      // A stopped worker can leave a file with fewer.
+      expect work(subtree) == [] and work(subtree) == []
+      expect mode_at("tree/note") == at_survey.mode()
+    }
   }
 }
