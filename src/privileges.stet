@@ -13,6 +13,8 @@ const capability_attribute = "security.capability"
 // A capability that's only for one user namespace ends with the ID of that namespace's root.
 const namespaced_capability_size = 24
 const root_id_offset = 20
+const revision_offset = 3
+const plain_revision = 2
 
 // Anything larger is taken for data, such as a disk image, which could take hours to read.
 const max_program_bytes = 1 << 30
@@ -58,15 +60,6 @@ pub fn Privileges.of_regular_file(file: io.File, metadata: unix.Metadata) -> Pri
   Privileges { ..found, digest: digest_of(file) }
 }
 
-// A program that has been rewritten or opened up since the survey mustn't inherit its privileges.
-pub fn Privileges.still_suit(self, found: unix.Metadata) -> Bool {
-  found.modified == @modified and (found.mode | set_id_bits) == (@mode | set_id_bits)
-}
-
-pub fn Privileges.suit_contents_of(self, file: io.File) -> Bool {
-  @digest is none or @digest == digest_of(file)
-}
-
 // Whether `written` grants just what `saved` did, to the same root under its new ID if it has one.
 pub spec fn is_shifted_capability(written: [u8], saved: [u8], users: Translation) -> Bool {
   if saved.size == 24
@@ -84,6 +77,32 @@ fn with_shifted_root(capability: [u8], users: Translation) -> List<u8>? {
   if capability.size != namespaced_capability_size { return none }
   root = try users.new_id(try Id.of(try capability.le32(root_id_offset)))
   concat([capability[..root_id_offset], u32(root).le_bytes()])
+}
+
+// The system reports a capability for the namespace whose root is 0 as one that works anywhere.
+fn as_reported(capability: [u8]) -> List<u8> {
+  if capability.le32(root_id_offset) != 0 { return copy capability }
+  var reported = copy capability[..root_id_offset]
+  reported[revision_offset] = plain_revision
+  reported
+}
+
+// A stopped worker can leave a file with fewer privileges than the survey saw, but never with
+// others, which a shift would take away. Nor may a program that has been rewritten or opened up
+// inherit the old one's.
+pub fn is_metadata_as_surveyed(found: unix.Metadata, surveyed: Privileges?) -> Bool {
+  saved = surveyed else return Privileges.of_file(found) is none
+  found.modified == saved.modified and (found.mode | (saved.mode & set_id_bits)) == saved.mode
+}
+
+// The rest of that check, which needs the open file.
+pub fn is_program_as_surveyed(file: io.File, surveyed: Privileges?, users: Translation) -> Bool {
+  if surveyed?.digest is some(digest) and digest_of(file) != digest { return false }
+
+  found = read_capability(file) else return true
+  saved = surveyed?.capability else return false
+  restored = with_shifted_root(saved, users) else copy saved
+  found == saved or found == restored or found == as_reported(restored)
 }
 
 pub fn Privileges.restore_capability(self, file: io.File, users: Translation) {

@@ -34,7 +34,7 @@ fn is_as_surveyed(found: unix.Metadata, record: Record, new_owner: Owner) -> Boo
     and survey.kind_of(found.kind) == record.kind
     and (found.user == record.owner.user or found.user == new_owner.user)
     and (found.group == record.owner.group or found.group == new_owner.group)
-    and (record.privileges?.still_suit(found) else true)
+    and privileges.is_metadata_as_surveyed(found, record.privileges)
 }
 
 fn check_as_surveyed(tree: io.Folder, record: Record, new_owner: Owner) {
@@ -74,7 +74,7 @@ fn set_owner(tree: io.Folder, record: Record, owner: Owner, users: Translation) 
     // One handle for the check and the change, so that the file can't be swapped between them.
     file = tree.open(record.path)
     if not is_as_surveyed(file_details.metadata_of(file), record, owner) { fail Reason.changed }
-    if not (record.privileges?.suit_contents_of(file) else true) { fail Reason.changed }
+    if not privileges.is_program_as_surveyed(file, record.privileges, users) { fail Reason.changed }
     file_details.set_metadata(file, mode: mode, user: owner.user, group: owner.group)
     if record.privileges is some(saved) { saved.restore_capability(file, users) }
   } else {

@@ -62,5 +62,17 @@ for tree in rootfs "$PWD/rootfs/"; do
   fi
 done
 
+# A capability whose root is shifted to 0 reads back in another form, which the worker meets under
+# the program's second name.
+if $has_capabilities; then
+  mkdir to_host
+  touch to_host/ping
+  ln to_host/ping to_host/ping6
+  chown -R 100000:100000 to_host
+  setcap -n 100000 cap_net_raw=ep to_host/ping
+  expect_exit 0 "$PROGRAM" shift to_host --from 100000:65536 --to 0:65536
+  expect_equal "$(getcap -n to_host/ping)" "to_host/ping cap_net_raw=ep"
+fi
+
 expect_exit 0 "$PROGRAM" --help
 expect_exit 2 "$PROGRAM" shift rootfs --from 101000:65536 --to 0:65536
