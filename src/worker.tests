@@ -2,6 +2,7 @@ import exec { FakeExec, FakeStreams, Script, Scripts }
 import net
 import system { FakeDisk }
 import ./capabilities { WithCapabilities, capability_at, capability_for, set_capability }
+import ./creation_times { WithCreationTimes }
 import ./helpers { mode_at, owner_at, shift_between, translation }
 import ./model { SmallId }
 
@@ -324,5 +325,15 @@ test "a file that has any privilege that the survey didn't see is left alone" (
       expect work(subtree) == [] and work(subtree) == []
       expect mode_at("tree/note") == at_survey.mode()
     }
+  }
+}
+
+// Like ext4, the fake disk gives a removed file's inode number to the next new one.
+test "a new file isn't taken for a shifted one because it has that one's inode number" {
+  with FileInfo = WithCreationTimes {} {
+    subtree = surveyed(() => {})
+    io.remove("tree/note")
+    add_file("tree/note", 13, 13)
+    expect work(subtree) == [Problem { path: "note", reason: :changed }]
   }
 }
