@@ -337,3 +337,56 @@ test "a new file isn't taken for a shifted one because it has that one's inode n
     expect work(subtree) == [Problem { path: "note", reason: :changed }]
   }
 }
+
+type Form = file | folder | link
+
+fn make_item(form: Form) -> unix.Metadata {
+  match form {
+    :file => io.save("tree/item", "")
+    :folder => io.make_folders("tree/item")
+    :link => file_details.make_symlink("note", "tree/item")
+  }
+
+  file_details.metadata("tree/item", follow: false) else panic("it's there")
+}
+
+// An overlay copies a file up as its owner changes. The copy has the same inode number and
+// modification time, but was created later.
+type History = written | replaced | copied_up
+
+test "of two files with one inode number, just the surveyed one is shifted" (
+  form: Form,
+  history: History,
+  is_shifted: Bool,
+  is_mappable: Bool,
+) {
+  if form is :link and history is :written { return }  // A link can't be.
+
+  with FileInfo = WithCreationTimes {} {
+    (old_id, new_id) = if is_mappable { (5, 15) } else { (500, 500) }
+    io.make_folders("tree")
+    first = make_item(form)
+    subtree = surveyed(() => file_details.chown("tree/item", old_id, old_id))
+    if history is not :written {
+      io.remove("tree/item")
+      expect make_item(form).inode == first.inode
+    }
+
+    id = if is_shifted { new_id } else { old_id }
+    modified = if history is :copied_up {
+      first.modified
+    } else {
+      system.FileTime.of(Clock.now() + 1h)
+    }
+
+    tree = io.Folder.open_to_edit("tree")
+    file_details.set_metadata(tree, "item", modified: modified, user: id, group: id)
+
+    if history is :replaced {
+      expect work(subtree) == [Problem { path: "item", reason: :changed }]
+      expect owner_at("tree/item") == "{id}:{id}"
+    } else {
+      expect work(subtree) == [] and owner_at("tree/item") == "{new_id}:{new_id}"
+    }
+  }
+}
