@@ -28,7 +28,8 @@
 - A folder becomes a subtree if it holds at least `--subtree-size` names, counting itself but not the subtrees below it. The top folder's subtree has the rest. A resumed run keeps the first run's subtrees.
 - If any part of the tree can't be read during the survey, the run stops and no owner has changed.
 - If a file of an unfinished subtree was added, removed, replaced, given to someone else or given a set-ID bit or a capability since the survey, its worker leaves it alone, names it, shifts the rest and fails. That goes for an unmappable file too, and for a set-ID or capable program that was rewritten. Changes in a finished subtree aren't noticed.
-- To notice such a rewrite, the survey and the worker each read every set-ID or capable file of up to 1 GiB. A larger one is judged by its modification time alone.
+- A replacement can be given the removed file's inode number. It's still noticed if it has another modification time, unless it's a pipe, a device or a socket, or the file system keeps no creation times.
+- To notice a rewrite, the survey and the worker each read every set-ID or capable file of up to 1 GiB. A larger one is judged by its modification time alone.
 - A tree is refused if something is mounted inside it, if it's `/`, or if its name is a symbolic link. A link earlier in its path is followed, unless that link is somewhere inside the folder that holds the tree.
 - A journal is refused if it's for other mappings or for an earlier tree at the same path, if another user can write to it, or if it's a symbolic link. A copy of a tree counts as another tree.
 - A second run on the same tree is refused while the first is going.

@@ -106,17 +106,22 @@ test "the journal lasts, even if the run that made its folder was killed before 
 // A command line can't give a mapping that has no ranges.
 type Ranges = List<Range> where not it.is_empty()
 
+// The system only reports a time whose nanoseconds are part of a second.
+fn make_valid(edit time: system.FileTime) {
+  time.subsecond_nanos = time.subsecond_nanos.floor_mod(1_000_000_000)
+}
+
 test "workers read the very plan and subtree that were saved" (
   tree: TreeId,
   old_ranges: Ranges,
   new_range: Range,
   drawn: Subtree,
 ) {
-  // The system only reports a time whose nanoseconds are part of a second.
-  records = drawn.records.filter(
-    record => 0 <= (record.privileges?.modified.subsecond_nanos else 0) < 1_000_000_000
-  )
-  subtree = Subtree { ..drawn, records }
+  var subtree = copy drawn
+  for edit record in subtree.records {
+    if edit record.privileges is some(privileges) { make_valid(edit privileges.modified) }
+    if edit record.times is some(times) { make_valid(edit times.modified) }
+  }
 
   users = Translation.between(Mapping { ranges: old_ranges }, Mapping { ranges: [new_range] })
     else panic("one range overlaps no other")

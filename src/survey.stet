@@ -13,8 +13,19 @@ import ./privileges { Privileges }
 
 pub type Kind = regular | folder | other
 
+// Tells a file from a later one that's given its inode number. Only a regular file or a folder has
+// `created`, and only on a file system that keeps it.
+pub data Times { modified: system.FileTime, created: Int? }
+
 // One name in the tree. `path` is relative to the tree's top, whose own path is empty.
-pub data Record { path: Text, kind: Kind, inode: Int, owner: Owner, privileges: Privileges? }
+pub data Record {
+  path: Text,
+  kind: Kind,
+  inode: Int,
+  owner: Owner,
+  privileges: Privileges?,
+  times: Times? = none,
+}
 
 // The folder at `root` and all that's below it, apart from the subtrees whose roots are `nested`.
 pub data Subtree { root: Text, records: List<Record>, nested: List<Text> }
@@ -33,6 +44,14 @@ pub table kind_of(kind: system.FileKind) -> Kind {
   else    => :other
 }
 
+pub fn creation_time(handle: system.OpenFile) -> Int? {
+  match FileInfo.id_of(handle) {
+    :ok(identity) => identity.created
+    :unsupported => none
+    :failed(cause) => fail cause
+  }
+}
+
 fn record_of(path: Str, metadata: unix.Metadata) -> Record {
   Record {
     path,
@@ -45,16 +64,24 @@ fn record_of(path: Str, metadata: unix.Metadata) -> Record {
 
 fn examine(entry: file_trees.WalkEntry, kind: system.FileKind) -> Record {
   path = system.decode_file_name(entry.relative_path)
-  if kind is :file {
-    file = file_trees.open_entry(entry) else fail file_trees.error_at(entry, :missing)
-    metadata = file_details.metadata_of(file)
-    privileges = Privileges.of_regular_file(file, metadata)
-    return Record { ..record_of(path, metadata), privileges }
+  if kind is not :file | :folder {
+    metadata = file_trees.metadata_of(entry) else fail file_trees.error_at(entry, :missing)
+    if metadata.kind != kind { fail file_trees.error_at(entry, :changed) }
+    return Record {
+      ..record_of(path, metadata),
+      times: Times { modified: metadata.modified, created: none },
+    }
   }
 
-  metadata = file_trees.metadata_of(entry) else fail file_trees.error_at(entry, :missing)
+  file = file_trees.open_entry(entry) else fail file_trees.error_at(entry, :missing)
+  metadata = file_details.metadata_of(file)
   if metadata.kind != kind { fail file_trees.error_at(entry, :changed) }
-  record_of(path, metadata)
+  created = creation_time(file.handle) catch cause { fail file.error(cause) }
+  Record {
+    ..record_of(path, metadata),
+    privileges: if kind is :file { Privileges.of_regular_file(file, metadata) } else { none },
+    times: Times { modified: metadata.modified, created },
+  }
 }
 
 // Collects the records of a depth-first walk, in which all that's below a folder comes right after

@@ -5,6 +5,7 @@ import io
 import system
 import unix
 import ./journal { TreeId }
+import ./survey
 
 // `path` is absolute and has no links in it, so every way to name a tree finds the same journal.
 pub type Tree { pub readonly path: Text, pub readonly folder: io.Folder }
@@ -25,12 +26,7 @@ pub fn Tree.open(named: Path) -> Tree {
 pub fn Tree.journal_path(self) -> Path { system.any_path("{@path}.idshift") }
 
 pub fn Tree.id(self) -> TreeId {
-  created = match FileInfo.id_of(@folder.handle) {
-    :ok(identity) => identity.created
-    :unsupported => none
-    :failed(cause) => fail @folder.error("", cause)
-  }
-
+  created = survey.creation_time(@folder.handle) catch cause { fail @folder.error("", cause) }
   TreeId { inode: file_details.metadata_of(@folder).inode, created }
 }
 

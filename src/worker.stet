@@ -37,9 +37,27 @@ fn is_as_surveyed(found: unix.Metadata, record: Record, new_owner: Owner) -> Boo
     and privileges.is_metadata_as_surveyed(found, record.privileges)
 }
 
+// Whether `found` is a later file, though it may have the surveyed inode number. Neither time can
+// say so alone: a write changes one, and an overlay changes the other when it copies a file up.
+fn is_successor(tree: io.Folder, record: Record, found: unix.Metadata) -> Bool {
+  times = record.times else return false
+  if found.modified == times.modified { return false }
+
+  match found.kind {
+    :file => survey.creation_time(tree.open(record.path).handle) != times.created
+    :folder => survey.creation_time(tree.subfolder(record.path).handle) != times.created
+    :link => true  // A link can't be written to.
+    else => false
+  } catch system.FsError(cause) {
+    fail Reason.failed(cause)
+  }
+}
+
 fn check_as_surveyed(tree: io.Folder, record: Record, new_owner: Owner) {
   found = file_details.metadata_in(tree, record.path) else fail Reason.failed(:missing)
-  if not is_as_surveyed(found, record, new_owner) { fail Reason.changed }
+  if not is_as_surveyed(found, record, new_owner) or is_successor(tree, record, found) {
+    fail Reason.changed
+  }
 }
 
 // Whether `found` has the surveyed inode, and belongs to nobody but its old owner or its new one.
@@ -73,8 +91,12 @@ fn set_owner(tree: io.Folder, record: Record, owner: Owner, users: Translation) 
   if record.kind is :regular {
     // One handle for the check and the change, so that the file can't be swapped between them.
     file = tree.open(record.path)
-    if not is_as_surveyed(file_details.metadata_of(file), record, owner) { fail Reason.changed }
-    if not privileges.is_program_as_surveyed(file, record.privileges, users) { fail Reason.changed }
+    found = file_details.metadata_of(file)
+    is_unchanged = is_as_surveyed(found, record, owner)
+      and not is_successor(tree, record, found)
+      and privileges.is_program_as_surveyed(file, record.privileges, users)
+    if not is_unchanged { fail Reason.changed }
+
     file_details.set_metadata(file, mode: mode, user: owner.user, group: owner.group)
     if record.privileges is some(saved) { saved.restore_capability(file, users) }
   } else {
