@@ -286,6 +286,25 @@ test "a tree may be a mount, but may not hold one" with scenarios {
   })
 }
 
+test "a tree on a disk isn't shifted twice because a restart wiped its journal" with scenarios {
+  with_tree(() => {
+    write_file(
+      "/proc/self/mountinfo",
+      """
+        26 1 0:24 / / rw - ext4 /dev/vda rw
+        27 26 0:25 / /here rw - tmpfs tmpfs rw
+        28 27 0:26 / /here/tree rw - ext4 /dev/vdb rw
+
+        """,
+    )
+    _ = run_with_a_failure()
+    on_disk(() => io.remove_tree("tree.idshift"))  // As a restart would.
+    ending = run_command(shift_command)
+    expect_shifted_by(0)
+    expect ending.exit_code == 2 and ending.stderr.contains("wouldn't outlast a restart")
+  })
+}
+
 // Runs the command once more, and checks that its work is complete and durable.
 fn expect_next_run_to_finish() {
   expect run_command(shift_command) == CommandResult { stdout: all_done }
