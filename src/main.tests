@@ -305,6 +305,52 @@ test "a tree on a disk isn't shifted twice because a restart wiped its journal" 
   })
 }
 
+table FileSystem | is_in_memory: Bool {
+  ext4           | false
+  overlay        | false
+  tmpfs          | true
+  ramfs          | true
+}
+
+// What's mounted at each place. Of several at one place, the last covers the others.
+type Stack = List<FileSystem> where it.size <= 2
+
+data Mounts { root: FileSystem, holder: Stack, tree: Stack, journal: Stack, elsewhere: Stack }
+
+fn Mounts.lines(self, is_root_last: Bool) -> Text {
+  var places: List<(Text, List<FileSystem>)> = [
+    ("/here", @holder),
+    ("/here/tree", @tree),
+    ("/here/tree.idshift", @journal),
+    ("/here/tre", @elsewhere),
+  ]
+
+  places.insert(if is_root_last { places.size } else { 0 }, ("/", [@root]))
+  places
+    .flat_map(((place, stack)) => {
+      stack.map(kind => "26 1 0:24 / {place} rw shared:1 - {kind.name} none rw\n")
+    })
+    .join("")
+}
+
+test "a tree is shifted just if its journal will last as long as it does" (
+  mounts: Mounts,
+  is_root_last: Bool,
+) with scenarios {
+  with_tree(() => {
+    write_file("/proc/self/mountinfo", mounts.lines(is_root_last))
+    holder = mounts.holder.last() else mounts.root
+    does_tree_last = not (mounts.tree.last() else holder).is_in_memory
+    does_journal_last = not (mounts.journal.last() else holder).is_in_memory
+    if does_tree_last and not does_journal_last {
+      expect_refusal(shift_command, "wouldn't outlast a restart")
+      expect_shifted_by(0)
+    } else {
+      expect run_command(shift_command) == CommandResult { stdout: all_done }
+    }
+  })
+}
+
 // Runs the command once more, and checks that its work is complete and durable.
 fn expect_next_run_to_finish() {
   expect run_command(shift_command) == CommandResult { stdout: all_done }
