@@ -31,6 +31,7 @@
 - A replacement can be given the removed file's inode number. It's still noticed if it has another modification time, unless it's a pipe, a device or a socket, or the file system keeps no creation times.
 - To notice a rewrite, the survey and the worker each read every set-ID or capable file of up to 1 GiB. A larger one is judged by its modification time alone.
 - A tree is refused if something is mounted inside it, if it's `/`, or if its name is a symbolic link. A link earlier in its path is followed, unless that link is somewhere inside the folder that holds the tree.
+- A shift isn't begun if its journal would be in memory and the tree isn't, as for a disk that's mounted right inside /run. A restart would wipe the journal.
 - A journal is refused if it's for other mappings or for an earlier tree at the same path, if another user can write to it, or if it's a symbolic link. A copy of a tree counts as another tree.
 - A second run on the same tree is refused while the first is going.
 - Where the runtime won't sync a whole file system, as on an overlay or before Linux 5.17, workers need the system's `sync` program.

@@ -41,7 +41,10 @@ fn check_same_shift(log: Journal, plan: Plan, shift: Shift) {
 
 // A tree is surveyed only while it has no plan, which is before any worker has started.
 fn find_or_make_plan(log: Journal, target: Tree, shift: Shift, subtree_size: Int) -> Plan {
-  claim before survey.split(_, _, _) { Journal.read_plan returned none }
+  claim before survey.split(_, _, _) {
+    Journal.read_plan returned none and Tree.check_journal_will_last returned _
+  }
+
   claim if succeeds { result.shift == shift and Tree.id returned result.tree }
 
   // A plan that's there is never replaced by another.
@@ -55,6 +58,7 @@ fn find_or_make_plan(log: Journal, target: Tree, shift: Shift, subtree_size: Int
     return plan
   }
 
+  target.check_journal_will_last()
   subtree_count = log.save_survey(add => survey.split(target.folder, subtree_size, add))
   Plan { tree: target.id(), shift, subtree_count }
 }

@@ -297,7 +297,7 @@ test "a tree on a disk isn't shifted twice because a restart wiped its journal" 
 
         """,
     )
-    _ = run_with_a_failure()
+    _ = run_command(shift_command)
     on_disk(() => io.remove_tree("tree.idshift"))  // As a restart would.
     ending = run_command(shift_command)
     expect_shifted_by(0)

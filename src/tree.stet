@@ -23,30 +23,59 @@ pub fn Tree.open(named: Path) -> Tree {
   Tree { path, folder: io.Folder.open_to_edit(named) }
 }
 
-pub fn Tree.journal_path(self) -> Path { system.any_path("{@path}.idshift") }
+fn Tree.journal_name(self) -> Text { "{@path}.idshift" }
+
+pub fn Tree.journal_path(self) -> Path { system.any_path(@journal_name()) }
 
 pub fn Tree.id(self) -> TreeId {
   created = survey.creation_time(@folder.handle) catch cause { fail @folder.error("", cause) }
   TreeId { inode: file_details.metadata_of(@folder).inode, created }
 }
 
-// Returns the first mount point that's below the folder at `path`, as the table spells it.
-fn mount_below(path: Str, mount_table: Str) -> Text? {
-  escaped =
-    path.replace(`\`, `\134`).replace(" ", `\040`).replace("\t", `\011`).replace("\n", `\012`)
-  for line in mount_table.split('\n') {
-    mount_point = line.split(' ').get(4) else continue
-    if mount_point.starts_with("{escaped}/") { return copy mount_point }
-  }
+// `point` is spelled as the system's table spells it.
+data Mount { point: Text, file_system: Text }
 
-  none
+fn mounts_in(mount_table: Str) -> List<Mount> {
+  mount_table.split('\n').filter_map(line => {
+    (_, details) = line.cut_text(" - ")
+    Mount { point: try line.split(' ').get(4), file_system: (try details).cut(' ').0 }
+  })
+}
+
+fn escaped(path: Str) -> Text {
+  path.replace(`\`, `\134`).replace(" ", `\040`).replace("\t", `\011`).replace("\n", `\012`)
+}
+
+fn read_mount_table() -> Text { system.decode_file_name(io.read("/proc/self/mountinfo")) }
+
+// Returns the first mount point that's below the folder at `path`.
+fn mount_below(path: Str, mount_table: Str) -> Text? {
+  prefix = "{escaped(path)}/"
+  mounts_in(mount_table).first_where(mount => mount.point.starts_with(prefix))?.point
+}
+
+// A folder is on the nearest mount at or above it, and on the last if there are several there.
+fn is_in_memory(path: Str, mount_table: Str) -> Bool {
+  inside = "{escaped(path)}/"
+  above =
+    mounts_in(mount_table).filter(mount => inside.starts_with("{mount.point.trim_suffix("/")}/"))
+  nearest = above.sorted_by(mount => mount.point.size).last() else return false
+  nearest.file_system is "tmpfs" | "ramfs" | "devtmpfs" | "rootfs"
 }
 
 // A mount brings in files that aren't the container's, and hides ones that are. Device numbers
 // wouldn't show a bind mount, so this asks the system's table.
 pub fn Tree.check_no_mounts(self) {
-  mount_table = system.decode_file_name(io.read("/proc/self/mountinfo"))
-  if mount_below(@path, mount_table) is some(mount_point) {
+  if mount_below(@path, read_mount_table()) is some(mount_point) {
     fail error.other("something is mounted inside the tree. Unmount {mount_point} first")
+  }
+}
+
+// If a restart wiped the journal and not the tree, shifted files would be surveyed afresh.
+pub fn Tree.check_journal_will_last(self) {
+  mount_table = read_mount_table()
+  if is_in_memory(@journal_name(), mount_table) and not is_in_memory(@path, mount_table) {
+    advice = system.unquoted_line("Mount the tree in a folder that's on a disk")
+    fail error.other("{@journal_name()} is in memory, and wouldn't outlast a restart. {advice}")
   }
 }
