@@ -261,6 +261,15 @@ test "a mistake in the command changes nothing" with scenarios {
   })
 }
 
+test "ranges aren't dropped because their option was given twice" with scenarios {
+  with_tree(() => {
+    option = each("--from", "--to", "--from-groups", "--to-groups")
+    command = "shift tree --from 0:100 --to 10:100 --from-groups 0:100 --to-groups 10:100"
+    expect_refusal("{command} {option} 1:100", "{option} was given twice")
+    expect_shifted_by(0)
+  })
+}
+
 test "a link that was planted in the journal's place isn't followed" with scenarios {
   with_tree(() => {
     folder = each("other", "tree/etc")
