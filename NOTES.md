@@ -21,6 +21,7 @@
 ## Other rules
 
 - New ranges that overlap each other are refused. Old ones may overlap, and an ID in the overlap doesn't map.
+- An option that's given twice is refused.
 - IDs run from 0 to 4294967294.
 - The tree's top folder is shifted too, and so are symbolic links themselves, devices, pipes and sockets.
 - A file with several names is counted and reported under each. If it also has a name outside the tree, it's still shifted, since it's the same file. So two trees that share hard links mustn't both be shifted.

@@ -110,7 +110,7 @@ fn main() -> u8 {
   claim if perform failed _ { result == 2 }
   claim cli.read<Action> failed _ or perform called
 
-  action = cli.read<Action>("idshift") catch e { return cli.report(e) }
+  action = cli.read<Action>("idshift", reject_repeats: true) catch e { return cli.report(e) }
   outcome = perform(action) catch e {
     return io.report(Outcome.could_not_proceed.exit_code, "idshift: {e}")
   }
