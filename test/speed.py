@@ -1,8 +1,10 @@
 #!/usr/bin/env python3
 """Checks that an odd tree takes the built program about as long as a plain one of its size."""
+import glob
 import os
 import resource
 import subprocess
+import sys
 
 # Every file keeps its owner, so this doesn't need root.
 MAPPINGS = ["--from", "0:4294967295", "--to", "0:4294967295"]
@@ -20,18 +22,50 @@ def time_shift(tree, exit_code=0):
     return cpu_seconds() - start
 
 
+def remove(*paths):
+    subprocess.run(["rm", "-rf", *paths], check=True)
+
+
 def time_deep_shift(depth):
+    """Times a chain of folders that has every kind of file at its end."""
     top = os.getcwd()
     for name in ["deep"] + ["a"] * depth:
         os.mkdir(name)
         os.chdir(name)
+    for number in range(100):
+        open(f"file{number}", "w").close()
+        os.symlink("nowhere", f"link{number}")
+        os.mkfifo(f"pipe{number}")
     os.chdir(top)
     try:
         return time_shift("deep")
     finally:
-        subprocess.run(["rm", "-rf", "deep", "deep.idshift"], check=True)
+        remove("deep", "deep.idshift")
 
 
-# Only the second has paths that are longer than the system's limit of 4,096 bytes.
-within, beyond = time_deep_shift(1900), time_deep_shift(2200)
-assert beyond < 4 * within, f"{within:.1f} s for 1,900 levels, but {beyond:.1f} s for 2,200"
+def time_deep():
+    """Only the second has paths that are longer than the system's limit of 4,096 bytes."""
+    return time_deep_shift(1900), time_deep_shift(2200)
+
+
+def time_removed(create):
+    """Times a large subtree, and then its retry once all that was in it has been removed."""
+    os.makedirs("wide/folder")
+    for number in range(150_000):
+        create(f"wide/folder/{number}")
+    plain = time_shift("wide")
+    remove("wide/folder", *glob.glob("wide.idshift/done-*"))
+    odd = time_shift("wide", exit_code=1)
+    remove("wide", "wide.idshift")
+    return plain, odd
+
+
+times = {
+    "deep": time_deep(),
+    "removed files": time_removed(os.mknod),
+    "removed folders": time_removed(os.mkdir),
+}
+slow = [f"{shape}: {odd:.1f} s against {plain:.1f} s"
+        for shape, (plain, odd) in times.items() if odd > 3 * plain]
+if slow:
+    sys.exit("\n".join(slow))
