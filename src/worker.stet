@@ -7,6 +7,7 @@ import file_details
 import io
 import system
 import unix
+import ./long_paths
 import ./mapping { Owner, Shift, Translation }
 import ./privileges
 import ./survey { Record, Subtree }
@@ -39,13 +40,13 @@ fn is_as_surveyed(found: unix.Metadata, record: Record, new_owner: Owner) -> Boo
 
 // Whether `found` is a later file, though it may have the surveyed inode number. Neither time can
 // say so alone: a write changes one, and an overlay changes the other when it copies a file up.
-fn is_successor(tree: io.Folder, record: Record, found: unix.Metadata) -> Bool {
+fn is_successor(folder: io.Folder, path: Str, record: Record, found: unix.Metadata) -> Bool {
   times = record.times else return false
   if found.modified == times.modified { return false }
 
   match found.kind {
-    :file => survey.creation_time(tree.open(record.path).handle) != times.created
-    :folder => survey.creation_time(tree.subfolder(record.path).handle) != times.created
+    :file => survey.creation_time(folder.open(path).handle) != times.created
+    :folder => survey.creation_time(folder.subfolder(path).handle) != times.created
     :link => true  // A link can't be written to.
     else => false
   } catch system.FsError(cause) {
@@ -53,9 +54,9 @@ fn is_successor(tree: io.Folder, record: Record, found: unix.Metadata) -> Bool {
   }
 }
 
-fn check_as_surveyed(tree: io.Folder, record: Record, new_owner: Owner) {
-  found = file_details.metadata_in(tree, record.path) else fail Reason.failed(:missing)
-  if not is_as_surveyed(found, record, new_owner) or is_successor(tree, record, found) {
+fn check_as_surveyed(folder: io.Folder, path: Str, record: Record, new_owner: Owner) {
+  found = file_details.metadata_in(folder, path) else fail Reason.failed(:missing)
+  if not is_as_surveyed(found, record, new_owner) or is_successor(folder, path, record, found) {
     fail Reason.changed
   }
 }
@@ -68,21 +69,21 @@ spec fn is_ours_to_change(found: unix.Metadata, record: Record, owner: Owner) ->
 }
 
 // Sets the owner even if it's already right, since that may not have reached the disk.
-fn set_owner(tree: io.Folder, record: Record, owner: Owner, users: Translation) {
+fn set_owner(folder: io.Folder, path: Str, record: Record, owner: Owner, users: Translation) {
   claim never uses files except [files.read, file_details.set_metadata, FileControl.set_attribute]
 
-  // Only the file at the record's path is changed, and only once it's been seen to be as surveyed.
-  claim before file_details.set_metadata<io.File>(file, path) {
-    file.name == tree.name_of(record.path)
-      and path == ""
+  // Only the file at this path is changed, and only once it's been seen to be as surveyed.
+  claim before file_details.set_metadata<io.File>(file, below) {
+    file.name == folder.name_of(path)
+      and below == ""
       and any file_details.metadata_of<io.File>(seen) returned found {
         seen.name == file.name and is_ours_to_change(found, record, owner)
       }
   }
 
-  claim before file_details.set_metadata<io.Folder>(folder, path) {
-    folder.name == tree.name
-      and path == record.path
+  claim before file_details.set_metadata<io.Folder>(above, below) {
+    above.name == folder.name
+      and below == path
       and last file_details.metadata_in(_, path) returned some(found)
       and is_ours_to_change(found, record, owner)
   }
@@ -90,18 +91,18 @@ fn set_owner(tree: io.Folder, record: Record, owner: Owner, users: Translation) 
   mode = record.privileges.map(saved => Int(saved.mode))
   if record.kind is :regular {
     // One handle for the check and the change, so that the file can't be swapped between them.
-    file = tree.open(record.path)
+    file = folder.open(path)
     found = file_details.metadata_of(file)
     is_unchanged = is_as_surveyed(found, record, owner)
-      and not is_successor(tree, record, found)
+      and not is_successor(folder, path, record, found)
       and privileges.is_program_as_surveyed(file, record.privileges, users)
     if not is_unchanged { fail Reason.changed }
 
     file_details.set_metadata(file, mode: mode, user: owner.user, group: owner.group)
     if record.privileges is some(saved) { saved.restore_capability(file, users) }
   } else {
-    check_as_surveyed(tree, record, owner)
-    file_details.set_metadata(tree, record.path, mode: mode, user: owner.user, group: owner.group)
+    check_as_surveyed(folder, path, record, owner)
+    file_details.set_metadata(folder, path, mode: mode, user: owner.user, group: owner.group)
   }
 }
 
@@ -134,20 +135,29 @@ fn shift_file(tree: io.Folder, shift: Shift, record: Record) {
   claim if shift.new_owner(record.owner) is none { set_owner never called }
   claim never uses files except [files.read, set_owner]
 
-  match shift.new_owner(record.owner) {
-    some(owner) => set_owner(tree, record, owner, shift.users)
-    none => check_as_surveyed(tree, record, record.owner)
+  // No other file is changed.
+  claim before set_owner(folder, path, _, _, _) {
+    folder.name_of(path) == tree.name_of(record.path)
   }
+
+  long_paths.reach(tree, record.path, (folder, path) => match shift.new_owner(record.owner) {
+    some(owner) => set_owner(folder, path, record, owner, shift.users)
+    none => check_as_surveyed(folder, path, record, record.owner)
+  })
 }
 
 fn find_added_files(tree: io.Folder, subtree: Subtree, edit problems: List<Problem>) {
   var known = Set.of(subtree.nested)
   for record in subtree.records { known.add(record.path) }
 
+  named = Set.of(problems.map(problem => copy problem.path))
   for record in subtree.records {
     if record.kind is not :folder { continue }
-    names = tree.list_names(record.path) catch e {
-      problems.push_unique(Problem { path: record.path, reason: :failed(e.reason) })
+    names = long_paths.reach(tree, record.path, (folder, path) => folder.list_names(path)) catch e {
+      if not named.has(record.path) {
+        problems.push(Problem { path: record.path, reason: :failed(e.reason) })
+      }
+
       continue
     }
 
@@ -165,12 +175,12 @@ fn sync_with_owner(handle: system.OpenFile) {
 // `sync_tree` won't do here, since it promises only contents and names, and not owners.
 fn sync_each(tree: io.Folder, subtree: Subtree) {
   for record in subtree.records {
-    match record.kind {
-      :regular => sync_with_owner(tree.open(record.path).handle)
-      :folder if record.path.is_empty() => sync_with_owner(tree.handle)
-      :folder => sync_with_owner(tree.subfolder(record.path).handle)
+    long_paths.reach(tree, record.path, (folder, path) => match record.kind {
+      :regular => sync_with_owner(folder.open(path).handle)
+      :folder if path.is_empty() => sync_with_owner(folder.handle)
+      :folder => sync_with_owner(folder.subfolder(path).handle)
       :other => {}  // A link or a device can't be synced by itself.
-    }
+    })
   }
 }
 
@@ -206,7 +216,7 @@ fn make_durable(tree: io.Folder, subtree: Subtree) {
 // has its new owner, durably.
 pub fn shift_subtree(tree: io.Folder, shift: Shift, subtree: Subtree) -> List<Problem> {
   // A file only ever gets the owner that its surveyed one maps to, and keeps one that doesn't map.
-  claim before set_owner(_, record, owner, _) {
+  claim before set_owner(_, _, record, owner, _) {
     subtree.records.has(record) and shift.new_owner(record.owner) == owner
   }
 
