@@ -106,6 +106,10 @@ pub fn is_program_as_surveyed(file: io.File, surveyed: Privileges?, users: Trans
 }
 
 pub fn Privileges.restore_capability(self, file: io.File, users: Translation) {
+  claim before FileControl.set_attribute(handle, name, _) {
+    handle == file.handle and name == "security.capability"
+  }
+
   saved = @capability else return
   capability = with_shifted_root(saved, users) else copy saved
   if FileControl.set_attribute(file.handle, capability_attribute, capability) is :failed(cause) {

@@ -71,6 +71,7 @@ spec fn is_ours_to_change(found: unix.Metadata, record: Record, owner: Owner) ->
 // Sets the owner even if it's already right, since that may not have reached the disk.
 fn set_owner(folder: io.Folder, path: Str, record: Record, owner: Owner, users: Translation) {
   claim never uses files except [files.read, file_details.set_metadata, FileControl.set_attribute]
+  claim never uses FileControl.set_attribute except [privileges.Privileges.restore_capability]
 
   // Only the file at this path is changed, and only once it's been seen to be as surveyed.
   claim before file_details.set_metadata<io.File>(file, below) {
@@ -79,6 +80,10 @@ fn set_owner(folder: io.Folder, path: Str, record: Record, owner: Owner, users: 
       and any file_details.metadata_of<io.File>(seen) returned found {
         seen.name == file.name and is_ours_to_change(found, record, owner)
       }
+  }
+
+  claim before privileges.Privileges.restore_capability(_, file, _) {
+    file.name == folder.name_of(path)
   }
 
   claim before file_details.set_metadata<io.Folder>(above, below) {
