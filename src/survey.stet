@@ -14,7 +14,7 @@ import ./privileges { Privileges }
 pub type Kind = regular | folder | other
 
 // Tells a file from a later one that's given its inode number. Only a regular file or a folder has
-// `created`, and only on a file system that keeps it.
+// `created`, and only on a file system that keeps it. The tree's top has a TreeId instead.
 pub data Times { modified: system.FileTime, created: Int? }
 
 // One name in the tree. `path` is relative to the tree's top, whose own path is empty.
