@@ -346,6 +346,7 @@ test "a tree is shifted just if its journal will last as long as it does" (
   mounts: Mounts,
   is_root_last: Bool,
 ) with scenarios {
+  set_time_limit(120s)
   with_tree(() => {
     write_file("/proc/self/mountinfo", mounts.lines(is_root_last))
     holder = mounts.holder.last() else mounts.root

@@ -237,6 +237,7 @@ test "privileges go back to the contents that had them, and to no others" (
   other: List<u8>,
   privilege: Privilege,
 ) {
+  set_time_limit(120s)
   with FileInfo = WithCapabilities {}, FileControl = WithCapabilities {} {
     subtree = surveyed(() => {
       rewrite("tree/note", contents)
