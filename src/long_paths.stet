@@ -11,7 +11,10 @@ data Place { folder: io.Folder, path: Text }
 // Returns the slash that ends a path's first stride, or none if there's no need for a second.
 fn stride_end(path: Str) -> Int? {
   if path.size <= max_stride_bytes { return none }
-  path.bytes[..max_stride_bytes].find_last('/')
+  end = try path.bytes[..max_stride_bytes].find_last('/')
+
+  // A stride such as "." or "a/" isn't a folder's path. No surveyed path has one.
+  if end > 1 and path[end - 1] != '/' { end } else { none }
 }
 
 // Returns none for a path that's short enough as it is.
@@ -23,11 +26,12 @@ fn shortened(tree: io.Folder, path: Str) -> Place? {
   first = try stride_end(path)
   var folder = tree.subfolder(path[..first]), rest = path[first + 1..]
   while stride_end(rest) is some(end) {
+    invariant folder.name_of(rest) == tree.name_of(path)
+
     folder = folder.subfolder(rest[..end])
     rest = rest[end + 1..]
   }
 
-  if folder.name_of(rest) != tree.name_of(path) { panic("the strides add up to the path") }
   Place { folder, path: rest }
 }
 
