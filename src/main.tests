@@ -100,6 +100,17 @@ test "a tree is shifted, and a second run changes nothing" with scenarios {
   )
 }
 
+const already_shifted = "idshift: this tree was already shifted, so it wasn't looked at. To shift it again, remove /here/tree.idshift\n"
+
+test "a tree that was refilled in place doesn't pass for shifted without a word" with scenarios {
+  with_tree(() => {
+    expect run_command(shift_command) == CommandResult { stdout: all_done }
+    write_file("tree/etc/new", "")
+    expect run_command(shift_command) == CommandResult { stdout: all_done, stderr: already_shifted }
+    expect owner("tree/etc/new") == "0:0"
+  })
+}
+
 test "every way to name the tree finds the same journal" with scenarios {
   with_tree(() => {
     on_disk(() => file_details.make_symlink("/here", "/alias"))
