@@ -91,16 +91,25 @@ fn expect_shifted_by(offset: Int) {
 
 const all_done = "10 files, 0 unmappable; 4 subtrees, 0 failed\n"
 
+const already_shifted = "idshift: this tree was already shifted, and wasn't looked at. "
+  + "To shift it again, remove /here/tree.idshift\n"
+
+// What the next run should say on standard error: whether the journal leaves it nothing to do.
+fn next_warning(subtree_count: Int) -> Str {
+  is_done = List
+    .filled_by(subtree_count, number => read_file("tree.idshift/done-{number}"))
+    .all(entry => entry is not none)
+  if is_done { already_shifted } else { "" }
+}
+
 test "a tree is shifted, and a second run changes nothing" with scenarios {
   with_tree(
-    () => for _ in 0..2 {
-      expect run_command(shift_command) == CommandResult { stdout: all_done }
+    () => for stderr in ["", already_shifted] {
+      expect run_command(shift_command) == CommandResult { stdout: all_done, stderr }
       expect_shifted_by(10)
     }
   )
 }
-
-const already_shifted = "idshift: this tree was already shifted, so it wasn't looked at. To shift it again, remove /here/tree.idshift\n"
 
 test "a tree that was refilled in place doesn't pass for shifted without a word" with scenarios {
   with_tree(() => {
@@ -131,9 +140,10 @@ test "groups can have mappings of their own" with scenarios {
 
 test "unmappable files keep their owners, and every run lists them" with scenarios {
   with_tree(
-    () => for _ in 0..2 {
+    () => for stderr in ["", already_shifted] {
       expect run_command("shift tree --from 0:90 --to 10:40") == CommandResult {
         exit_code: 3,
+        stderr,
         stdout: """
           unmappable group 42: ./etc/shadow
           unmappable user 95: ./home/note
@@ -374,7 +384,8 @@ test "a tree is shifted just if its journal will last as long as it does" (
 
 // Runs the command once more, and checks that its work is complete and durable.
 fn expect_next_run_to_finish() {
-  expect run_command(shift_command) == CommandResult { stdout: all_done }
+  stderr = next_warning(4)
+  expect run_command(shift_command) == CommandResult { stdout: all_done, stderr }
   power_loss()
   expect_shifted_by(10)
 }
@@ -465,7 +476,8 @@ test "of two runs at once, one may be refused, and every file is shifted once" w
     endings = simulate(only: [], () => tasks.map_index(2, _ => run_command(shift_command)))
     finished = CommandResult { stdout: all_done }
     refused = CommandResult { exit_code: 2, stderr: "idshift: another run is shifting this tree\n" }
-    expect endings.has(finished) and endings.all(ending => ending == finished or ending == refused)
+    late = CommandResult { ..finished, stderr: already_shifted }
+    expect endings.has(finished) and (endings.has(refused) or endings.has(late))
     expect_shifted_by(10)
   })
 }
@@ -508,8 +520,9 @@ fn with_model_tree(nodes: [Node], scene: fn(ModelTree)) {
 
 fn expect_next_run_to_match(model: ModelTree) {
   on_disk(() => model.expect_no_harm())
+  stderr = next_warning(model.folder_count())
   expect run_command(mixed_command)
-    == CommandResult { exit_code: model.exit_code(), stdout: model.report() }
+    == CommandResult { exit_code: model.exit_code(), stdout: model.report(), stderr }
   power_loss()
   on_disk(() => model.expect_shifted())
 }

@@ -133,9 +133,11 @@ pub fn ModelTree.exit_code(self) -> Int {
   if @unmappable_lines().is_empty() { 0 } else { 3 }
 }
 
+pub fn ModelTree.folder_count(self) -> Int { @nodes.count((_, node) => node.form is :folder) }
+
 // The report of a finished shift in which every folder is a subtree.
 pub fn ModelTree.report(self) -> Text {
   lines = @unmappable_lines()
-  folders = @nodes.count((_, node) => node.form is :folder)
+  folders = @folder_count()
   "{lines.join("")}{@nodes.size} files, {lines.size} unmappable; {folders} subtrees, 0 failed\n"
 }

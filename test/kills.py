@@ -105,9 +105,11 @@ for done in range(1, FOLDERS, 10):
     kills += kill_at("done", done, signal.SIGKILL if done % 20 == 1 else signal.SIGTERM)
 assert kills >= 2, "the runs ended before they could be killed"
 
+was_finished = count_in_journal("done") == FOLDERS + 1
 last = subprocess.run(COMMAND, capture_output=True, text=True)
 lines = [f"unmappable {ids}: {path.replace('rootfs', '.')}\n"
          for path, state in sorted(before.items()) if (ids := unmappable_ids(*state))]
 summary = f"{len(before):,} files, {len(lines)} unmappable; {FOLDERS + 1} subtrees, 0 failed\n"
-assert (last.returncode, last.stdout, last.stderr) == (3, "".join(lines) + summary, ""), last
+assert (last.returncode, last.stdout) == (3, "".join(lines) + summary), last
+assert last.stderr.split(",")[0] == "idshift: this tree was already shifted" * was_finished, last
 assert states() == {path: shifted(*state) for path, state in before.items()}

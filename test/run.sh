@@ -47,10 +47,12 @@ fi
 find rootfs -printf '%m %T@ %p\n' > modes_before
 
 # The mappings overlap, so a second shift would show.
+warning=
 for tree in rootfs "$PWD/rootfs/"; do
   expect_exit 3 "$PROGRAM" shift "$tree" --from 100000:65536 --to 101000:65536 --subtree-size 2
   expect_equal "$(head -n -1 out)" "unmappable user 7: ./home/stray"
-  expect_equal "$(cat err)" ""
+  expect_equal "$(cut -d , -f 1 err)" "$warning"
+  warning="idshift: this tree was already shifted"
 
   expect_equal "$(find rootfs ! -name stray -printf '%U:%G\n' | sort -u)" 101000:101005
   expect_equal "$(stat -c %u:%g rootfs/home/stray)" 7:100000
