@@ -8,7 +8,6 @@
 - **Should the IDs in access control lists be shifted too?** SPEC.md speaks only of a file's owner and group, so those lists are left as they are, and nothing says so in the report. An entry then names its old ID, which may now be someone else's.
 - **How should an operator accept a change that was made during an unfinished shift?** Here there's no way but to undo it. A subtree with a removed or replaced file, even an unmappable one, fails on every run, though the rest of its files are shifted.
 - **Should a file that also has a name outside the tree be refused?** Here it's shifted, which changes it outside too, despite rule 7. If a tree and its `cp -al` copy are both shifted, their files are shifted twice, and both runs exit with 0. The survey could refuse such a tree, by counting each file's names.
-- **Should a run look at finished subtrees again?** Here it trusts the journal. If a shifted tree is filled again in place, as by rsync, and its journal is still there, the same command shifts nothing and exits with 0. Looking again would cost a walk of the tree on every resumed run.
 - **May the tree itself be marked while its shift is unfinished?** Here only the journal's name ties it to the tree. If a half-shifted tree is renamed, or a folder in it or above it is shifted, the files that were done are shifted again without a warning. An attribute on the tree's top would let a run refuse that.
 - **Should a privilege that was taken away during an unfinished shift stay away?** Here it's put back, since a stopped worker can leave a file looking just the same. So `chmod u-s` between two runs is undone without a word. The alternative is to name such files and leave them, and an interruption could then need mending by hand.
 - **Is it enough to report a link, pipe, socket or device that has two names and is in a folder like tmp/?** The runtime won't change it, so its subtree fails on every run, and any user of the container can make one. The operator can run `chmod -t` on the folder, run the command again, and put the bit back.

@@ -113,6 +113,11 @@ pub fn shift_tree(named: Path, shift: Shift, max_workers: Int, subtree_size: Int
   // Even a plan that was just read is saved again, since the run that wrote it may have ended
   // before it was durable. If a power cut then lost it, shifted files would be surveyed afresh.
   log.save_plan(plan)
+  if log.unfinished(plan.subtree_count).is_empty() {
+    advice: LogLine = "To shift it again, remove {log.name()}"
+    Log.line("idshift: this tree was already shifted, and wasn't looked at. {advice}")
+  }
+
   failures = pool.run(log, target.path, plan.subtree_count, max_workers)
 
   io.write_stdout(summary.text(failures))
