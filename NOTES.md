@@ -2,15 +2,10 @@
 
 ## Open questions
 
-- **How do ranges match?** SPEC.md doesn't say how a mapping is written. Here it's a list of `START:COUNT` ranges, and an old range matches the new range at the same position in the list.
-- **What if the matching range is shorter, or missing?** Read alone, "an ID maps when it falls in exactly one range of the old mapping" would move such an ID to a number outside the new mapping, which may be someone else's. Here it "has no place in the new mapping", so it's kept and reported.
-- **What if only one of a file's user and group maps?** Here the file keeps both, and the report says which one has no place. Shifting the other would leave the file half in each mapping.
 - **Should the IDs in access control lists be shifted too?** SPEC.md speaks only of a file's owner and group, so those lists are left as they are, and nothing says so in the report. An entry then names its old ID, which may now be someone else's.
 - **How should an operator accept a change that was made during an unfinished shift?** Here there's no way but to undo it. A subtree with a removed or replaced file, even an unmappable one, fails on every run, though the rest of its files are shifted.
 - **Should a file that also has a name outside the tree be refused?** Here it's shifted, which changes it outside too, despite rule 7. If a tree and its `cp -al` copy are both shifted, their files are shifted twice, and both runs exit with 0. The survey could refuse such a tree, by counting each file's names.
 - **May the tree itself be marked while its shift is unfinished?** Here only the journal's name ties it to the tree. If a half-shifted tree is renamed, or a folder in it or above it is shifted, the files that were done are shifted again without a warning. An attribute on the tree's top would let a run refuse that.
-- **Should a privilege that was taken away during an unfinished shift stay away?** Here it's put back, since a stopped worker can leave a file looking just the same. So `chmod u-s` between two runs is undone without a word. The alternative is to name such files and leave them, and an interruption could then need mending by hand.
-- **Is it enough to report a link, pipe, socket or device that has two names and is in a folder like tmp/?** The runtime won't change it, so its subtree fails on every run, and any user of the container can make one. The operator can run `chmod -t` on the folder, run the command again, and put the bit back.
 
 ## Rules that must always hold
 
@@ -24,6 +19,8 @@
 
 ## Other rules
 
+- An ID whose matching new range is missing, or too short for it, doesn't map.
+- A file keeps both its user and its group if either doesn't map.
 - New ranges that overlap each other are refused. Old ones may overlap, and an ID in the overlap doesn't map.
 - An option that's given twice is refused.
 - IDs run from 0 to 4294967294.
@@ -35,9 +32,10 @@
 - If a file of an unfinished subtree was added, removed, replaced or given to someone else since the survey, its worker leaves it alone, names it, shifts the rest and fails. That goes for an unmappable file too. Changes in a finished subtree aren't noticed.
 - A replacement that has the removed file's inode number is noticed only if it has another modification time. Even then it's missed if it's a pipe, a device or a socket, or if the file system keeps no creation times.
 - A file that maps is also left alone and named if it has been given a set-ID bit or a capability since the survey, or if it had one and has been rewritten. So every set-ID or capable file of up to 1 GiB is read, by the survey and again by its worker. A larger one is judged by its modification time.
+- A privilege that's taken away during an unfinished shift is put back, since a stopped worker can leave a file looking just the same.
 - A tree is refused if something is mounted inside it, if it's `/`, or if its name is a symbolic link. A link earlier in its path is followed, unless that link is somewhere inside the folder that holds the tree.
 - A shift isn't begun if its journal would be in memory and the tree isn't, as for a disk that's mounted right inside /run. A restart would wipe the journal.
 - A journal is refused if it's for other mappings or for an earlier tree at the same path, if another user can write to it, or if it's a symbolic link. A copy of a tree counts as another tree.
 - A second run on the same tree is refused while the first is going.
 - Where the runtime won't sync a whole file system, as on an overlay or before Linux 5.17, workers need the system's `sync` program.
-- In a sticky folder that everyone can write, such as the tree's tmp/, the runtime won't change a symbolic link, pipe, socket or device that has a second hard link. Its worker names it, shifts the rest and fails.
+- In a sticky folder that everyone can write, such as the tree's tmp/, the runtime won't change a symbolic link, pipe, socket or device that has a second hard link. Its worker names it, shifts the rest and fails. To get past it, run `chmod -t` on the folder, run the command again, and put the bit back.
