@@ -305,6 +305,20 @@ test "a link that was planted in the journal's place isn't followed" with scenar
   })
 }
 
+test "a file that's shared with another tree is refused until it's replaced by a copy"
+    with scenarios {
+  with_tree(() => {
+    on_disk(() => file_details.make_hard_link("tree/etc/hosts", "hosts"))
+    expect_refusal(shift_command, "./etc/hosts: also has a name outside the tree\n")
+    expect_shifted_by(0)
+
+    on_disk(() => io.copy_file("hosts", "tree/etc/hosts"))
+    expect run_command(shift_command) == CommandResult { stdout: all_done }
+    expect_shifted_by(10)
+    expect owner("hosts") == "0:0"
+  })
+}
+
 test "a tree may be a mount, but may not hold one" with scenarios {
   with_tree(() => {
     set_mounts(["/", "/here/tree/etc/hosts"])
