@@ -572,6 +572,27 @@ test "any tree ends up as the model says, across many interruptions" (
   })
 }
 
+type SharedNodes = List<(Node, Bool)> where it.size <= 6
+
+test "a tree is refused just if its shift would change a file outside it" (drawn: SharedNodes)
+    with scenarios {
+  set_time_limit(120s)
+  with_model_tree(drawn.map(((node, _)) => node), model => {
+    var names = List<Text>()
+    for number, (_, is_shared) in drawn {
+      if is_shared { names.append(on_disk(() => model.share(number))) }
+    }
+
+    if names.is_empty() { return expect_next_run_to_match(model) }
+
+    ending = run_command(mixed_command)
+    expect ending.exit_code == 2 and ending.stdout == ""
+    lines = names.sorted().map(name => "{name}: also has a name outside the tree\n")
+    expect ending.stderr.cut_text("idshift: ").0 == lines.join("")
+    on_disk(() => model.expect_untouched())
+  })
+}
+
 // Under the fault `unsupported`, `sync_program` says that it has synced and hasn't, which no
 // program could tell. Links and pipes depend on it, so they're left to the next test, where it
 // works.

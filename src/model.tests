@@ -117,6 +117,21 @@ pub fn ModelTree.expect_shifted(self) {
   for name, node in @nodes { expect (name, state_of(name, node)) == (name, node.after()) }
 }
 
+pub fn ModelTree.expect_untouched(self) {
+  for name, node in @nodes { expect (name, state_of(name, node)) == (name, node.before()) }
+}
+
+// Gives the file with this number one more name, outside the tree, unless it's a folder. Returns
+// its names in the tree if a shift would change it.
+pub fn ModelTree.share(self, number: Int) -> List<Text> {
+  names =
+    @nodes.keys().filter(name => name.ends_with("/{number}") or name.ends_with("/{number}-again"))
+  node = @nodes.get(names[0]) else panic("it's there")
+  if node.form is :folder { return [] }
+  file_details.make_hard_link(path_of(names[0]), system.any_path("outside-{number}"))
+  if node.before() == node.after() { [] } else { names }
+}
+
 fn ModelTree.unmappable_lines(self) -> List<Text> {
   @nodes.entry_list().sorted_by(entry => entry.key[..]).filter_map(entry => {
     Node { user, group, .. } = entry.value
