@@ -4,7 +4,7 @@
 
 - **Should the IDs in access control lists be shifted too?** SPEC.md speaks only of a file's owner and group, so those lists are left as they are, and nothing says so in the report. An entry then names its old ID, which may now be someone else's.
 - **How should an operator accept a change that was made during an unfinished shift?** Here there's no way but to undo it. A subtree with a removed or replaced file, even an unmappable one, fails on every run, though the rest of its files are shifted.
-- **Should a file that also has a name outside the tree be refused?** Here it's shifted, which changes it outside too, despite rule 7. If a tree and its `cp -al` copy are both shifted, their files are shifted twice, and both runs exit with 0. The survey could refuse such a tree, by counting each file's names.
+- **Should a name outside the tree be noticed if it's made after the survey?** The ticket asks only the survey to look. So `cp -al` of a half-shifted tree gives a copy whose files change when the shift is resumed, despite rule 7.
 - **May the tree itself be marked while its shift is unfinished?** Here only the journal's name ties it to the tree. If a half-shifted tree is renamed, or a folder in it or above it is shifted, the files that were done are shifted again without a warning. An attribute on the tree's top would let a run refuse that.
 
 ## Rules that must always hold
@@ -16,6 +16,7 @@
 5. A file whose owner can't be mapped keeps its owner, and is in the report.
 6. A subtree whose worker failed is in the report with that worker's errors, and the next run tries it again.
 7. Nothing outside the tree changes, apart from the journal.
+8. A refused run changes no owner.
 
 ## Other rules
 
@@ -25,7 +26,7 @@
 - An option that's given twice is refused.
 - IDs run from 0 to 4294967294.
 - The tree's top folder is shifted too, and so are symbolic links themselves, devices, pipes and sockets.
-- A file with several names is counted and reported under each. If it also has a name outside the tree, it's still shifted, since it's the same file. So two trees that share hard links mustn't both be shifted.
+- A file with several names is counted and reported under each. One that doesn't map may have names outside the tree, since it isn't changed.
 - Set-user-ID and set-group-ID bits and file capabilities are put back after the change of owner. A capability that's tied to a user namespace has that namespace's root ID shifted, if it maps.
 - A folder becomes a subtree if it holds at least `--subtree-size` names, counting itself but not the subtrees below it. The top folder's subtree has the rest. A resumed run keeps the first run's subtrees.
 - If any part of the tree can't be read during the survey, the run stops and no owner has changed.

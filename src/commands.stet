@@ -2,6 +2,7 @@
 import error
 import io
 import system
+import ./hard_links { HardLinks }
 import ./journal { Journal, Plan }
 import ./mapping { Shift }
 import ./pool
@@ -39,6 +40,17 @@ fn check_same_shift(log: Journal, plan: Plan, shift: Shift) {
   fail error.other("this tree is partly shifted. Finish that first, with {options}")
 }
 
+fn check_nothing_shared(links: HardLinks, shift: Shift) {
+  paths = links.shared_paths(shift)
+  if paths.is_empty() { return }
+
+  for path in paths {
+    io.print_error("{shown_path(path)}: also has a name outside the tree")
+  }
+
+  fail error.other("files outside the tree would change. Replace those above with copies")
+}
+
 // A tree is surveyed only while it has no plan, which is before any worker has started.
 fn find_or_make_plan(log: Journal, target: Tree, shift: Shift, subtree_size: Int) -> Plan {
   claim before survey.split(_, _, _) {
@@ -59,7 +71,10 @@ fn find_or_make_plan(log: Journal, target: Tree, shift: Shift, subtree_size: Int
   }
 
   target.check_journal_will_last()
-  subtree_count = log.save_survey(add => survey.split(target.folder, subtree_size, add))
+  subtree_count = log.save_survey(add => {
+    check_nothing_shared(survey.split(target.folder, subtree_size, add), shift)
+  })
+
   Plan { tree: target.id(), shift, subtree_count }
 }
 

@@ -8,6 +8,7 @@ import file_trees
 import io
 import system
 import unix
+import ./hard_links { HardLinks }
 import ./mapping { Id, Owner }
 import ./privileges { Privileges }
 
@@ -62,11 +63,12 @@ fn record_of(path: Str, metadata: unix.Metadata) -> Record {
   }
 }
 
-fn examine(entry: file_trees.WalkEntry, kind: system.FileKind) -> Record {
+fn examine(entry: file_trees.WalkEntry, kind: system.FileKind, edit links: HardLinks) -> Record {
   path = system.decode_file_name(entry.relative_path)
   if kind is not :file | :folder {
     metadata = file_trees.metadata_of(entry) else fail file_trees.error_at(entry, :missing)
     if metadata.kind != kind { fail file_trees.error_at(entry, :changed) }
+    links.add(path, owner_of(metadata), metadata)
     return Record {
       ..record_of(path, metadata),
       times: Times { modified: metadata.modified, created: none },
@@ -76,6 +78,7 @@ fn examine(entry: file_trees.WalkEntry, kind: system.FileKind) -> Record {
   file = file_trees.open_entry(entry) else fail file_trees.error_at(entry, :missing)
   metadata = file_details.metadata_of(file)
   if metadata.kind != kind { fail file_trees.error_at(entry, :changed) }
+  links.add(path, owner_of(metadata), metadata)
   created = creation_time(file.handle) catch cause { fail file.error(cause) }
   Record {
     ..record_of(path, metadata),
@@ -119,13 +122,13 @@ fn Splitter.leave_folder(edit self) -> Subtree? {
 
 // Passes each subtree to `keep`. Every one but the last, which is the top's, has at least
 // `min_size` records. Fails if any part of the tree can't be read.
-pub fn split<E>(tree: io.Folder, min_size: Int, keep: fn(Subtree) fails E | io.Error) {
-  var splitter = Splitter { min_size }
+pub fn split<E>(tree: io.Folder, min_size: Int, keep: fn(Subtree) fails E | io.Error) -> HardLinks {
+  var splitter = Splitter { min_size }, links = HardLinks.new()
   splitter.add(record_of("", file_details.metadata_of(tree)))
 
   file_trees.walk_in(tree, entry => {
     match entry.event {
-      :found(kind) => splitter.add(examine(entry, kind))
+      :found(kind) => splitter.add(examine(entry, kind, edit links))
       :leaving(_) => if splitter.leave_folder() is some(subtree) { keep(subtree) }
       :failed(reason) => fail file_trees.error_at(entry, reason)
     }
@@ -136,4 +139,5 @@ pub fn split<E>(tree: io.Folder, min_size: Int, keep: fn(Subtree) fails E | io.E
   // The walk doesn't say when it gives up on a folder that was moved away.
   if splitter.open_folders.size != 1 { fail tree.error("", :changed) }
   keep(splitter.leave_folder() else panic("the top is always a subtree"))
+  links
 }

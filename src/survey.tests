@@ -9,7 +9,7 @@ fn add_files(paths: [Str]) {
 
 fn subtrees(min_size: Int) -> List<Subtree> {
   var found = List<Subtree>()
-  split(io.Folder.open_to_read("tree"), min_size, subtree => found.push(subtree))
+  _ = split(io.Folder.open_to_read("tree"), min_size, subtree => found.push(subtree))
   found
 }
 

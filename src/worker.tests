@@ -24,7 +24,7 @@ fn surveyed(extend: fn() fails io.Error) -> Subtree {
   io.sync_tree(".")
 
   var found = List<Subtree>()
-  survey.split(io.Folder.open_to_read("tree"), 1000, subtree => found.push(subtree))
+  _ = survey.split(io.Folder.open_to_read("tree"), 1000, subtree => found.push(subtree))
   found.remove(0)
 }
 

@@ -76,5 +76,14 @@ if $has_capabilities; then
   expect_equal "$(getcap -n to_host/ping)" "to_host/ping cap_net_raw=ep"
 fi
 
+mkdir original
+touch original/file
+cp -al original linked
+expect_exit 2 "$PROGRAM" shift original --from 0:65536 --to 1000:65536
+expect_equal "$(head -n -1 err)" "./file: also has a name outside the tree"
+cp --remove-destination linked/file original/file
+expect_exit 0 "$PROGRAM" shift original --from 0:65536 --to 1000:65536
+expect_equal "$(stat -c %u original/file) $(stat -c %u linked/file)" "1000 0"
+
 expect_exit 0 "$PROGRAM" --help
 expect_exit 2 "$PROGRAM" shift rootfs --from 101000:65536 --to 0:65536
