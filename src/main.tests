@@ -125,7 +125,7 @@ test "every way to name the tree finds the same journal" with scenarios {
     on_disk(() => file_details.make_symlink("/here", "/alias"))
     expect run_command(shift_command).exit_code == 0
     name = each("tree/", "./tree/.", "/here/tree", "tree/etc/..", "/alias/tree")
-    expect run_command(shift_command.replace("shift tree", "shift {name}")).stdout == all_done
+    expect run_command(command_for(name)).stdout == all_done
     expect_shifted_by(10)
   })
 }
@@ -222,6 +222,36 @@ test "other mappings are refused until the journal is removed" with scenarios {
     on_disk(() => io.remove_tree("tree.idshift"))
     expect run_command(back).exit_code == 0
     expect_shifted_by(0)
+  })
+}
+
+fn command_for(tree: Str) -> Text { shift_command.replace("shift tree", "shift {tree}") }
+
+test "a half-shifted tree isn't shifted again under another name" with scenarios {
+  with_tree(() => {
+    _ = run_with_a_failure()
+    on_disk(() => io.rename("tree", "renamed"))
+    expect_refusal(command_for("renamed"), "the shift of /here/renamed is unfinished")
+    expect_refusal(command_for("renamed"), "/here/tree.idshift")
+
+    // The refusal has left nothing in the journal's way.
+    on_disk(() => io.rename_new("tree.idshift", "renamed.idshift"))
+    expect run_command(command_for("renamed")) == CommandResult { stdout: all_done }
+    on_disk(() => io.rename("renamed", "tree"))
+    expect_shifted_by(10)
+  })
+}
+
+test "nor is a folder inside it or above it, until its shift is finished" with scenarios {
+  with_tree(() => {
+    other = command_for(each("tree/etc", "/here"))
+    _ = run_with_a_failure()
+    expect_refusal(other, "the shift of /here/tree is unfinished")
+    expect run_command(shift_command) == CommandResult { stdout: all_done }
+    expect_shifted_by(10)
+
+    expect run_command(other).exit_code == 0
+    expect owner("tree/etc/hosts") == "20:20"
   })
 }
 
