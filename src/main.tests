@@ -526,6 +526,73 @@ test "of two runs at once, one may be refused, and every file is shifted once" w
   })
 }
 
+table Overlap | tree: Str {
+  renamed     | "renamed"
+  inside      | "tree/etc"
+  above       | "/here"
+}
+
+fn owners() -> List<Text> {
+  on_disk(() => {
+    names: List<Text> = [""] + io.walk("tree", _ => true).map(entry => "/{entry.name}")
+    names.map(name => owner_at(system.any_path("tree{name}")))
+  })
+}
+
+fn run_overlapping(overlap: Overlap) -> CommandResult {
+  if overlap is :renamed { on_disk(() => io.rename("tree", "renamed")) }
+  ending = run_command(command_for(overlap.tree))
+  if overlap is :renamed { on_disk(() => io.rename("renamed", "tree")) }
+  ending
+}
+
+test "wherever a shift was interrupted, no other begins on its half-shifted files" (
+  operation: Operation,
+  how: Interruption,
+) with scenarios {
+  set_time_limit(120s)
+  with_tree(() => {
+    at_first = owners()
+    was_interrupted = interrupt_run(operation, how)
+    is_half_shifted = owners() != at_first and next_warning(4) == ""
+    if not is_half_shifted and was_interrupted { return }
+
+    overlap = each(Overlap.all)
+    if not was_interrupted {
+      power_loss()
+      expect run_overlapping(overlap).exit_code != 2
+      return
+    }
+
+    before = owners()
+    ending = run_overlapping(overlap)
+    expect ending.exit_code == 2 and ending.stderr.contains("is unfinished") and owners() == before
+    expect_next_run_to_finish()
+    expect run_overlapping(overlap).exit_code != 2
+  })
+}
+
+type Delay = Int where -300 <= it <= 300
+
+test "of two runs at once on nested trees, each shifts all of its files or none" (head_start: Delay)
+    with scenarios {
+  set_time_limit(120s)
+  with_tree(() => {
+    runs: List<(Text, Int)> = [("tree", -head_start), ("tree/etc", head_start)]
+    endings = simulate(only: [], () => tasks.map(runs, ((tree, delay)) => {
+      wait(Duration.from_ms(max(delay, 0)))
+      run_command("shift {tree} --from 0:200 --to 10:200")
+    }))
+
+    offset = 10 * endings.count(ending => ending.exit_code != 2)
+    for name in ["tree/etc", "tree/etc/hosts"] {
+      expect owner(system.any_path(name)) == "{offset}:{offset}"
+    }
+
+    expect owner("tree/etc/shadow") == "{offset}:{offset + 42}"
+  })
+}
+
 // The tests from here on have several ranges, other mappings for groups, and every kind of file.
 const mixed_command = "shift tree {mixed_mappings} --subtree-size 1 -j 2"
 
