@@ -5,7 +5,7 @@
 - **Should the IDs in access control lists be shifted too?** SPEC.md speaks only of a file's owner and group, so those lists are left as they are, and nothing says so in the report. An entry then names its old ID, which may now be someone else's.
 - **How should an operator accept a change that was made during an unfinished shift?** Here there's no way but to undo it. A subtree with a removed or replaced file, even an unmappable one, fails on every run, though the rest of its files are shifted.
 - **Should a name outside the tree be noticed if it's made after the survey?** The ticket asks only the survey to look. So `cp -al` of a half-shifted tree gives a copy whose files change when the shift is resumed, despite rule 7.
-- **May the tree itself be marked while its shift is unfinished?** Here only the journal's name ties it to the tree. If a half-shifted tree is renamed, or a folder in it or above it is shifted, the files that were done are shifted again without a warning. An attribute on the tree's top would let a run refuse that.
+- **Is it all right that a folder's owner can forge a mark?** Marks are in the `user` namespace, so that they also work in a container or without root. So a container's user can have a shift refused, until the operator takes off the mark that the refusal names.
 
 ## Rules that must always hold
 
@@ -17,6 +17,7 @@
 6. A subtree whose worker failed is in the report with that worker's errors, and the next run tries it again.
 7. Nothing outside the tree changes, apart from the journal.
 8. A refused run changes no owner.
+9. No shift begins on a tree that is, holds or lies inside one whose shift is unfinished, if that one could be marked.
 
 ## Other rules
 
@@ -37,6 +38,9 @@
 - A tree is refused if something is mounted inside it, if it's `/`, or if its name is a symbolic link. A link earlier in its path is followed, unless that link is somewhere inside the folder that holds the tree.
 - A shift isn't begun if its journal would be in memory and the tree isn't, as for a disk that's mounted right inside /run. A restart would wipe the journal.
 - A journal is refused if it's for other mappings or for an earlier tree at the same path, if another user can write to it, or if it's a symbolic link. A copy of a tree counts as another tree.
+- A shift is unfinished from the start of its survey until a run has ended with every subtree done. One that's refused leaves no mark, but one that's killed in its survey does.
+- Marks only keep a shift from beginning, and never from resuming. A journal from before there were marks gets one when it's resumed.
+- If the mark can't be taken off, as from a top that has since been made immutable, the run exits with 2.
 - A second run on the same tree is refused while the first is going.
 - Where the runtime won't sync a whole file system, as on an overlay or before Linux 5.17, workers need the system's `sync` program.
 - In a sticky folder that everyone can write, such as the tree's tmp/, the runtime won't change a symbolic link, pipe, socket or device that has a second hard link. Its worker names it, shifts the rest and fails. To get past it, run `chmod -t` on the folder, run the command again, and put the bit back.

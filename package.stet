@@ -4,6 +4,7 @@ stet 55 sha384:26ddffcae810c9e652173bd82c143449b901fbec22662ef3d37be99e9c436ea6b
 limits src/main.stet
   // The journal is beside the tree, so the folder that holds them both is listed too.
   may edit $1, $1/..
-  may read /proc/self/mountinfo
+  // It reads the system's table of mounts, and the marks on all the folders above the tree.
+  may read anything
   may run /proc/self/exe worker -- *, sync -f -- *
   only src/tree may use system.any_path

@@ -5,6 +5,7 @@ import system
 import ./hard_links { HardLinks }
 import ./journal { Journal, Plan }
 import ./mapping { Shift }
+import ./marks
 import ./pool
 import ./report { Report, shown_path }
 import ./survey
@@ -25,7 +26,7 @@ fn check_same_tree(log: Journal, plan: Plan, target: Tree) {
 }
 
 // Any other mappings would be applied on top of these, to the files that are already shifted.
-fn check_same_shift(log: Journal, plan: Plan, shift: Shift) {
+fn check_same_shift(log: Journal, plan: Plan, target: Tree, shift: Shift) {
   if plan.shift == shift { return }
 
   Shift { users, groups } = plan.shift
@@ -33,7 +34,8 @@ fn check_same_shift(log: Journal, plan: Plan, shift: Shift) {
     "--from {users.from} --to {users.to} --from-groups {groups.from} --to-groups {groups.to}"
   )
 
-  if log.unfinished(plan.subtree_count).is_empty() {
+  // A shift's last step is to take its mark off.
+  if log.unfinished(plan.subtree_count).is_empty() and not marks.is_held(target.folder, log.inode) {
     fail error.other("this tree was shifted with {options}. To shift it again, remove {log.name()}")
   }
 
@@ -51,10 +53,28 @@ fn check_nothing_shared(links: HardLinks, shift: Shift) {
   fail error.other("files outside the tree would change. Replace those above with copies")
 }
 
+// Returns the number of subtrees. The tree is marked before any other mark is looked for, so that
+// of two runs that begin at once on nested trees, at least one sees the other.
+fn survey_tree(log: Journal, target: Tree, shift: Shift, subtree_size: Int) -> Size {
+  claim before survey.split(_, _, _) {
+    marks.put returned _ and after marks.put returned _ { Tree.check_no_shift_above returned _ }
+  }
+
+  marks.put(target.folder, :surveying)
+  target.check_no_shift_above()
+  log.save_survey(add => {
+    check_nothing_shared(survey.split(target.folder, subtree_size, add), shift)
+  }) catch survey.MarkedFolder(inner) {
+    fail inner.mark.refusal("{target.path}/{inner.path}")
+  }
+}
+
 // A tree is surveyed only while it has no plan, which is before any worker has started.
 fn find_or_make_plan(log: Journal, target: Tree, shift: Shift, subtree_size: Int) -> Plan {
   claim before survey.split(_, _, _) {
-    Journal.read_plan returned none and Tree.check_journal_will_last returned _
+    Journal.read_plan returned none
+      and Tree.check_journal_will_last returned _
+      and Tree.check_not_half_shifted returned _
   }
 
   claim if succeeds { result.shift == shift and Tree.id returned result.tree }
@@ -66,14 +86,16 @@ fn find_or_make_plan(log: Journal, target: Tree, shift: Shift, subtree_size: Int
 
   if log.read_plan() is some(plan) {
     check_same_tree(log, plan, target)
-    check_same_shift(log, plan, shift)
+    check_same_shift(log, plan, target, shift)
     return plan
   }
 
   target.check_journal_will_last()
-  subtree_count = log.save_survey(add => {
-    check_nothing_shared(survey.split(target.folder, subtree_size, add), shift)
-  })
+  target.check_not_half_shifted()
+  subtree_count = survey_tree(log, target, shift, subtree_size) catch e {
+    marks.take_off(target.folder, log.inode)
+    fail e
+  }
 
   Plan { tree: target.id(), shift, subtree_count }
 }
@@ -101,6 +123,17 @@ pub fn shift_tree(named: Path, shift: Shift, max_workers: Int, subtree_size: Int
   // A survey that workers may have acted on is never overwritten.
   claim before Journal.save_survey { Journal.read_plan returned none and pool.run never called }
 
+  // The tree is marked while any worker runs. The mark comes off only if none failed, or none ran.
+  claim before pool.run {
+    (last marks.put(_, mark) returned _ and mark is :shifting(..))
+      or any Journal.unfinished returned numbers { numbers.is_empty() }
+  }
+
+  claim before marks.take_off {
+    (last pool.run returned failures and failures.is_empty())
+      or Tree.check_not_half_shifted returned _ and pool.run never called
+  }
+
   // A shift is called finished just if no subtree failed.
   claim if succeeds {
     last pool.run returned failures
@@ -114,6 +147,13 @@ pub fn shift_tree(named: Path, shift: Shift, max_workers: Int, subtree_size: Int
 
   target = Tree.open(named)
   target.check_no_mounts()
+
+  // A refusal mustn't leave a new journal in a half-shifted tree, or where the real one belongs.
+  if not io.exists(target.journal_path()) {
+    target.check_not_half_shifted()
+    target.check_no_shift_above()
+  }
+
   log = Journal.open_or_create(target.journal_path())
   _lock = log.lock()
 
@@ -131,9 +171,12 @@ pub fn shift_tree(named: Path, shift: Shift, max_workers: Int, subtree_size: Int
   if log.unfinished(plan.subtree_count).is_empty() {
     advice: LogLine = "To shift it again, remove {log.name()}"
     Log.line("idshift: this tree was already shifted, and wasn't looked at. {advice}")
+  } else {
+    marks.put(target.folder, :shifting(log.inode, log.name()))
   }
 
   failures = pool.run(log, target.path, plan.subtree_count, max_workers)
+  if failures.is_empty() { marks.take_off(target.folder, log.inode) }
 
   io.write_stdout(summary.text(failures))
   if not failures.is_empty() { return :unfinished }

@@ -20,7 +20,8 @@ pub data Plan { tree: TreeId, shift: Shift, subtree_count: Size }
 
 Plan is Bytes { is_saved = true }
 
-pub type Journal { folder: io.Folder }
+// Its inode number tells it from other journals, even if it's renamed.
+pub type Journal { folder: io.Folder, pub readonly inode: Int }
 
 // Whoever can write the journal decides what the workers do to the tree.
 fn trusted(take folder: io.Folder) -> Journal {
@@ -29,7 +30,7 @@ fn trusted(take folder: io.Folder) -> Journal {
     fail error.other("another user can write to the journal {folder.name}")
   }
 
-  Journal { folder }
+  Journal { folder, inode: metadata.inode }
 }
 
 // A link could lead into the tree, where the journal would be given away, or into another tree.

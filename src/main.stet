@@ -11,6 +11,7 @@ import ./mapping { Mapping, Shift, Translation }
 import ./pool
 import ./tree { Tree }
 import ./worker
+import ./marks
 
 // Shifts the owners of a tree's files from one ID mapping to another.
 type Action =
@@ -87,6 +88,8 @@ claim never uses files except [
   Journal.save_survey,
   Journal.save_plan,
   Journal.mark_done,
+  marks.put,
+  marks.take_off,
   exec.start,
   worker.shift_subtree,
 ]
@@ -94,6 +97,8 @@ claim never uses files except [
 claim never uses Journal.save_survey except [commands.shift_tree]
 claim never uses Journal.save_plan except [commands.shift_tree]
 claim never uses Journal.mark_done except [pool.run]
+claim never uses marks.put except [commands.shift_tree]
+claim never uses marks.take_off except [commands.shift_tree]
 claim never uses pool.run except [commands.shift_tree]
 
 fn main() -> u8 {

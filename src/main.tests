@@ -244,14 +244,46 @@ test "a half-shifted tree isn't shifted again under another name" with scenarios
 
 test "nor is a folder inside it or above it, until its shift is finished" with scenarios {
   with_tree(() => {
-    other = command_for(each("tree/etc", "/here"))
+    (name, exit_code) = each(("tree/etc", 0), ("/here", 3))  // User 105 won't map.
+    other = command_for(name)
     _ = run_with_a_failure()
     expect_refusal(other, "the shift of /here/tree is unfinished")
     expect run_command(shift_command) == CommandResult { stdout: all_done }
     expect_shifted_by(10)
 
-    expect run_command(other).exit_code == 0
+    expect run_command(other).exit_code == exit_code
     expect owner("tree/etc/hosts") == "20:20"
+  })
+}
+
+test "a run that's refused in its survey blocks nothing" with scenarios {
+  with_tree(() => {
+    expect_refusal(command_for("tree/usr"), "outside the tree")
+    expect run_command(shift_command).exit_code == 0
+  })
+}
+
+test "a tree that can't be marked is shifted all the same" with scenarios {
+  with_tree(() => {
+    cause = each(system.FsError.unsupported, :denied, :full)
+    for _ in 0..2 { FileControl.set_attribute.answer_next(:failed(cause)) }
+    expect run_command(shift_command) == CommandResult { stdout: all_done }
+    expect_shifted_by(10)
+  })
+}
+
+test "a finished shift's journal doesn't take off a later shift's mark" with scenarios {
+  with_tree(() => {
+    expect run_command(shift_command).exit_code == 0
+    on_disk(() => io.rename("tree.idshift", "first"))
+    _ = run_with_a_failure()
+    on_disk(() => {
+      io.rename("tree.idshift", "second")
+      io.rename("first", "tree.idshift")
+    })
+
+    expect run_command(shift_command).stderr == already_shifted
+    expect_refusal(command_for("tree/etc"), "is unfinished")
   })
 }
 

@@ -10,6 +10,7 @@ import system
 import unix
 import ./hard_links { HardLinks }
 import ./mapping { Id, Owner }
+import ./marks { Mark }
 import ./privileges { Privileges }
 
 pub type Kind = regular | folder | other
@@ -32,6 +33,14 @@ pub data Record {
 pub data Subtree { root: Text, records: List<Record>, nested: List<Text> }
 
 pub Subtree is Bytes { is_saved = true }
+
+// The survey has met the top of a tree whose own shift is unfinished.
+pub data MarkedFolder { path: Text, mark: Mark }
+
+fn check_unmarked(folder: io.File, path: Str) {
+  found = marks.find(folder.handle) catch cause { fail folder.error(cause) }
+  if found is some(mark) { fail MarkedFolder { path, mark } }
+}
 
 fn owner_of(metadata: unix.Metadata) -> Owner {
   user = Id.of(metadata.user) else panic("the system reports a valid user")
@@ -78,6 +87,8 @@ fn examine(entry: file_trees.WalkEntry, kind: system.FileKind, edit links: HardL
   file = file_trees.open_entry(entry) else fail file_trees.error_at(entry, :missing)
   metadata = file_details.metadata_of(file)
   if metadata.kind != kind { fail file_trees.error_at(entry, :changed) }
+  if kind is :folder { check_unmarked(file, path) }
+
   links.add(path, owner_of(metadata), metadata)
   created = creation_time(file.handle) catch cause { fail file.error(cause) }
   Record {
@@ -121,7 +132,7 @@ fn Splitter.leave_folder(edit self) -> Subtree? {
 }
 
 // Passes each subtree to `keep`. Every one but the last, which is the top's, has at least
-// `min_size` records. Fails if any part of the tree can't be read.
+// `min_size` records. Fails if any part of the tree can't be read, or is in another shift.
 pub fn split<E>(tree: io.Folder, min_size: Int, keep: fn(Subtree) fails E | io.Error) -> HardLinks {
   var splitter = Splitter { min_size }, links = HardLinks.new()
   splitter.add(record_of("", file_details.metadata_of(tree)))

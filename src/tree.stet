@@ -5,6 +5,7 @@ import io
 import system
 import unix
 import ./journal { TreeId }
+import ./marks { Mark }
 import ./survey
 
 // `path` is absolute and has no links in it, so every way to name a tree finds the same journal.
@@ -30,6 +31,28 @@ pub fn Tree.journal_path(self) -> Path { system.any_path(@journal_name()) }
 pub fn Tree.id(self) -> TreeId {
   created = survey.creation_time(@folder.handle) catch cause { fail @folder.error("", cause) }
   TreeId { inode: file_details.metadata_of(@folder).inode, created }
+}
+
+fn mark_on(folder: io.Folder) -> Mark? {
+  marks.find(folder.handle) catch cause { fail folder.error("", cause) }
+}
+
+// For a tree that has no plan beside it.
+pub fn Tree.check_not_half_shifted(self) {
+  if mark_on(@folder) is some(mark) and mark is :shifting(..) { fail mark.refusal(@path) }
+}
+
+pub fn Tree.check_no_shift_above(self) {
+  for at, byte in @path.bytes {
+    if byte != '/' or at == 0 { continue }  // The root folder is never a tree.
+
+    above = @path[..at]
+    folder = io.Folder.open_to_read(system.any_path(above)) catch io.Error { reason: :denied, .. } {
+      continue
+    }
+
+    if mark_on(folder) is some(mark) { fail mark.refusal(above) }
+  }
 }
 
 // `point` is spelled as the system's table spells it.

@@ -257,23 +257,30 @@ test "privileges go back to the contents that had them, and to no others" (
   }
 }
 
+// Surveys the small tree with this capability on etc/hosts. A worker then finds it gone.
+fn surveyed_with_capability(root: u32?) -> Subtree {
+  with FileInfo = WithCapabilities {} {
+    surveyed(() => set_capability("tree/etc/hosts", capability_for(root)))
+  }
+}
+
 // The fake disk can't store a capability, so its answers are scripted.
 test "a capability is put back, and the root of its namespace is shifted if that maps" {
   cases: List<(u32?, u32?)> = [(none, none), (5, 15), (500, 500)]
   (before, after) = cases[each(0..3)]
-  subtree = surveyed(() => FileInfo.get_attribute.answer_next(:ok(capability_for(before))))
+  subtree = surveyed_with_capability(before)
 
   // The root is a user, so the groups' mapping has no say, whether or not it has that ID.
   groups = translation(each("0:4", "0:1000"), "7000:1000")
   shift = Shift { users: translation("0:100", "10:100"), groups }
   FileControl.set_attribute.answer_next(:done)
   expect shift_subtree(io.Folder.open_to_edit("tree"), shift, subtree) == []
-  [call] = FileControl.set_attribute.calls else panic("expected one call")
+  [_, call] = FileControl.set_attribute.calls else panic("expected the test's call, and one more")
   expect call.args.name == "security.capability" and call.args.data == capability_for(after)
 }
 
 test "a capability that can't be put back is a problem" {
-  subtree = surveyed(() => FileInfo.get_attribute.answer_next(:ok(capability_for(none))))
+  subtree = surveyed_with_capability(none)
   FileControl.set_attribute.answer_next(:failed(:denied))
   expect work(subtree) == [Problem { path: "etc/hosts", reason: :failed(:denied) }]
 }

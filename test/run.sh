@@ -85,5 +85,30 @@ cp --remove-destination linked/file original/file
 expect_exit 0 "$PROGRAM" shift original --from 0:65536 --to 1000:65536
 expect_equal "$(stat -c %u original/file) $(stat -c %u linked/file)" "1000 0"
 
+# Runs a shift whose mappings overlap, with any more options, and checks its exit code.
+expect_shift() {
+  expect_exit "$1" "$PROGRAM" shift "$2" --from 0:65536 --to 1000:65536 ${3:-}
+}
+
+mkdir -p outer/half/inner
+touch outer/half/inner/file outer/half/stuck
+if chattr +i outer/half/stuck; then
+  code=0
+  "$PROGRAM" shift outer/half --from 0:65536 --to 1000:65536 > out || code=$?
+  chattr -i outer/half/stuck
+  expect_equal $code 1
+
+  mv outer/half outer/moved
+  for tree in outer/moved outer/moved/inner outer; do
+    expect_shift 2 $tree
+    grep -qF "the shift of $(pwd -P)/outer/moved is unfinished" err
+  done
+
+  mv outer/half.idshift outer/moved.idshift
+  expect_shift 0 outer/moved
+  expect_equal "$(find outer/moved -printf '%U:%G\n' | sort -u)" 1000:1000
+  expect_shift 0 outer
+fi
+
 expect_exit 0 "$PROGRAM" --help
 expect_exit 2 "$PROGRAM" shift rootfs --from 101000:65536 --to 0:65536

@@ -1,0 +1,85 @@
+// While a tree's shift is unfinished, its top has a mark, which keeps other shifts off its files.
+// Unlike the journal, the mark follows the tree when it's renamed. It's an extended attribute:
+//
+//   surveying            no owner has changed yet, so this tree's shift may begin afresh
+//   shifting INODE PATH  owners may have changed, by the journal that has this inode and path
+//
+// std can't remove an attribute, so an empty one stands for no mark.
+import error
+import io
+import system
+import unix
+
+// Unlike the other namespaces, this one can be used without CAP_SYS_ADMIN.
+const attribute = "user.idshift"
+
+pub type Mark = surveying | shifting(journal_inode: Int, journal_path: Text)
+
+fn Mark.spelling(self) -> Text {
+  match self {
+    :surveying => "surveying"
+    :shifting(inode, path) => "shifting {inode} {path}"
+  }
+}
+
+fn parse(text: Str) -> Mark? {
+  if text == "surveying" { return :surveying }
+  (inode, path) = (try text.strip_prefix("shifting ")).cut(' ')
+  :shifting(try inode.to_int(), try path)
+}
+
+pub fn find(folder: system.OpenFile) -> Mark? {
+  match FileInfo.get_attribute(folder, attribute) {
+    :ok(value) => parse(value.utf8_lossy())
+    :failed(:missing | :unsupported) => none
+    :failed(cause) => fail cause
+  }
+}
+
+fn write(top: io.Folder, text: Str) {
+  if FileControl.set_attribute(top.handle, attribute, text) is :failed(cause) {
+    fail top.error("", cause)
+  }
+}
+
+fn sync(top: io.Folder) {
+  match Disk.sync(top.handle, whole: true) {
+    :done | :failed(:invalid) => {}  // Some disks can't sync a folder.
+    :failed(cause) => fail top.error("", cause)
+  }
+}
+
+// Does nothing where no mark can be kept.
+pub fn put(top: io.Folder, mark: Mark) {
+  write(top, mark.spelling()) catch e {
+    if e.reason is :unsupported | :denied | :read_only | :full | :too_large { return }
+    fail e
+  }
+
+  sync(top)
+}
+
+// Whether the top has a mark that the run which holds this journal may take off.
+pub fn is_held(top: io.Folder, journal_inode: Int) -> Bool {
+  mark = find(top.handle) catch cause { fail top.error("", cause) }
+  match mark {
+    some(:surveying) => true
+    some(:shifting(inode, _)) => inode == journal_inode
+    none => false
+  }
+}
+
+pub fn take_off(top: io.Folder, journal_inode: Int) {
+  if is_held(top, journal_inode) { write(top, "") }
+  sync(top)  // An earlier run may have been killed just before this.
+}
+
+// Why no other shift may begin on the files of the tree at `path`.
+pub fn Mark.refusal(self, path: Str) -> error.Error {
+  advice = match self {
+    :surveying => "Finish that first"
+    :shifting(_, journal) => "Finish that first, with the journal that was at {journal}"
+  }
+
+  error.other(system.unquoted_line("the shift of {path} is unfinished. {advice}"))
+}
