@@ -200,6 +200,22 @@ test "a shift that's unfinished says so, even if it also has unmappable files" w
   })
 }
 
+const accepting_command = "{shift_command} --accept-changes"
+
+test "a shift can be finished once the file that failed has been removed" with scenarios {
+  with_tree(() => {
+    _ = run_with_a_failure()
+    remove_file("tree/etc/hosts")
+    expect run_command(shift_command).exit_code == 1
+
+    stdout = "left alone: ./etc/hosts\n{all_done}"
+    expect run_command(accepting_command) == CommandResult { exit_code: 3, stdout }
+    expect run_command(each(shift_command, accepting_command))
+      == CommandResult { exit_code: 3, stdout, stderr: already_shifted }
+    expect owner("tree/etc") == "10:10" and owner("tree/etc/shadow") == "10:52"
+  })
+}
+
 fn expect_refusal(arguments: Str, reason: Str) {
   ending = run_command(arguments)
   expect ending.exit_code == 2 and ending.stdout == "" and ending.stderr.contains(reason)
