@@ -580,10 +580,15 @@ table Overlap | tree: Str {
   above       | "/here"
 }
 
-fn owners() -> List<Text> {
+// Every user and group in the tree, by path.
+fn owners() -> Map<Text, (Int, Int)> {
   on_disk(() => {
-    names: List<Text> = [""] + io.walk("tree", _ => true).map(entry => "/{entry.name}")
-    names.map(name => owner_at(system.any_path("tree{name}")))
+    tree = io.Folder.open_to_read("tree")
+    paths: List<Text> = [""] + tree.walk("", _ => true).map(entry => copy entry.name)
+    Map.of(paths, path => {
+      found = file_details.metadata_in(tree, path) else panic("it was just listed")
+      (copy path, (found.user, found.group))
+    })
   })
 }
 
@@ -638,6 +643,77 @@ test "of two runs at once on nested trees, each shifts all of its files or none"
     }
 
     expect owner("tree/etc/shadow") == "{offset}:{offset + 42}"
+  })
+}
+
+// Leaves a plan, with nothing shifted and no subtree done.
+fn plan_only() {
+  for _ in 0..10 { FileControl.chown_in.answer_next(:failed(:denied)) }
+  expect run_command(shift_command).stdout.ends_with("4 failed\n")
+}
+
+type Item = nothing | file | folder | link | pipe
+
+// A place in the tree, and the surveyed names below it.
+table Spot | path: Str   | below: [Str] {
+  file     | "home/note" | []
+  folder   | "etc"       | ["etc/hosts", "etc/shadow"]
+  link     | "usr/link"  | []
+  free     | "home/new"  | []
+}
+
+// Puts a new item of user 70's in the spot. Returns the paths that have changed.
+fn replace_with(spot: Spot, item: Item) -> List<Text> {
+  path = system.any_path("tree/{spot.path}")
+  if spot is :folder { io.remove_tree(path) } else { io.remove(path) }
+  var paths: List<Text> = [spot.path]
+  for below in spot.below { paths.push(below) }
+  match item {
+    :nothing => return if spot is :free { [] } else { paths }
+    :file => io.save(path, "")
+    :link => file_details.make_symlink("nowhere", path)
+    :pipe => file_details.make_pipe(path, 0o600)
+    :folder => {
+      io.make_folders(path)
+      io.save("{path}/inside", "")
+      paths.push("{spot.path}/inside")
+    }
+  }
+
+  file_details.chown(path, 70, 70)
+  paths
+}
+
+test "whatever has changed, a shift that accepts it ends, and lists just that for good" (
+  items: [Item?; 4],
+  interruptions: [(Operation, Interruption); 2],
+) with scenarios {
+  set_time_limit(120s)
+  with_tree(() => {
+    plan_only()
+    var changed = List<Text>()
+    for number, spot in Spot.all {
+      if items[number] is some(item) { changed.append(on_disk(() => replace_with(spot, item))) }
+    }
+
+    sync_tree_disk()
+    before = owners()
+    for (operation, how) in interruptions { _ = interrupt_run(operation, how, accepting_command) }
+
+    lines = changed.sorted().map(path => "left alone: ./{path}\n")
+    for command in [accepting_command, shift_command] {
+      stderr = next_warning(4)
+      exit_code = if changed.is_empty() { 0 } else { 3 }
+      expect run_command(command)
+        == CommandResult { exit_code, stdout: lines.join("") + all_done, stderr }
+      power_loss()
+    }
+
+    for path, (user, group) in before {
+      offset = if changed.has(path) { 0 } else { 10 }
+      expect (path, owner(system.any_path("tree/{path}")))
+        == (path, "{user + offset}:{group + offset}")
+    }
   })
 }
 
