@@ -3,7 +3,6 @@
 ## Open questions
 
 - **Should the IDs in access control lists be shifted too?** SPEC.md speaks only of a file's owner and group, so those lists are left as they are, and nothing says so in the report. An entry then names its old ID, which may now be someone else's.
-- **How should an operator accept a change that was made during an unfinished shift?** Here there's no way but to undo it. A subtree with a removed or replaced file, even an unmappable one, fails on every run, though the rest of its files are shifted.
 - **Should a name outside the tree be noticed if it's made after the survey?** The ticket asks only the survey to look. So `cp -al` of a half-shifted tree gives a copy whose files change when the shift is resumed, despite rule 7.
 - **Is it all right that a folder's owner can forge a mark?** Marks are in the `user` namespace, so that they also work in a container or without root. So a container's user can have a shift refused, until the operator takes off the mark that the refusal names.
 
@@ -11,13 +10,14 @@
 
 1. An ID that's in exactly one old range gets the same offset in the matching new range. No other ID is moved.
 2. Two different users, or two different groups, are never given the same new ID.
-3. However often the run is interrupted, every file's owner is shifted exactly once, even if the file has several names.
+3. However often the run is interrupted, every file's owner is shifted at most once, even if the file has several names, and exactly once unless the file is reported.
 4. A subtree is journaled as done only after its worker has exited successfully.
 5. A file whose owner can't be mapped keeps its owner, and is in the report.
 6. A subtree whose worker failed is in the report with that worker's errors, and the next run tries it again.
 7. Nothing outside the tree changes, apart from the journal.
 8. A refused run changes no owner.
 9. No shift begins on a tree that is, holds or lies inside one whose shift is unfinished, if that one could be marked.
+10. A file that was left alone is never missing from a later report.
 
 ## Other rules
 
@@ -31,7 +31,9 @@
 - Set-user-ID and set-group-ID bits and file capabilities are put back after the change of owner. A capability that's tied to a user namespace has that namespace's root ID shifted, if it maps.
 - A folder becomes a subtree if it holds at least `--subtree-size` names, counting itself but not the subtrees below it. The top folder's subtree has the rest. A resumed run keeps the first run's subtrees.
 - If any part of the tree can't be read during the survey, the run stops and no owner has changed.
-- If a file of an unfinished subtree was added, removed, replaced or given to someone else since the survey, its worker leaves it alone, names it, shifts the rest and fails. That goes for an unmappable file too. Changes in a finished subtree aren't noticed.
+- If a file of an unfinished subtree was added, removed, replaced or given to someone else since the survey, its worker leaves it alone, names it, shifts the rest and fails, unless the change is accepted. That goes for an unmappable file too. Changes in a finished subtree aren't noticed.
+- A path whose change has been accepted stays accepted, even if its subtree failed for another reason. No later run fails on it or shifts it, even if the change is undone.
+- When a new folder is accepted, all that's in it is listed as left alone too. An unmappable file that's left alone is listed both ways. The last line counts the files that the survey found.
 - A replacement that has the removed file's inode number is noticed only if it has another modification time. Even then it's missed if it's a pipe, a device or a socket, or if the file system keeps no creation times.
 - A file that maps is also left alone and named if it has been given a set-ID bit or a capability since the survey, or if it had one and has been rewritten. So every set-ID or capable file of up to 1 GiB is read, by the survey and again by its worker. A larger one is judged by its modification time.
 - A privilege that's taken away during an unfinished shift is put back, since a stopped worker can leave a file looking just the same.

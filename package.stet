@@ -6,5 +6,5 @@ limits src/main.stet
   may edit $1, $1/..
   // It reads the system's table of mounts, and the marks on all the folders above the tree.
   may read anything
-  may run /proc/self/exe worker -- *, sync -f -- *
+  may run /proc/self/exe worker -- *, /proc/self/exe worker --accept-changes -- *, sync -f -- *
   only src/tree may use system.any_path

@@ -16,7 +16,7 @@ pub table Outcome   | exit_code: u8 {
   all_shifted       | 0
   unfinished        | 1
   could_not_proceed | 2
-  some_unmappable   | 3
+  some_unshifted    | 3
 }
 
 fn check_same_tree(log: Journal, plan: Plan, target: Tree) {
@@ -110,8 +110,23 @@ spec fn do_all_map(shift: Shift, subtree_count: Int) -> Bool {
   }
 }
 
-pub fn shift_tree(named: Path, shift: Shift, max_workers: Int, subtree_size: Int) -> Outcome {
-  claim before pool.run(_, _, subtree_count, _) {
+// Whether the journal has been found to leave nothing alone in this many subtrees.
+spec fn is_none_left_alone(subtree_count: Int) -> Bool {
+  every number in 0..subtree_count {
+    any Journal.read_left_alone(_, asked) returned left {
+      asked == number and left.paths.is_empty()
+    }
+  }
+}
+
+pub fn shift_tree(
+  named: Path,
+  shift: Shift,
+  max_workers: Int,
+  subtree_size: Int,
+  accepts_changes: Bool,
+) -> Outcome {
+  claim before pool.run(_, _, subtree_count, _, _) {
     last Journal.save_plan(_, plan) returned _
       and plan.shift == shift
       and plan.subtree_count == subtree_count
@@ -137,12 +152,14 @@ pub fn shift_tree(named: Path, shift: Shift, max_workers: Int, subtree_size: Int
   // A shift is called finished just if no subtree failed.
   claim if succeeds {
     last pool.run returned failures
-      and failures.is_empty() == (result is :all_shifted | :some_unmappable)
+      and failures.is_empty() == (result is :all_shifted | :some_unshifted)
   }
 
-  // And it's called complete only if every file of every subtree maps.
+  // And it's called complete only if every file of every subtree maps, and none is left alone.
   claim if succeeds and result is :all_shifted {
-    last Journal.save_plan(_, plan) returned _ and do_all_map(shift, plan.subtree_count)
+    last Journal.save_plan(_, plan) returned _
+      and do_all_map(shift, plan.subtree_count)
+      and is_none_left_alone(plan.subtree_count)
   }
 
   target = Tree.open(named)
@@ -175,17 +192,23 @@ pub fn shift_tree(named: Path, shift: Shift, max_workers: Int, subtree_size: Int
     marks.put(target.folder, :shifting(log.inode, log.name()))
   }
 
-  failures = pool.run(log, target.path, plan.subtree_count, max_workers)
+  failures = pool.run(log, target.path, plan.subtree_count, max_workers, accepts_changes)
   if failures.is_empty() { marks.take_off(target.folder, log.inode) }
+
+  for number in 0..plan.subtree_count {
+    invariant summary.has_left_alone() or is_none_left_alone(number)
+
+    summary.add_left_alone(log.read_left_alone(number))
+  }
 
   io.write_stdout(summary.text(failures))
   if not failures.is_empty() { return :unfinished }
-  if summary.has_unmappable() { :some_unmappable } else { :all_shifted }
+  if summary.has_unmappable() or summary.has_left_alone() { :some_unshifted } else { :all_shifted }
 }
 
-pub fn work_on_subtree(named: Path, number: Int) -> Outcome {
+pub fn work_on_subtree(named: Path, number: Int, accepts_changes: Bool) -> Outcome {
   // A worker goes by the journal alone, and only on the tree that the journal is for.
-  claim before worker.shift_subtree(_, shift, subtree) {
+  claim before worker.shift_subtree(_, shift, subtree, _) {
     Journal.read_subtree(_, number) returned subtree
       and last Journal.read_plan returned some(plan)
       and shift == plan.shift
@@ -193,20 +216,35 @@ pub fn work_on_subtree(named: Path, number: Int) -> Outcome {
       and Tree.id returned plan.tree
   }
 
+  // It succeeds only if each problem is a change, and is in the journal for every later report.
   claim if succeeds and result is :all_shifted {
-    any worker.shift_subtree returned problems { problems.is_empty() }
+    last worker.shift_subtree returned problems
+      and last Journal.save_left_alone(_, number, left) returned _
+      and every problem in problems { problem.reason.is_change() and left.paths.has(problem.path) }
+  }
+
+  // A file that was left alone stays in the journal.
+  claim before Journal.save_left_alone(_, saved_number, left) {
+    saved_number == number
+      and last Journal.read_left_alone(_, number) returned earlier
+      and every path in earlier.paths { left.paths.has(path) }
   }
 
   target = Tree.open(named)
-  log = Journal.open_to_read(target.journal_path())
+  log = Journal.open(target.journal_path())
   plan = log.read_plan() else fail error.other("this tree hasn't been surveyed")
   check_same_tree(log, plan, target)
   if number >= plan.subtree_count { fail error.other("there's no subtree {number}") }
 
-  problems = worker.shift_subtree(target.folder, plan.shift, log.read_subtree(number))
+  subtree = log.read_subtree(number)
+  var left = log.read_left_alone(number)
+  found = worker.shift_subtree(target.folder, plan.shift, subtree, left.paths)
+  var problems = left.accept(found, accepts_changes)
+  problems.append(left.add_contents(target.folder, subtree, found))
   for problem in problems {
     io.print_error("{shown_path(problem.path)}: {problem.reason}")
   }
 
+  log.save_left_alone(number, left)
   if problems.is_empty() { :all_shifted } else { :unfinished }
 }

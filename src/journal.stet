@@ -2,6 +2,7 @@
 //
 //   subtree-N  the survey of one subtree
 //   plan       the mappings and the number of subtrees, saved once the whole survey is durable
+//   left-N     the files of that subtree that are left alone, if any, saved by its worker
 //   done-N     an empty file, saved once that subtree's worker has exited successfully
 import bytes { Bytes }
 import error
@@ -9,6 +10,7 @@ import file_details
 import io
 import system
 import unix
+import ./left_alone { LeftAlone }
 import ./mapping { Shift }
 import ./survey { Subtree }
 
@@ -47,7 +49,7 @@ pub fn Journal.open_or_create(path: Path) -> Journal {
   trusted(io.Folder.open_to_edit(path))
 }
 
-pub fn Journal.open_to_read(path: Path) -> Journal { trusted(io.Folder.open_to_read(path)) }
+pub fn Journal.open(path: Path) -> Journal { trusted(io.Folder.open_to_edit(path)) }
 
 pub fn Journal.name(self) -> Str { @folder.name }
 
@@ -74,7 +76,9 @@ pub fn Journal.read_plan(self) -> Plan? {
   }
 
   saved = @folder.read("plan") catch io.Error { reason: :missing, .. } {
-    if @folder.list_names().any(name => name.starts_with("done-")) { fail @damage("plan") }
+    has_begun =
+      @folder.list_names().any(name => name.starts_with("done-") or name.starts_with("left-"))
+    if has_begun { fail @damage("plan") }
     return none
   }
 
@@ -115,6 +119,16 @@ pub fn Journal.save_plan(self, plan: Plan) {
   }
 
   @folder.save("plan", bytes.encode(plan))
+}
+
+pub fn Journal.read_left_alone(self, number: Int) -> LeftAlone {
+  file = "left-{number}"
+  saved = @folder.read(file) catch io.Error { reason: :missing, .. } { return LeftAlone {} }
+  bytes.try_decode<LeftAlone>(saved) else fail @damage(file)
+}
+
+pub fn Journal.save_left_alone(self, number: Int, left: LeftAlone) {
+  if not left.paths.is_empty() { @folder.save("left-{number}", bytes.encode(left)) }
 }
 
 pub fn Journal.is_done(self, number: Int) -> Bool { @folder.exists("done-{number}") }

@@ -84,13 +84,13 @@ test "a journal that another user can write is refused" {
   }
 
   expect Journal.open_or_create("journal") fails e and "{e}".contains("another user can write")
-  expect Journal.open_to_read("journal") fails e and "{e}".contains("another user can write")
+  expect Journal.open("journal") fails e and "{e}".contains("another user can write")
 }
 
 test "a damaged subtree isn't taken for an empty one" {
   fill_journal()
   io.save("journal/subtree-1", each("", "junk"))
-  expect Journal.open_to_read("journal").read_subtree(1) fails e and "{e}".contains("is damaged")
+  expect Journal.open("journal").read_subtree(1) fails e and "{e}".contains("is damaged")
 }
 
 test "the journal lasts, even if the run that made its folder was killed before syncing it" {
@@ -99,7 +99,7 @@ test "the journal lasts, even if the run that made its folder was killed before 
   _ = finish_only(Journal.open_or_create("journal"), 1)
   Disk.restart(each(0..6))
 
-  journal = Journal.open_to_read("journal")
+  journal = Journal.open("journal")
   expect journal.read_plan() == plan_of(2) and journal.unfinished(2) == [0]
 }
 

@@ -15,8 +15,9 @@ import ./marks
 
 // Shifts the owners of a tree's files from one ID mapping to another.
 type Action =
-  | shift(tree: cli.File, Options)         // shift a tree, or resume its shift
-  | worker(tree: cli.File, subtree: Size)  // shift one subtree (the shift command runs this)
+  | shift(tree: cli.File, Options)  // shift a tree, or resume its shift
+  // shift one subtree (the shift command runs this)
+  | worker(tree: cli.File, subtree: Size, WorkerOptions)
 
 type Positive = Int where it >= 1, "has to be at least 1"
 
@@ -27,9 +28,15 @@ data Options {
   to_groups: Mapping?,            // the new mapping for groups, if it isn't --to
   workers: Positive?,             // how many workers to run at once, if not one for each CPU
   subtree_size: Positive = 2000,  // how many files make a folder a subtree of its own
+  accept_changes: Bool,           // list what has changed since the survey, instead of failing
+}
+
+data WorkerOptions {
+  accept_changes: Bool,  // journal what has changed since the survey, instead of failing
 }
 
 Action is cli.Cli
+WorkerOptions is cli.Cli
 
 Options is cli.Cli {
   from as "--from RANGES",
@@ -57,17 +64,34 @@ fn Options.shift(self) -> Shift {
   }
 }
 
+// std refuses a repeated option only if it takes a value.
+fn check_flag_not_repeated() {
+  arguments = Env.args()
+  options_end = arguments.find_where(argument => argument == "--") else arguments.size
+  if arguments[..options_end].count(argument => argument == "--accept-changes") > 1 {
+    fail error.other("--accept-changes was given twice")
+  }
+}
+
 fn perform(action: Action) -> Outcome {
   claim if succeeds {
     commands.shift_tree returned result or commands.work_on_subtree returned result
   }
 
+  check_flag_not_repeated()
   match action {
     :shift(tree, options) => {
       max_workers = options.workers else Process.cpu_count()
-      commands.shift_tree(tree.path(), options.shift(), max_workers, options.subtree_size)
+      commands.shift_tree(
+        tree.path(),
+        options.shift(),
+        max_workers,
+        options.subtree_size,
+        options.accept_changes,
+      )
     }
-    :worker(tree, subtree) => commands.work_on_subtree(tree.path(), subtree)
+    :worker(tree, subtree, options) =>
+      commands.work_on_subtree(tree.path(), subtree, options.accept_changes)
   }
 }
 
@@ -84,9 +108,11 @@ claim never uses files except [
   files.read,
   Tree.open,
   Journal.open_or_create,
+  Journal.open,
   Journal.lock,
   Journal.save_survey,
   Journal.save_plan,
+  Journal.save_left_alone,
   Journal.mark_done,
   marks.put,
   marks.take_off,
@@ -96,6 +122,7 @@ claim never uses files except [
 
 claim never uses Journal.save_survey except [commands.shift_tree]
 claim never uses Journal.save_plan except [commands.shift_tree]
+claim never uses Journal.save_left_alone except [commands.work_on_subtree]
 claim never uses Journal.mark_done except [pool.run]
 claim never uses marks.put except [commands.shift_tree]
 claim never uses marks.take_off except [commands.shift_tree]
@@ -108,7 +135,7 @@ fn main() -> u8 {
       :all_shifted => 0
       :unfinished => 1
       :could_not_proceed => 2
-      :some_unmappable => 3
+      :some_unshifted => 3
     }
   }
 

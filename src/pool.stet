@@ -17,8 +17,13 @@ data Exit { number: Int, status: exec.ExitStatus, error_output: List<u8> }
 // The running processes, by the numbers of their subtrees.
 type Workers { processes: children.Children<Int>, error_outputs: Map<Int, List<u8>> = Map() }
 
-fn Workers.start(edit self, tree: Str, number: Int) {
-  command: Command = "/proc/self/exe worker -- {exec.any_argument(tree)} {number}"
+fn Workers.start(edit self, tree: Str, number: Int, accepts_changes: Bool) {
+  command: Command = if accepts_changes {
+    "/proc/self/exe worker --accept-changes -- {exec.any_argument(tree)} {number}"
+  } else {
+    "/proc/self/exe worker -- {exec.any_argument(tree)} {number}"
+  }
+
   if not @processes.add(number, exec.start(command, exec.Start { error: :pipe })) {
     panic("a run claims each subtree once")
   }
@@ -86,7 +91,13 @@ spec fn is_all_accounted_for(
 }
 
 // Returns the subtrees that failed, in order. One that fails doesn't stop the others.
-pub fn run(log: Journal, tree: Str, subtree_count: Size, max_workers: Int) -> List<Failure> {
+pub fn run(
+  log: Journal,
+  tree: Str,
+  subtree_count: Size,
+  max_workers: Int,
+  accepts_changes: Bool,
+) -> List<Failure> {
   require max_workers >= 1
 
   claim before Journal.mark_done(_, claimed) {
@@ -111,7 +122,7 @@ pub fn run(log: Journal, tree: Str, subtree_count: Size, max_workers: Int) -> Li
 
     while running.size < max_workers {
       claimed = waiting.pop() else break
-      workers.start(tree, claimed.number)
+      workers.start(tree, claimed.number, accepts_changes)
       running.push(take claimed)
     }
 

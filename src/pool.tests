@@ -13,7 +13,7 @@ with Fs, Disk, FileInfo, FileControl = FakeDisk.new(),
 
 fn run_scripts(scripts: [Script], max_workers: Int) -> List<Failure> {
   for number, script in scripts { Exec.register("/proc/self/exe", script, ["{number}"]) }
-  run(Journal.open_or_create("journal"), "tree", scripts.size, max_workers)
+  run(Journal.open_or_create("journal"), "tree", scripts.size, max_workers, accepts_changes: false)
 }
 
 fn is_done(number: Int) -> Bool { Journal.open_or_create("journal").is_done(number) }

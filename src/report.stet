@@ -1,6 +1,7 @@
-// What a run prints at its end. The unmappable files come from the survey, so the list is whole
-// whichever run did the work.
+// What a run prints at its end. The files that it lists come from the journal, so the lists are
+// whole whichever run did the work.
 import system
+import ./left_alone { LeftAlone }
 import ./mapping { Owner, Shift }
 import ./pool { Cause, Failure }
 import ./survey { Record, Subtree }
@@ -15,6 +16,7 @@ pub type Report {
   roots: List<Text> = [],
   file_count: Size = 0,
   unmappable: List<Record> = [],
+  left_alone: List<Text> = [],
 }
 
 pub fn Report.new(take shift: Shift) -> Report { Report { shift } }
@@ -29,7 +31,15 @@ pub fn Report.add_subtree(edit self, subtree: Subtree) {
   @unmappable.append(subtree.records.filter(record => @shift.new_owner(record.owner) is none))
 }
 
+pub fn Report.add_left_alone(edit self, left: LeftAlone) {
+  claim @left_alone == old @left_alone + left.paths.keys()
+
+  @left_alone.append(left.paths.keys())
+}
+
 pub fn Report.has_unmappable(self) -> Bool { not @unmappable.is_empty() }
+
+pub fn Report.has_left_alone(self) -> Bool { not @left_alone.is_empty() }
 
 fn unmappable_ids(shift: Shift, owner: Owner) -> Text {
   var ids = List<Text>()
@@ -54,6 +64,8 @@ pub fn Report.text(self, failures: [Failure]) -> Text {
   for record in @unmappable.sorted_by(record => record.path[..]) {
     text.add("unmappable {unmappable_ids(@shift, record.owner)}: {shown_path(record.path)}\n")
   }
+
+  for path in @left_alone.sorted() { text.add("left alone: {shown_path(path)}\n") }
 
   for failure in failures {
     text.add("failed subtree {shown_path(@roots[failure.number])}: {describe(failure.cause)}\n")

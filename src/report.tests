@@ -52,6 +52,22 @@ test "every failed subtree is listed with its worker's errors" {
     """
 }
 
+test "the files that were left alone come in order, after the unmappable ones" {
+  var report = Report.new(shift_between("0:10", "100:10"))
+  report.add_subtree(subtree_of("", [("z", 10, 0)]))
+  report.add_left_alone(LeftAlone { paths: Set.of(["z", "a\nb"]) })
+  report.add_left_alone(LeftAlone { paths: Set.of(["usr/b", ""]) })
+  expect report.text([]) == """
+    unmappable user 10: ./z
+    left alone: .
+    left alone: ./a\\x0ab
+    left alone: ./usr/b
+    left alone: ./z
+    1 file, 1 unmappable; 1 subtree, 0 failed
+
+    """
+}
+
 test "a file's name can't forge a line, and isn't cut short" {
   expect shown_path("a\nb") == `./a\x0ab` and shown_path(`a\x0ab`) == `./a\\x0ab`
   expect shown_path(system.decode_file_name([0xff])) == `./\x{ff}`

@@ -13,7 +13,23 @@ import ./privileges
 import ./survey { Record, Subtree }
 
 // The survey says nothing about a file that was added or changed later, so that's left alone.
-pub type Reason = added | changed | not_synced | failed(system.FsError)
+pub type Reason =
+  | added
+  | changed
+  | gone(system.FsError)  // It was removed, or it or a folder above it is now of another kind.
+  | not_synced
+  | failed(system.FsError)
+
+// Why a surveyed file couldn't be reached or shifted.
+pub fn Reason.of(cause: system.FsError) -> Reason {
+  if cause is :missing | :not_folder | :is_folder | :not_file | :link {
+    :gone(cause)
+  } else {
+    :failed(cause)
+  }
+}
+
+pub fn Reason.is_change(self) -> Bool { self is :added | :changed | :gone(_) }
 
 pub Reason is Shown {
   fn text(self) -> Text {
@@ -21,7 +37,7 @@ pub Reason is Shown {
       :added => "added since the survey, so left alone"
       :changed => "changed since the survey, so left alone"
       :not_synced => "the new owners couldn't be synced to disk"
-      :failed(cause) => "{cause}"
+      :gone(cause) | :failed(cause) => "{cause}"
     }
   }
 }
@@ -55,7 +71,7 @@ fn is_successor(folder: io.Folder, path: Str, record: Record, found: unix.Metada
 }
 
 fn check_as_surveyed(folder: io.Folder, path: Str, record: Record, new_owner: Owner) {
-  found = file_details.metadata_in(folder, path) else fail Reason.failed(:missing)
+  found = file_details.metadata_in(folder, path) else fail Reason.gone(:missing)
   if not is_as_surveyed(found, record, new_owner) or is_successor(folder, path, record, found) {
     fail Reason.changed
   }
@@ -160,7 +176,7 @@ fn find_added_files(tree: io.Folder, subtree: Subtree, edit problems: List<Probl
     if record.kind is not :folder { continue }
     names = long_paths.reach(tree, record.path, (folder, path) => folder.list_names(path)) catch e {
       if not named.has(record.path) {
-        problems.push(Problem { path: record.path, reason: :failed(e.reason) })
+        problems.push(Problem { path: record.path, reason: Reason.of(e.reason) })
       }
 
       continue
@@ -178,8 +194,9 @@ fn sync_with_owner(handle: system.OpenFile) {
 }
 
 // `sync_tree` won't do here, since it promises only contents and names, and not owners.
-fn sync_each(tree: io.Folder, subtree: Subtree) {
+fn sync_each(tree: io.Folder, subtree: Subtree, changed: Set<Text>) {
   for record in subtree.records {
+    if changed.has(record.path) { continue }
     long_paths.reach(tree, record.path, (folder, path) => match record.kind {
       :regular => sync_with_owner(folder.open(path).handle)
       :folder if path.is_empty() => sync_with_owner(folder.handle)
@@ -192,17 +209,18 @@ fn sync_each(tree: io.Folder, subtree: Subtree) {
 // std declines to sync a whole file system where that might fail silently, as on an overlay or an
 // older kernel. Yet it's the only way to cover links and devices. So the system's own program does
 // it, and the files and folders are then synced one by one, which does report a failure.
-fn sync_in_two_steps(tree: io.Folder, subtree: Subtree) {
+fn sync_in_two_steps(tree: io.Folder, subtree: Subtree, problems: [Problem]) {
   options = exec.Start { error: :inherit }
   ending = exec.run("sync -f -- {exec.any_argument(tree.name)}", options) catch _ {
     fail Reason.not_synced
   }
 
   if ending.status is not :exited(0) { fail Reason.not_synced }
-  sync_each(tree, subtree)
+  changes = problems.filter(problem => problem.reason.is_change())
+  sync_each(tree, subtree, Set.of(changes.map(problem => copy problem.path)))
 }
 
-fn make_durable(tree: io.Folder, subtree: Subtree) {
+fn make_durable(tree: io.Folder, subtree: Subtree, problems: [Problem]) {
   claim never uses files except [files.read, FileControl.sync_filesystem, Disk.sync, exec.run]
   claim if succeeds {
     FileControl.sync_filesystem returned :done
@@ -211,15 +229,20 @@ fn make_durable(tree: io.Folder, subtree: Subtree) {
 
   match FileControl.sync_filesystem(tree.handle) {
     :done => {}
-    :failed(:invalid) => sync_in_two_steps(tree, subtree)
+    :failed(:invalid) => sync_in_two_steps(tree, subtree, problems)
     :failed(cause) => fail Reason.failed(cause)
     :timed_out | :canceled | :malformed => fail Reason.not_synced
   }
 }
 
-// Goes on past a file that it can't shift. If it returns no problems, every file whose owner maps
-// has its new owner, durably.
-pub fn shift_subtree(tree: io.Folder, shift: Shift, subtree: Subtree) -> List<Problem> {
+// Goes on past a file that it can't shift, and counts those that were `left_alone` as changed. If
+// its only problems are changes, every other file whose owner maps has its new owner, durably.
+pub fn shift_subtree(
+  tree: io.Folder,
+  shift: Shift,
+  subtree: Subtree,
+  left_alone: Set<Text>,
+) -> List<Problem> {
   // A file only ever gets the owner that its surveyed one maps to, and keeps one that doesn't map.
   claim before set_owner(_, _, record, owner, _) {
     subtree.records.has(record) and shift.new_owner(record.owner) == owner
@@ -227,27 +250,36 @@ pub fn shift_subtree(tree: io.Folder, shift: Shift, subtree: Subtree) -> List<Pr
 
   // Nothing is changed except by `shift_file`, for a surveyed file of this tree.
   claim before shift_file(folder, used, record) {
-    folder.name == tree.name and used == shift and subtree.records.has(record)
+    folder.name == tree.name
+      and used == shift
+      and subtree.records.has(record)
+      and not left_alone.has(record.path)
   }
 
   claim never uses file_details.set_metadata except [set_owner]
   claim never uses files except [files.read, shift_file, make_durable]
 
-  // No problems means that no file was skipped, and that the last change was followed by a sync.
-  claim if result.is_empty() {
-    every record in subtree.records { shift_file(record: record) returned _ }
+  // No file is skipped without a word.
+  claim every record in subtree.records {
+    shift_file(record: record) returned _ or any problem in result { problem.path == record.path }
   }
 
-  claim if result.is_empty() {
+  // A failed sync never passes for a change.
+  claim if every problem in result { problem.reason.is_change() } {
     after shift_file returned _ { make_durable returned _ }
   }
 
   var problems = List<Problem>()
   for record in subtree.records {
+    if left_alone.has(record.path) {
+      problems.push(Problem { path: record.path, reason: :changed })
+      continue
+    }
+
     shift_file(tree, shift, record) catch e {
       reason = match e {
         Reason(own) => own
-        io.Error(error) => Reason.failed(error.reason)
+        io.Error(error) => Reason.of(error.reason)
       }
 
       problems.push(Problem { path: record.path, reason })
@@ -255,13 +287,14 @@ pub fn shift_subtree(tree: io.Folder, shift: Shift, subtree: Subtree) -> List<Pr
   }
 
   find_added_files(tree, subtree, edit problems)
-  make_durable(tree, subtree) catch e {
+  make_durable(tree, subtree, problems) catch e {
     reason = match e {
       Reason(own) => own
       io.Error(error) => Reason.failed(error.reason)
     }
 
     problems.push(Problem { path: subtree.root, reason })
+    prove not problems[problems.size - 1].reason.is_change()
   }
 
   problems

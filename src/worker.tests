@@ -30,7 +30,7 @@ fn surveyed(extend: fn() fails io.Error) -> Subtree {
 
 // The mappings overlap, so a second shift would show.
 fn work(subtree: Subtree) -> List<Problem> {
-  shift_subtree(io.Folder.open_to_edit("tree"), shift_between("0:100", "10:100"), subtree)
+  shift_subtree(io.Folder.open_to_edit("tree"), shift_between("0:100", "10:100"), subtree, Set())
 }
 
 test "files and folders are shifted once, however often the worker runs" {
@@ -69,6 +69,16 @@ test "a failed sync is a problem" {
   subtree = surveyed(() => {})
   FileControl.sync_filesystem.answer_next(:failed(:full))
   expect work(subtree) == [Problem { path: "", reason: :failed(:full) }]
+}
+
+test "a file that's gone doesn't keep the others from being synced one by one" {
+  Fs.syncs_like_mac = true
+  Exec.register("sync", Script {})
+  subtree = surveyed(() => {})
+  io.remove("tree/etc/hosts")
+  expect work(subtree) == [Problem { path: "etc/hosts", reason: :gone(:missing) }]
+  Disk.restart(each(0..6))
+  expect owner_at("tree/note") == "13:13"
 }
 
 test "a failure of the sync program is a problem" {
@@ -113,7 +123,7 @@ test "a file that was added or removed since the survey is a problem" {
   subtree = surveyed(() => {})
   io.rename("tree/note", "tree/etc/moved")
   expect work(subtree) == [
-    Problem { path: "note", reason: :failed(:missing) },
+    Problem { path: "note", reason: :gone(:missing) },
     Problem { path: "etc/moved", reason: :added },
   ]
   expect owner_at("tree/etc/moved") == "3:3"
@@ -141,7 +151,7 @@ test "an unmappable file that has changed since the survey is a problem too" {
 test "a folder that has taken an unmappable file's place doesn't hide what's in it" {
   subtree = surveyed(() => add_file("tree/stray", 100, 1))
   io.remove("tree/stray")
-  expect work(subtree) == [Problem { path: "stray", reason: :failed(:missing) }]
+  expect work(subtree) == [Problem { path: "stray", reason: :gone(:missing) }]
 
   io.make_folders("tree/stray")
   add_file("tree/stray/unshifted", 1, 1)
@@ -274,7 +284,7 @@ test "a capability is put back, and the root of its namespace is shifted if that
   groups = translation(each("0:4", "0:1000"), "7000:1000")
   shift = Shift { users: translation("0:100", "10:100"), groups }
   FileControl.set_attribute.answer_next(:done)
-  expect shift_subtree(io.Folder.open_to_edit("tree"), shift, subtree) == []
+  expect shift_subtree(io.Folder.open_to_edit("tree"), shift, subtree, Set()) == []
   [_, call] = FileControl.set_attribute.calls else panic("expected the test's call, and one more")
   expect call.args.name == "security.capability" and call.args.data == capability_for(after)
 }
