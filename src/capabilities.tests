@@ -1,8 +1,9 @@
 // Gives the fake disk file capabilities, which it can't store, by keeping them under another name.
-// As on Linux, a change of owner drops them.
+// As on Linux, a change of owner drops them. Access control lists get other names too.
 import io
 import system
 import unix
+import ./stored_lists { Slot }
 
 const stand_in = "user.capability"
 
@@ -28,6 +29,10 @@ pub fn capability_at(path: Path) -> List<u8> {
 }
 
 fn stored_name(name: Str) -> Str {
+  for slot in Slot.all {
+    if name == slot.attribute { return slot.stand_in }
+  }
+
   if name == "security.capability" { stand_in } else { name }
 }
 

@@ -5,6 +5,7 @@ import ./capabilities { WithCapabilities, capability_at, capability_for, set_cap
 import ./creation_times { WithCreationTimes }
 import ./helpers { mode_at, owner_at, shift_between, translation }
 import ./model { SmallId }
+import ./stored_lists { Slot, list_at, list_naming, set_list }
 
 with Fs, Disk, FileInfo, FileControl = FakeDisk.new(),
   Exec, Scripts = FakeExec.new(),
@@ -405,6 +406,16 @@ test "of two files with one inode number, just the surveyed one is shifted" (
       expect owner_at("tree/item") == "{id}:{id}"
     } else {
       expect work(subtree) == [] and owner_at("tree/item") == "{new_id}:{new_id}"
+    }
+  }
+}
+
+test "the group that a folder's list names is shifted once, and keeps its access" {
+  with FileInfo = WithCapabilities {}, FileControl = WithCapabilities {} {
+    (path, slot) = (system.any_path(each("tree", "tree/etc")), each(Slot.all))
+    subtree = surveyed(() => set_list(path, slot, list_naming([], [(4, 5)])))
+    for _ in 0..2 {
+      expect work(subtree) == [] and list_at(path, slot) == list_naming([], [(14, 5)])
     }
   }
 }
