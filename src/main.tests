@@ -8,7 +8,7 @@ import server/scenarios {
 }
 import ./capabilities { WithCapabilities }
 import ./helpers { mode_at, owner_at }
-import ./model { ModelTree, Node, mixed_mappings }
+import ./model { ModelTree, Named, Node, mixed_mappings }
 
 // The mappings overlap, so a second shift would show. The tree makes four subtrees.
 const shift_command = "shift tree --from 0:100 --to 10:100 --subtree-size 3 -j 2"
@@ -804,13 +804,31 @@ test "whatever has changed, a shift that accepts it ends, and lists just that fo
 // The tests from here on have several ranges, other mappings for groups, and every kind of file.
 const mixed_command = "shift tree {mixed_mappings} --subtree-size 1 -j 2"
 
+const mappable_list = Named { users: [(0, 7), (2, 4)], groups: [(0, 5), (5, 1)] }
+const unmappable_list = Named { users: [(1, 6)], groups: [(4, 5)] }
+
 const mixed_files: List<Node> = [
-  Node { form: :capable(5), user: 0, group: 5, place: :bin, second_place: :usr },
+  Node {
+    form: :capable(5),
+    user: 0,
+    group: 5,
+    place: :bin,
+    second_place: :usr,
+    access: mappable_list,
+  },
   Node { form: :set_id, user: 5, group: 1, place: :usr, second_place: :top },
   Node { form: :capable(0), user: 3, group: 0, place: :bin },
-  Node { form: :set_id, user: 2, group: 4, place: :top },
-  Node { form: :plain, user: 6, group: 7, place: :usr },
+  Node { form: :set_id, user: 2, group: 4, place: :top, access: mappable_list },
+  Node { form: :plain, user: 6, group: 7, place: :usr, access: unmappable_list },
   Node { form: :folder, user: 7, group: 4, place: :top },
+  Node {
+    form: :folder,
+    user: 1,
+    group: 1,
+    place: :top,
+    access: mappable_list,
+    inherited: mappable_list,
+  },
   Node { form: :link, user: 4, group: 3, place: :bin },
   Node { form: :pipe, user: 1, group: 2, place: :top },
 ]
@@ -846,7 +864,7 @@ fn expect_next_run_to_match(model: ModelTree) {
   on_disk(() => model.expect_shifted())
 }
 
-const max_mixed_operations = 600
+const max_mixed_operations = 800
 
 type MixedOperation = Int where 1 <= it <= max_mixed_operations
 

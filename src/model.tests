@@ -5,6 +5,7 @@ import io
 import system
 import ./capabilities { capability_at, capability_for, set_capability }
 import ./helpers { mode_at, owner_at }
+import ./stored_lists { list_at, list_naming, set_list }
 
 // Some IDs trade places and some move up by one, so a second shift would show. The users and the
 // groups never agree, so a mix-up would too.
@@ -14,6 +15,7 @@ pub const mixed_mappings =
 // User 3 is in two old ranges, user 7's new range is too short, and group 4 is in no range.
 const new_users: List<u32?> = [2, 3, 0, none, 9, 6, 7, none]
 const new_groups: List<u32?> = [4, 5, 6, 7, none, 1, 2, 3]
+const old_ids: List<u32?> = [0, 1, 2, 3, 4, 5, 6, 7]
 
 pub type SmallId = u32 where it <= 7
 pub type Form = folder | plain | set_id | capable(root: SmallId?) | link | pipe
@@ -24,13 +26,31 @@ pub table Place | path: Str {
   bin           | "./usr/bin"
 }
 
-// A regular file with a `second_place` has a hard link there.
+type Permissions = u16 where it <= 7
+type Entries = List<(SmallId, Permissions)> where it.size <= 2
+
+// Who an access control list names.
+pub data Named { users: Entries = [], groups: Entries = [] }
+
+// Returns no bytes if there's no list, and none if one of its IDs isn't in these tables.
+fn stored(named: Named?, users: [u32?], groups: [u32?]) -> List<u8>? {
+  list = named else return some([])
+  var named_users = List<(u32, u16)>(), named_groups = List<(u32, u16)>()
+  for (id, permissions) in list.users { named_users.push((try users[id], permissions)) }
+  for (id, permissions) in list.groups { named_groups.push((try groups[id], permissions)) }
+  list_naming(named_users, named_groups)
+}
+
+// A regular file with a `second_place` has a hard link there. Only a regular file or a folder gets
+// its `access` list, and only a folder its `inherited` one.
 pub data Node {
   form: Form,
   user: SmallId,
   group: SmallId,
   place: Place,
   second_place: Place? = none,
+  access: Named? = none,
+  inherited: Named? = none,
 }
 
 fn Node.is_regular(self) -> Bool { @form is :plain | :set_id | :capable(_) }
@@ -43,17 +63,30 @@ fn Node.mode(self) -> Int {
   }
 }
 
-pub data State { owner: Text, mode: Int, capability: List<u8> }
+pub data Lists { access: List<u8> = [], inherited: List<u8> = [] }
+
+fn Node.lists(self, users: [u32?], groups: [u32?]) -> Lists? {
+  if @form is :link | :pipe { return Lists {} }
+  inherited = if @form is :folder { @inherited } else { none }
+  Lists {
+    access: try stored(@access, users, groups),
+    inherited: try stored(inherited, users, groups),
+  }
+}
+
+pub data State { owner: Text, mode: Int, capability: List<u8>, lists: Lists }
 
 fn Node.before(self) -> State {
   capability = if @form is :capable(root) { capability_for(root) } else { [] }
-  State { owner: "{@user}:{@group}", mode: @mode(), capability }
+  lists = @lists(old_ids, old_ids) else panic("every ID is there")
+  State { owner: "{@user}:{@group}", mode: @mode(), capability, lists }
 }
 
 fn Node.after(self) -> State {
   (some(user), some(group)) = (new_users[@user], new_groups[@group]) else return @before()
   var state = State { ..@before(), owner: "{user}:{group}" }
   if @form is :capable(some(root)) { state.capability = capability_for(new_users[root] else root) }
+  if @lists(new_users, new_groups) is some(lists) { state.lists = lists }
   state
 }
 
@@ -73,6 +106,10 @@ fn create(path: Path, node: Node) {
   file_details.chown(path, node.user, node.group)
   if node.form is not :link { file_details.chmod(path, node.mode()) }
   if node.form is :capable(root) { set_capability(path, capability_for(root)) }
+
+  Lists { access, inherited } = node.before().lists
+  if not access.is_empty() { set_list(path, :access, access) }
+  if not inherited.is_empty() { set_list(path, :inherited, inherited) }
 }
 
 // Makes the folder "tree", with these files in it.
@@ -101,15 +138,25 @@ pub fn ModelTree.create(files: [Node]) -> ModelTree {
 fn state_of(name: Str, node: Node) -> State {
   path = path_of(name)
   capability = if node.is_regular() { capability_at(path) } else { [] }
-  State { owner: owner_at(path), mode: mode_at(path), capability }
+  lists = if node.form is :link | :pipe {
+    Lists {}
+  } else {
+    Lists { access: list_at(path, :access), inherited: list_at(path, :inherited) }
+  }
+
+  State { owner: owner_at(path), mode: mode_at(path), capability, lists }
 }
 
-// What has to hold at any moment: no file has a third owner, and one that doesn't map is untouched.
+// What has to hold at any moment: no file has a third owner or list, and one that doesn't map is
+// untouched.
 pub fn ModelTree.expect_no_harm(self) {
   for name, node in @nodes {
     found = state_of(name, node)
-    expect [node.before().owner, node.after().owner].has(found.owner)
-    if node.before() == node.after() { expect (name, found) == (name, node.before()) }
+    (before, after) = (node.before(), node.after())
+    expect [before.owner, after.owner].has(found.owner)
+    expect [before.lists.access, after.lists.access].has(found.lists.access)
+    expect [before.lists.inherited, after.lists.inherited].has(found.lists.inherited)
+    if before == after { expect (name, found) == (name, before) }
   }
 }
 
@@ -139,6 +186,8 @@ fn ModelTree.unmappable_lines(self) -> List<Text> {
       (none, none) => "unmappable user {user} and group {group}: {entry.key}\n"
       (none, _) => "unmappable user {user}: {entry.key}\n"
       (_, none) => "unmappable group {group}: {entry.key}\n"
+      _ if entry.value.lists(new_users, new_groups) is none =>
+        "unmappable access list: {entry.key}\n"
       else => none
     }
   })

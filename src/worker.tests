@@ -419,3 +419,37 @@ test "the group that a folder's list names is shifted once, and keeps its access
     }
   }
 }
+
+type Listed = no_list | group(SmallId) | user(SmallId) | unmappable
+
+fn Listed.bytes(self, offset: u32) -> List<u8> {
+  match self {
+    :no_list => []
+    :group(id) => list_naming([], [(id + offset, 5)])
+    :user(id) => list_naming([(id + offset, 5)], [])
+    :unmappable => list_naming([(500, 5)], [])
+  }
+}
+
+test "a file whose list has been edited since the survey is left alone" (
+  at_survey: Listed,
+  later: Listed,
+  is_mappable: Bool,
+) {
+  with FileInfo = WithCapabilities {}, FileControl = WithCapabilities {} {
+    (name, slot) = each(("note", Slot.access), ("etc", :access), ("etc", :inherited))
+    path = system.any_path("tree/{name}")
+    id = if is_mappable { 5 } else { 500 }
+    subtree = surveyed(() => {
+      file_details.chown(path, id, id)
+      set_list(path, slot, at_survey.bytes(0))
+    })
+
+    set_list(path, slot, later.bytes(0))
+    is_edited = later != at_survey
+    offset: u32 = if is_mappable and not is_edited { 10 } else { 0 }
+    expect work(subtree) == if is_edited { [Problem { path: name, reason: :changed }] } else { [] }
+    expect owner_at(path) == "{id + offset}:{id + offset}"
+      and list_at(path, slot) == later.bytes(offset)
+  }
+}

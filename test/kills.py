@@ -11,6 +11,8 @@ import time
 
 FOLDERS, FILES_PER_FOLDER = 200, 250
 CAPABILITY = "security.capability"
+ACCESS, DEFAULT = "system.posix_acl_access", "system.posix_acl_default"
+NAMED_USER, NAMED_GROUP = 2, 8
 
 # Every new ID is an old one too, so a second shift would show. Two ranges of users trade places,
 # the groups all move up, and the tree's last user and last group don't map.
@@ -27,10 +29,21 @@ def capability_for(root):
     return struct.pack("<6I", 0x03000001, 1 << 13, 0, 0, 0, root)
 
 
-def can_set_capabilities():
+def packed(entries):
+    return struct.pack("<I", 2) + b"".join(struct.pack("<HHI", *entry) for entry in entries)
+
+
+def list_naming(user, group):
+    """The two users trade places in a shift, if this one is over 99."""
+    nobody = 0xffffffff
+    return packed([(1, 7, nobody), (NAMED_USER, 1, 1), (NAMED_USER, 6, user), (4, 5, nobody),
+                   (NAMED_GROUP, 4, group), (16, 5, nobody), (32, 5, nobody)])
+
+
+def can_set(attribute, value):
     open("probe", "w").close()
     try:
-        os.setxattr("probe", CAPABILITY, capability_for(1))
+        os.setxattr("probe", attribute, value)
     except OSError as error:
         if error.errno not in (errno.EPERM, errno.ENOTSUP):
             raise
@@ -39,7 +52,8 @@ def can_set_capabilities():
 
 
 def make_tree():
-    has_capabilities = can_set_capabilities()
+    has_capabilities = can_set(CAPABILITY, capability_for(1))
+    has_lists = can_set(ACCESS, list_naming(2, 2))
     for folder in range(FOLDERS):
         os.makedirs(f"rootfs/{folder}")
         for number in range(FILES_PER_FOLDER):
@@ -52,27 +66,51 @@ def make_tree():
                 os.chmod(path, 0o6755 if number % 5 == 0 else 0o644)
                 if has_capabilities and number % 7 == 1:
                     os.setxattr(path, CAPABILITY, capability_for(number))
+                if has_lists and number % 4 == 3:
+                    os.setxattr(path, ACCESS, list_naming(number, number))
+        if has_lists:
+            os.chmod(f"rootfs/{folder}", 0o2755)
+            os.setxattr(f"rootfs/{folder}", ACCESS, list_naming(folder + 2, 0))
+            os.setxattr(f"rootfs/{folder}", DEFAULT, list_naming(2, folder))
 
 
 def state_of(path):
     status = os.lstat(path)
     capability = os.getxattr(path, CAPABILITY) if CAPABILITY in os.listxattr(path) else None
-    return status.st_uid, status.st_gid, status.st_mode, capability
+    lists = {name: list(struct.iter_unpack("<HHI", os.getxattr(path, name)[4:]))
+             for name in (ACCESS, DEFAULT) if name in os.listxattr(path)}
+    return status.st_uid, status.st_gid, status.st_mode, capability, lists
 
 
 def states():
     return {path: state_of(path) for path in glob.glob("rootfs/**", recursive=True)}
 
 
-def unmappable_ids(user, group, *_):
+def unmappable_ids(user, group):
     return " and ".join([f"user {user}"] * (user not in NEW_USERS)
                         + [f"group {group}"] * (group not in NEW_GROUPS))
 
 
-def shifted(user, group, mode, capability):
+def shifted_lists(lists):
+    """Returns None if any ID doesn't map."""
+    tables = {NAMED_USER: NEW_USERS, NAMED_GROUP: NEW_GROUPS}
+    try:
+        return {name: sorted(((tag, rights, tables[tag][id] if tag in tables else id)
+                              for tag, rights, id in entries), key=lambda entry: entry[::2])
+                for name, entries in lists.items()}
+    except KeyError:
+        return None
+
+
+def unmappable_part(user, group, mode, capability, lists):
+    return unmappable_ids(user, group) or "access list" * (shifted_lists(lists) is None)
+
+
+def shifted(user, group, mode, capability, lists):
     if unmappable_ids(user, group):
-        return user, group, mode, capability
-    return NEW_USERS[user], NEW_GROUPS[group], mode, capability and capability_for(NEW_USERS[user])
+        return user, group, mode, capability, lists
+    return (NEW_USERS[user], NEW_GROUPS[group], mode,
+            capability and capability_for(NEW_USERS[user]), shifted_lists(lists) or lists)
 
 
 def count_in_journal(prefix):
@@ -108,7 +146,7 @@ assert kills >= 2, "the runs ended before they could be killed"
 was_finished = count_in_journal("done") == FOLDERS + 1
 last = subprocess.run(COMMAND, capture_output=True, text=True)
 lines = [f"unmappable {ids}: {path.replace('rootfs', '.')}\n"
-         for path, state in sorted(before.items()) if (ids := unmappable_ids(*state))]
+         for path, state in sorted(before.items()) if (ids := unmappable_part(*state))]
 summary = f"{len(before):,} files, {len(lines)} unmappable; {FOLDERS + 1} subtrees, 0 failed\n"
 assert (last.returncode, last.stdout) == (3, "".join(lines) + summary), last
 assert last.stderr.split(",")[0] == "idshift: this tree was already shifted" * was_finished, last
