@@ -2,7 +2,6 @@
 
 ## Open questions
 
-- **Should the IDs in access control lists be shifted too?** SPEC.md speaks only of a file's owner and group, so those lists are left as they are, and nothing says so in the report. An entry then names its old ID, which may now be someone else's.
 - **Should a name outside the tree be noticed if it's made after the survey?** The ticket asks only the survey to look. So `cp -al` of a half-shifted tree gives a copy whose files change when the shift is resumed, despite rule 7.
 - **Is it all right that a folder's owner can forge a mark?** Marks are in the `user` namespace, so that they also work in a container or without root. So a container's user can have a shift refused, until the operator takes off the mark that the refusal names.
 
@@ -10,7 +9,7 @@
 
 1. An ID that's in exactly one old range gets the same offset in the matching new range. No other ID is moved.
 2. Two different users, or two different groups, are never given the same new ID.
-3. However often the run is interrupted, every file's owner is shifted at most once, even if the file has several names, and exactly once unless the file is reported.
+3. However often the run is interrupted, every owner and every ID in an access control list is shifted at most once, even if the file has several names, and exactly once unless the file is reported.
 4. A subtree is journaled as done only after its worker has exited successfully.
 5. A file whose owner can't be mapped keeps its owner, and is in the report.
 6. A subtree whose worker failed is in the report with that worker's errors, and the next run tries it again.
@@ -29,6 +28,9 @@
 - The tree's top folder is shifted too, and so are symbolic links themselves, devices, pipes and sockets.
 - A file with several names is counted and reported under each. One that doesn't map may have names outside the tree, since it isn't changed.
 - Set-user-ID and set-group-ID bits and file capabilities are put back after the change of owner. A capability that's tied to a user namespace has that namespace's root ID shifted, if it maps.
+- A shifted access control list has its entries in the order of their new IDs. The lists of pipes, sockets and devices aren't shifted or reported, and nor are NFSv4's.
+- A list that's added, removed or edited since the survey makes its file a changed one. So does `chmod` on a file that has an access list, since that edits the list.
+- A shift that was surveyed before lists were shifted leaves them as they are, unreported.
 - A folder becomes a subtree if it holds at least `--subtree-size` names, counting itself but not the subtrees below it. The top folder's subtree has the rest. A resumed run keeps the first run's subtrees.
 - If any part of the tree can't be read during the survey, the run stops and no owner has changed.
 - If a file of an unfinished subtree was added, removed, replaced or given to someone else since the survey, its worker leaves it alone, names it, shifts the rest and fails, unless the change is accepted. That goes for an unmappable file too. Changes in a finished subtree aren't noticed.

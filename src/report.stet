@@ -24,11 +24,11 @@ pub fn Report.new(take shift: Shift) -> Report { Report { shift } }
 // Takes the subtrees in the order of their numbers.
 pub fn Report.add_subtree(edit self, subtree: Subtree) {
   claim @unmappable
-    == old @unmappable + subtree.records.filter(record => @shift.new_owner(record.owner) is none)
+    == old @unmappable + subtree.records.filter(record => record.is_unmappable(@shift))
 
   @roots.push(subtree.root)
   @file_count += subtree.records.size
-  @unmappable.append(subtree.records.filter(record => @shift.new_owner(record.owner) is none))
+  @unmappable.append(subtree.records.filter(record => record.is_unmappable(@shift)))
 }
 
 pub fn Report.add_left_alone(edit self, left: LeftAlone) {
@@ -41,11 +41,12 @@ pub fn Report.has_unmappable(self) -> Bool { not @unmappable.is_empty() }
 
 pub fn Report.has_left_alone(self) -> Bool { not @left_alone.is_empty() }
 
-fn unmappable_ids(shift: Shift, owner: Owner) -> Text {
+// For an unmappable file that has this owner.
+fn unmappable_part(shift: Shift, owner: Owner) -> Text {
   var ids = List<Text>()
   if shift.users.new_id(owner.user) is none { ids.push("user {owner.user}") }
   if shift.groups.new_id(owner.group) is none { ids.push("group {owner.group}") }
-  ids.join(" and ")
+  if ids.is_empty() { "access list" } else { ids.join(" and ") }
 }
 
 fn describe(cause: Cause) -> Text {
@@ -62,7 +63,7 @@ fn describe(cause: Cause) -> Text {
 pub fn Report.text(self, failures: [Failure]) -> Text {
   var text = ""
   for record in @unmappable.sorted_by(record => record.path[..]) {
-    text.add("unmappable {unmappable_ids(@shift, record.owner)}: {shown_path(record.path)}\n")
+    text.add("unmappable {unmappable_part(@shift, record.owner)}: {shown_path(record.path)}\n")
   }
 
   for path in @left_alone.sorted() { text.add("left alone: {shown_path(path)}\n") }

@@ -8,8 +8,9 @@ import file_trees
 import io
 import system
 import unix
+import ./access_lists { AccessLists }
 import ./hard_links { HardLinks }
-import ./mapping { Id, Owner }
+import ./mapping { Id, Owner, Shift }
 import ./marks { Mark }
 import ./privileges { Privileges }
 
@@ -27,6 +28,19 @@ pub data Record {
   owner: Owner,
   privileges: Privileges?,
   times: Times? = none,
+  // Only a regular file or a folder has them, and not in an old survey.
+  lists: AccessLists? = none,
+}
+
+// Returns none if the file's lists stay as they are.
+pub fn Record.new_lists(self, shift: Shift) -> AccessLists? {
+  if shift.new_owner(@owner) is none { return none }
+  (try @lists).shifted(shift)
+}
+
+// Whether the file's owner, its group or an ID in its lists has no place in the new mapping.
+pub fn Record.is_unmappable(self, shift: Shift) -> Bool {
+  shift.new_owner(@owner) is none or (@lists is some(lists) and lists.shifted(shift) is none)
 }
 
 // The folder at `root` and all that's below it, apart from the subtrees whose roots are `nested`.
@@ -91,10 +105,12 @@ fn examine(entry: file_trees.WalkEntry, kind: system.FileKind, edit links: HardL
 
   links.add(path, owner_of(metadata), metadata)
   created = creation_time(file.handle) catch cause { fail file.error(cause) }
+  lists = AccessLists.of(file.handle, kind is :folder) catch cause { fail file.error(cause) }
   Record {
     ..record_of(path, metadata),
     privileges: if kind is :file { Privileges.of_regular_file(file, metadata) } else { none },
     times: Times { modified: metadata.modified, created },
+    lists,
   }
 }
 
@@ -135,7 +151,8 @@ fn Splitter.leave_folder(edit self) -> Subtree? {
 // `min_size` records. Fails if any part of the tree can't be read, or is in another shift.
 pub fn split<E>(tree: io.Folder, min_size: Int, keep: fn(Subtree) fails E | io.Error) -> HardLinks {
   var splitter = Splitter { min_size }, links = HardLinks.new()
-  splitter.add(record_of("", file_details.metadata_of(tree)))
+  lists = AccessLists.of(tree.handle, is_folder: true) catch cause { fail tree.error("", cause) }
+  splitter.add(Record { ..record_of("", file_details.metadata_of(tree)), lists })
 
   file_trees.walk_in(tree, entry => {
     match entry.event {

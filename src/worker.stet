@@ -7,8 +7,9 @@ import file_details
 import io
 import system
 import unix
+import ./access_lists { AccessLists }
 import ./long_paths
-import ./mapping { Owner, Shift, Translation }
+import ./mapping { Owner, Shift }
 import ./privileges
 import ./survey { Record, Subtree }
 
@@ -70,11 +71,41 @@ fn is_successor(folder: io.Folder, path: Str, record: Record, found: unix.Metada
   }
 }
 
-fn check_as_surveyed(folder: io.Folder, path: Str, record: Record, new_owner: Owner) {
+// Whether the open file's lists are the surveyed ones, either before their shift or after it.
+fn has_surveyed_lists(handle: system.OpenFile, record: Record, shift: Shift) -> Bool {
+  surveyed = record.lists else return true
+  found = AccessLists.of(handle, record.kind is :folder) catch cause { fail Reason.failed(cause) }
+  found.is_either(surveyed, record.new_lists(shift) else surveyed)
+}
+
+// Passes `use` the regular file or the folder at `path`.
+inline fn with_handle<E>(
+  folder: io.Folder,
+  path: Str,
+  kind: survey.Kind,
+  use: fn(system.OpenFile) fails E | io.Error,
+) {
+  match kind {
+    :regular => use(folder.open(path).handle)
+    :folder if path.is_empty() => use(folder.handle)
+    :folder => use(folder.subfolder(path).handle)
+    :other => {}  // A link or a device can't be opened.
+  }
+}
+
+fn check_as_surveyed(folder: io.Folder, path: Str, record: Record, new_owner: Owner, shift: Shift) {
   found = file_details.metadata_in(folder, path) else fail Reason.gone(:missing)
   if not is_as_surveyed(found, record, new_owner) or is_successor(folder, path, record, found) {
     fail Reason.changed
   }
+
+  with_handle(folder, path, record.kind, handle => {
+    if not has_surveyed_lists(handle, record, shift) { fail Reason.changed }
+  })
+}
+
+fn set_lists(handle: system.OpenFile, lists: AccessLists) {
+  lists.write(handle) catch cause { fail Reason.failed(cause) }
 }
 
 // Whether `found` has the surveyed inode, and belongs to nobody but its old owner or its new one.
@@ -84,10 +115,24 @@ spec fn is_ours_to_change(found: unix.Metadata, record: Record, owner: Owner) ->
     and [record.owner.group, owner.group].has(found.group)
 }
 
+// Whether `handle` was got by opening the file or folder at `path`, or is that of `folder` itself.
+spec fn is_handle_of(handle: system.OpenFile, folder: io.Folder, path: Str) -> Bool {
+  (path.is_empty() and handle == folder.handle)
+    or (any io.Folder.open(above, below) returned file {
+      above.name == folder.name and below == path and file.handle == handle
+    })
+    or any io.Folder.subfolder(above, below) returned opened {
+      above.name == folder.name and below == path and opened.handle == handle
+    }
+}
+
 // Sets the owner even if it's already right, since that may not have reached the disk.
-fn set_owner(folder: io.Folder, path: Str, record: Record, owner: Owner, users: Translation) {
+fn set_owner(folder: io.Folder, path: Str, record: Record, owner: Owner, shift: Shift) {
   claim never uses files except [files.read, file_details.set_metadata, FileControl.set_attribute]
-  claim never uses FileControl.set_attribute except [privileges.Privileges.restore_capability]
+  claim never uses FileControl.set_attribute except [
+    privileges.Privileges.restore_capability,
+    AccessLists.write,
+  ]
 
   // Only the file at this path is changed, and only once it's been seen to be as surveyed.
   claim before file_details.set_metadata<io.File>(file, below) {
@@ -102,6 +147,10 @@ fn set_owner(folder: io.Folder, path: Str, record: Record, owner: Owner, users: 
     file.name == folder.name_of(path)
   }
 
+  claim before AccessLists.write(_, handle) {
+    is_handle_of(handle, folder, path) and file_details.set_metadata returned _
+  }
+
   claim before file_details.set_metadata<io.Folder>(above, below) {
     above.name == folder.name
       and below == path
@@ -110,20 +159,26 @@ fn set_owner(folder: io.Folder, path: Str, record: Record, owner: Owner, users: 
   }
 
   mode = record.privileges.map(saved => Int(saved.mode))
+  new_lists = record.new_lists(shift)
   if record.kind is :regular {
     // One handle for the check and the change, so that the file can't be swapped between them.
     file = folder.open(path)
     found = file_details.metadata_of(file)
     is_unchanged = is_as_surveyed(found, record, owner)
       and not is_successor(folder, path, record, found)
-      and privileges.is_program_as_surveyed(file, record.privileges, users)
+      and privileges.is_program_as_surveyed(file, record.privileges, shift.users)
+      and has_surveyed_lists(file.handle, record, shift)
     if not is_unchanged { fail Reason.changed }
 
     file_details.set_metadata(file, mode: mode, user: owner.user, group: owner.group)
-    if record.privileges is some(saved) { saved.restore_capability(file, users) }
+    if record.privileges is some(saved) { saved.restore_capability(file, shift.users) }
+    if new_lists is some(lists) { set_lists(file.handle, lists) }
   } else {
-    check_as_surveyed(folder, path, record, owner)
+    check_as_surveyed(folder, path, record, owner, shift)
     file_details.set_metadata(folder, path, mode: mode, user: owner.user, group: owner.group)
+    if new_lists is some(lists) and not lists.is_empty() {
+      with_handle(folder, path, record.kind, handle => set_lists(handle, lists))
+    }
   }
 }
 
@@ -139,16 +194,28 @@ fn shift_file(tree: io.Folder, shift: Shift, record: Record) {
 
   // It gets no privilege that it didn't have, and a namespace's root moves as a user does.
   claim before FileControl.chmod_in(_, _, mode) { record.privileges?.mode == mode }
-  claim before FileControl.set_attribute(_, _, written) {
-    record.privileges?.capability is some(saved)
-      and privileges.is_shifted_capability(written, saved, shift.users)
+  claim before FileControl.set_attribute(_, name, written) {
+    if name == "security.capability" {
+      record.privileges?.capability is some(saved)
+        and privileges.is_shifted_capability(written, saved, shift.users)
+    }
+  }
+
+  // It gets no lists but its surveyed ones, shifted, and success means that it has got those.
+  claim before AccessLists.write(lists, _) {
+    record.lists is some(surveyed) and surveyed.shifted(shift) == lists
+  }
+
+  claim if succeeds and record.kind is not :other and record.new_lists(shift) is some(lists) {
+    lists.is_empty() or AccessLists.write returned _
   }
 
   // And a regular file gets back those that it had, after the change that drops them.
   claim if succeeds and record.kind is :regular and record.privileges is some(saved) {
     after FileControl.chown_in returned _ {
       FileControl.chmod_in returned :done
-        and (saved.capability is none or FileControl.set_attribute returned :done)
+        and (saved.capability is none
+          or FileControl.set_attribute(_, "security.capability") returned :done)
     }
   }
 
@@ -162,8 +229,8 @@ fn shift_file(tree: io.Folder, shift: Shift, record: Record) {
   }
 
   long_paths.reach(tree, record.path, (folder, path) => match shift.new_owner(record.owner) {
-    some(owner) => set_owner(folder, path, record, owner, shift.users)
-    none => check_as_surveyed(folder, path, record, record.owner)
+    some(owner) => set_owner(folder, path, record, owner, shift)
+    none => check_as_surveyed(folder, path, record, record.owner, shift)
   })
 }
 
@@ -197,11 +264,8 @@ fn sync_with_owner(handle: system.OpenFile) {
 fn sync_each(tree: io.Folder, subtree: Subtree, changed: Set<Text>) {
   for record in subtree.records {
     if changed.has(record.path) { continue }
-    long_paths.reach(tree, record.path, (folder, path) => match record.kind {
-      :regular => sync_with_owner(folder.open(path).handle)
-      :folder if path.is_empty() => sync_with_owner(folder.handle)
-      :folder => sync_with_owner(folder.subfolder(path).handle)
-      :other => {}  // A link or a device can't be synced by itself.
+    long_paths.reach(tree, record.path, (folder, path) => {
+      with_handle(folder, path, record.kind, sync_with_owner)
     })
   }
 }

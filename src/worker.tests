@@ -453,3 +453,13 @@ test "a file whose list has been edited since the survey is left alone" (
       and list_at(path, slot) == later.bytes(offset)
   }
 }
+
+test "a survey from before lists were shifted leaves them as they are" {
+  with FileInfo = WithCapabilities {}, FileControl = WithCapabilities {} {
+    list = list_naming([(4, 5)], [])
+    var subtree = surveyed(() => set_list("tree/note", :access, list))
+    for edit record in subtree.records { record.lists = none }
+    expect work(subtree) == [] and owner_at("tree/note") == "13:13"
+    expect list_at("tree/note", :access) == list
+  }
+}

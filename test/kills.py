@@ -21,7 +21,7 @@ COMMAND = [os.environ["PROGRAM"], "shift", "rootfs",
            "--from-groups", "0:199,200:65536", "--to-groups", "1000:199,1200:65536",
            "--workers", "4", "--subtree-size", str(FILES_PER_FOLDER)]
 NEW_USERS = dict(enumerate([*range(149, 249), *range(149)]))
-NEW_GROUPS = {group: group + 1000 for group in range(199)}
+NEW_GROUPS = {group: group + 1000 for group in range(FILES_PER_FOLDER) if group != 199}
 
 
 def capability_for(root):
