@@ -43,6 +43,7 @@
 - A shift isn't begun if its journal would be in memory and the tree isn't, as for a disk that's mounted right inside /run. A restart would wipe the journal.
 - A journal is refused if it's for other mappings or for an earlier tree at the same path, if another user can write to it, or if it's a symbolic link. A copy of a tree counts as another tree.
 - A shift is unfinished from the start of its survey until a run has ended with every subtree done. One that's refused leaves no mark, but one that's killed in its survey does.
+- A copy that keeps attributes, as `cp -a` makes, keeps the mark too, and is refused.
 - Marks only keep a shift from beginning, and never from resuming. A journal from before there were marks gets one when it's resumed.
 - If the mark can't be taken off, as from a top that has since been made immutable, the run exits with 2.
 - A second run on the same tree is refused while the first is going.

@@ -104,7 +104,10 @@ fn find_or_make_plan(log: Journal, target: Tree, shift: Shift, subtree_size: Int
 spec fn do_all_map(shift: Shift, subtree_count: Int) -> Bool {
   every number in 0..subtree_count {
     any Journal.read_subtree(_, asked) returned subtree {
-      asked == number and every record in subtree.records { not record.is_unmappable(shift) }
+      asked == number and every record in subtree.records {
+        shift.new_owner(record.owner) is not none
+          and if record.lists is some(lists) { lists.shifted(shift) is not none }
+      }
     }
   }
 }

@@ -122,12 +122,22 @@ pub fn Journal.save_plan(self, plan: Plan) {
 }
 
 pub fn Journal.read_left_alone(self, number: Int) -> LeftAlone {
+  claim if succeeds {
+    (any io.Folder.read(_, name) returned saved {
+      name == "left-{number}" and bytes.try_decode<LeftAlone>(saved) == result
+    }) or io.Folder.read(_, "left-{number}") failed io.Error { reason: :missing, .. }
+  }
+
   file = "left-{number}"
   saved = @folder.read(file) catch io.Error { reason: :missing, .. } { return LeftAlone {} }
   bytes.try_decode<LeftAlone>(saved) else fail @damage(file)
 }
 
 pub fn Journal.save_left_alone(self, number: Int, left: LeftAlone) {
+  claim if succeeds and not left.paths.is_empty() {
+    io.Folder.save(_, "left-{number}", bytes.encode(left), durable: true) returned _
+  }
+
   if not left.paths.is_empty() { @folder.save("left-{number}", bytes.encode(left)) }
 }
 

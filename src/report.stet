@@ -24,7 +24,10 @@ pub fn Report.new(take shift: Shift) -> Report { Report { shift } }
 // Takes the subtrees in the order of their numbers.
 pub fn Report.add_subtree(edit self, subtree: Subtree) {
   claim @unmappable
-    == old @unmappable + subtree.records.filter(record => record.is_unmappable(@shift))
+    == old @unmappable + subtree.records.filter(record => {
+      @shift.new_owner(record.owner) is none
+        or (record.lists is some(lists) and lists.shifted(@shift) is none)
+    })
 
   @roots.push(subtree.root)
   @file_count += subtree.records.size

@@ -206,8 +206,10 @@ fn shift_file(tree: io.Folder, shift: Shift, record: Record) {
     record.lists is some(surveyed) and surveyed.shifted(shift) == lists
   }
 
-  claim if succeeds and record.kind is not :other and record.new_lists(shift) is some(lists) {
-    lists.is_empty() or AccessLists.write returned _
+  claim if succeeds and record.kind is not :other and shift.new_owner(record.owner) is not none {
+    if record.lists is some(surveyed) and surveyed.shifted(shift) is some(lists) {
+      (lists.access == [] and lists.defaults == []) or AccessLists.write returned _
+    }
   }
 
   // And a regular file gets back those that it had, after the change that drops them.
