@@ -53,6 +53,17 @@ fn check_nothing_shared(links: HardLinks, shift: Shift) {
   fail error.other("files outside the tree would change. Replace those above with copies")
 }
 
+// A refusal mustn't leave a new journal in a half-shifted tree, or where the real one belongs. The
+// journal is looked for last, since another run on this tree may make it, and its mark, meanwhile.
+fn check_before_making_journal(target: Tree) {
+  {
+    target.check_not_half_shifted()
+    target.check_no_shift_above()
+  } catch e {
+    if not io.exists(target.journal_path()) { fail e }
+  }
+}
+
 // Returns the number of subtrees. The tree is marked before any other mark is looked for, so that
 // of two runs that begin at once on nested trees, at least one sees the other.
 fn survey_tree(log: Journal, target: Tree, shift: Shift, subtree_size: Int) -> Size {
@@ -166,13 +177,7 @@ pub fn shift_tree(
 
   target = Tree.open(named)
   target.check_no_mounts()
-
-  // A refusal mustn't leave a new journal in a half-shifted tree, or where the real one belongs.
-  if not io.exists(target.journal_path()) {
-    target.check_not_half_shifted()
-    target.check_no_shift_above()
-  }
-
+  check_before_making_journal(target)
   log = Journal.open_or_create(target.journal_path())
   _lock = log.lock()
 
