@@ -73,6 +73,7 @@ fn survey_tree(log: Journal, target: Tree, shift: Shift, subtree_size: Int) -> S
 
   marks.put(target.folder, :surveying)
   target.check_no_shift_above()
+  log.check_trusted()  // Until the mark was on, a shift above could have given the journal away.
   log.save_survey(add => {
     check_nothing_shared(survey.split(target.folder, subtree_size, add), shift)
   }) catch survey.MarkedFolder(inner) {

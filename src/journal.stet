@@ -26,13 +26,18 @@ Plan is Bytes { is_saved = true }
 pub type Journal { folder: io.Folder, pub readonly inode: Int }
 
 // Whoever can write the journal decides what the workers do to the tree.
-fn trusted(take folder: io.Folder) -> Journal {
-  metadata = file_details.metadata_of(folder)
+pub fn Journal.check_trusted(self) {
+  metadata = file_details.metadata_of(@folder)
   if metadata.user != Process.user() or (metadata.mode & 0o022) != 0 {
-    fail error.other("another user can write to the journal {folder.name}")
+    fail error.other("another user can write to the journal {@folder.name}")
   }
+}
 
-  Journal { folder, inode: metadata.inode }
+fn trusted(take folder: io.Folder) -> Journal {
+  inode = file_details.metadata_of(folder).inode
+  journal = Journal { folder, inode }
+  journal.check_trusted()
+  journal
 }
 
 // A link could lead into the tree, where the journal would be given away, or into another tree.
