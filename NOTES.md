@@ -2,21 +2,22 @@
 
 ## Open questions
 
-- **Should a name outside the tree be noticed if it's made after the survey?** The ticket asks only the survey to look. So `cp -al` of a half-shifted tree gives a copy whose files change when the shift is resumed, despite rule 7.
-- **Is it all right that a folder's owner can forge a mark?** Marks are in the `user` namespace, so that they also work in a container or without root. So a container's user can have a shift refused, until the operator takes off the mark that the refusal names.
+- **What should an undo do with an unmappable file whose privileges have changed?** A shift misses a capability that such a file gains, and any privilege that it loses. But an undo has to report every file that doesn't end with its surveyed privileges. No worker ever touches such a file, so an undo counts that as a change, even if the shift is unfinished, and doesn't put anything back.
 
 ## Rules that must always hold
 
 1. An ID that's in exactly one old range gets the same offset in the matching new range. No other ID is moved.
 2. Two different users, or two different groups, are never given the same new ID.
 3. However often the run is interrupted, every owner and every ID in an access control list is shifted at most once, even if the file has several names, and exactly once unless the file is reported.
-4. A subtree is journaled as done only after its worker has exited successfully.
-5. A file whose owner can't be mapped keeps its owner, and is in the report.
+4. A subtree is journaled as done, or as undone, only after its worker has exited successfully.
+5. A file whose owner can't be mapped keeps its owner, and is in the shift's report.
 6. A subtree whose worker failed is in the report with that worker's errors, and the next run tries it again.
-7. Nothing outside the tree changes, apart from the journal.
-8. A refused run changes no owner.
-9. No shift begins on a tree that is, holds or lies inside one whose shift is unfinished, if that one could be marked.
+7. Nothing outside the tree changes, apart from the journal. A shift needn't notice an outside name that's made after its survey.
+8. A refused shift or undo changes no owner.
+9. No shift or undo begins on a tree that is, holds or lies inside another whose shift or undo is unfinished, if that one could be marked.
 10. A file that was left alone is never missing from a later report.
+11. However a shift and its undo were interrupted, once the undo has finished, every file that it doesn't report has the owner, lists and privileges that it had before the shift.
+12. From when an undo begins until it finishes, no file of that tree is shifted.
 
 ## Other rules
 
@@ -33,19 +34,29 @@
 - A shift that was surveyed before lists were shifted leaves them as they are, unreported.
 - A folder becomes a subtree if it holds at least `--subtree-size` names, counting itself but not the subtrees below it. The top folder's subtree has the rest. A resumed run keeps the first run's subtrees.
 - If any part of the tree can't be read during the survey, the run stops and no owner has changed.
-- If a file of an unfinished subtree was added, removed, replaced or given to someone else since the survey, its worker leaves it alone, names it, shifts the rest and fails, unless the change is accepted. That goes for an unmappable file too. Changes in a finished subtree aren't noticed.
+- If a file of an unfinished subtree was added, removed, replaced or given to someone else since the survey, its worker leaves it alone, names it, shifts the rest and fails, unless the change is accepted. That goes for an unmappable file too. A shift doesn't notice changes in a finished subtree.
 - A path whose change has been accepted stays accepted, even if its subtree failed for another reason. No later run fails on it or shifts it, even if the change is undone.
 - When a new folder is accepted, all that's in it is listed as left alone too. An unmappable file that's left alone is listed both ways. The last line counts the files that the survey found.
 - A replacement that has the removed file's inode number is noticed only if it has another modification time. Even then it's missed if it's a pipe, a device or a socket, or if the file system keeps no creation times.
 - A file that maps is also left alone and named if it has been given a set-ID bit or a capability since the survey, or if it had one and has been rewritten. So every set-ID or capable file of up to 1 GiB is read, by the survey and again by its worker. A larger one is judged by its modification time.
-- A privilege that's taken away during an unfinished shift is put back, since a stopped worker can leave a file looking just the same.
+- A privilege that's taken from a file that maps during an unfinished shift is put back, by the shift or its undo, since a stopped worker can leave a file looking just the same.
 - A tree is refused if something is mounted inside it, if it's `/`, or if its name is a symbolic link. A link earlier in its path is followed, unless that link is somewhere inside the folder that holds the tree.
-- A shift isn't begun if its journal would be in memory and the tree isn't, as for a disk that's mounted right inside /run. A restart would wipe the journal.
+- A shift or an undo isn't begun if its journal would be in memory and the tree isn't, as for a disk that's mounted right inside /run. A restart would wipe the journal.
 - A journal is refused if it's for other mappings or for an earlier tree at the same path, if another user can write to it, or if it's a symbolic link. A copy of a tree counts as another tree.
 - A shift is unfinished from the start of its survey until a run has ended with every subtree done. One that's refused leaves no mark, but one that's killed in its survey does.
 - A copy that keeps attributes, as `cp -a` makes, keeps the mark too, and is refused.
-- Marks only keep a shift from beginning, and never from resuming. A journal from before there were marks gets one when it's resumed.
+- Marks only keep a shift or an undo from beginning, and never from resuming. A folder's owner can forge one, which only causes a refusal. A journal from before there were marks gets one when it's resumed.
 - If the mark can't be taken off, as from a top that has since been made immutable, the run exits with 2.
 - A second run on the same tree is refused while the first is going.
 - Where the runtime won't sync a whole file system, as on an overlay or before Linux 5.17, workers need the system's `sync` program.
 - In a sticky folder that everyone can write, such as the tree's tmp/, the runtime won't change a symbolic link, pipe, socket or device that has a second hard link. Its worker names it, shifts the rest and fails. To get past it, run `chmod -t` on the folder, run the command again, and put the bit back.
+- To an undo, a shift has finished once every subtree is journaled as done.
+- An undo begins once its look at the whole tree has passed and is in the journal. One that's killed while it looks has accepted nothing, but may leave its mark until `undo` or `shift` is run again.
+- If any part of the tree can't be read during that look, the undo is refused.
+- An undo is refused for an outside name only if the file is a surveyed one that maps, at its surveyed path, even if it has changed. A resumed undo is refused for that too, in the subtrees that it has left to do.
+- It's a path that's left alone. A new hard link to a surveyed file is listed, and yet its owner follows that file's.
+- A file that's added to a new folder which is already left alone is listed, and needs no accepting.
+- A privilege that's taken away while a finished shift is being undone is a change, unless a worker of the undo has already reached that file. Then it's put back, since a stopped worker can leave a file looking just the same.
+- A folder's set-ID bits aren't surveyed, so an undo neither notices nor reverses a change to them.
+- A file that can't be given away, such as an immutable one, doesn't fail an undo if it's still just as it was surveyed.
+- A shift that follows an undo empties the journal before its survey. If it's refused after that, there's `nothing to undo`.
