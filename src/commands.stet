@@ -4,7 +4,7 @@ import io
 import system
 import ./hard_links { HardLinks }
 import ./journal { Journal, Plan }
-import ./mapping { Shift }
+import ./mapping { Direction, Shift }
 import ./marks
 import ./pool
 import ./report { Report, shown_path }
@@ -35,7 +35,8 @@ fn check_same_shift(log: Journal, plan: Plan, target: Tree, shift: Shift) {
   )
 
   // A shift's last step is to take its mark off.
-  if log.unfinished(plan.subtree_count).is_empty() and not marks.is_held(target.folder, log.inode) {
+  if log.unfinished(:shift, plan.subtree_count).is_empty()
+      and not marks.is_held(target.folder, log.inode) {
     fail error.other("this tree was shifted with {options}. To shift it again, remove {log.name()}")
   }
 
@@ -125,10 +126,10 @@ spec fn do_all_map(shift: Shift, subtree_count: Int) -> Bool {
 }
 
 // Whether the journal has been found to leave nothing alone in this many subtrees.
-spec fn is_none_left_alone(subtree_count: Int) -> Bool {
+spec fn is_none_left_alone(direction: Direction, subtree_count: Int) -> Bool {
   every number in 0..subtree_count {
-    any Journal.read_left_alone(_, asked) returned left {
-      asked == number and left.paths.is_empty()
+    any Journal.read_left_alone(_, whose, asked) returned left {
+      whose == direction and asked == number and left.paths.is_empty()
     }
   }
 }
@@ -140,8 +141,9 @@ pub fn shift_tree(
   subtree_size: Int,
   accepts_changes: Bool,
 ) -> Outcome {
-  claim before pool.run(_, _, subtree_count, _, _) {
-    last Journal.save_plan(_, plan) returned _
+  claim before pool.run(_, direction, _, subtree_count, _, _) {
+    direction is :shift
+      and last Journal.save_plan(_, plan) returned _
       and plan.shift == shift
       and plan.subtree_count == subtree_count
   }
@@ -173,7 +175,7 @@ pub fn shift_tree(
   claim if succeeds and result is :all_shifted {
     last Journal.save_plan(_, plan) returned _
       and do_all_map(shift, plan.subtree_count)
-      and is_none_left_alone(plan.subtree_count)
+      and is_none_left_alone(:shift, plan.subtree_count)
   }
 
   target = Tree.open(named)
@@ -193,20 +195,20 @@ pub fn shift_tree(
   // Even a plan that was just read is saved again, since the run that wrote it may have ended
   // before it was durable. If a power cut then lost it, shifted files would be surveyed afresh.
   log.save_plan(plan)
-  if log.unfinished(plan.subtree_count).is_empty() {
+  if log.unfinished(:shift, plan.subtree_count).is_empty() {
     advice: LogLine = "To shift it again, remove {log.name()}"
     Log.line("idshift: this tree was already shifted, and wasn't looked at. {advice}")
   } else {
     marks.put(target.folder, :shifting(log.inode, log.name()))
   }
 
-  failures = pool.run(log, target.path, plan.subtree_count, max_workers, accepts_changes)
+  failures = pool.run(log, :shift, target.path, plan.subtree_count, max_workers, accepts_changes)
   if failures.is_empty() { marks.take_off(target.folder, log.inode) }
 
   for number in 0..plan.subtree_count {
-    invariant summary.has_left_alone() or is_none_left_alone(number)
+    invariant summary.has_left_alone() or is_none_left_alone(:shift, number)
 
-    summary.add_left_alone(log.read_left_alone(number))
+    summary.add_left_alone(log.read_left_alone(:shift, number))
   }
 
   io.write_stdout(summary.text(failures))
@@ -227,14 +229,14 @@ pub fn work_on_subtree(named: Path, number: Int, accepts_changes: Bool) -> Outco
   // It succeeds only if each problem is a change, and is in the journal for every later report.
   claim if succeeds and result is :all_shifted {
     last worker.shift_subtree returned problems
-      and last Journal.save_left_alone(_, number, left) returned _
+      and last Journal.save_left_alone(_, _, number, left) returned _
       and every problem in problems { problem.reason.is_change() and left.paths.has(problem.path) }
   }
 
   // A file that was left alone stays in the journal.
-  claim before Journal.save_left_alone(_, saved_number, left) {
+  claim before Journal.save_left_alone(_, direction, saved_number, left) {
     saved_number == number
-      and last Journal.read_left_alone(_, number) returned earlier
+      and last Journal.read_left_alone(_, direction, number) returned earlier
       and every path in earlier.paths { left.paths.has(path) }
   }
 
@@ -245,7 +247,7 @@ pub fn work_on_subtree(named: Path, number: Int, accepts_changes: Bool) -> Outco
   if number >= plan.subtree_count { fail error.other("there's no subtree {number}") }
 
   subtree = log.read_subtree(number)
-  var left = log.read_left_alone(number)
+  var left = log.read_left_alone(:shift, number)
   found = worker.shift_subtree(target.folder, plan.shift, subtree, left.paths)
   var problems = left.accept(found, accepts_changes)
   problems.append(left.add_contents(target.folder, subtree, found))
@@ -253,6 +255,6 @@ pub fn work_on_subtree(named: Path, number: Int, accepts_changes: Bool) -> Outco
     io.print_error("{shown_path(problem.path)}: {problem.reason}")
   }
 
-  log.save_left_alone(number, left)
+  log.save_left_alone(:shift, number, left)
   if problems.is_empty() { :all_shifted } else { :unfinished }
 }

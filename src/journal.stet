@@ -4,6 +4,8 @@
 //   plan       the mappings and the number of subtrees, saved once the whole survey is durable
 //   left-N     the files of that subtree that are left alone, if any, saved by its worker
 //   done-N     an empty file, saved once that subtree's worker has exited successfully
+//
+// An undo keeps its own progress, in undo-left-N and undone-N.
 import bytes { Bytes }
 import error
 import file_details
@@ -11,7 +13,7 @@ import io
 import system
 import unix
 import ./left_alone { LeftAlone }
-import ./mapping { Shift }
+import ./mapping { Direction, Shift }
 import ./survey { Subtree }
 
 // Tells a tree from one that was later put at the same path. It has no device number, since that
@@ -21,6 +23,16 @@ pub data TreeId { inode: Int, created: Int? }
 pub data Plan { tree: TreeId, shift: Shift, subtree_count: Size }
 
 Plan is Bytes { is_saved = true }
+
+table left_prefix(direction: Direction) -> Str {
+  :shift => "left-"
+  :undo  => "undo-left-"
+}
+
+table done_prefix(direction: Direction) -> Str {
+  :shift => "done-"
+  :undo  => "undone-"
+}
 
 // Its inode number tells it from other journals, even if it's renamed.
 pub type Journal { folder: io.Folder, pub readonly inode: Int }
@@ -126,64 +138,80 @@ pub fn Journal.save_plan(self, plan: Plan) {
   @folder.save("plan", bytes.encode(plan))
 }
 
-pub fn Journal.read_left_alone(self, number: Int) -> LeftAlone {
+pub fn Journal.read_left_alone(self, direction: Direction, number: Int) -> LeftAlone {
   claim if succeeds {
     (any io.Folder.read(_, name) returned saved {
-      name == "left-{number}" and bytes.try_decode<LeftAlone>(saved) == result
-    }) or io.Folder.read(_, "left-{number}") failed io.Error { reason: :missing, .. }
+      name == "{left_prefix(direction)}{number}" and bytes.try_decode<LeftAlone>(saved) == result
+    })
+      or io.Folder.read(_, "{left_prefix(direction)}{number}") failed io.Error {
+        reason: :missing,
+        ..,
+      }
   }
 
-  file = "left-{number}"
+  file = "{left_prefix(direction)}{number}"
   saved = @folder.read(file) catch io.Error { reason: :missing, .. } { return LeftAlone {} }
   bytes.try_decode<LeftAlone>(saved) else fail @damage(file)
 }
 
-pub fn Journal.save_left_alone(self, number: Int, left: LeftAlone) {
+pub fn Journal.save_left_alone(self, direction: Direction, number: Int, left: LeftAlone) {
   claim if succeeds and not left.paths.is_empty() {
-    io.Folder.save(_, "left-{number}", bytes.encode(left), durable: true) returned _
+    io.Folder.save(
+      _,
+      "{left_prefix(direction)}{number}",
+      bytes.encode(left),
+      durable: true,
+    ) returned _
   }
 
-  if not left.paths.is_empty() { @folder.save("left-{number}", bytes.encode(left)) }
+  if not left.paths.is_empty() {
+    @folder.save("{left_prefix(direction)}{number}", bytes.encode(left))
+  }
 }
 
-pub fn Journal.is_done(self, number: Int) -> Bool { @folder.exists("done-{number}") }
+pub fn Journal.is_done(self, direction: Direction, number: Int) -> Bool {
+  @folder.exists("{done_prefix(direction)}{number}")
+}
 
-pub fn Journal.unfinished(self, subtree_count: Size) -> List<Int> {
+pub fn Journal.unfinished(self, direction: Direction, subtree_count: Size) -> List<Int> {
   claim if succeeds {
     every number in 0..subtree_count {
-      result.has(number) or Journal.is_done(_, number) returned true
+      result.has(number) or Journal.is_done(_, direction, number) returned true
     }
   }
 
-  List.filled_by(subtree_count, number => number).filter(number => not @is_done(number))
+  List.filled_by(subtree_count, number => number).filter(number => not @is_done(direction, number))
 }
 
 // A subtree that this run has taken on. It has to be either journaled as done or released.
 pub unique type Claim { pub readonly number: Int } must finish
 
 // Claims every subtree that isn't done, and puts the one with the lowest number last.
-pub fn Journal.claim_unfinished(self, subtree_count: Size) -> List<Claim> {
+pub fn Journal.claim_unfinished(self, direction: Direction, subtree_count: Size) -> List<Claim> {
   claim if succeeds {
     every number in 0..subtree_count {
-      Journal.is_done(_, number) returned true or any claimed in result { claimed.number == number }
+      Journal.is_done(_, direction, number) returned true
+        or any claimed in result { claimed.number == number }
     }
   }
 
-  numbers = @unfinished(subtree_count)
+  numbers = @unfinished(direction, subtree_count)
   var claims = List<Claim>()
   for number in reverse numbers { claims.push(Claim { number }) }
   claims
 }
 
-pub fn Journal.mark_done(self, take claimed: Claim) {
+pub fn Journal.mark_done(self, direction: Direction, take claimed: Claim) {
   Claim { number } = take claimed
-  @folder.save("done-{number}", [])
+  @folder.save("{done_prefix(direction)}{number}", [])
 }
 
 // Whether the subtree has been found to be done, or has been marked as done.
-pub spec fn is_journaled(number: Int) -> Bool {
-  Journal.is_done(_, number) returned true
-    or any Journal.mark_done(_, claimed) returned _ { claimed.number == number }
+pub spec fn is_journaled(direction: Direction, number: Int) -> Bool {
+  Journal.is_done(_, direction, number) returned true
+    or any Journal.mark_done(_, marked, claimed) returned _ {
+      marked == direction and claimed.number == number
+    }
 }
 
 // Leaves the subtree for the next run.

@@ -47,10 +47,10 @@ test "whenever the power fails, a plan that's there has all of its subtrees" {
 // Marks one of three subtrees as done and releases the others. Returns those that were claimed.
 fn finish_only(journal: Journal, finished: Int) -> List<Int> {
   var numbers = List<Int>()
-  for claimed in take journal.claim_unfinished(3) {
+  for claimed in take journal.claim_unfinished(:shift, 3) {
     numbers.push(claimed.number)
     if claimed.number == finished {
-      journal.mark_done(take claimed) catch e { panic("the disk works: {e}") }
+      journal.mark_done(:shift, take claimed) catch e { panic("the disk works: {e}") }
     } else {
       claimed.release()
     }
@@ -65,6 +65,16 @@ test "a released subtree can be claimed again, and a done one can't" {
   expect finish_only(journal, 2) == [2, 0]
   expect finish_only(journal, 0) == [0]
   expect finish_only(journal, 0) == []
+}
+
+test "an undo's progress is kept apart from its shift's" {
+  journal = Journal.open_or_create("journal")
+  _ = finish_only(journal, 1)
+  left = LeftAlone { paths: Set.of(["note"]) }
+  journal.save_left_alone(:undo, 0, left)
+  expect journal.unfinished(:undo, 3) == [0, 1, 2]
+  expect journal.read_left_alone(:undo, 0) == left
+  expect journal.read_left_alone(:shift, 0) == LeftAlone {}
 }
 
 test "a plan that's damaged or lost isn't taken for a fresh start" {
@@ -100,7 +110,7 @@ test "the journal lasts, even if the run that made its folder was killed before 
   Disk.restart(each(0..6))
 
   journal = Journal.open("journal")
-  expect journal.read_plan() == plan_of(2) and journal.unfinished(2) == [0]
+  expect journal.read_plan() == plan_of(2) and journal.unfinished(:shift, 2) == [0]
 }
 
 // A command line can't give a mapping that has no ranges.

@@ -124,6 +124,9 @@ pub Owner is Shown {
 
 pub data Shift { users: Translation, groups: Translation }
 
+// Whether files are on their way to their new owners, or back to their surveyed ones.
+pub type Direction = shift | undo
+
 // Whether these are the new user and the new group of a file that had this owner.
 pub spec fn Shift.maps_to(self, owner: Owner, user: Int?, group: Int?) -> Bool {
   @users.new_id(owner.user) is some(new_user)

@@ -6,6 +6,7 @@ import io
 import system
 import tasks
 import ./journal { Claim, Journal }
+import ./mapping { Direction }
 
 pub type Cause = worker(exec.ExitStatus) | not_journaled(io.Error)
 
@@ -53,13 +54,13 @@ fn Workers.next_exit(edit self) -> Exit? {
 }
 
 // Journals the subtree if its worker succeeded, and otherwise releases it.
-fn settle(log: Journal, take claimed: Claim, ended: Exit) -> Cause? {
+fn settle(log: Journal, direction: Direction, take claimed: Claim, ended: Exit) -> Cause? {
   if ended.status is not :exited(0) {
     claimed.release()
     return :worker(ended.status)
   }
 
-  log.mark_done(take claimed) catch e { return :not_journaled(e) }
+  log.mark_done(direction, take claimed) catch e { return :not_journaled(e) }
   none
 }
 
@@ -77,13 +78,14 @@ fn cancel(take claims: List<Claim>) -> List<Failure> {
 }
 
 spec fn is_all_accounted_for(
+  direction: Direction,
   subtree_count: Int,
   waiting: [Claim],
   running: [Claim],
   failures: [Failure],
 ) -> Bool {
   every number in 0..subtree_count {
-    journal.is_journaled(number)
+    journal.is_journaled(direction, number)
       or (any claimed in waiting { claimed.number == number })
       or (any claimed in running { claimed.number == number })
       or any failure in failures { failure.number == number }
@@ -93,6 +95,7 @@ spec fn is_all_accounted_for(
 // Returns the subtrees that failed, in order. One that fails doesn't stop the others.
 pub fn run(
   log: Journal,
+  direction: Direction,
   tree: Str,
   subtree_count: Size,
   max_workers: Int,
@@ -100,8 +103,9 @@ pub fn run(
 ) -> List<Failure> {
   require max_workers >= 1
 
-  claim before Journal.mark_done(_, claimed) {
-    last Workers.next_exit returned some(ended)
+  claim before Journal.mark_done(_, marked, claimed) {
+    marked == direction
+      and last Workers.next_exit returned some(ended)
       and ended.number == claimed.number
       and ended.status is :exited(0)
   }
@@ -109,16 +113,16 @@ pub fn run(
   // No subtree is forgotten.
   claim if succeeds {
     every number in 0..subtree_count {
-      journal.is_journaled(number) or any failure in result { failure.number == number }
+      journal.is_journaled(direction, number) or any failure in result { failure.number == number }
     }
   }
 
-  var waiting = log.claim_unfinished(subtree_count), running = List<Claim>()
+  var waiting = log.claim_unfinished(direction, subtree_count), running = List<Claim>()
   var workers = Workers { processes: children.Children<Int>.new(0) }
   var failures = List<Failure>()
 
   while waiting.size + running.size > 0 {
-    invariant is_all_accounted_for(subtree_count, waiting, running, failures)
+    invariant is_all_accounted_for(direction, subtree_count, waiting, running, failures)
 
     while running.size < max_workers {
       claimed = waiting.pop() else break
@@ -129,7 +133,7 @@ pub fn run(
     ended = workers.next_exit() else break
     position = running.find_where(claimed => claimed.number == ended.number)
       else panic("every worker has a claim")
-    if settle(log, running.swap_remove(position), ended) is some(cause) {
+    if settle(log, direction, running.swap_remove(position), ended) is some(cause) {
       failures.push(Failure { number: ended.number, cause, error_output: ended.error_output })
     }
   }

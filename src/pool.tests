@@ -11,12 +11,17 @@ with Fs, Disk, FileInfo, FileControl = FakeDisk.new(),
   Process = FakeProcess.new(),
   Random = FakeRandom.new()
 
-fn run_scripts(scripts: [Script], max_workers: Int) -> List<Failure> {
+fn run_scripts(
+  scripts: [Script],
+  max_workers: Int,
+  direction: Direction = :shift,
+) -> List<Failure> {
   for number, script in scripts { Exec.register("/proc/self/exe", script, ["{number}"]) }
-  run(Journal.open_or_create("journal"), "tree", scripts.size, max_workers, accepts_changes: false)
+  log = Journal.open_or_create("journal")
+  run(log, direction, "tree", scripts.size, max_workers, accepts_changes: false)
 }
 
-fn is_done(number: Int) -> Bool { Journal.open_or_create("journal").is_done(number) }
+fn is_done(number: Int) -> Bool { Journal.open_or_create("journal").is_done(:shift, number) }
 
 fn taking(time: Duration, code: Int = 0) -> Script { Script { steps: [:sleep(time)], code } }
 
@@ -43,15 +48,17 @@ fn exit_codes(answers: [Exec.wait]) -> List<Int> {
 test "a worker's successful exit comes before its subtree's journal entry" {
   // They end in the order 2, 1, 3, 4, 0, so that successes and failures take turns.
   scripts = [taking(5s), taking(2s, code: 7), taking(1s), taking(3s), taking(4s, code: 8)]
-  _ = run_scripts(scripts, 5)
+  (direction, entry) = each((Direction.shift, "done"), (:undo, "undone"))
+  _ = run_scripts(scripts, 5, direction)
 
   // A draft is the first step of a save.
-  expect Disk.draft.calls.map(call => call.args.name.utf8_lossy()) == ["done-2", "done-3", "done-0"]
+  expect Disk.draft.calls.map(call => call.args.name.utf8_lossy())
+    == ["{entry}-2", "{entry}-3", "{entry}-0"]
   expect before Disk.draft(_, name) {
     codes = exit_codes(Exec.wait.calls.filter_map(call => call.result))
-    match name.utf8_lossy() {
-      "done-2" => codes == [0]
-      "done-3" => codes == [0, 7, 0]
+    match name.utf8_lossy().trim_prefix(entry) {
+      "-2" => codes == [0]
+      "-3" => codes == [0, 7, 0]
       else => codes == [0, 7, 0, 8, 0]
     }
   }
