@@ -5,7 +5,7 @@ import io
 import sha256 { Sha256 }
 import system
 import unix
-import ./mapping { Id, Translation }
+import ./mapping { Direction, Id, Translation }
 
 const set_id_bits = 0o6000
 const capability_attribute = "security.capability"
@@ -36,7 +36,7 @@ fn digest_of(file: io.File) -> Digest? {
   hash.digest()
 }
 
-fn read_capability(file: io.File) -> List<u8>? {
+pub fn read_capability(file: io.File) -> List<u8>? {
   match FileInfo.get_attribute(file.handle, capability_attribute) {
     :ok(capability) => copy capability
     :failed(:missing | :unsupported) => none
@@ -105,13 +105,22 @@ pub fn is_program_as_surveyed(file: io.File, surveyed: Privileges?, users: Trans
   found == saved or found == restored or found == as_reported(restored)
 }
 
-pub fn Privileges.restore_capability(self, file: io.File, users: Translation) {
+pub fn Privileges.restore_capability(
+  self,
+  file: io.File,
+  users: Translation,
+  direction: Direction,
+) {
   claim before FileControl.set_attribute(handle, name, _) {
     handle == file.handle and name == "security.capability"
   }
 
   saved = @capability else return
-  capability = with_shifted_root(saved, users) else copy saved
+  capability = match direction {
+    :shift => with_shifted_root(saved, users) else copy saved
+    :undo => copy saved
+  }
+
   if FileControl.set_attribute(file.handle, capability_attribute, capability) is :failed(cause) {
     fail file.error(cause)
   }

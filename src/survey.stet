@@ -10,7 +10,7 @@ import system
 import unix
 import ./access_lists { AccessLists }
 import ./hard_links { HardLinks }
-import ./mapping { Id, Owner, Shift }
+import ./mapping { Direction, Id, Owner, Shift }
 import ./marks { Mark }
 import ./privileges { Privileges }
 
@@ -36,6 +36,12 @@ pub data Record {
 pub fn Record.new_lists(self, shift: Shift) -> AccessLists? {
   if shift.new_owner(@owner) is none { return none }
   (try @lists).shifted(shift)
+}
+
+// The lists that a worker gives the file. Returns none if they stay as they are.
+pub fn Record.lists_after(self, shift: Shift, direction: Direction) -> AccessLists? {
+  shifted = try @new_lists(shift)
+  if direction is :shift { shifted } else { copy @lists }
 }
 
 // Whether the file's owner, its group or an ID in its lists has no place in the new mapping.

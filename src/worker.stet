@@ -9,7 +9,7 @@ import system
 import unix
 import ./access_lists { AccessLists }
 import ./long_paths
-import ./mapping { Owner, Shift }
+import ./mapping { Direction, Owner, Shift }
 import ./privileges
 import ./survey { Record, Subtree }
 
@@ -79,7 +79,7 @@ fn has_surveyed_lists(handle: system.OpenFile, record: Record, shift: Shift) -> 
 }
 
 // Passes `use` the regular file or the folder at `path`.
-inline fn with_handle<E>(
+pub inline fn with_handle<E>(
   folder: io.Folder,
   path: Str,
   kind: survey.Kind,
@@ -93,7 +93,13 @@ inline fn with_handle<E>(
   }
 }
 
-fn check_as_surveyed(folder: io.Folder, path: Str, record: Record, new_owner: Owner, shift: Shift) {
+pub fn check_as_surveyed(
+  folder: io.Folder,
+  path: Str,
+  record: Record,
+  new_owner: Owner,
+  shift: Shift,
+) {
   found = file_details.metadata_in(folder, path) else fail Reason.gone(:missing)
   if not is_as_surveyed(found, record, new_owner) or is_successor(folder, path, record, found) {
     fail Reason.changed
@@ -126,8 +132,16 @@ spec fn is_handle_of(handle: system.OpenFile, folder: io.Folder, path: Str) -> B
     }
 }
 
-// Sets the owner even if it's already right, since that may not have reached the disk.
-fn set_owner(folder: io.Folder, path: Str, record: Record, owner: Owner, shift: Shift) {
+// Gives the file its new owner, or in an undo its surveyed one. It does so even if the owner is
+// already right, since that may not have reached the disk.
+pub fn set_owner(
+  folder: io.Folder,
+  path: Str,
+  record: Record,
+  new_owner: Owner,
+  shift: Shift,
+  direction: Direction,
+) {
   claim never uses files except [files.read, file_details.set_metadata, FileControl.set_attribute]
   claim never uses FileControl.set_attribute except [
     privileges.Privileges.restore_capability,
@@ -139,11 +153,11 @@ fn set_owner(folder: io.Folder, path: Str, record: Record, owner: Owner, shift: 
     file.name == folder.name_of(path)
       and below == ""
       and any file_details.metadata_of<io.File>(seen) returned found {
-        seen.name == file.name and is_ours_to_change(found, record, owner)
+        seen.name == file.name and is_ours_to_change(found, record, new_owner)
       }
   }
 
-  claim before privileges.Privileges.restore_capability(_, file, _) {
+  claim before privileges.Privileges.restore_capability(_, file, _, _) {
     file.name == folder.name_of(path)
   }
 
@@ -155,26 +169,27 @@ fn set_owner(folder: io.Folder, path: Str, record: Record, owner: Owner, shift: 
     above.name == folder.name
       and below == path
       and last file_details.metadata_in(_, path) returned some(found)
-      and is_ours_to_change(found, record, owner)
+      and is_ours_to_change(found, record, new_owner)
   }
 
   mode = record.privileges.map(saved => Int(saved.mode))
-  new_lists = record.new_lists(shift)
+  owner = if direction is :shift { new_owner } else { record.owner }
+  new_lists = record.lists_after(shift, direction)
   if record.kind is :regular {
     // One handle for the check and the change, so that the file can't be swapped between them.
     file = folder.open(path)
     found = file_details.metadata_of(file)
-    is_unchanged = is_as_surveyed(found, record, owner)
+    is_unchanged = is_as_surveyed(found, record, new_owner)
       and not is_successor(folder, path, record, found)
       and privileges.is_program_as_surveyed(file, record.privileges, shift.users)
       and has_surveyed_lists(file.handle, record, shift)
     if not is_unchanged { fail Reason.changed }
 
     file_details.set_metadata(file, mode: mode, user: owner.user, group: owner.group)
-    if record.privileges is some(saved) { saved.restore_capability(file, shift.users) }
+    if record.privileges is some(saved) { saved.restore_capability(file, shift.users, direction) }
     if new_lists is some(lists) { set_lists(file.handle, lists) }
   } else {
-    check_as_surveyed(folder, path, record, owner, shift)
+    check_as_surveyed(folder, path, record, new_owner, shift)
     file_details.set_metadata(folder, path, mode: mode, user: owner.user, group: owner.group)
     if new_lists is some(lists) and not lists.is_empty() {
       with_handle(folder, path, record.kind, handle => set_lists(handle, lists))
@@ -226,12 +241,12 @@ fn shift_file(tree: io.Folder, shift: Shift, record: Record) {
   claim never uses files except [files.read, set_owner]
 
   // No other file is changed.
-  claim before set_owner(folder, path, _, _, _) {
+  claim before set_owner(folder, path, _, _, _, _) {
     folder.name_of(path) == tree.name_of(record.path)
   }
 
   long_paths.reach(tree, record.path, (folder, path) => match shift.new_owner(record.owner) {
-    some(owner) => set_owner(folder, path, record, owner, shift)
+    some(owner) => set_owner(folder, path, record, owner, shift, :shift)
     none => check_as_surveyed(folder, path, record, record.owner, shift)
   })
 }
@@ -256,6 +271,35 @@ fn find_added_files(tree: io.Folder, subtree: Subtree, edit problems: List<Probl
       if not known.has(path) { problems.push(Problem { path, reason: :added }) }
     }
   }
+}
+
+// Passes `act` each surveyed file, and goes on past one that it fails on. Those that were
+// `left_alone` count as changed instead. Any file that has been added is a problem too.
+pub inline fn visit_files(
+  tree: io.Folder,
+  subtree: Subtree,
+  left_alone: Set<Text>,
+  act: fn(Record) fails Reason | io.Error,
+) -> List<Problem> {
+  var problems = List<Problem>()
+  for record in subtree.records {
+    if left_alone.has(record.path) {
+      problems.push(Problem { path: record.path, reason: :changed })
+      continue
+    }
+
+    act(record) catch e {
+      reason = match e {
+        Reason(own) => own
+        io.Error(error) => Reason.of(error.reason)
+      }
+
+      problems.push(Problem { path: record.path, reason })
+    }
+  }
+
+  find_added_files(tree, subtree, edit problems)
+  problems
 }
 
 fn sync_with_owner(handle: system.OpenFile) {
@@ -286,7 +330,7 @@ fn sync_in_two_steps(tree: io.Folder, subtree: Subtree, problems: [Problem]) {
   sync_each(tree, subtree, Set.of(changes.map(problem => copy problem.path)))
 }
 
-fn make_durable(tree: io.Folder, subtree: Subtree, problems: [Problem]) {
+pub fn make_durable(tree: io.Folder, subtree: Subtree, problems: [Problem]) {
   claim never uses files except [files.read, FileControl.sync_filesystem, Disk.sync, exec.run]
   claim if succeeds {
     FileControl.sync_filesystem returned :done
@@ -301,8 +345,19 @@ fn make_durable(tree: io.Folder, subtree: Subtree, problems: [Problem]) {
   }
 }
 
-// Goes on past a file that it can't shift, and counts those that were `left_alone` as changed. If
-// its only problems are changes, every other file whose owner maps has its new owner, durably.
+pub inline fn sync_subtree(tree: io.Folder, subtree: Subtree, edit problems: List<Problem>) {
+  make_durable(tree, subtree, problems) catch e {
+    reason = match e {
+      Reason(own) => own
+      io.Error(error) => Reason.failed(error.reason)
+    }
+
+    problems.push(Problem { path: subtree.root, reason })
+    prove not problems[problems.size - 1].reason.is_change()
+  }
+}
+
+// If its only problems are changes, every other file whose owner maps has its new owner, durably.
 pub fn shift_subtree(
   tree: io.Folder,
   shift: Shift,
@@ -310,8 +365,8 @@ pub fn shift_subtree(
   left_alone: Set<Text>,
 ) -> List<Problem> {
   // A file only ever gets the owner that its surveyed one maps to, and keeps one that doesn't map.
-  claim before set_owner(_, _, record, owner, _) {
-    subtree.records.has(record) and shift.new_owner(record.owner) == owner
+  claim before set_owner(_, _, record, owner, _, direction) {
+    direction is :shift and subtree.records.has(record) and shift.new_owner(record.owner) == owner
   }
 
   // Nothing is changed except by `shift_file`, for a surveyed file of this tree.
@@ -335,33 +390,7 @@ pub fn shift_subtree(
     after shift_file returned _ { make_durable returned _ }
   }
 
-  var problems = List<Problem>()
-  for record in subtree.records {
-    if left_alone.has(record.path) {
-      problems.push(Problem { path: record.path, reason: :changed })
-      continue
-    }
-
-    shift_file(tree, shift, record) catch e {
-      reason = match e {
-        Reason(own) => own
-        io.Error(error) => Reason.of(error.reason)
-      }
-
-      problems.push(Problem { path: record.path, reason })
-    }
-  }
-
-  find_added_files(tree, subtree, edit problems)
-  make_durable(tree, subtree, problems) catch e {
-    reason = match e {
-      Reason(own) => own
-      io.Error(error) => Reason.failed(error.reason)
-    }
-
-    problems.push(Problem { path: subtree.root, reason })
-    prove not problems[problems.size - 1].reason.is_change()
-  }
-
+  var problems = visit_files(tree, subtree, left_alone, record => shift_file(tree, shift, record))
+  sync_subtree(tree, subtree, edit problems)
   problems
 }

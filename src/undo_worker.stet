@@ -1,0 +1,58 @@
+// The work of one of an undo's workers, which makes each file of a subtree as it was surveyed. Like
+// a shift's worker, it can be stopped anywhere and run again.
+import file_details
+import io
+import system
+import ./access_lists { AccessLists }
+import ./long_paths
+import ./mapping { Shift }
+import ./privileges
+import ./survey { Record, Subtree }
+import ./worker { Problem, Reason }
+
+fn capability_of(folder: io.Folder, path: Str, record: Record) -> List<u8>? {
+  if record.kind is :regular { privileges.read_capability(folder.open(path)) } else { none }
+}
+
+// Fails unless the file has just its surveyed owner, lists and privileges.
+fn check_untouched(folder: io.Folder, path: Str, record: Record, shift: Shift) {
+  worker.check_as_surveyed(folder, path, record, record.owner, shift)
+  if capability_of(folder, path, record) != record.privileges?.capability { fail Reason.changed }
+  if record.privileges is some(saved)
+      and file_details.metadata_in(folder, path)?.mode != saved.mode {
+    fail Reason.changed
+  }
+
+  surveyed = record.lists else return
+  worker.with_handle(folder, path, record.kind, handle => {
+    found = AccessLists.of(handle, record.kind is :folder) catch cause { fail Reason.failed(cause) }
+    if found != surveyed { fail Reason.changed }
+  })
+}
+
+// A file that doesn't map is still looked at, since the report will say that it's as it was.
+fn restore_file(tree: io.Folder, shift: Shift, record: Record) {
+  long_paths.reach(tree, record.path, (folder, path) => {
+    new_owner =
+      shift.new_owner(record.owner) else return check_untouched(folder, path, record, shift)
+
+    worker.set_owner(folder, path, record, new_owner, shift, :undo) catch e {
+      // What kept a shift from finishing, such as an immutable file, mustn't keep its undo too.
+      if e is not io.Error { reason: :denied, .. } { fail e }
+      check_untouched(folder, path, record, shift) catch _ { fail e }
+    }
+  })
+}
+
+// If its only problems are changes, every other file is as it was surveyed, durably.
+pub fn restore_subtree(
+  tree: io.Folder,
+  shift: Shift,
+  subtree: Subtree,
+  left_alone: Set<Text>,
+) -> List<Problem> {
+  var problems =
+    worker.visit_files(tree, subtree, left_alone, record => restore_file(tree, shift, record))
+  worker.sync_subtree(tree, subtree, edit problems)
+  problems
+}

@@ -1,0 +1,100 @@
+import exec { FakeExec, FakeStreams, Scripts }
+import net
+import system { FakeDisk }
+import unix
+import ./capabilities { WithCapabilities, capability_at, capability_for, set_capability }
+import ./helpers { mode_at, owner_at, shift_between }
+import ./stored_lists { list_at, list_naming, set_list }
+import ./survey
+
+with Fs, Disk, FileInfo, FileControl = FakeDisk.new(),
+  Exec, Scripts = FakeExec.new(),
+  Net = FakeStreams.new()
+
+// User 100 doesn't map, and is what user 0 becomes.
+fn the_shift() -> Shift { shift_between("0:100", "100:100") }
+
+fn add_program(path: Path, id: u16) {
+  io.save(path, "")
+  file_details.chown(path, id, id)
+  file_details.chmod(path, 0o6755)
+  set_capability(path, capability_for(5))
+  set_list(path, :access, list_naming([(4, 5)], []))
+}
+
+// Makes a tree, and surveys it as one subtree.
+fn surveyed() -> Subtree {
+  io.make_folders("tree")
+  add_program("tree/su", 0)
+  add_program("tree/stray", 100)
+  var found = List<Subtree>()
+  _ = survey.split(io.Folder.open_to_read("tree"), 1000, subtree => found.push(subtree))
+  found.remove(0)
+}
+
+fn shift(subtree: Subtree) {
+  expect worker.shift_subtree(io.Folder.open_to_edit("tree"), the_shift(), subtree, Set()) == []
+}
+
+fn restore(subtree: Subtree) -> List<Problem> {
+  restore_subtree(io.Folder.open_to_edit("tree"), the_shift(), subtree, Set())
+}
+
+fn expect_program(path: Path, id: u16) {
+  expect owner_at(path) == "{id}:{id}" and mode_at(path) == 0o6755
+  expect capability_at(path) == capability_for(5)
+  expect list_at(path, :access) == list_naming([(4, 5)], [])
+}
+
+test "every file is durably as it was surveyed, whether or not it was shifted" {
+  with FileInfo = WithCapabilities {}, FileControl = WithCapabilities {} {
+    subtree = surveyed()
+    if each(false, true) { shift(subtree) }
+    for _ in 0..each(1, 2) { expect restore(subtree) == [] }
+    Disk.restart(each(0..6))
+    expect owner_at("tree") == "0:0"
+    expect_program("tree/su", 0)
+    expect_program("tree/stray", 100)
+  }
+}
+
+test "a file that was given away since the survey is left alone" {
+  with FileInfo = WithCapabilities {}, FileControl = WithCapabilities {} {
+    subtree = surveyed()
+    shift(subtree)
+    file_details.chown("tree/su", 7, 7)
+    expect restore(subtree) == [Problem { path: "su", reason: :changed }]
+    expect owner_at("tree/su") == "7:7" and owner_at("tree") == "0:0"
+  }
+}
+
+test "an unmappable file whose privileges have changed doesn't pass for restored" {
+  with FileInfo = WithCapabilities {}, FileControl = WithCapabilities {} {
+    subtree = surveyed()
+    match each(0..3) {
+      0 => file_details.chmod("tree/stray", 0o4755)
+      1 => set_capability("tree/stray", [])
+      else => set_capability("tree/stray", capability_for(none))
+    }
+
+    expect restore(subtree) == [Problem { path: "stray", reason: :changed }]
+  }
+}
+
+test "a file that can't be given away is a problem just if it isn't as it was surveyed" {
+  subtree = with FileInfo = WithCapabilities {}, FileControl = WithCapabilities {} { surveyed() }
+  difference = each(0..5)
+  with FileInfo = WithCapabilities {} {
+    match difference {
+      0 => {}
+      1 => file_details.chown("tree/su", 100, 100)
+      2 => file_details.chmod("tree/su", 0o755)
+      3 => set_capability("tree/su", [])
+      else => set_list("tree/su", :access, list_naming([(104, 5)], []))
+    }
+
+    for _ in 0..2 { FileControl.chown_in.answer_next(:failed(:denied)) }
+    denied = Problem { path: "su", reason: :failed(:denied) }
+    expect restore(subtree) == if difference == 0 { [] } else { [denied] }
+  }
+}
