@@ -1,4 +1,4 @@
-// The steps of a run, and those of one of its workers.
+// The steps of a shift, and those of a worker.
 import error
 import io
 import system
@@ -10,16 +10,17 @@ import ./pool
 import ./report { Report, shown_path }
 import ./survey
 import ./tree { Tree }
+import ./undo_worker
 import ./worker
 
 pub table Outcome   | exit_code: u8 {
-  all_shifted       | 0
+  complete          | 0
   unfinished        | 1
   could_not_proceed | 2
-  some_unshifted    | 3
+  with_exceptions   | 3
 }
 
-fn check_same_tree(log: Journal, plan: Plan, target: Tree) {
+pub fn check_same_tree(log: Journal, plan: Plan, target: Tree) {
   if plan.tree != target.id() {
     fail error.other("the journal {log.name()} is for another tree that was once at this path")
   }
@@ -126,7 +127,7 @@ spec fn do_all_map(shift: Shift, subtree_count: Int) -> Bool {
 }
 
 // Whether the journal has been found to leave nothing alone in this many subtrees.
-spec fn is_none_left_alone(direction: Direction, subtree_count: Int) -> Bool {
+pub spec fn is_none_left_alone(direction: Direction, subtree_count: Int) -> Bool {
   every number in 0..subtree_count {
     any Journal.read_left_alone(_, whose, asked) returned left {
       whose == direction and asked == number and left.paths.is_empty()
@@ -168,11 +169,11 @@ pub fn shift_tree(
   // A shift is called finished just if no subtree failed.
   claim if succeeds {
     last pool.run returned failures
-      and failures.is_empty() == (result is :all_shifted | :some_unshifted)
+      and failures.is_empty() == (result is :complete | :with_exceptions)
   }
 
   // And it's called complete only if every file of every subtree maps, and none is left alone.
-  claim if succeeds and result is :all_shifted {
+  claim if succeeds and result is :complete {
     last Journal.save_plan(_, plan) returned _
       and do_all_map(shift, plan.subtree_count)
       and is_none_left_alone(:shift, plan.subtree_count)
@@ -183,6 +184,10 @@ pub fn shift_tree(
   check_before_making_journal(target)
   log = Journal.open_or_create(target.journal_path())
   _lock = log.lock()
+
+  if log.read_undo() is not none {
+    fail error.other("this tree is partly undone. Run `undo` to finish that first")
+  }
 
   plan = find_or_make_plan(log, target, shift, subtree_size)
   var summary = Report.new(shift)
@@ -213,7 +218,7 @@ pub fn shift_tree(
 
   io.write_stdout(summary.text(failures))
   if not failures.is_empty() { return :unfinished }
-  if summary.has_unmappable() or summary.has_left_alone() { :some_unshifted } else { :all_shifted }
+  if summary.has_unmappable() or summary.has_left_alone() { :with_exceptions } else { :complete }
 }
 
 pub fn work_on_subtree(named: Path, number: Int, accepts_changes: Bool) -> Outcome {
@@ -227,7 +232,7 @@ pub fn work_on_subtree(named: Path, number: Int, accepts_changes: Bool) -> Outco
   }
 
   // It succeeds only if each problem is a change, and is in the journal for every later report.
-  claim if succeeds and result is :all_shifted {
+  claim if succeeds and result is :complete {
     last worker.shift_subtree returned problems
       and last Journal.save_left_alone(_, _, number, left) returned _
       and every problem in problems { problem.reason.is_change() and left.paths.has(problem.path) }
@@ -247,14 +252,19 @@ pub fn work_on_subtree(named: Path, number: Int, accepts_changes: Bool) -> Outco
   if number >= plan.subtree_count { fail error.other("there's no subtree {number}") }
 
   subtree = log.read_subtree(number)
-  var left = log.read_left_alone(:shift, number)
-  found = worker.shift_subtree(target.folder, plan.shift, subtree, left.paths)
+  direction: Direction = if log.read_undo() is none { :shift } else { :undo }
+  var left = log.read_left_alone(direction, number)
+  found = match direction {
+    :shift => worker.shift_subtree(target.folder, plan.shift, subtree, left.paths)
+    :undo => undo_worker.restore_subtree(target.folder, plan.shift, subtree, left.paths)
+  }
+
   var problems = left.accept(found, accepts_changes)
   problems.append(left.add_contents(target.folder, subtree, found))
   for problem in problems {
     io.print_error("{shown_path(problem.path)}: {problem.reason}")
   }
 
-  log.save_left_alone(:shift, number, left)
-  if problems.is_empty() { :all_shifted } else { :unfinished }
+  log.save_left_alone(direction, number, left)
+  if problems.is_empty() { :complete } else { :unfinished }
 }

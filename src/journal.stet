@@ -5,7 +5,11 @@
 //   left-N     the files of that subtree that are left alone, if any, saved by its worker
 //   done-N     an empty file, saved once that subtree's worker has exited successfully
 //
-// An undo keeps its own progress, in undo-left-N and undone-N.
+// An undo adds these:
+//
+//   undo-left-N  like left-N
+//   undo         saved as it begins, after which every worker is the undo's
+//   undone-N     like done-N
 import bytes { Bytes }
 import error
 import file_details
@@ -23,6 +27,10 @@ pub data TreeId { inode: Int, created: Int? }
 pub data Plan { tree: TreeId, shift: Shift, subtree_count: Size }
 
 Plan is Bytes { is_saved = true }
+
+pub data Undo { was_shift_finished: Bool }
+
+Undo is Bytes { is_saved = true }
 
 table left_prefix(direction: Direction) -> Str {
   :shift => "left-"
@@ -68,11 +76,21 @@ pub fn Journal.open_or_create(path: Path) -> Journal {
 
 pub fn Journal.open(path: Path) -> Journal { trusted(io.Folder.open_to_edit(path)) }
 
+// Returns none if there's no journal.
+pub fn Journal.find(path: Path) -> Journal? {
+  check_not_link(path)
+  if io.exists(path) { Journal.open(path) } else { none }
+}
+
 pub fn Journal.name(self) -> Str { @folder.name }
 
 // Keeps other runs out until the result is dropped.
 pub fn Journal.lock(self) -> io.Lock {
   @folder.lock(0s) catch io.Error { reason: :busy, .. } {
+    if @folder.exists("undo") {
+      fail error.other("another run has this tree. Let it finish the undo")
+    }
+
     fail error.other("another run is shifting this tree")
   }
 }
@@ -93,8 +111,10 @@ pub fn Journal.read_plan(self) -> Plan? {
   }
 
   saved = @folder.read("plan") catch io.Error { reason: :missing, .. } {
-    has_begun =
-      @folder.list_names().any(name => name.starts_with("done-") or name.starts_with("left-"))
+    has_begun = @folder.list_names().any(name => {
+      name.starts_with("done-") or name.starts_with("left-") or name.starts_with("undo")
+    })
+
     if has_begun { fail @damage("plan") }
     return none
   }
@@ -137,6 +157,26 @@ pub fn Journal.save_plan(self, plan: Plan) {
 
   @folder.save("plan", bytes.encode(plan))
 }
+
+// Returns none if no undo has begun.
+pub fn Journal.read_undo(self) -> Undo? {
+  claim if succeeds {
+    match result {
+      some(undo) => any io.Folder.read(_, file) returned saved {
+        file == "undo" and bytes.try_decode<Undo>(saved) == undo
+      }
+      none => io.Folder.read(_, "undo") failed io.Error { reason: :missing, .. }
+    }
+  }
+
+  saved = @folder.read("undo") catch io.Error { reason: :missing, .. } { return none }
+  some(bytes.try_decode<Undo>(saved) else fail @damage("undo"))
+}
+
+pub fn Journal.save_undo(self, undo: Undo) { @folder.save("undo", bytes.encode(undo)) }
+
+// What has been read may have been saved by a run that was killed before it was durable.
+pub fn Journal.sync(self) { @folder.sync() }
 
 pub fn Journal.read_left_alone(self, direction: Direction, number: Int) -> LeftAlone {
   claim if succeeds {

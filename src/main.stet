@@ -8,15 +8,18 @@ import unix
 import ./commands { Outcome }
 import ./journal { Journal }
 import ./mapping { Mapping, Shift, Translation }
+import ./marks
 import ./pool
 import ./tree { Tree }
+import ./undo
+import ./undo_worker
 import ./worker
-import ./marks
 
 // Shifts the owners of a tree's files from one ID mapping to another.
 type Action =
-  | shift(tree: cli.File, Options)  // shift a tree, or resume its shift
-  // shift one subtree (the shift command runs this)
+  | shift(tree: cli.File, Options)     // shift a tree, or resume its shift
+  | undo(tree: cli.File, UndoOptions)  // undo a tree's shift, or resume its undo
+  // shift or undo one subtree (the other commands run this)
   | worker(tree: cli.File, subtree: Size, WorkerOptions)
 
 type Positive = Int where it >= 1, "has to be at least 1"
@@ -31,12 +34,18 @@ data Options {
   accept_changes: Bool,           // list what has changed since the survey, instead of failing
 }
 
+data UndoOptions {
+  workers: Positive?,    // how many workers to run at once, if not one for each CPU
+  accept_changes: Bool,  // leave alone what has changed since the survey, instead of refusing
+}
+
 data WorkerOptions {
   accept_changes: Bool,  // journal what has changed since the survey, instead of failing
 }
 
 Action is cli.Cli
 WorkerOptions is cli.Cli
+UndoOptions is cli.Cli { workers as "-j --workers" }
 
 Options is cli.Cli {
   from as "--from RANGES",
@@ -75,7 +84,9 @@ fn check_flag_not_repeated() {
 
 fn perform(action: Action) -> Outcome {
   claim if succeeds {
-    commands.shift_tree returned result or commands.work_on_subtree returned result
+    commands.shift_tree returned result
+      or undo.undo_tree returned result
+      or commands.work_on_subtree returned result
   }
 
   check_flag_not_repeated()
@@ -90,17 +101,27 @@ fn perform(action: Action) -> Outcome {
         options.accept_changes,
       )
     }
+    :undo(tree, options) =>
+      undo.undo_tree(tree.path(), options.workers else Process.cpu_count(), options.accept_changes)
     :worker(tree, subtree, options) =>
       commands.work_on_subtree(tree.path(), subtree, options.accept_changes)
   }
 }
 
 // However often a worker is run, it asks the system for the same owners: those that the saved
-// mappings give to the saved survey's. A file's present owner never enters into it.
+// mappings give to the saved survey's, or in an undo the survey's own. A file's present owner never
+// enters into it.
 claim before FileControl.chown_in(_, _, user, group) inside commands.work_on_subtree {
   last Journal.read_plan returned some(plan)
     and last Journal.read_subtree returned subtree
-    and any record in subtree.records { plan.shift.maps_to(record.owner, user, group) }
+    and last Journal.read_undo returned begun
+    and any record in subtree.records {
+      if begun is none {
+        plan.shift.maps_to(record.owner, user, group)
+      } else {
+        user == record.owner.user and group == record.owner.group
+      }
+    }
 }
 
 // There's no other way to change the tree or the journal than those that have claims.
@@ -109,6 +130,8 @@ claim never uses files except [
   Tree.open,
   Journal.open_or_create,
   Journal.open,
+  Journal.sync,
+  Journal.save_undo,
   Journal.lock,
   Journal.save_survey,
   Journal.save_plan,
@@ -118,24 +141,26 @@ claim never uses files except [
   marks.take_off,
   exec.start,
   worker.shift_subtree,
+  undo_worker.restore_subtree,
 ]
 
 claim never uses Journal.save_survey except [commands.shift_tree]
 claim never uses Journal.save_plan except [commands.shift_tree]
-claim never uses Journal.save_left_alone except [commands.work_on_subtree]
+claim never uses Journal.save_undo except [undo.undo_tree]
+claim never uses Journal.save_left_alone except [commands.work_on_subtree, undo.undo_tree]
 claim never uses Journal.mark_done except [pool.run]
 claim never uses marks.put except [commands.shift_tree]
-claim never uses marks.take_off except [commands.shift_tree]
-claim never uses pool.run except [commands.shift_tree]
+claim never uses marks.take_off except [commands.shift_tree, undo.undo_tree]
+claim never uses pool.run except [commands.shift_tree, undo.undo_tree]
 
 fn main() -> u8 {
   // The exit codes that scripts rely on.
   claim every perform returned outcome {
     result == match outcome {
-      :all_shifted => 0
+      :complete => 0
       :unfinished => 1
       :could_not_proceed => 2
-      :some_unshifted => 3
+      :with_exceptions => 3
     }
   }
 

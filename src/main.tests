@@ -936,3 +936,157 @@ test "a mixed tree's shift is durable even where std won't sync the file system"
     on_disk(() => model.expect_shifted())
   })
 }
+
+// The tests from here on are about undoing a shift.
+const undo_command = "undo tree -j 2"
+const accepting_undo = "{undo_command} --accept-changes"
+const all_undone = "10 files, 0 left alone; 4 subtrees, 0 failed\n"
+
+const already_undone =
+  "idshift: this tree's shift was already undone, and the tree wasn't looked at\n"
+
+fn finish_shift() {
+  expect run_command(shift_command) == CommandResult { stdout: all_done }
+}
+
+// Shifts all of the tree, or all but the folder etc.
+fn shift_some_or_all() {
+  if each(true, false) { finish_shift() } else { expect run_with_a_failure().exit_code == 1 }
+}
+
+// Leaves the subtree etc unfinished, since one of its files couldn't be given back.
+fn undo_with_a_failure() -> CommandResult {
+  FileControl.chown_in.answer_next(:failed(:full))
+  run_command(undo_command.replace("-j 2", "-j 1"))
+}
+
+test "a shift is undone, finished or not, and a second undo touches nothing" with scenarios {
+  with_tree(() => {
+    shift_some_or_all()
+    expect run_command(undo_command) == CommandResult { stdout: all_undone }
+    expect_shifted_by(0)
+
+    on_disk(() => file_details.chown("tree/etc/hosts", 10, 10))
+    expect run_command(undo_command) == CommandResult { stdout: all_undone, stderr: already_undone }
+    expect owner("tree/etc/hosts") == "10:10"
+  })
+}
+
+test "an undo tells an unmappable owner from one that was shifted to the same ID" with scenarios {
+  with_tree(() => {
+    expect run_command("shift tree --from 0:95 --to 95:95").exit_code == 3
+    expect owner("tree/etc/hosts") == "95:95" and owner("tree/home/note") == "95:5"
+    expect run_command(undo_command)
+      == CommandResult { stdout: "10 files, 0 left alone; 1 subtree, 0 failed\n" }
+    expect_shifted_by(0)
+  })
+}
+
+test "an undo lists a failed subtree, and keeps shifts out until it's finished" with scenarios {
+  with_tree(() => {
+    shift_some_or_all()
+    expect undo_with_a_failure() == CommandResult {
+      exit_code: 1,
+      stdout: """
+        failed subtree ./etc: its worker exited with code 1
+            ./etc: the disk is full
+        10 files, 0 left alone; 4 subtrees, 1 failed
+
+        """,
+    }
+
+    before = owners()
+    for command in [shift_command, "shift tree {same_ids}"] { expect_refusal(command, "`undo`") }
+    expect owners() == before
+    expect run_command(undo_command) == CommandResult { stdout: all_undone }
+    expect_shifted_by(0)
+  })
+}
+
+test "what a shift left alone is left alone by its undo, with no second accepting" with scenarios {
+  with_tree(() => {
+    _ = run_with_a_failure()
+    on_disk(() => file_details.chown("tree/etc/hosts", 70, 70))
+    expect run_command(accepting_command).exit_code == 3
+
+    on_disk(() => file_details.chown("tree/etc/hosts", 10, 10))
+    stdout = "left alone: ./etc/hosts\n10 files, 1 left alone; 4 subtrees, 0 failed\n"
+    for stderr in ["", already_undone] {
+      expect run_command(undo_command) == CommandResult { exit_code: 3, stdout, stderr }
+    }
+
+    expect owner("tree/etc/hosts") == "10:10" and owner("tree/etc/shadow") == "0:42"
+  })
+}
+
+test "with no journal there's nothing to undo, and none is made" with scenarios {
+  with_tree(() => {
+    expect_refusal(undo_command, "nothing to undo")
+    expect not on_disk(() => io.exists("tree.idshift"))
+  })
+}
+
+type Distrust = linked | writable | other_tree | lost_plan | damaged | mount | in_memory
+
+// Returns part of the refusal that this should cause.
+fn cause_distrust(distrust: Distrust) -> Str {
+  match distrust {
+    :linked => {
+      on_disk(() => io.rename("tree.idshift", "moved"))
+      on_disk(() => file_details.make_symlink("moved", "tree.idshift"))
+      "is a symbolic link"
+    }
+    :writable => {
+      on_disk(() => file_details.chmod("tree.idshift", 0o777))
+      "another user can write"
+    }
+    :other_tree => {
+      on_disk(() => {
+        io.rename("tree", "earlier")
+        io.make_folders("tree")
+        for name in ["etc", "home", "usr"] { io.rename("earlier/{name}", "tree/{name}") }
+      })
+
+      "is for another tree"
+    }
+    :lost_plan => {
+      remove_file("tree.idshift/plan")
+      "is damaged"
+    }
+    :damaged => {
+      write_file("tree.idshift/subtree-3", "junk")
+      "is damaged"
+    }
+    :mount => {
+      set_mounts(["/", "/here/tree/etc"])
+      "Unmount"
+    }
+    :in_memory => {
+      mounts = Mounts { root: :ext4, holder: [:tmpfs], tree: [:ext4], journal: [], elsewhere: [] }
+      write_file("/proc/self/mountinfo", mounts.lines(is_root_last: false))
+      "wouldn't outlast a restart"
+    }
+  }
+}
+
+test "an undo refuses the trees and journals that a shift wouldn't trust" with scenarios {
+  with_tree(() => {
+    finish_shift()
+    reason = cause_distrust(each(Distrust.all))
+    before = owners()
+    expect_refusal(accepting_undo, reason)
+    expect owners() == before
+  })
+}
+
+test "a mistake in an undo's command changes nothing" with scenarios {
+  with_tree(() => {
+    finish_shift()
+    expect_refusal("undo tree --from 10:100 --to 0:100", "--from")
+    expect_refusal("undo tree --workers 0", "at least 1")
+    expect_refusal("{accepting_undo} --accept-changes", "--accept-changes was given twice")
+    on_disk(() => file_details.make_symlink("tree", "alias"))
+    expect_refusal("undo alias", "symbolic link")
+    expect_shifted_by(10)
+  })
+}

@@ -63,12 +63,9 @@ fn describe(cause: Cause) -> Text {
   }
 }
 
-pub fn Report.text(self, failures: [Failure]) -> Text {
+// All of an undo's report, and the end of a shift's. The last line has `count` after the files.
+fn Report.ending(self, failures: [Failure], count: Str) -> Text {
   var text = ""
-  for record in @unmappable.sorted_by(record => record.path[..]) {
-    text.add("unmappable {unmappable_part(@shift, record.owner)}: {shown_path(record.path)}\n")
-  }
-
   for path in @left_alone.sorted() { text.add("left alone: {shown_path(path)}\n") }
 
   for failure in failures {
@@ -78,8 +75,21 @@ pub fn Report.text(self, failures: [Failure]) -> Text {
     }
   }
 
-  files = "{@file_count.with_noun("file", "files")}, {@unmappable.size.with_commas()} unmappable"
+  files = "{@file_count.with_noun("file", "files")}, {count}"
   subtrees = "{@roots.size.with_noun("subtree", "subtrees")}, {failures.size.with_commas()} failed"
   text.add("{files}; {subtrees}\n")
   text
+}
+
+pub fn Report.text(self, failures: [Failure]) -> Text {
+  var text = ""
+  for record in @unmappable.sorted_by(record => record.path[..]) {
+    text.add("unmappable {unmappable_part(@shift, record.owner)}: {shown_path(record.path)}\n")
+  }
+
+  text + @ending(failures, "{@unmappable.size.with_commas()} unmappable")
+}
+
+pub fn Report.undo_text(self, failures: [Failure]) -> Text {
+  @ending(failures, "{@left_alone.size.with_commas()} left alone")
 }
