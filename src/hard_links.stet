@@ -17,6 +17,17 @@ pub fn HardLinks.add(edit self, path: Str, owner: Owner, metadata: unix.Metadata
   @files.get_or_insert(identity, LinkedFile { owner, name_count: metadata.links }).paths.push(path)
 }
 
+// The inode at each path whose file also has a name outside the tree.
+pub fn HardLinks.shared_inodes(self) -> Map<Text, Int> {
+  var inodes = Map<Text, Int>()
+  for (_, inode), file in @files {
+    if file.paths.size >= file.name_count { continue }
+    for path in file.paths { inodes[path] = inode }
+  }
+
+  inodes
+}
+
 // Returns the paths at which this shift would also change a file outside the tree, in order.
 pub fn HardLinks.shared_paths(self, shift: Shift) -> List<Text> {
   var paths = List<Text>()

@@ -173,7 +173,16 @@ pub fn Journal.read_undo(self) -> Undo? {
   some(bytes.try_decode<Undo>(saved) else fail @damage("undo"))
 }
 
-pub fn Journal.save_undo(self, undo: Undo) { @folder.save("undo", bytes.encode(undo)) }
+// Saves what each subtree is to leave alone, in place of any lists of an undo that never began.
+pub fn Journal.begin_undo(self, undo: Undo, left_alone: [LeftAlone]) {
+  for name in @folder.list_names() {
+    if name.starts_with("undo") { @folder.remove(name, durable: false) }
+  }
+
+  @folder.sync()
+  for number, left in left_alone { @save_left_alone(:undo, number, left) }
+  @folder.save("undo", bytes.encode(undo))
+}
 
 // What has been read may have been saved by a run that was killed before it was durable.
 pub fn Journal.sync(self) { @folder.sync() }

@@ -131,7 +131,7 @@ claim never uses files except [
   Journal.open_or_create,
   Journal.open,
   Journal.sync,
-  Journal.save_undo,
+  Journal.begin_undo,
   Journal.lock,
   Journal.save_survey,
   Journal.save_plan,
@@ -146,8 +146,8 @@ claim never uses files except [
 
 claim never uses Journal.save_survey except [commands.shift_tree]
 claim never uses Journal.save_plan except [commands.shift_tree]
-claim never uses Journal.save_undo except [undo.undo_tree]
-claim never uses Journal.save_left_alone except [commands.work_on_subtree, undo.undo_tree]
+claim never uses Journal.begin_undo except [undo.undo_tree]
+claim never uses Journal.save_left_alone except [commands.work_on_subtree, Journal.begin_undo]
 claim never uses Journal.mark_done except [pool.run]
 claim never uses marks.put except [commands.shift_tree]
 claim never uses marks.take_off except [commands.shift_tree, undo.undo_tree]

@@ -1090,3 +1090,116 @@ test "a mistake in an undo's command changes nothing" with scenarios {
     expect_shifted_by(10)
   })
 }
+
+// The report and the exit code of an undo that has finished.
+fn undone_leaving(paths: [Text]) -> CommandResult {
+  lines = paths.sorted().map(path => "left alone: ./{path}\n").join("")
+  CommandResult {
+    exit_code: if paths.is_empty() { 0 } else { 3 },
+    stdout: "{lines}10 files, {paths.size} left alone; 4 subtrees, 0 failed\n",
+  }
+}
+
+// Checks that an undo is refused, names just these files, and changes no owner.
+fn expect_undo_refused(command: Str, paths: [Text]) {
+  before = owners()
+  ending = run_command(command)
+  named = ending.stderr.cut_text("idshift: ").0.lines().map(line => copy line.cut(':').0)
+  expect ending.exit_code == 2 and ending.stdout == "" and owners() == before
+  expect named.sorted() == paths.sorted().map(path => "./{path}")
+}
+
+test "a refused undo says why, and the shift can be resumed or reported as before" with scenarios {
+  with_tree(() => {
+    shift_some_or_all()
+    stderr = next_warning(4)
+    write_file("tree/usr/new/inside", "")
+    on_disk(() => io.remove("tree/usr/link"))
+    on_disk(() => file_details.chown("tree/home/note", 70, 70))
+    expect run_command(undo_command) == CommandResult {
+      exit_code: 2,
+      stderr: """
+        ./home/note: changed since the survey
+        ./usr/link: removed since the survey
+        ./usr/new: added since the survey
+        ./usr/new/inside: added since the survey
+        idshift: the tree has changed. To leave the files above alone, add --accept-changes
+
+        """,
+    }
+
+    expect run_command(shift_command) == CommandResult { stdout: all_done, stderr }
+  })
+}
+
+test "a set-ID bit that's taken away is a change just if the shift had finished" with scenarios {
+  with_tree(() => {
+    shift_some_or_all()
+    was_finished = next_warning(4) != ""
+    on_disk(() => file_details.chmod("tree/usr/su", 0o755))
+    if not was_finished {
+      expect run_command(undo_command) == undone_leaving([])
+      return expect_shifted_by(0)
+    }
+
+    names: List<Text> = ["home/su", "usr/su"]
+    expect_undo_refused(undo_command, names)
+    expect run_command(accepting_undo) == undone_leaving(names)
+    expect owner("tree/usr/su") == "11:11" and on_disk(() => mode_at("tree/usr/su")) == 0o755
+  })
+}
+
+test "an undo is refused for a name outside the tree, even if it's being resumed" with scenarios {
+  with_tree(() => {
+    shift_some_or_all()
+    if each(false, true) { _ = undo_with_a_failure() }
+    on_disk(() => file_details.make_hard_link("tree/etc/hosts", "hosts"))
+    expect_undo_refused(each(undo_command, accepting_undo), ["etc/hosts"])
+
+    on_disk(() => io.remove("hosts"))
+    expect run_command(undo_command) == undone_leaving([])
+  })
+}
+
+test "a new name inside the tree, or an outside name of a new file, is only a change"
+    with scenarios {
+  with_tree(() => {
+    finish_shift()
+    write_file("outside", "")
+    on_disk(() => {
+      file_details.chown("outside", 10, 10)
+      io.make_folders("tree/new")
+      file_details.make_hard_link("tree/etc/hosts", "tree/new/hosts")
+      io.remove("tree/home/note")
+      for name in ["new/other", "home/note"] {
+        file_details.make_hard_link("outside", system.any_path("tree/{name}"))
+      }
+    })
+
+    expect run_command(accepting_undo)
+      == undone_leaving(["home/note", "new", "new/hosts", "new/other"])
+    expect owner("tree/etc/hosts") == "0:0" and owner("outside") == "10:10"
+  })
+}
+
+test "a change that's made during an undo fails its subtree unless it's accepted" with scenarios {
+  with_tree(() => {
+    finish_shift()
+    _ = undo_with_a_failure()
+    write_file("tree/etc/new", "")
+    ending = run_command(undo_command)
+    expect ending.exit_code == 1 and ending.stdout.contains("    ./etc/new: added since the survey")
+    expect run_command(accepting_undo) == undone_leaving(["etc/new"])
+    expect_shifted_by(0)
+  })
+}
+
+test "an undo is refused if a file can't be checked" with scenarios {
+  with_tree(() => {
+    finish_shift()
+    main_host().edit_disk(disk => { disk.denied = ["tree/etc/hosts"] })
+    expect_refusal(accepting_undo, "access is denied")
+    main_host().edit_disk(disk => { disk.denied = [] })
+    expect_shifted_by(10)
+  })
+}

@@ -175,3 +175,23 @@ pub fn split<E>(tree: io.Folder, min_size: Int, keep: fn(Subtree) fails E | io.E
   keep(splitter.leave_folder() else panic("the top is always a subtree"))
   links
 }
+
+// Counts each file's names as they are now. Fails if any part of the tree can't be read.
+pub fn count_names(tree: io.Folder) -> HardLinks {
+  var links = HardLinks.new()
+  file_trees.walk_in(tree, entry => {
+    match entry.event {
+      :found(_) => {
+        path = system.decode_file_name(entry.relative_path)
+        metadata = file_trees.metadata_of(entry) else fail file_trees.error_at(entry, :missing)
+        links.add(path, owner_of(metadata), metadata)
+      }
+      :leaving(_) => {}
+      :failed(reason) => fail file_trees.error_at(entry, reason)
+    }
+
+    :enter
+  })
+
+  links
+}

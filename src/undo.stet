@@ -3,23 +3,25 @@ import error
 import io
 import system
 import ./commands { Outcome }
+import ./inspection
 import ./journal { Journal, Plan, Undo }
 import ./marks
 import ./pool
 import ./report { Report }
+import ./survey
 import ./tree { Tree }
 
 fn nothing_to_undo() -> error.Error {
   error.other("this tree has no surveyed shift, so there's nothing to undo")
 }
 
-fn begin(log: Journal, target: Tree, plan: Plan) {
+fn begin(log: Journal, target: Tree, plan: Plan, accepts_changes: Bool) {
   target.check_journal_will_last()
-  for number in 0..plan.subtree_count {
-    log.save_left_alone(:undo, number, log.read_left_alone(:shift, number))
-  }
-
-  log.save_undo(Undo { was_shift_finished: log.unfinished(:shift, plan.subtree_count).is_empty() })
+  was_shift_finished = log.unfinished(:shift, plan.subtree_count).is_empty()
+  links = survey.count_names(target.folder)
+  left_alone =
+    inspection.inspect(log, target.folder, plan, links, was_shift_finished, accepts_changes)
+  log.begin_undo(Undo { was_shift_finished }, left_alone)
 }
 
 pub fn undo_tree(named: Path, max_workers: Int, accepts_changes: Bool) -> Outcome {
@@ -33,12 +35,15 @@ pub fn undo_tree(named: Path, max_workers: Int, accepts_changes: Bool) -> Outcom
   var summary = Report.new(plan.shift)
   for number in 0..plan.subtree_count { summary.add_subtree(log.read_subtree(number)) }
 
-  if log.read_undo() is none { begin(log, target, plan) }
-  log.sync()
-  if log.unfinished(:undo, plan.subtree_count).is_empty() {
+  if log.read_undo() is none {
+    begin(log, target, plan, accepts_changes)
+  } else if log.unfinished(:undo, plan.subtree_count).is_empty() {
     Log.line("idshift: this tree's shift was already undone, and the tree wasn't looked at")
+  } else {
+    inspection.check_nothing_shared(log, plan, survey.count_names(target.folder))
   }
 
+  log.sync()
   failures = pool.run(log, :undo, target.path, plan.subtree_count, max_workers, accepts_changes)
   if failures.is_empty() { marks.take_off(target.folder, log.inode) }
 

@@ -14,19 +14,49 @@ fn capability_of(folder: io.Folder, path: Str, record: Record) -> List<u8>? {
   if record.kind is :regular { privileges.read_capability(folder.open(path)) } else { none }
 }
 
+// For a file that has no privilege but its surveyed ones.
+fn has_lost_privilege(folder: io.Folder, path: Str, record: Record) -> Bool {
+  saved = record.privileges else return false
+  file_details.metadata_in(folder, path)?.mode != saved.mode
+    or (saved.capability is not none and capability_of(folder, path, record) is none)
+}
+
 // Fails unless the file has just its surveyed owner, lists and privileges.
 fn check_untouched(folder: io.Folder, path: Str, record: Record, shift: Shift) {
   worker.check_as_surveyed(folder, path, record, record.owner, shift)
-  if capability_of(folder, path, record) != record.privileges?.capability { fail Reason.changed }
-  if record.privileges is some(saved)
-      and file_details.metadata_in(folder, path)?.mode != saved.mode {
-    fail Reason.changed
-  }
+  has_same_privileges = capability_of(folder, path, record) == record.privileges?.capability
+    and not has_lost_privilege(folder, path, record)
+  if not has_same_privileges { fail Reason.changed }
 
   surveyed = record.lists else return
   worker.with_handle(folder, path, record.kind, handle => {
     found = AccessLists.of(handle, record.kind is :folder) catch cause { fail Reason.failed(cause) }
     if found != surveyed { fail Reason.changed }
+  })
+}
+
+// Returns what has changed since the survey, and changes nothing. No worker may be running.
+pub fn find_changes(
+  tree: io.Folder,
+  shift: Shift,
+  subtree: Subtree,
+  left_alone: Set<Text>,
+  was_shift_finished: Bool,
+) -> List<Problem> {
+  claim never uses files except [files.read]
+
+  worker.visit_files(tree, subtree, left_alone, record => {
+    long_paths.reach(tree, record.path, (folder, path) => {
+      new_owner =
+        shift.new_owner(record.owner) else return check_untouched(folder, path, record, shift)
+
+      worker.check_as_surveyed(folder, path, record, new_owner, shift)
+      is_other_program = record.kind is :regular
+        and not privileges.is_program_as_surveyed(folder.open(path), record.privileges, shift.users)
+      if is_other_program or (was_shift_finished and has_lost_privilege(folder, path, record)) {
+        fail Reason.changed
+      }
+    })
   })
 }
 

@@ -1,0 +1,106 @@
+// An undo's look at the tree, which the container may have used since it was shifted. This names
+// on standard error each file that's in the undo's way, and changes nothing.
+import error
+import io
+import ./hard_links { HardLinks }
+import ./journal { Journal, Plan }
+import ./left_alone { LeftAlone }
+import ./mapping { Shift }
+import ./report { shown_path }
+import ./survey { Subtree }
+import ./undo_worker
+import ./worker { Problem, Reason }
+
+// Returns whether any of these subtrees' files that map have a name outside the tree.
+fn name_shared_files(log: Journal, shift: Shift, numbers: [Int], links: HardLinks) -> Bool {
+  shared = links.shared_inodes()
+  if shared.is_empty() { return false }
+
+  var paths = List<Text>()
+  for number in numbers {
+    for record in log.read_subtree(number).records {
+      if shared.get(record.path) == record.inode and shift.new_owner(record.owner) is not none {
+        paths.push(record.path)
+      }
+    }
+  }
+
+  for path in paths.sorted() {
+    io.print_error("{shown_path(path)}: also has a name outside the tree")
+  }
+
+  not paths.is_empty()
+}
+
+fn describe(reason: Reason) -> Text {
+  match reason {
+    :added => "added since the survey"
+    :changed => "changed since the survey"
+    :gone(_) => "removed since the survey"
+    :not_synced | :failed(_) => "{reason}"
+  }
+}
+
+// Names each problem, and all that's in a new folder.
+fn name_problems(tree: io.Folder, subtree: Subtree, problems: [Problem]) {
+  if problems.is_empty() { return }
+
+  var changed = LeftAlone {}
+  _ = changed.accept(problems, accepts_new: true)
+  named = copy changed.paths
+  unread = changed.add_contents(tree, subtree, problems)
+  contents = changed.paths.difference(named).map(path => Problem { path, reason: :added })
+  for problem in (problems + contents + unread).sorted_by(problem => problem.path[..]) {
+    io.print_error("{shown_path(problem.path)}: {describe(problem.reason)}")
+  }
+}
+
+fn sharing_refusal() -> error.Error {
+  error.other(
+    "files outside the tree would change. Remove their names there, or replace those above with copies"
+  )
+}
+
+// For an undo that's resumed.
+pub fn check_nothing_shared(log: Journal, plan: Plan, links: HardLinks) {
+  if name_shared_files(log, plan.shift, log.unfinished(:undo, plan.subtree_count), links) {
+    fail sharing_refusal()
+  }
+}
+
+// Fails unless an undo may begin. Returns what it's to leave alone in each subtree.
+pub fn inspect(
+  log: Journal,
+  tree: io.Folder,
+  plan: Plan,
+  links: HardLinks,
+  was_shift_finished: Bool,
+  accepts_changes: Bool,
+) -> List<LeftAlone> {
+  claim never uses files except [files.read]
+
+  var left_alone = List<LeftAlone>(), has_changes = false, has_errors = false
+  for number in 0..plan.subtree_count {
+    subtree = log.read_subtree(number)
+    var left = log.read_left_alone(:shift, number)
+    found = undo_worker.find_changes(tree, plan.shift, subtree, left.paths, was_shift_finished)
+    var problems = left.accept(found, accepts_changes)
+    problems.append(left.add_contents(tree, subtree, found))
+    name_problems(tree, subtree, problems)
+    if problems.any(problem => problem.reason.is_change()) { has_changes = true }
+    if problems.any(problem => not problem.reason.is_change()) { has_errors = true }
+    left_alone.push(left)
+  }
+
+  all_subtrees = List.filled_by(plan.subtree_count, number => number)
+  if name_shared_files(log, plan.shift, all_subtrees, links) { fail sharing_refusal() }
+  if has_errors {
+    fail error.other("not all of the files above could be checked")
+  }
+
+  if has_changes {
+    fail error.other("the tree has changed. To leave the files above alone, add --accept-changes")
+  }
+
+  left_alone
+}
