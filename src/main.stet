@@ -149,7 +149,7 @@ claim never uses Journal.save_plan except [commands.shift_tree]
 claim never uses Journal.begin_undo except [undo.undo_tree]
 claim never uses Journal.save_left_alone except [commands.work_on_subtree, Journal.begin_undo]
 claim never uses Journal.mark_done except [pool.run]
-claim never uses marks.put except [commands.shift_tree]
+claim never uses marks.put except [commands.shift_tree, undo.undo_tree]
 claim never uses marks.take_off except [commands.shift_tree, undo.undo_tree]
 claim never uses pool.run except [commands.shift_tree, undo.undo_tree]
 

@@ -1203,3 +1203,89 @@ test "an undo is refused if a file can't be checked" with scenarios {
     expect_shifted_by(10)
   })
 }
+
+test "nothing begins on the files of a half-undone tree, until its undo is finished"
+    with scenarios {
+  with_tree(() => {
+    finish_shift()
+    _ = undo_with_a_failure()
+    before = owners()
+    overlap = each(Overlap.all)
+    ending = run_overlapping(overlap)
+    expect ending.exit_code == 2 and ending.stderr.contains("the undo of /here/")
+
+    on_disk(() => io.rename("tree", "renamed"))
+    expect_refusal("undo renamed", "nothing to undo")
+    expect_refusal("undo renamed", "with the journal that was at /here/tree.idshift")
+    expect not on_disk(() => io.exists("renamed.idshift"))
+    on_disk(() => io.rename("renamed", "tree"))
+    expect owners() == before
+
+    expect run_command(undo_command) == undone_leaving([])
+    expect run_overlapping(overlap).exit_code != 2
+  })
+}
+
+test "an undo doesn't begin inside or above a half-shifted or half-undone tree" with scenarios {
+  with_tree(() => {
+    (finished, unfinished) = each(("tree", "tree/etc"), ("tree/etc", "tree"))
+    expect run_command("shift {finished} {same_ids}").exit_code == 0
+    work = each("shift", "undo")
+    if work == "undo" {
+      expect run_command("shift {unfinished} {same_ids}").exit_code == 0
+    }
+
+    command = if work == "undo" { "undo {unfinished}" } else { "shift {unfinished} {same_ids}" }
+    FileControl.chown_in.answer_next(:failed(:full))
+    expect run_command(command).exit_code == 1
+    expect_refusal(
+      "undo {finished} --accept-changes",
+      "the {work} of /here/{unfinished} is unfinished",
+    )
+
+    // The refusal has left no mark of its own.
+    expect run_command(command).exit_code == 0
+    expect run_command(command_for("/here")).exit_code != 2
+  })
+}
+
+test "a refused undo leaves the mark of an unfinished shift on" with scenarios {
+  with_tree(() => {
+    _ = run_with_a_failure()
+    write_file("tree/new", "")
+    expect_undo_refused(undo_command, ["new"])
+    expect_refusal(command_for("tree/etc"), "the shift of /here/tree is unfinished")
+  })
+}
+
+test "a finished shift's journal isn't undone over a later shift that's unfinished" with scenarios {
+  with_tree(() => {
+    finish_shift()
+    on_disk(() => io.rename("tree.idshift", "first"))
+    _ = run_with_a_failure()
+    on_disk(() => {
+      io.rename("tree.idshift", "second")
+      io.rename("first", "tree.idshift")
+    })
+
+    expect_refusal(accepting_undo, "the shift of /here/tree is unfinished")
+    expect_refusal(command_for("tree/etc"), "is unfinished")
+  })
+}
+
+test "wherever a shift stopped, it's undone or there's nothing to undo, and no mark stays"
+    with scenarios {
+  set_time_limit(120s)
+  with_tree(() => {
+    _ = interrupt_run(each(1..=max_operations), each(Interruption.all))
+    if read_file("tree.idshift/plan") is none {
+      expect_refusal(undo_command, "nothing to undo")
+    } else {
+      expect run_command(undo_command) == undone_leaving([])
+    }
+
+    power_loss()
+    expect_shifted_by(0)
+    expect run_command(command_for("tree/etc")).exit_code == 0
+  })
+}

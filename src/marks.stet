@@ -1,8 +1,9 @@
-// While a tree's shift is unfinished, its top has a mark, which keeps other shifts off its files.
+// While a tree's shift or undo is unfinished, its top has a mark, which keeps others off its files.
 // Unlike the journal, the mark follows the tree when it's renamed. It's an extended attribute:
 //
 //   surveying            no owner has changed yet, so this tree's shift may begin afresh
 //   shifting INODE PATH  owners may have changed, by the journal that has this inode and path
+//   undoing INODE PATH   the same, for an undo
 //
 // std can't remove an attribute, so an empty one stands for no mark.
 import error
@@ -13,19 +14,28 @@ import unix
 // Unlike the other namespaces, this one can be used without CAP_SYS_ADMIN.
 const attribute = "user.idshift"
 
-pub type Mark = surveying | shifting(journal_inode: Int, journal_path: Text)
+pub type Mark =
+  | surveying
+  | shifting(journal_inode: Int, journal_path: Text)
+  | undoing(journal_inode: Int, journal_path: Text)
 
 fn Mark.spelling(self) -> Text {
   match self {
     :surveying => "surveying"
     :shifting(inode, path) => "shifting {inode} {path}"
+    :undoing(inode, path) => "undoing {inode} {path}"
   }
 }
 
 fn parse(text: Str) -> Mark? {
   if text == "surveying" { return :surveying }
-  (inode, path) = (try text.strip_prefix("shifting ")).cut(' ')
-  :shifting(try inode.to_int(), try path)
+  (word, rest) = text.cut(' ')
+  (inode, path) = (try rest).cut(' ')
+  match word {
+    "shifting" => :shifting(try inode.to_int(), try path)
+    "undoing" => :undoing(try inode.to_int(), try path)
+    else => none
+  }
 }
 
 pub fn find(folder: system.OpenFile) -> Mark? {
@@ -59,27 +69,30 @@ pub fn put(top: io.Folder, mark: Mark) {
   sync(top)
 }
 
-// Whether the top has a mark that the run which holds this journal may take off.
-pub fn is_held(top: io.Folder, journal_inode: Int) -> Bool {
+// Whether the top has a mark that the run which holds this journal may take off. With no
+// journal, that's only a survey's.
+pub fn is_held(top: io.Folder, journal_inode: Int?) -> Bool {
   mark = find(top.handle) catch cause { fail top.error("", cause) }
   match mark {
     some(:surveying) => true
-    some(:shifting(inode, _)) => inode == journal_inode
+    some(:shifting(inode, _) | :undoing(inode, _)) => journal_inode == inode
     none => false
   }
 }
 
-pub fn take_off(top: io.Folder, journal_inode: Int) {
+pub fn take_off(top: io.Folder, journal_inode: Int?) {
   if is_held(top, journal_inode) { write(top, "") }
   sync(top)  // An earlier run may have been killed just before this.
 }
 
-// Why no other shift may begin on the files of the tree at `path`.
+// Why no other shift or undo may begin on the files of the tree at `path`.
 pub fn Mark.refusal(self, path: Str) -> error.Error {
   advice = match self {
     :surveying => "Finish that first"
-    :shifting(_, journal) => "Finish that first, with the journal that was at {journal}"
+    :shifting(_, journal) | :undoing(_, journal) =>
+      "Finish that first, with the journal that was at {journal}"
   }
 
-  error.other(system.unquoted_line("the shift of {path} is unfinished. {advice}"))
+  work = if self is :undoing(..) { "undo" } else { "shift" }
+  error.other(system.unquoted_line("the {work} of {path} is unfinished. {advice}"))
 }

@@ -176,15 +176,20 @@ pub fn split<E>(tree: io.Folder, min_size: Int, keep: fn(Subtree) fails E | io.E
   links
 }
 
-// Counts each file's names as they are now. Fails if any part of the tree can't be read.
-pub fn count_names(tree: io.Folder) -> HardLinks {
+// Counts each file's names as they are now. Fails if any part of the tree can't be read, or with
+// `refuses_marks`, if any is in another shift.
+pub fn count_names(tree: io.Folder, refuses_marks: Bool) -> HardLinks {
   var links = HardLinks.new()
   file_trees.walk_in(tree, entry => {
     match entry.event {
-      :found(_) => {
+      :found(kind) => {
         path = system.decode_file_name(entry.relative_path)
         metadata = file_trees.metadata_of(entry) else fail file_trees.error_at(entry, :missing)
         links.add(path, owner_of(metadata), metadata)
+        if refuses_marks and kind is :folder {
+          folder = file_trees.open_entry(entry) else fail file_trees.error_at(entry, :missing)
+          check_unmarked(folder, path)
+        }
       }
       :leaving(_) => {}
       :failed(reason) => fail file_trees.error_at(entry, reason)

@@ -37,9 +37,9 @@ fn mark_on(folder: io.Folder) -> Mark? {
   marks.find(folder.handle) catch cause { fail folder.error("", cause) }
 }
 
-// For a tree that has no plan beside it.
+// For a tree that has no unfinished plan beside it.
 pub fn Tree.check_not_half_shifted(self) {
-  if mark_on(@folder) is some(mark) and mark is :shifting(..) { fail mark.refusal(@path) }
+  if mark_on(@folder) is some(mark) and mark is not :surveying { fail mark.refusal(@path) }
 }
 
 pub fn Tree.check_no_shift_above(self) {
