@@ -135,6 +135,31 @@ pub spec fn is_none_left_alone(direction: Direction, subtree_count: Int) -> Bool
   }
 }
 
+// Refuses a shift once an undo has begun, unless that has given every file back.
+fn retire_if_undone(log: Journal, target: Tree) {
+  plan = log.read_plan() else return
+  if log.read_undo() is none { return }
+  check_same_tree(log, plan, target)
+
+  // An undo's last step is to take its mark off.
+  if not log.unfinished(:undo, plan.subtree_count).is_empty()
+      or marks.is_held(target.folder, log.inode) {
+    fail error.other("this tree is partly undone. Run `undo` to finish that first")
+  }
+
+  for number in 0..plan.subtree_count {
+    if not log.read_left_alone(:undo, number).paths.is_empty() {
+      advice: LogLine = "To shift it again, remove {log.name()} first"
+      fail error.other("files that this tree's undo left alone may still be shifted. {advice}")
+    }
+  }
+
+  // A refusal mustn't empty a journal that's part of a half-shifted tree.
+  target.check_not_half_shifted()
+  target.check_no_shift_above()
+  log.retire_plan()
+}
+
 pub fn shift_tree(
   named: Path,
   shift: Shift,
@@ -185,10 +210,8 @@ pub fn shift_tree(
   log = Journal.open_or_create(target.journal_path())
   _lock = log.lock()
 
-  if log.read_undo() is not none {
-    fail error.other("this tree is partly undone. Run `undo` to finish that first")
-  }
-
+  retire_if_undone(log, target)
+  log.empty_if_retired()
   plan = find_or_make_plan(log, target, shift, subtree_size)
   var summary = Report.new(shift)
   for number in 0..plan.subtree_count {

@@ -10,6 +10,7 @@
 //   undo-left-N  like left-N
 //   undo         saved as it begins, after which every worker is the undo's
 //   undone-N     like done-N
+//   retired      the plan of a shift that's been undone, while the next shift empties the journal
 import bytes { Bytes }
 import error
 import file_details
@@ -111,7 +112,10 @@ pub fn Journal.read_plan(self) -> Plan? {
   }
 
   saved = @folder.read("plan") catch io.Error { reason: :missing, .. } {
-    has_begun = @folder.list_names().any(name => {
+    names = @folder.list_names()
+    if names.has("retired") { return none }
+
+    has_begun = names.any(name => {
       name.starts_with("done-") or name.starts_with("left-") or name.starts_with("undo")
     })
 
@@ -182,6 +186,22 @@ pub fn Journal.begin_undo(self, undo: Undo, left_alone: [LeftAlone]) {
   @folder.sync()
   for number, left in left_alone { @save_left_alone(:undo, number, left) }
   @folder.save("undo", bytes.encode(undo))
+}
+
+// Gives up the plan in one step, so that a half-emptied journal is never taken for a damaged one.
+pub fn Journal.retire_plan(self) { @folder.rename("plan", "retired") }
+
+pub fn Journal.empty_if_retired(self) {
+  claim before io.Folder.remove { io.Folder.exists(_, "retired") returned true }
+
+  if not @folder.exists("retired") { return }
+  @folder.sync()
+  for name in @folder.list_names() {
+    if name != "retired" { @folder.remove(name, durable: false) }
+  }
+
+  @folder.sync()
+  @folder.remove("retired")
 }
 
 // What has been read may have been saved by a run that was killed before it was durable.

@@ -132,6 +132,8 @@ claim never uses files except [
   Journal.open,
   Journal.sync,
   Journal.begin_undo,
+  Journal.retire_plan,
+  Journal.empty_if_retired,
   Journal.lock,
   Journal.save_survey,
   Journal.save_plan,
@@ -146,6 +148,7 @@ claim never uses files except [
 
 claim never uses Journal.save_survey except [commands.shift_tree]
 claim never uses Journal.save_plan except [commands.shift_tree]
+claim never uses Journal.retire_plan except [commands.shift_tree]
 claim never uses Journal.begin_undo except [undo.undo_tree]
 claim never uses Journal.save_left_alone except [commands.work_on_subtree, Journal.begin_undo]
 claim never uses Journal.mark_done except [pool.run]

@@ -1289,3 +1289,63 @@ test "wherever a shift stopped, it's undone or there's nothing to undo, and no m
     expect run_command(command_for("tree/etc")).exit_code == 0
   })
 }
+
+test "the ticket's examples of an undo" with scenarios {
+  with_tree(() => {
+    write_file("rootfs/etc/passwd", "root\n")
+    expect_refusal("undo rootfs", "nothing to undo")
+    expect run_command("shift rootfs {same_ids}").stdout
+      == "3 files, 0 unmappable; 1 subtree, 0 failed\n"
+    stdout = "3 files, 0 left alone; 1 subtree, 0 failed\n"
+    expect run_command("undo rootfs") == CommandResult { stdout }
+    expect run_command("undo rootfs --workers 1")
+      == CommandResult { stdout, stderr: already_undone }
+
+    second = "shift rootfs --from 0:4294967294 --to 0:4294967294"
+    expect run_command("{second} --subtree-size 2")
+      == CommandResult { stdout: "3 files, 0 unmappable; 2 subtrees, 0 failed\n" }
+    write_file("rootfs/etc/new", "")
+    expect_refusal("undo rootfs", "./etc/new")
+    expect run_command("undo rootfs --accept-changes") == CommandResult {
+      exit_code: 3,
+      stdout: "left alone: ./etc/new\n3 files, 1 left alone; 2 subtrees, 0 failed\n",
+    }
+
+    expect_refusal(second, "remove /here/rootfs.idshift")
+    on_disk(() => io.remove_tree("rootfs.idshift"))
+    expect run_command(second).exit_code == 0
+  })
+}
+
+// Enough for that shift to save its own plan, after which it's like any other.
+const max_later_operations = 230
+
+test "the shift after an undo can be interrupted anywhere, and then finished or undone"
+    with scenarios {
+  set_time_limit(120s)
+  with_tree(() => {
+    finish_shift()
+    expect run_command(undo_command) == undone_leaving([])
+
+    later = shift_command.replace("--to 10:", "--to 20:")
+    operation = each(1..=max_later_operations)
+    _ = interrupt_run(operation, each(Interruption.all), later)
+    if operation == max_later_operations {
+      expect read_file("tree.idshift/plan") is not none and read_file("tree.idshift/undo") is none
+    }
+
+    if each(true, false) {
+      ending = run_command(later)
+      expect ending.exit_code == 0 and ending.stdout == all_done
+      expect_shifted_by(20)
+    }
+
+    if read_file("tree.idshift/plan") is none {
+      expect_refusal(undo_command, "nothing to undo")
+    } else {
+      expect run_command(undo_command).stdout == all_undone
+    }
+
+    expect_shifted_by(0)
+  })
+}
