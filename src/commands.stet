@@ -275,11 +275,13 @@ pub fn work_on_subtree(named: Path, number: Int, accepts_changes: Bool) -> Outco
   if number >= plan.subtree_count { fail error.other("there's no subtree {number}") }
 
   subtree = log.read_subtree(number)
-  direction: Direction = if log.read_undo() is none { :shift } else { :undo }
+  begun = log.read_undo()
+  direction: Direction = if begun is none { :shift } else { :undo }
   var left = log.read_left_alone(direction, number)
-  found = match direction {
-    :shift => worker.shift_subtree(target.folder, plan.shift, subtree, left.paths)
-    :undo => undo_worker.restore_subtree(target.folder, plan.shift, subtree, left.paths)
+  found = match begun {
+    none => worker.shift_subtree(target.folder, plan.shift, subtree, left.paths)
+    some(undo) =>
+      undo_worker.restore_subtree(log, undo, target.folder, plan.shift, subtree, left.paths)
   }
 
   var problems = left.accept(found, accepts_changes)

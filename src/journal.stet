@@ -9,6 +9,7 @@
 //
 //   undo-left-N  like left-N
 //   undo         saved as it begins, after which every worker is the undo's
+//   undo-at-I    an empty file, saved before a worker may drop the privileges of inode I
 //   undone-N     like done-N
 //   retired      the plan of a shift that's been undone, while the next shift empties the journal
 import bytes { Bytes }
@@ -187,6 +188,10 @@ pub fn Journal.begin_undo(self, undo: Undo, left_alone: [LeftAlone]) {
   for number, left in left_alone { @save_left_alone(:undo, number, left) }
   @folder.save("undo", bytes.encode(undo))
 }
+
+pub fn Journal.was_reached(self, inode: Int) -> Bool { @folder.exists("undo-at-{inode}") }
+
+pub fn Journal.mark_reached(self, inode: Int) { @folder.save("undo-at-{inode}", []) }
 
 // Gives up the plan in one step, so that a half-emptied journal is never taken for a damaged one.
 pub fn Journal.retire_plan(self) { @folder.rename("plan", "retired") }

@@ -1349,3 +1349,17 @@ test "the shift after an undo can be interrupted anywhere, and then finished or 
     expect_shifted_by(0)
   })
 }
+
+test "a set-ID bit that's taken away during an undo of a finished shift is a change"
+    with scenarios {
+  with_tree(() => {
+    finish_shift()
+    for _ in 0..10 { FileControl.chown_in.answer_next(:failed(:full)) }
+    expect run_command(undo_command).stdout.ends_with("4 failed\n")
+
+    on_disk(() => file_details.chmod("tree/usr/su", 0o755))
+    expect run_command(undo_command).stdout.ends_with("2 failed\n")
+    expect run_command(accepting_undo) == undone_leaving(["home/su", "usr/su"])
+    expect owner("tree/usr/su") == "11:11" and on_disk(() => mode_at("tree/usr/su")) == 0o755
+  })
+}

@@ -4,8 +4,9 @@ import file_details
 import io
 import system
 import ./access_lists { AccessLists }
+import ./journal { Journal, Undo }
 import ./long_paths
-import ./mapping { Shift }
+import ./mapping { Owner, Shift }
 import ./privileges
 import ./survey { Record, Subtree }
 import ./worker { Problem, Reason }
@@ -60,12 +61,39 @@ pub fn find_changes(
   })
 }
 
+// After a finished shift, a privilege is put back only if one of the undo's workers, stopped or
+// still running, may have dropped it. The file's owner usually shows that. But the system drops a
+// capability just before it changes the owner, and a shift may leave an owner as it is, so the
+// journal records when such a file is reached.
+fn check_privileges_kept(
+  log: Journal,
+  folder: io.Folder,
+  path: Str,
+  record: Record,
+  new_owner: Owner,
+) {
+  saved = record.privileges else return
+  has_lost = has_lost_privilege(folder, path, record)
+
+  // This comes second, so that it shows a change that another worker has made meanwhile.
+  found = file_details.metadata_in(folder, path) else fail Reason.gone(:missing)
+  is_shifted = found.user == new_owner.user and found.group == new_owner.group
+
+  {
+    if has_lost and is_shifted and not log.was_reached(record.inode) { fail Reason.changed }
+    if saved.capability is not none or new_owner == record.owner { log.mark_reached(record.inode) }
+  } catch io.Error(error) {
+    fail Reason.failed(error.reason)  // The journal's trouble mustn't pass for a change.
+  }
+}
+
 // A file that doesn't map is still looked at, since the report will say that it's as it was.
-fn restore_file(tree: io.Folder, shift: Shift, record: Record) {
+fn restore_file(log: Journal, undo: Undo, tree: io.Folder, shift: Shift, record: Record) {
   long_paths.reach(tree, record.path, (folder, path) => {
     new_owner =
       shift.new_owner(record.owner) else return check_untouched(folder, path, record, shift)
 
+    if undo.was_shift_finished { check_privileges_kept(log, folder, path, record, new_owner) }
     worker.set_owner(folder, path, record, new_owner, shift, :undo) catch e {
       // What kept a shift from finishing, such as an immutable file, mustn't keep its undo too.
       if e is not io.Error { reason: :denied, .. } { fail e }
@@ -76,13 +104,19 @@ fn restore_file(tree: io.Folder, shift: Shift, record: Record) {
 
 // If its only problems are changes, every other file is as it was surveyed, durably.
 pub fn restore_subtree(
+  log: Journal,
+  undo: Undo,
   tree: io.Folder,
   shift: Shift,
   subtree: Subtree,
   left_alone: Set<Text>,
 ) -> List<Problem> {
-  var problems =
-    worker.visit_files(tree, subtree, left_alone, record => restore_file(tree, shift, record))
+  var problems = worker.visit_files(
+    tree,
+    subtree,
+    left_alone,
+    record => restore_file(log, undo, tree, shift, record),
+  )
   worker.sync_subtree(tree, subtree, edit problems)
   problems
 }

@@ -1,7 +1,8 @@
+import clock { FakeRandom }
 import exec { FakeExec, FakeStreams, Scripts }
 import net
 import system { FakeDisk }
-import unix
+import unix { FakeProcess }
 import ./capabilities { WithCapabilities, capability_at, capability_for, set_capability }
 import ./helpers { mode_at, owner_at, shift_between }
 import ./stored_lists { list_at, list_naming, set_list }
@@ -9,7 +10,9 @@ import ./survey
 
 with Fs, Disk, FileInfo, FileControl = FakeDisk.new(),
   Exec, Scripts = FakeExec.new(),
-  Net = FakeStreams.new()
+  Net = FakeStreams.new(),
+  Process = FakeProcess.new(),
+  Random = FakeRandom.new()
 
 // User 100 doesn't map, and is what user 0 becomes.
 fn the_shift() -> Shift { shift_between("0:100", "100:100") }
@@ -36,8 +39,13 @@ fn shift(subtree: Subtree) {
   expect worker.shift_subtree(io.Folder.open_to_edit("tree"), the_shift(), subtree, Set()) == []
 }
 
-fn restore(subtree: Subtree) -> List<Problem> {
-  restore_subtree(io.Folder.open_to_edit("tree"), the_shift(), subtree, Set())
+fn restore(
+  subtree: Subtree,
+  was_shift_finished: Bool = false,
+  used: Shift = the_shift(),
+) -> List<Problem> {
+  (log, tree) = (Journal.open_or_create("journal"), io.Folder.open_to_edit("tree"))
+  restore_subtree(log, Undo { was_shift_finished }, tree, used, subtree, Set())
 }
 
 fn expect_program(path: Path, id: u16) {
@@ -96,5 +104,52 @@ test "a file that can't be given away is a problem just if it isn't as it was su
     for _ in 0..2 { FileControl.chown_in.answer_next(:failed(:denied)) }
     denied = Problem { path: "su", reason: :failed(:denied) }
     expect restore(subtree) == if difference == 0 { [] } else { [denied] }
+  }
+}
+
+test "a privilege that's taken from a shifted file is put back only if the shift was unfinished" {
+  with FileInfo = WithCapabilities {}, FileControl = WithCapabilities {} {
+    subtree = surveyed()
+    used = shift_between("0:100", each("100:100", "0:100"))
+    expect worker.shift_subtree(io.Folder.open_to_edit("tree"), used, subtree, Set()) == []
+    if each(true, false) {
+      file_details.chmod("tree/su", 0o2755)
+    } else {
+      set_capability("tree/su", [])
+    }
+
+    before = (owner_at("tree/su"), mode_at("tree/su"), capability_at("tree/su"))
+    for _ in 0..2 {
+      expect restore(subtree, was_shift_finished: true, used)
+        == [Problem { path: "su", reason: :changed }]
+      expect (owner_at("tree/su"), mode_at("tree/su"), capability_at("tree/su")) == before
+    }
+
+    expect restore(subtree, was_shift_finished: false, used) == []
+    expect_program("tree/su", 0)
+  }
+}
+
+test "a privilege that an undo's own worker has dropped is put back" {
+  subtree = with FileInfo = WithCapabilities {}, FileControl = WithCapabilities {} { surveyed() }
+  used = shift_between("0:100", each("100:100", "0:100"))
+  with FileInfo = WithCapabilities {}, FileControl = WithCapabilities {} {
+    expect worker.shift_subtree(io.Folder.open_to_edit("tree"), used, subtree, Set()) == []
+  }
+
+  // Either the change of owner fails once the capability has gone, or the mode isn't put back.
+  if each(true, false) {
+    FileControl.chown_in.answer_next(:done)  // This is for the top.
+    FileControl.chown_in.answer_next(:failed(:full))
+  } else {
+    FileControl.chmod_in.answer_next(:failed(:full))
+  }
+
+  with FileInfo = WithCapabilities {}, FileControl = WithCapabilities {} {
+    expect restore(subtree, was_shift_finished: true, used)
+      == [Problem { path: "su", reason: :failed(:full) }]
+    expect capability_at("tree/su") == []
+    expect restore(subtree, was_shift_finished: true, used) == []
+    expect_program("tree/su", 0)
   }
 }
