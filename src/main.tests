@@ -1363,3 +1363,183 @@ test "a set-ID bit that's taken away during an undo of a finished shift is a cha
     expect owner("tree/usr/su") == "11:11" and on_disk(() => mode_at("tree/usr/su")) == 0o755
   })
 }
+
+// What the next undo should say on standard error: whether the journal leaves it nothing to do.
+fn next_undo_warning(subtree_count: Int) -> Str {
+  is_done = every number in 0..subtree_count {
+    read_file("tree.idshift/undone-{number}") is not none
+  }
+
+  if is_done { already_undone } else { "" }
+}
+
+// Runs the undo once more, and checks that its work is complete and durable.
+fn expect_next_undo_to_match(model: ModelTree) {
+  on_disk(() => model.expect_no_harm())
+  stderr = next_undo_warning(model.folder_count())
+  expect run_command(undo_command) == CommandResult { stdout: model.undo_report(), stderr }
+  power_loss()
+  on_disk(() => model.expect_untouched())
+}
+
+const max_undo_operations = 1100
+
+type UndoOperation = Int where 1 <= it <= max_undo_operations
+
+test "a mixed tree's undo can be interrupted at any of its file operations" with scenarios {
+  set_time_limit(120s)
+  with_model_tree(mixed_files, model => {
+    expect run_command(mixed_command).exit_code == 3
+    operation = each(1..=max_undo_operations)
+    was_interrupted = interrupt_run(operation, each(Interruption.all), undo_command)
+    if operation == max_undo_operations { expect not was_interrupted }  // So none was left out.
+    expect_next_undo_to_match(model)
+  })
+}
+
+test "any tree ends up as it began, however its shift and its undo were interrupted" (
+  nodes: Nodes,
+  of_shift: [(MixedOperation, Interruption); 2],
+  of_undo: [(UndoOperation, Interruption); 3],
+) with scenarios {
+  set_time_limit(120s)
+  with_model_tree(nodes, model => {
+    for (operation, how) in of_shift { _ = interrupt_run(operation, how, mixed_command) }
+    for (operation, how) in of_undo {
+      _ = interrupt_run(operation, how, undo_command)
+      on_disk(() => model.expect_no_harm())
+    }
+
+    if read_file("tree.idshift/plan") is not none { return expect_next_undo_to_match(model) }
+    expect_refusal(undo_command, "nothing to undo")
+    on_disk(() => model.expect_untouched())
+  })
+}
+
+// Links and pipes are left out as they are for a shift, and the test above has them.
+test "whatever fails in an undo, a mixed tree ends up as it began" with scenarios {
+  set_time_limit(120s)
+  with_model_tree(mixed_files.filter(node => node.form is not :link | :pipe), model => {
+    expect run_command(mixed_command).exit_code == 3
+    ending = simulate(() => run_command(undo_command))
+    if ending.exit_code == 0 { on_disk(() => model.expect_untouched()) }
+    expect_next_undo_to_match(model)
+  })
+}
+
+test "an undo is refused just if it would change a file outside the tree" (drawn: SharedNodes)
+    with scenarios {
+  set_time_limit(120s)
+  with_model_tree(drawn.map(((node, _)) => node), model => {
+    expect_next_run_to_match(model)
+    var names = List<Text>()
+    for number, (_, is_shared) in drawn {
+      if is_shared { names.append(on_disk(() => model.share(number))) }
+    }
+
+    if names.is_empty() { return expect_next_undo_to_match(model) }
+    expect_undo_refused(accepting_undo, names.map(name => copy name[2..]))
+    on_disk(() => model.expect_shifted())
+  })
+}
+
+test "whatever has changed, an undo refuses it, or accepts it and lists just that for good" (
+  items: [Item?; 4],
+  interruptions: [(Operation, Interruption); 2],
+  was_finished: Bool,
+) with scenarios {
+  set_time_limit(120s)
+  with_tree(() => {
+    at_first = owners()
+    if was_finished { finish_shift() } else { _ = run_with_a_failure() }
+    var changed = List<Text>()
+    for number, spot in Spot.all {
+      if items[number] is some(item) { changed.append(on_disk(() => replace_with(spot, item))) }
+    }
+
+    sync_tree_disk()
+    before = owners()
+    if not changed.is_empty() { expect_undo_refused(undo_command, changed) }
+    for (operation, how) in interruptions { _ = interrupt_run(operation, how, accepting_undo) }
+    for command in [accepting_undo, undo_command] {
+      stderr = next_undo_warning(4)
+      expect run_command(command) == CommandResult { ..undone_leaving(changed), stderr }
+      power_loss()
+    }
+
+    for path, found in owners() {
+      expect (path, some(found))
+        == (path, (if changed.has(path) { before } else { at_first }).get(path))
+    }
+  })
+}
+
+test "wherever an undo was interrupted, it has either begun or left the shift as it was"
+    with scenarios {
+  set_time_limit(120s)
+  with_tree(() => {
+    finish_shift()
+    write_file("tree/new", "")
+    sync_tree_disk()
+    shifted = owners()
+    _ = interrupt_run(each(1..=max_operations), each(Interruption.all), accepting_undo)
+    if read_file("tree.idshift/undo") is none {
+      expect owners() == shifted
+      expect run_command(shift_command)
+        == CommandResult { stdout: all_done, stderr: already_shifted }
+
+      // Nothing stays accepted.
+      on_disk(() => io.remove("tree/new"))
+      expect run_command(undo_command) == undone_leaving([])
+    } else if next_undo_warning(4) == "" {
+      before = owners()
+      expect_refusal(shift_command, "`undo`")
+      for overlap in Overlap.all {
+        ending = run_overlapping(overlap)
+        expect ending.exit_code == 2 and ending.stderr.contains("is unfinished")
+      }
+
+      expect owners() == before
+    }
+  })
+}
+
+test "of a shift and an undo at once, one may be refused, and neither is left half done" (
+  head_start: Delay,
+) with scenarios {
+  set_time_limit(120s)
+  with_tree(() => {
+    _ = run_with_a_failure()
+    runs: List<(Text, Int)> = [(shift_command, -head_start), (undo_command, head_start)]
+    [shifting, undoing] = simulate(only: [], () => tasks.map(runs, ((command, delay)) => {
+      wait(Duration.from_ms(max(delay, 0)))
+      run_command(command)
+    })) else panic("there are two runs")
+
+    expect [(0, 0), (0, 2), (2, 0)].has((shifting.exit_code, undoing.exit_code))
+    expect_shifted_by(if read_file("tree.idshift/undo") is none { 10 } else { 0 })
+  })
+}
+
+test "of an undo and a shift at once on nested trees, neither works on the other's files" (
+  head_start: Delay,
+) with scenarios {
+  set_time_limit(120s)
+  with_tree(() => {
+    expect run_command(command_for("tree/etc")).exit_code == 0
+    runs: List<(Text, Int)> = [
+      ("undo tree/etc", -head_start),
+      ("shift tree --from 0:200 --to 200:200", head_start),
+    ]
+    [undoing, shifting] = simulate(only: [], () => tasks.map(runs, ((command, delay)) => {
+      wait(Duration.from_ms(max(delay, 0)))
+      run_command(command)
+    })) else panic("there are two runs")
+
+    expect undoing.exit_code is 0 | 2 and shifting.exit_code is 0 | 2
+    offset = (if undoing.exit_code == 0 { 0 } else { 10 })
+      + if shifting.exit_code == 0 { 200 } else { 0 }
+    expect owner("tree/etc") == "{offset}:{offset}"
+      and owner("tree/etc/shadow") == "{offset}:{offset + 42}"
+  })
+}

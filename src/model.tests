@@ -205,3 +205,8 @@ pub fn ModelTree.report(self) -> Text {
   folders = @folder_count()
   "{lines.join("")}{@nodes.size} files, {lines.size} unmappable; {folders} subtrees, 0 failed\n"
 }
+
+// The same, for its undo.
+pub fn ModelTree.undo_report(self) -> Text {
+  "{@nodes.size} files, 0 left alone; {@folder_count()} subtrees, 0 failed\n"
+}
