@@ -49,3 +49,14 @@ assert shift()[0] == 1
 for options in [["--accept-changes"], []]:
     ending = shift(*options)
     assert ending == (3, lines), (ending[0], set(ending[1]) ^ set(lines))
+
+# An undo finds the same changes by itself, in a shift that had finished without them.
+for entry in glob.glob("rootfs.idshift/left-*"):
+    os.remove(entry)
+UNDO = [os.environ["PROGRAM"], "undo", "rootfs"]
+refused = subprocess.run(UNDO, capture_output=True, text=True)
+named = sorted(line.split(":")[0] for line in refused.stderr.splitlines()[:-1])
+assert (refused.returncode, named) == (2, [line.split(": ")[1] for line in lines]), refused
+for options in [["--accept-changes"], []]:
+    run = subprocess.run([*UNDO, *options], capture_output=True, text=True)
+    assert (run.returncode, run.stdout.splitlines()[:-1]) == (3, lines), run

@@ -1,5 +1,5 @@
 #!/usr/bin/env python3
-"""Kills the built program again and again while it shifts a large tree, and checks every owner."""
+"""Kills the built program again and again while it shifts a large tree and undoes that."""
 import errno
 import glob
 import os
@@ -20,6 +20,7 @@ COMMAND = [os.environ["PROGRAM"], "shift", "rootfs",
            "--from", "0:100,100:149", "--to", "149:100,0:149",
            "--from-groups", "0:199,200:65536", "--to-groups", "1000:199,1200:65536",
            "--workers", "4", "--subtree-size", str(FILES_PER_FOLDER)]
+UNDO = [os.environ["PROGRAM"], "undo", "rootfs", "--workers", "4"]
 NEW_USERS = dict(enumerate([*range(149, 249), *range(149)]))
 NEW_GROUPS = {group: group + 1000 for group in range(FILES_PER_FOLDER) if group != 199}
 
@@ -117,14 +118,14 @@ def count_in_journal(prefix):
     return len(glob.glob(f"rootfs.idshift/{prefix}-*"))
 
 
-def kill_at(prefix, count, kill_signal):
+def kill_at(prefix, count, kill_signal, command=COMMAND, exit_code=3):
     """Signals a run, but not its workers, once the journal has that many such files."""
-    run = subprocess.Popen(COMMAND, stdout=subprocess.DEVNULL)
+    run = subprocess.Popen(command, stdout=subprocess.DEVNULL)
     while run.poll() is None and count_in_journal(prefix) < count:
         time.sleep(0.001)
     run.send_signal(kill_signal)
-    assert run.wait() in (3, -kill_signal), run.returncode
-    return run.returncode != 3
+    assert run.wait() in (exit_code, -kill_signal), run.returncode
+    return run.returncode != exit_code
 
 
 try:
@@ -151,3 +152,27 @@ summary = f"{len(before):,} files, {len(lines)} unmappable; {FOLDERS + 1} subtre
 assert (last.returncode, last.stdout) == (3, "".join(lines) + summary), last
 assert last.stderr.split(",")[0] == "idshift: this tree was already shifted" * was_finished, last
 assert states() == {path: shifted(*state) for path, state in before.items()}
+
+
+def check_undo():
+    kills = 0
+    for done in range(1, FOLDERS, 20):
+        kills += kill_at("undone", done, signal.SIGKILL, UNDO, exit_code=0)
+    assert kills >= 2, "the undos ended before they could be killed"
+
+    last = subprocess.run(UNDO, capture_output=True, text=True)
+    summary = f"{len(before):,} files, 0 left alone; {FOLDERS + 1} subtrees, 0 failed\n"
+    assert (last.returncode, last.stdout) == (0, summary), last
+    assert states() == before
+
+
+check_undo()
+
+# The next shift is abandoned halfway. It begins by emptying the journal.
+run = subprocess.Popen(COMMAND, stdout=subprocess.DEVNULL)
+while run.poll() is None and (count_in_journal("undone") or os.path.exists("rootfs.idshift/retired")
+                              or count_in_journal("done") < FOLDERS // 2):
+    time.sleep(0.001)
+run.kill()
+run.wait()
+check_undo()

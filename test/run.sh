@@ -64,6 +64,22 @@ for tree in rootfs "$PWD/rootfs/"; do
   fi
 done
 
+expect_exit 0 "$PROGRAM" undo rootfs
+expect_equal "$(find rootfs ! -name stray -printf '%U:%G\n' | sort -u)" 100000:100005
+expect_equal "$(stat -c %u:%g rootfs/home/stray)" 7:100000
+find rootfs -printf '%m %T@ %p\n' | cmp - modes_before
+expect_exit 3 "$PROGRAM" shift rootfs --from 100000:65536 --to 101000:65536
+
+if $has_capabilities; then
+  setcap -r rootfs/bin/ping
+  expect_exit 2 "$PROGRAM" undo rootfs
+  expect_equal "$(head -n -1 err)" "./bin/ping: changed since the survey"
+  expect_exit 3 "$PROGRAM" undo rootfs --accept-changes
+  expect_equal "$(head -n -1 out)" "left alone: ./bin/ping"
+  expect_equal "$(getcap -n rootfs/bin/ping)" ""
+  expect_equal "$(getcap -n rootfs/bin/arping)" "rootfs/bin/arping cap_net_raw=ep [rootid=100000]"
+fi
+
 # A capability whose root is shifted to 0 reads back in another form, which the worker meets under
 # the program's second name.
 if $has_capabilities; then
@@ -74,6 +90,8 @@ if $has_capabilities; then
   setcap -n 100000 cap_net_raw=ep to_host/ping
   expect_exit 0 "$PROGRAM" shift to_host --from 100000:65536 --to 0:65536
   expect_equal "$(getcap -n to_host/ping)" "to_host/ping cap_net_raw=ep"
+  expect_exit 0 "$PROGRAM" undo to_host
+  expect_equal "$(getcap -n to_host/ping)" "to_host/ping cap_net_raw=ep [rootid=100000]"
 fi
 
 mkdir original
@@ -109,6 +127,15 @@ if chattr +i outer/half/stuck; then
   expect_equal "$(find outer/moved -printf '%U:%G\n' | sort -u)" 1000:1000
   expect_shift 0 outer
 fi
+
+# A shift that a file keeps from finishing can be abandoned, with that file still in its way.
+mkdir -p abandoned/tmp
+chmod 1777 abandoned/tmp
+mkfifo abandoned/tmp/pipe
+ln abandoned/tmp/pipe abandoned/tmp/again
+expect_shift 1 abandoned
+expect_exit 0 "$PROGRAM" undo abandoned
+expect_equal "$(find abandoned -printf '%U:%G\n' | sort -u)" 0:0
 
 expect_exit 0 "$PROGRAM" --help
 expect_exit 2 "$PROGRAM" shift rootfs --from 101000:65536 --to 0:65536
