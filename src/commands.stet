@@ -11,7 +11,7 @@ import ./report { Report, shown_path }
 import ./survey
 import ./tree { Tree }
 import ./undo_worker
-import ./worker
+import ./worker { Problem }
 
 pub table Outcome   | exit_code: u8 {
   complete          | 0
@@ -137,6 +137,21 @@ pub spec fn is_none_left_alone(direction: Direction, subtree_count: Int) -> Bool
 
 // Refuses a shift once an undo has begun, unless that has given every file back.
 fn retire_if_undone(log: Journal, target: Tree) {
+  claim if succeeds {
+    Journal.read_plan returned none
+      or Journal.read_undo returned none
+      or Journal.retire_plan returned _
+  }
+
+  // The only record of the original owners is never given up while a file may still need it.
+  claim before Journal.retire_plan {
+    last Journal.read_plan returned some(plan)
+      and (every number in 0..plan.subtree_count {
+        Journal.is_done(_, :undo, number) returned true
+      })
+      and is_none_left_alone(:undo, plan.subtree_count)
+  }
+
   plan = log.read_plan() else return
   if log.read_undo() is none { return }
   check_same_tree(log, plan, target)
@@ -148,6 +163,8 @@ fn retire_if_undone(log: Journal, target: Tree) {
   }
 
   for number in 0..plan.subtree_count {
+    invariant is_none_left_alone(:undo, number)
+
     if not log.read_left_alone(:undo, number).paths.is_empty() {
       advice: LogLine = "To shift it again, remove {log.name()} first"
       fail error.other("files that this tree's undo left alone may still be shifted. {advice}")
@@ -174,6 +191,8 @@ pub fn shift_tree(
       and plan.subtree_count == subtree_count
   }
 
+  claim before find_or_make_plan { retire_if_undone returned _ }
+  claim before Journal.retire_plan { find_or_make_plan never called }
   claim before Journal.save_plan(_, plan) { find_or_make_plan returned plan }
   claim before Journal.read_plan { Tree.check_no_mounts returned _ and Journal.lock returned _ }
 
@@ -244,6 +263,12 @@ pub fn shift_tree(
   if summary.has_unmappable() or summary.has_left_alone() { :with_exceptions } else { :complete }
 }
 
+// Whether each problem is a change, and has just been saved in this subtree's list.
+spec fn is_all_left_alone(problems: [Problem], direction: Direction, number: Int) -> Bool {
+  last Journal.save_left_alone(_, direction, number, left) returned _
+    and every problem in problems { problem.reason.is_change() and left.paths.has(problem.path) }
+}
+
 pub fn work_on_subtree(named: Path, number: Int, accepts_changes: Bool) -> Outcome {
   // A worker goes by the journal alone, and only on the tree that the journal is for.
   claim before worker.shift_subtree(_, shift, subtree, _) {
@@ -252,13 +277,24 @@ pub fn work_on_subtree(named: Path, number: Int, accepts_changes: Bool) -> Outco
       and shift == plan.shift
       and number < plan.subtree_count
       and Tree.id returned plan.tree
+      and last Journal.read_undo returned none
+  }
+
+  claim before undo_worker.restore_subtree(_, undo, _, shift, subtree, _) {
+    Journal.read_subtree(_, number) returned subtree
+      and last Journal.read_plan returned some(plan)
+      and shift == plan.shift
+      and number < plan.subtree_count
+      and Tree.id returned plan.tree
+      and last Journal.read_undo returned some(begun)
+      and begun == undo
   }
 
   // It succeeds only if each problem is a change, and is in the journal for every later report.
   claim if succeeds and result is :complete {
-    last worker.shift_subtree returned problems
-      and last Journal.save_left_alone(_, _, number, left) returned _
-      and every problem in problems { problem.reason.is_change() and left.paths.has(problem.path) }
+    (last worker.shift_subtree returned problems and is_all_left_alone(problems, :shift, number))
+      or last undo_worker.restore_subtree returned problems
+        and is_all_left_alone(problems, :undo, number)
   }
 
   // A file that was left alone stays in the journal.

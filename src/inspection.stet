@@ -68,6 +68,25 @@ pub fn check_nothing_shared(log: Journal, plan: Plan, links: HardLinks) {
   }
 }
 
+// Whether this subtree has been checked, and `left` has what the shift left alone and each problem
+// that was found, all of which are changes that the shift or this run has accepted.
+spec fn is_cleared(number: Int, left: LeftAlone, accepts_changes: Bool) -> Bool {
+  any Journal.read_left_alone(_, direction, asked) returned earlier {
+    direction is :shift
+      and asked == number
+      and (every path in earlier.paths { left.paths.has(path) })
+      and any Journal.read_subtree(_, surveyed) returned subtree {
+        surveyed == number and any undo_worker.find_changes(_, _, checked, _, _) returned found {
+          checked == subtree and every problem in found {
+            problem.reason.is_change()
+              and left.paths.has(problem.path)
+              and (accepts_changes or earlier.paths.has(problem.path))
+          }
+        }
+      }
+  }
+}
+
 // Fails unless an undo may begin. Returns what it's to leave alone in each subtree.
 pub fn inspect(
   log: Journal,
@@ -79,8 +98,20 @@ pub fn inspect(
 ) -> List<LeftAlone> {
   claim never uses files except [files.read]
 
+  // What the shift left alone stays so, and any other problem has to be an accepted change.
+  claim if succeeds {
+    result.size == plan.subtree_count and every number in 0..plan.subtree_count {
+      is_cleared(number, result[number], accepts_changes)
+    }
+  }
+
   var left_alone = List<LeftAlone>(), has_changes = false, has_errors = false
   for number in 0..plan.subtree_count {
+    invariant left_alone.size == number
+      and (has_changes
+        or has_errors
+        or every done in 0..number { is_cleared(done, left_alone[done], accepts_changes) })
+
     subtree = log.read_subtree(number)
     var left = log.read_left_alone(:shift, number)
     found = undo_worker.find_changes(tree, plan.shift, subtree, left.paths, was_shift_finished)

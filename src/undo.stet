@@ -59,6 +59,47 @@ fn begin(log: Journal, target: Tree, plan: Plan, accepts_changes: Bool) {
 }
 
 pub fn undo_tree(named: Path, max_workers: Int, accepts_changes: Bool) -> Outcome {
+  claim before Journal.read_plan { Tree.check_no_mounts returned _ and Journal.lock returned _ }
+
+  // No owner changes until an undo has passed its look, and is durably in the journal.
+  claim before Journal.begin_undo(_, _, left_alone) {
+    inspection.inspect returned left_alone and Journal.read_undo returned none
+  }
+
+  claim before pool.run(_, direction, _, subtree_count, _, _) {
+    direction is :undo
+      and last Journal.read_plan returned some(plan)
+      and plan.subtree_count == subtree_count
+      and Tree.id returned plan.tree
+      and (Journal.read_undo returned some(_) or Journal.begin_undo returned _)
+      and Journal.sync returned _
+  }
+
+  // The tree is marked while any worker runs. Once one has, the mark comes off only if none failed.
+  claim before pool.run {
+    (last marks.put(_, mark) returned _ and mark is :undoing(..))
+      or any Journal.unfinished(_, direction, _) returned numbers {
+        direction is :undo and numbers.is_empty()
+      }
+  }
+
+  claim before marks.take_off {
+    (last pool.run returned failures and failures.is_empty())
+      or Journal.read_undo never returned some(_) and Journal.begin_undo never called
+  }
+
+  // An undo is called finished just if no subtree failed, and complete only if no file is left
+  // alone.
+  claim if succeeds {
+    last pool.run returned failures
+      and failures.is_empty() == (result is :complete | :with_exceptions)
+  }
+
+  claim if succeeds and result is :complete {
+    last Journal.read_plan returned some(plan)
+      and commands.is_none_left_alone(:undo, plan.subtree_count)
+  }
+
   target = Tree.open(named)
   target.check_no_mounts()
 
@@ -80,18 +121,19 @@ pub fn undo_tree(named: Path, max_workers: Int, accepts_changes: Bool) -> Outcom
   } else {
     marks.put(target.folder, :undoing(log.inode, log.name()))
     if is_resumed {
-      inspection.check_nothing_shared(
-        log,
-        plan,
-        survey.count_names(target.folder, refuses_marks: false),
-      )
+      links = survey.count_names(target.folder, refuses_marks: false)
+      inspection.check_nothing_shared(log, plan, links)
     }
   }
 
   failures = pool.run(log, :undo, target.path, plan.subtree_count, max_workers, accepts_changes)
   if failures.is_empty() { marks.take_off(target.folder, log.inode) }
 
-  for number in 0..plan.subtree_count { summary.add_left_alone(log.read_left_alone(:undo, number)) }
+  for number in 0..plan.subtree_count {
+    invariant summary.has_left_alone() or commands.is_none_left_alone(:undo, number)
+
+    summary.add_left_alone(log.read_left_alone(:undo, number))
+  }
 
   io.write_stdout(summary.undo_text(failures))
   if not failures.is_empty() { return :unfinished }

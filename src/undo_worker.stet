@@ -89,6 +89,51 @@ fn check_privileges_kept(
 
 // A file that doesn't map is still looked at, since the report will say that it's as it was.
 fn restore_file(log: Journal, undo: Undo, tree: io.Folder, shift: Shift, record: Record) {
+  // The system is only ever asked for this file's surveyed owner, mode, capability and lists.
+  claim before FileControl.chown_in(_, _, user, group) {
+    user == record.owner.user and group == record.owner.group
+  }
+
+  claim before FileControl.chmod_in(_, _, mode) { record.privileges?.mode == mode }
+  claim before FileControl.set_attribute(_, name, written) {
+    if name == "security.capability" {
+      record.privileges?.capability is some(saved) and written == saved
+    }
+  }
+
+  claim before AccessLists.write(lists, _) { record.lists == lists }
+
+  // Success means that the file was found untouched, or has been given its owner and its lists.
+  claim if succeeds {
+    check_untouched returned _ or FileControl.chown_in returned :done
+  }
+
+  claim if succeeds and record.kind is not :other and record.lists is some(surveyed) {
+    check_untouched returned _
+      or surveyed.shifted(shift) is none
+      or (surveyed.access == [] and surveyed.defaults == [])
+      or AccessLists.write returned _
+  }
+
+  // And a regular file gets back its privileges, after the change that drops them.
+  claim if succeeds and record.kind is :regular and record.privileges is some(saved) {
+    check_untouched returned _
+      or after FileControl.chown_in returned _ {
+        FileControl.chmod_in returned :done
+          and (saved.capability is none
+            or FileControl.set_attribute(_, "security.capability") returned :done)
+      }
+  }
+
+  // A file that doesn't map isn't changed, and nor is any other file.
+  claim if shift.new_owner(record.owner) is none { worker.set_owner never called }
+  claim never uses files except [files.read, worker.set_owner, Journal.mark_reached]
+  claim before worker.set_owner(folder, path, used, new_owner, _, _) {
+    folder.name_of(path) == tree.name_of(record.path)
+      and used == record
+      and shift.new_owner(record.owner) == new_owner
+  }
+
   long_paths.reach(tree, record.path, (folder, path) => {
     new_owner =
       shift.new_owner(record.owner) else return check_untouched(folder, path, record, shift)
@@ -111,6 +156,26 @@ pub fn restore_subtree(
   subtree: Subtree,
   left_alone: Set<Text>,
 ) -> List<Problem> {
+  // Nothing is changed except by `restore_file`, for a surveyed file of this tree.
+  claim before restore_file(_, _, folder, used, record) {
+    folder.name == tree.name
+      and used == shift
+      and subtree.records.has(record)
+      and not left_alone.has(record.path)
+  }
+
+  claim never uses files except [files.read, restore_file, worker.make_durable]
+
+  // No file is skipped without a word.
+  claim every record in subtree.records {
+    restore_file(record: record) returned _ or any problem in result { problem.path == record.path }
+  }
+
+  // A failed sync never passes for a change.
+  claim if every problem in result { problem.reason.is_change() } {
+    after restore_file returned _ { worker.make_durable returned _ }
+  }
+
   var problems = worker.visit_files(
     tree,
     subtree,

@@ -337,6 +337,8 @@ pub fn make_durable(tree: io.Folder, subtree: Subtree, problems: [Problem]) {
       or (any exec.run returned ending { ending.status is :exited(0) }) and sync_each returned _
   }
 
+  claim if fails Reason(reason) { not reason.is_change() }
+
   match FileControl.sync_filesystem(tree.handle) {
     :done => {}
     :failed(:invalid) => sync_in_two_steps(tree, subtree, problems)
