@@ -1543,3 +1543,25 @@ test "of an undo and a shift at once on nested trees, neither works on the other
       and owner("tree/etc/shadow") == "{offset}:{offset + 42}"
   })
 }
+
+test "a survey has no stale owner from an undo inside the tree that ends meanwhile" with scenarios {
+  set_time_limit(120s)
+  with_tree(() => {
+    expect run_command(command_for("tree/etc")).exit_code == 0
+    FileControl.chown_in.answer_next(:failed(:full))
+    expect run_command("undo tree/etc").exit_code == 1
+
+    operation = each(1..=100)
+    (ending, _) = sim.pause_at_file_operation(
+      operation,
+      1m,
+      () => run_command("shift tree --from 0:200 --to 200:200"),
+      _ => run_command("undo tree/etc"),
+    )
+
+    if operation == 100 { expect ending.exit_code == 2 }  // So it had met the mark by then.
+    if ending.exit_code != 2 {
+      expect ending.exit_code == 0 and owner("tree/etc") == "200:200"
+    }
+  })
+}

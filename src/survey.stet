@@ -105,9 +105,11 @@ fn examine(entry: file_trees.WalkEntry, kind: system.FileKind, edit links: HardL
   }
 
   file = file_trees.open_entry(entry) else fail file_trees.error_at(entry, :missing)
+
+  // The mark is read first, or a run on this folder could change its owner and end in between.
+  if kind is :folder { check_unmarked(file, path) }
   metadata = file_details.metadata_of(file)
   if metadata.kind != kind { fail file_trees.error_at(entry, :changed) }
-  if kind is :folder { check_unmarked(file, path) }
 
   links.add(path, owner_of(metadata), metadata)
   created = creation_time(file.handle) catch cause { fail file.error(cause) }
