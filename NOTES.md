@@ -2,7 +2,8 @@
 
 ## Open questions
 
-- **What should an undo do with an unmappable file whose privileges have changed?** A shift misses a capability that such a file gains, and any privilege that it loses. But an undo has to report every file that doesn't end with its surveyed privileges. No worker ever touches such a file, so an undo counts that as a change, even if the shift is unfinished, and doesn't put anything back.
+- **What should a shift with the same mappings do once the journal is discarded?** The ticket only says that other mappings survey afresh. A run can be killed just after it has removed the journal, and running it again would then shift every file twice, against rule 3. So a shift leaves a receipt in an attribute of the tree's top, and the same mappings say `already shifted`, as they do with a journal. The price is that a tree which is refilled in place needs its receipt taken off by hand.
+- **And where no receipt can be kept?** Rule 3 outranks the ticket, so if repeating the mappings could move an ID again, the journal is kept and the run exits with 2. With any other mappings it's discarded.
 
 ## Rules that must always hold
 
@@ -18,6 +19,8 @@
 10. A file that was left alone is never missing from a later report.
 11. However a shift and its undo were interrupted, once the undo has finished, every file that it doesn't report has the owner, lists and privileges that it had before the shift.
 12. From when an undo begins until it finishes, no file of that tree is shifted.
+13. A journal is never discarded while a subtree is still to be shifted or undone.
+14. Discarding removes nothing but that tree's own journal.
 
 ## Other rules
 
@@ -56,7 +59,13 @@
 - An undo is refused for an outside name only if the file is a surveyed one that maps, at its surveyed path, even if it has changed. A resumed undo is refused for that too, in the subtrees that it has left to do.
 - It's a path that's left alone. A new hard link to a surveyed file is listed, and yet its owner follows that file's.
 - A file that's added to a new folder which is already left alone is listed, and needs no accepting.
+- To an undo, an unmappable file whose privileges have changed is a changed file, even if the shift is unfinished.
 - A privilege that's taken away while a finished shift is being undone is a change, unless a worker of the undo has already reached that file. Then it's put back, since a stopped worker can leave a file looking just the same.
 - A folder's set-ID bits aren't surveyed, so an undo neither notices nor reverses a change to them.
 - A file that can't be given away, such as an immutable one, doesn't fail an undo if it's still just as it was surveyed.
-- A shift that follows an undo empties the journal before its survey. If it's refused after that, there's `nothing to undo`.
+- A shift that follows an undo empties the journal before its survey, with or without `--discard-journal`. If it's refused after that, there's `nothing to undo`.
+- A journal's folder that holds anything but the journal's own files can't be discarded, and nothing in it is removed.
+- A journal isn't discarded if the report couldn't be printed.
+- Once a discard has begun to remove files, there's `nothing to undo`, even if it then stops. What's left is removed by the same shift, with or without `--discard-journal`, or by the same undo with it. An undo can only do that where the journal's folder can have attributes.
+- A shift's receipt lasts until another shift of that tree has finished its survey. If it can't be taken off then, that run exits with 2 and changes no owner.
+- A receipt doesn't count for a copy of the tree. The top's owner can forge one, which makes a shift change nothing and say `already shifted`.
