@@ -12,9 +12,12 @@
 //   undo-at-I    an empty file, saved before a worker may drop the privileges of inode I
 //   undone-N     like done-N
 //   retired      the plan of a shift that's been undone, while the next shift empties the journal
+//
+// A journal that's being discarded has its plan retired in the same way.
 import bytes { Bytes }
 import error
 import file_details
+import file_trees
 import io
 import system
 import unix
@@ -45,7 +48,7 @@ table done_prefix(direction: Direction) -> Str {
 }
 
 // Its inode number tells it from other journals, even if it's renamed.
-pub type Journal { folder: io.Folder, pub readonly inode: Int }
+pub type Journal { path: Path, folder: io.Folder, pub readonly inode: Int }
 
 // Whoever can write the journal decides what the workers do to the tree.
 pub fn Journal.check_trusted(self) {
@@ -53,13 +56,6 @@ pub fn Journal.check_trusted(self) {
   if metadata.user != Process.user() or (metadata.mode & 0o022) != 0 {
     fail error.other("another user can write to the journal {@folder.name}")
   }
-}
-
-fn trusted(take folder: io.Folder) -> Journal {
-  inode = file_details.metadata_of(folder).inode
-  journal = Journal { folder, inode }
-  journal.check_trusted()
-  journal
 }
 
 // A link could lead into the tree, where the journal would be given away, or into another tree.
@@ -73,10 +69,16 @@ pub fn Journal.open_or_create(path: Path) -> Journal {
   check_not_link(path)
   io.make_private_folders(path)
   io.sync_parent(path)  // An earlier run may have been killed before it synced the folder's name.
-  trusted(io.Folder.open_to_edit(path))
+  Journal.open(path)
 }
 
-pub fn Journal.open(path: Path) -> Journal { trusted(io.Folder.open_to_edit(path)) }
+pub fn Journal.open(path: Path) -> Journal {
+  folder = io.Folder.open_to_edit(path)
+  inode = file_details.metadata_of(folder).inode
+  journal = Journal { path, folder, inode }
+  journal.check_trusted()
+  journal
+}
 
 // Returns none if there's no journal.
 pub fn Journal.find(path: Path) -> Journal? {
@@ -86,15 +88,26 @@ pub fn Journal.find(path: Path) -> Journal? {
 
 pub fn Journal.name(self) -> Str { @folder.name }
 
+fn Journal.check_in_place(self) {
+  opened = file_details.metadata_of(@folder)
+  found = file_details.metadata(@path, follow: false)
+  if found?.device != opened.device or found?.inode != opened.inode {
+    fail error.other("the journal {@folder.name} was moved or removed while this run had it open")
+  }
+}
+
 // Keeps other runs out until the result is dropped.
 pub fn Journal.lock(self) -> io.Lock {
-  @folder.lock(0s) catch io.Error { reason: :busy, .. } {
+  lock = @folder.lock(0s) catch io.Error { reason: :busy, .. } {
     if @folder.exists("undo") {
       fail error.other("another run has this tree. Let it finish the undo")
     }
 
     fail error.other("another run is shifting this tree")
   }
+
+  @check_in_place()  // The run that had the lock before may have discarded this folder.
+  lock
 }
 
 fn Journal.damage(self, file: Str) -> error.Error {
@@ -199,14 +212,42 @@ pub fn Journal.retire_plan(self) { @folder.rename("plan", "retired") }
 pub fn Journal.empty_if_retired(self) {
   claim before io.Folder.remove { io.Folder.exists(_, "retired") returned true }
 
-  if not @folder.exists("retired") { return }
+  if @folder.exists("retired") { @remove_retired(@folder.list_names()) }
+}
+
+// The retired plan goes last, since it's what says that the other files no longer count.
+fn Journal.remove_retired(self, names: [Text]) {
   @folder.sync()
-  for name in @folder.list_names() {
+  for name in names {
     if name != "retired" { @folder.remove(name, durable: false) }
   }
 
   @folder.sync()
   @folder.remove("retired")
+}
+
+// Whether a run, or a save that it didn't finish, could have made a file of this name.
+fn is_own_name(name: Str) -> Bool {
+  if name is "plan" | "undo" | "retired" or file_trees.is_unfinished(name) { return true }
+
+  (prefix, some(number)) = name.cut_last('-') else return false
+  prefix is "subtree" | "left" | "done" | "undo-left" | "undo-at" | "undone"
+    and number.to_int() is not none
+}
+
+// Removes the journal's files and then its folder, or nothing if anything else is in there.
+pub fn Journal.discard(self) {
+  @check_in_place()
+  entries = @folder.list()
+  for entry in entries {
+    if entry.stat.kind is not :file or not is_own_name(entry.name) {
+      fail error.other("{@folder.name_of(entry.name)} isn't one of the journal's files")
+    }
+  }
+
+  if @folder.exists("plan") { @retire_plan() }
+  @remove_retired(entries.map(entry => copy entry.name))
+  if not io.remove_folder_if_empty(@path) { fail @folder.error("", :not_empty) }
 }
 
 // What has been read may have been saved by a run that was killed before it was durable.

@@ -113,6 +113,66 @@ test "the journal lasts, even if the run that made its folder was killed before 
   expect journal.read_plan() == plan_of(2) and journal.unfinished(:shift, 2) == [0]
 }
 
+// Returns a journal that has every kind of file.
+fn full_journal() -> Journal {
+  fill_journal()
+  journal = Journal.open("journal")
+  left = LeftAlone { paths: Set.of(["note"]) }
+  journal.save_left_alone(:shift, 0, left)
+  journal.begin_undo(Undo { was_shift_finished: true }, [left])
+  journal.mark_reached(12)
+  for direction in Direction.all { journal.mark_done(direction, Claim { number: 0 }) }
+  journal
+}
+
+test "a discarded journal is gone for good, and what's beside it stays" {
+  journal = full_journal()
+  io.save("journal.old", "mine")
+  journal.discard()
+  Disk.restart(each(0..6))
+  expect io.list_names(".") == ["journal.old"]
+}
+
+test "whenever the power fails in a discard, the journal is whole or has no plan" {
+  journal = full_journal()
+  names = io.list_names("journal")
+  cut = each(0..30)
+  Disk.power_loss_after = cut
+  journal.discard() catch _ { expect cut < 29 }  // So every step has been tried.
+  Disk.restart(each(0..6))
+
+  remains = Journal.find("journal") else return
+  if remains.read_plan() is not none { expect io.list_names("journal") == names }
+  remains.discard()
+  expect not io.exists("journal")
+}
+
+type Stranger = file | folder | link
+
+test "nothing is discarded from a folder that holds something else too" {
+  journal = full_journal()
+  match each(Stranger.all) {
+    :file => io.save("journal/{each("notes", "plan.bak", "done-", "undo-log", "backup-1")}", "")
+    :folder => io.make_folders("journal/{each("rootfs", "done-7")}")
+    :link => file_details.make_symlink("..", "journal/done-7")
+  }
+
+  names = io.list_names("journal")
+  expect journal.discard() fails e and "{e}".contains("isn't one of the journal's files")
+  expect io.list_names("journal") == names
+}
+
+test "a journal that's no longer at its path is neither locked nor discarded" {
+  journal = full_journal()
+  io.rename("journal", "moved")
+  is_replaced = each(false, true)
+  if is_replaced { io.make_private_folders("journal") }
+
+  expect journal.lock() fails e and "{e}".contains("was moved or removed")
+  expect journal.discard() fails e and "{e}".contains("was moved or removed")
+  expect io.exists("moved/plan") and io.exists("journal") == is_replaced
+}
+
 // A command line can't give a mapping that has no ranges.
 type Ranges = List<Range> where not it.is_empty()
 
