@@ -4,12 +4,10 @@
 //   surveying            no owner has changed yet, so this tree's shift may begin afresh
 //   shifting INODE PATH  owners may have changed, by the journal that has this inode and path
 //   undoing INODE PATH   the same, for an undo
-//
-// std can't remove an attribute, so an empty one stands for no mark.
 import error
 import io
 import system
-import unix
+import ./attributes
 
 // Unlike the other namespaces, this one can be used without CAP_SYS_ADMIN.
 const attribute = "user.idshift"
@@ -38,36 +36,10 @@ fn parse(text: Str) -> Mark? {
   }
 }
 
-pub fn find(folder: system.OpenFile) -> Mark? {
-  match FileInfo.get_attribute(folder, attribute) {
-    :ok(value) => parse(value.utf8_lossy())
-    :failed(:missing | :unsupported) => none
-    :failed(cause) => fail cause
-  }
-}
-
-fn write(top: io.Folder, text: Str) {
-  if FileControl.set_attribute(top.handle, attribute, text) is :failed(cause) {
-    fail top.error("", cause)
-  }
-}
-
-fn sync(top: io.Folder) {
-  match Disk.sync(top.handle, whole: true) {
-    :done | :failed(:invalid) => {}  // Some disks can't sync a folder.
-    :failed(cause) => fail top.error("", cause)
-  }
-}
+pub fn find(folder: system.OpenFile) -> Mark? { parse(attributes.read(folder, attribute)) }
 
 // Does nothing where no mark can be kept.
-pub fn put(top: io.Folder, mark: Mark) {
-  write(top, mark.spelling()) catch e {
-    if e.reason is :unsupported | :denied | :read_only | :full | :too_large { return }
-    fail e
-  }
-
-  sync(top)
-}
+pub fn put(top: io.Folder, mark: Mark) { _ = attributes.keep(top, attribute, mark.spelling()) }
 
 // Whether the top has a mark that the run which holds this journal may take off. With no
 // journal, that's only a survey's.
@@ -81,8 +53,8 @@ pub fn is_held(top: io.Folder, journal_inode: Int?) -> Bool {
 }
 
 pub fn take_off(top: io.Folder, journal_inode: Int?) {
-  if is_held(top, journal_inode) { write(top, "") }
-  sync(top)  // An earlier run may have been killed just before this.
+  if is_held(top, journal_inode) { attributes.write(top, attribute, "") }
+  attributes.sync(top)  // An earlier run may have been killed just before this.
 }
 
 // Why no other shift or undo may begin on the files of the tree at `path`.
