@@ -7,6 +7,7 @@ import ./journal { Journal, Plan }
 import ./mapping { Direction, Shift }
 import ./marks
 import ./pool
+import ./receipts
 import ./report { Report, shown_path }
 import ./survey
 import ./tree { Tree }
@@ -177,12 +178,39 @@ fn retire_if_undone(log: Journal, target: Tree) {
   log.retire_plan()
 }
 
+pub fn say_journal_kept(log: Journal) { Log.line("idshift: journal kept at {log.name()}") }
+
+pub fn discard(log: Journal) {
+  log.discard() catch e { fail error.other("the journal couldn't be removed: {e}") }
+}
+
+// With neither a journal nor a receipt, a run that's stopped now would be repeated from its survey.
+fn leave_receipt(log: Journal, target: Tree, shift: Shift, report: Str) {
+  if not receipts.put(target.folder, :shift(target.id(), shift), report)
+      and shift.may_move_twice() {
+    reason: LogLine = "the tree's top can't keep the attribute that would stop a second shift"
+    fail error.other("the journal {log.name()} couldn't be removed: {reason}")
+  }
+}
+
+// For a shift that has a receipt and no plan. The journal's folder is either new, or what's left
+// by a run that stopped.
+fn repeat_report(log: Journal, target: Tree, report: Str) {
+  target.check_not_half_shifted()
+  marks.take_off(target.folder, none)
+  advice: LogLine = "To shift it again, remove its attribute {receipts.attribute}"
+  Log.line("idshift: this tree was already shifted, and wasn't looked at. {advice}")
+  io.write_stdout(report)
+  discard(log)
+}
+
 pub fn shift_tree(
   named: Path,
   shift: Shift,
   max_workers: Int,
   subtree_size: Int,
   accepts_changes: Bool,
+  discards_journal: Bool,
 ) -> Outcome {
   claim before pool.run(_, direction, _, subtree_count, _, _) {
     direction is :shift
@@ -228,6 +256,11 @@ pub fn shift_tree(
   check_before_making_journal(target)
   log = Journal.open_or_create(target.journal_path())
   _lock = log.lock()
+  if receipts.find(target.folder, :shift(target.id(), shift)) is some(report)
+      and log.read_plan() is none {
+    repeat_report(log, target, report)
+    return :complete
+  }
 
   retire_if_undone(log, target)
   log.empty_if_retired()
@@ -242,11 +275,14 @@ pub fn shift_tree(
   // Even a plan that was just read is saved again, since the run that wrote it may have ended
   // before it was durable. If a power cut then lost it, shifted files would be surveyed afresh.
   log.save_plan(plan)
-  if log.unfinished(:shift, plan.subtree_count).is_empty() {
+  receipts.take_off(target.folder)
+  if not log.unfinished(:shift, plan.subtree_count).is_empty() {
+    marks.put(target.folder, :shifting(log.inode, log.name()))
+  } else if discards_journal {
+    Log.line("idshift: this tree was already shifted, and wasn't looked at")
+  } else {
     advice: LogLine = "To shift it again, remove {log.name()}"
     Log.line("idshift: this tree was already shifted, and wasn't looked at. {advice}")
-  } else {
-    marks.put(target.folder, :shifting(log.inode, log.name()))
   }
 
   failures = pool.run(log, :shift, target.path, plan.subtree_count, max_workers, accepts_changes)
@@ -258,9 +294,19 @@ pub fn shift_tree(
     summary.add_left_alone(log.read_left_alone(:shift, number))
   }
 
-  io.write_stdout(summary.text(failures))
-  if not failures.is_empty() { return :unfinished }
-  if summary.has_unmappable() or summary.has_left_alone() { :with_exceptions } else { :complete }
+  report = summary.text(failures)
+  io.write_stdout(report)
+  if not failures.is_empty() or summary.has_unmappable() or summary.has_left_alone() {
+    if discards_journal { say_journal_kept(log) }
+    return if failures.is_empty() { :with_exceptions } else { :unfinished }
+  }
+
+  if discards_journal {
+    leave_receipt(log, target, shift, report)
+    discard(log)
+  }
+
+  :complete
 }
 
 // Whether each problem is a change, and has just been saved in this subtree's list.

@@ -10,6 +10,7 @@ import ./journal { Journal }
 import ./mapping { Mapping, Shift, Translation }
 import ./marks
 import ./pool
+import ./receipts
 import ./tree { Tree }
 import ./undo
 import ./undo_worker
@@ -25,13 +26,14 @@ type Action =
 type Positive = Int where it >= 1, "has to be at least 1"
 
 data Options {
-  from: Mapping,                  // the old mapping, as START:COUNT[,START:COUNT...]
-  to: Mapping,                    // the new mapping, whose ranges match the old ones in order
-  from_groups: Mapping?,          // the old mapping for groups, if it isn't --from
-  to_groups: Mapping?,            // the new mapping for groups, if it isn't --to
-  workers: Positive?,             // how many workers to run at once, if not one for each CPU
+  from: Mapping,  // the old mapping, as START:COUNT[,START:COUNT...]
+  to: Mapping,  // the new mapping, whose ranges match the old ones in order
+  from_groups: Mapping?,  // the old mapping for groups, if it isn't --from
+  to_groups: Mapping?,  // the new mapping for groups, if it isn't --to
+  workers: Positive?,  // how many workers to run at once, if not one for each CPU
   subtree_size: Positive = 2000,  // how many files make a folder a subtree of its own
-  accept_changes: Bool,           // list what has changed since the survey, instead of failing
+  accept_changes: Bool,  // list what has changed since the survey, instead of failing
+  discard_journal: Bool,  // remove the journal if the run exits with 0, which rules out an undo
 }
 
 data UndoOptions {
@@ -77,8 +79,10 @@ fn Options.shift(self) -> Shift {
 fn check_flag_not_repeated() {
   arguments = Env.args()
   options_end = arguments.find_where(argument => argument == "--") else arguments.size
-  if arguments[..options_end].count(argument => argument == "--accept-changes") > 1 {
-    fail error.other("--accept-changes was given twice")
+  for flag in ["--accept-changes", "--discard-journal"] {
+    if arguments[..options_end].count(argument => argument == flag) > 1 {
+      fail error.other("{system.unquoted_line(flag)} was given twice")
+    }
   }
 }
 
@@ -99,6 +103,7 @@ fn perform(action: Action) -> Outcome {
         max_workers,
         options.subtree_size,
         options.accept_changes,
+        options.discard_journal,
       )
     }
     :undo(tree, options) =>
@@ -139,8 +144,11 @@ claim never uses files except [
   Journal.save_plan,
   Journal.save_left_alone,
   Journal.mark_done,
+  Journal.discard,
   marks.put,
   marks.take_off,
+  receipts.put,
+  receipts.take_off,
   exec.start,
   worker.shift_subtree,
   undo_worker.restore_subtree,

@@ -1565,3 +1565,130 @@ test "a survey has no stale owner from an undo inside the tree that ends meanwhi
     }
   })
 }
+
+// The tests from here on are about discarding the journal.
+const discarding_shift = "{shift_command} --discard-journal"
+const journal_kept = "idshift: journal kept at /here/tree.idshift\n"
+const shifted_before = "idshift: this tree was already shifted, and wasn't looked at"
+
+const has_receipt =
+  "{shifted_before}. To shift it again, remove its attribute user.idshift.receipt\n"
+
+fn names_in(folder: Path) -> List<Text> { on_disk(() => io.list_names(folder)) }
+
+// The simulated machine has a folder named data from the start.
+fn expect_nothing_beside_tree() { expect names_in(".") == ["data", "tree"] }
+
+test "a shift discards its journal, whether it's new, resumed or already done" with scenarios {
+  with_tree(() => {
+    if each(false, true) { shift_some_or_all() }
+    stderr = if next_warning(4) == "" { "" } else { "{shifted_before}\n" }
+    expect run_command(discarding_shift) == CommandResult { stdout: all_done, stderr }
+    power_loss()
+    expect_nothing_beside_tree()
+    expect_refusal(undo_command, "nothing to undo")
+    expect_shifted_by(10)
+  })
+}
+
+test "after a discard, only other mappings shift the tree again" with scenarios {
+  with_tree(() => {
+    for _ in 0..2 {
+      expect run_command(discarding_shift) == CommandResult { stdout: all_done }
+      expect run_command(each(shift_command, discarding_shift))
+        == CommandResult { stdout: all_done, stderr: has_receipt }
+      expect_nothing_beside_tree()
+      expect_shifted_by(10)
+
+      expect run_command("shift tree --from 10:100 --to 0:100").exit_code == 0
+      expect_shifted_by(0)
+      on_disk(() => io.remove_tree("tree.idshift"))
+    }
+  })
+}
+
+test "a receipt outlasts a refused shift and a new name for the tree" with scenarios {
+  with_tree(() => {
+    expect run_command(discarding_shift).exit_code == 0
+    on_disk(() => file_details.make_hard_link("tree/etc/hosts", "hosts"))
+    expect_refusal("shift tree {same_ids}", "outside the tree")
+    on_disk(() => io.remove("hosts"))
+
+    on_disk(() => io.rename("tree", "renamed"))
+    expect run_command(command_for("renamed"))
+      == CommandResult { stdout: all_done, stderr: has_receipt }
+    on_disk(() => io.rename("renamed", "tree"))
+    expect_shifted_by(10)
+  })
+}
+
+test "a shift that fails keeps its journal, and the option isn't remembered" with scenarios {
+  with_tree(() => {
+    usual = run_with_a_failure()
+    FileControl.chown_in.answer_next(:failed(:denied))
+    expect run_command(discarding_shift) == CommandResult { ..usual, stderr: journal_kept }
+
+    finish_shift()
+    expect run_command(undo_command) == undone_leaving([])
+  })
+}
+
+test "so does one with a file that doesn't map, or is left alone" with scenarios {
+  with_tree(() => {
+    command = each("shift tree --from 0:90 --to 10:90", accepting_command)
+    if command == accepting_command {
+      plan_only()
+      write_file("tree/new", "")
+    }
+
+    ending = run_command("{command} --discard-journal")
+    expect ending.exit_code == 3 and ending.stderr == journal_kept
+    expect run_command(command) == CommandResult { ..ending, stderr: already_shifted }
+  })
+}
+
+test "a refused shift discards nothing" with scenarios {
+  with_tree(() => {
+    shift_some_or_all()
+    names = names_in("tree.idshift")
+    expect_refusal("{discarding_shift} --discard-journal", "--discard-journal was given twice")
+    expect_refusal("shift tree {same_ids} --discard-journal", "--from 0:100 --to 10:100")
+    expect_refusal("worker tree 0 --discard-journal", "--discard-journal")
+    expect names_in("tree.idshift") == names
+  })
+}
+
+test "a journal that can't be removed is reported, and can still undo its shift" with scenarios {
+  with_tree(() => {
+    finish_shift()
+    write_file("tree.idshift/notes", "mine")
+    ending = run_command(discarding_shift)
+    expect ending.exit_code == 2 and ending.stdout == all_done
+    expect ending.stderr.contains(`couldn't be removed: "/here/tree.idshift/notes" isn't one of`)
+    expect read_file("tree.idshift/notes") == "mine"
+
+    // The receipt that it had left doesn't make the undone tree pass for a shifted one.
+    expect run_command(undo_command) == undone_leaving([])
+    on_disk(() => io.remove_tree("tree.idshift"))
+    finish_shift()
+    expect_shifted_by(10)
+  })
+}
+
+test "with no receipt, a journal is kept just if its mappings could be applied twice"
+    with scenarios {
+  with_tree(() => {
+    cause = each(system.FsError.unsupported, :denied, :full)
+    for _ in 0..3 { FileControl.set_attribute.answer_next(:failed(cause)) }
+    if each(false, true) {
+      expect run_command(discarding_shift.replace("--to 10:", "--to 100:"))
+        == CommandResult { stdout: all_done }
+      return expect_nothing_beside_tree()
+    }
+
+    ending = run_command(discarding_shift)
+    expect ending.exit_code == 2 and ending.stdout == all_done
+    expect ending.stderr.contains("couldn't be removed: the tree's top can't keep the attribute")
+    expect_next_run_to_finish()
+  })
+}

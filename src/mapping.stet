@@ -114,6 +114,19 @@ pub proof fn ids_never_merge(translation: Translation, first: Id, second: Id) {
   }
 }
 
+// Whether an ID that has been moved could be moved on by a second shift.
+fn Translation.may_move_twice(self) -> Bool {
+  for position in 0..min(@from.ranges.size, @to.ranges.size) {
+    source = @from.ranges[position]
+    if source.start != @to.ranges[position].start
+        and @to.ranges.any(range => range.overlaps(source)) {
+      return true
+    }
+  }
+
+  false
+}
+
 pub data Owner { user: Id, group: Id }
 
 pub Owner is Bytes
@@ -123,6 +136,8 @@ pub Owner is Shown {
 }
 
 pub data Shift { users: Translation, groups: Translation }
+
+pub fn Shift.may_move_twice(self) -> Bool { @users.may_move_twice() or @groups.may_move_twice() }
 
 // Whether files are on their way to their new owners, or back to their surveyed ones.
 pub type Direction = shift | undo

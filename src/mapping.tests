@@ -49,3 +49,14 @@ test "an owner maps only if both its user and its group do" {
   expect shift.new_owner(Owner { user: 9, group: 5 }) is none
   expect shift.new_owner(Owner { user: 10, group: 4 }) is none
 }
+
+test "a second shift does harm only if it moves a new ID" {
+  for (from, to) in [("0:10", "10:10"), ("0:10", "0:10"), ("0:5,5:5", "0:5,20:5")] {
+    expect not translation(from, to).may_move_twice()
+  }
+
+  harmless = translation("0:10", "10:10")
+  harmful = each(translation("0:10", "9:10"), translation("0:5,20:5", "20:5,0:5"))
+  expect Shift { users: harmful, groups: harmless }.may_move_twice()
+  expect Shift { users: harmless, groups: harmful }.may_move_twice()
+}

@@ -8,6 +8,7 @@ import ./journal { Journal, Plan, Undo }
 import ./left_alone { LeftAlone }
 import ./marks
 import ./pool
+import ./receipts
 import ./report { Report }
 import ./survey
 import ./tree { Tree }
@@ -116,6 +117,7 @@ pub fn undo_tree(named: Path, max_workers: Int, accepts_changes: Bool) -> Outcom
   is_resumed = log.read_undo() is not none
   if not is_resumed { begin(log, target, plan, accepts_changes) }
   log.sync()
+  receipts.take_off(target.folder)  // The shift may have stopped just as its discard began.
   if log.unfinished(:undo, plan.subtree_count).is_empty() {
     Log.line("idshift: this tree's shift was already undone, and the tree wasn't looked at")
   } else {
