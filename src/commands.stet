@@ -264,6 +264,7 @@ pub fn shift_tree(
 
   retire_if_undone(log, target)
   log.empty_if_retired()
+  receipts.take_off(log.folder)  // An undo may have stopped while it was discarding this journal.
   plan = find_or_make_plan(log, target, shift, subtree_size)
   var summary = Report.new(shift)
   for number in 0..plan.subtree_count {

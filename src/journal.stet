@@ -48,7 +48,7 @@ table done_prefix(direction: Direction) -> Str {
 }
 
 // Its inode number tells it from other journals, even if it's renamed.
-pub type Journal { path: Path, folder: io.Folder, pub readonly inode: Int }
+pub type Journal { path: Path, pub readonly folder: io.Folder, pub readonly inode: Int }
 
 // Whoever can write the journal decides what the workers do to the tree.
 pub fn Journal.check_trusted(self) {

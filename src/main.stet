@@ -37,8 +37,9 @@ data Options {
 }
 
 data UndoOptions {
-  workers: Positive?,    // how many workers to run at once, if not one for each CPU
-  accept_changes: Bool,  // leave alone what has changed since the survey, instead of refusing
+  workers: Positive?,     // how many workers to run at once, if not one for each CPU
+  accept_changes: Bool,   // leave alone what has changed since the survey, instead of refusing
+  discard_journal: Bool,  // remove the journal if the run exits with 0
 }
 
 data WorkerOptions {
@@ -106,8 +107,10 @@ fn perform(action: Action) -> Outcome {
         options.discard_journal,
       )
     }
-    :undo(tree, options) =>
-      undo.undo_tree(tree.path(), options.workers else Process.cpu_count(), options.accept_changes)
+    :undo(tree, options) => {
+      max_workers = options.workers else Process.cpu_count()
+      undo.undo_tree(tree.path(), max_workers, options.accept_changes, options.discard_journal)
+    }
     :worker(tree, subtree, options) =>
       commands.work_on_subtree(tree.path(), subtree, options.accept_changes)
   }
@@ -156,12 +159,15 @@ claim never uses files except [
 
 claim never uses Journal.save_survey except [commands.shift_tree]
 claim never uses Journal.save_plan except [commands.shift_tree]
-claim never uses Journal.retire_plan except [commands.shift_tree]
+claim never uses Journal.retire_plan except [commands.shift_tree, Journal.discard]
+claim never uses Journal.discard except [commands.shift_tree, undo.undo_tree]
 claim never uses Journal.begin_undo except [undo.undo_tree]
 claim never uses Journal.save_left_alone except [commands.work_on_subtree, Journal.begin_undo]
 claim never uses Journal.mark_done except [pool.run]
 claim never uses marks.put except [commands.shift_tree, undo.undo_tree]
 claim never uses marks.take_off except [commands.shift_tree, undo.undo_tree]
+claim never uses receipts.put except [commands.shift_tree, undo.undo_tree]
+claim never uses receipts.take_off except [commands.shift_tree, undo.undo_tree]
 claim never uses pool.run except [commands.shift_tree, undo.undo_tree]
 
 fn main() -> u8 {

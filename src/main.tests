@@ -1692,3 +1692,93 @@ test "with no receipt, a journal is kept just if its mappings could be applied t
     expect_next_run_to_finish()
   })
 }
+
+const discarding_undo = "{undo_command} --discard-journal"
+
+test "an undo discards its journal, whether it's new, resumed or already done" with scenarios {
+  with_tree(() => {
+    shift_some_or_all()
+    if each(false, true) {
+      _ = if each(false, true) { run_command(undo_command) } else { undo_with_a_failure() }
+    }
+
+    stderr = next_undo_warning(4)
+    expect run_command(discarding_undo) == CommandResult { stdout: all_undone, stderr }
+    power_loss()
+    expect_refusal(each(undo_command, discarding_undo), "nothing to undo")
+    expect_nothing_beside_tree()
+    expect_shifted_by(0)
+
+    finish_shift()
+    expect_shifted_by(10)
+  })
+}
+
+test "an undo that's refused, fails or leaves a file alone keeps its journal" with scenarios {
+  with_tree(() => {
+    finish_shift()
+    write_file("tree/new", "")
+    names = names_in("tree.idshift")
+    expect_refusal("{discarding_undo} --discard-journal", "--discard-journal was given twice")
+    expect_undo_refused(discarding_undo, ["new"])
+    expect names_in("tree.idshift") == names
+
+    FileControl.chown_in.answer_next(:failed(:full))
+    ending = run_command("{discarding_undo} --accept-changes")
+    expect ending.exit_code == 1 and ending.stderr == journal_kept
+    expect run_command(discarding_undo)
+      == CommandResult { ..undone_leaving(["new"]), stderr: journal_kept }
+    expect run_command(undo_command)
+      == CommandResult { ..undone_leaving(["new"]), stderr: already_undone }
+  })
+}
+
+test "with nothing to undo, nothing is discarded" with scenarios {
+  with_tree(() => {
+    finish_shift()
+    expect run_command(undo_command) == undone_leaving([])
+
+    // This leaves a receipt on the journal's folder, which the next shift takes over.
+    write_file("tree.idshift/notes", "")
+    ending = run_command(discarding_undo)
+    expect ending.exit_code == 2 and ending.stdout == all_undone
+    expect ending.stderr.contains("the journal couldn't be removed")
+    remove_file("tree.idshift/notes")
+
+    on_disk(() => file_details.make_hard_link("tree/etc/hosts", "hosts"))
+    expect_refusal(discarding_shift, "outside the tree")
+    names = names_in("tree.idshift")
+    expect_refusal(discarding_undo, "nothing to undo")
+    expect names_in("tree.idshift") == names
+  })
+}
+
+test "the ticket's examples of discarding a journal" with scenarios {
+  with_tree(() => {
+    write_file("box/rootfs/etc/passwd", "root\n")
+    expect run_command("shift box/rootfs {same_ids} --discard-journal")
+      == CommandResult { stdout: "3 files, 0 unmappable; 1 subtree, 0 failed\n" }
+    expect_refusal("undo box/rootfs", "nothing to undo")
+
+    write_file("box/rootfs/etc/new", "")
+    expect run_command("shift box/rootfs --from 0:4294967294 --to 0:4294967294")
+      == CommandResult { stdout: "4 files, 0 unmappable; 1 subtree, 0 failed\n" }
+    expect run_command("undo box/rootfs --discard-journal")
+      == CommandResult { stdout: "4 files, 0 left alone; 1 subtree, 0 failed\n" }
+
+    stdout = "5 files, 0 unmappable; 1 subtree, 0 failed\n"
+    outer = "shift box --from 0:4294967293 --to 0:4294967293"
+    expect run_command(outer) == CommandResult { stdout }
+    expect run_command("{outer} --discard-journal")
+      == CommandResult { stdout, stderr: "{shifted_before}\n" }
+    expect run_command("shift box --from 0:4294967292 --to 0:4294967292")
+      == CommandResult { stdout }
+
+    write_file("box/extra", "")
+    expect run_command("undo box --accept-changes --discard-journal") == CommandResult {
+      exit_code: 3,
+      stdout: "left alone: ./extra\n5 files, 1 left alone; 1 subtree, 0 failed\n",
+      stderr: "idshift: journal kept at /here/box.idshift\n",
+    }
+  })
+}

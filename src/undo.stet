@@ -59,7 +59,16 @@ fn begin(log: Journal, target: Tree, plan: Plan, accepts_changes: Bool) {
   log.begin_undo(undo, left_alone)
 }
 
-pub fn undo_tree(named: Path, max_workers: Int, accepts_changes: Bool) -> Outcome {
+fn say_already_undone() {
+  Log.line("idshift: this tree's shift was already undone, and the tree wasn't looked at")
+}
+
+pub fn undo_tree(
+  named: Path,
+  max_workers: Int,
+  accepts_changes: Bool,
+  discards_journal: Bool,
+) -> Outcome {
   claim before Journal.read_plan { Tree.check_no_mounts returned _ and Journal.lock returned _ }
 
   // No owner changes until an undo has passed its look, and is durably in the journal.
@@ -108,6 +117,17 @@ pub fn undo_tree(named: Path, max_workers: Int, accepts_changes: Bool) -> Outcom
   was_surveying = marks.is_held(target.folder, none)
   log = Journal.find(target.journal_path()) else fail nothing_to_undo(target, was_surveying)
   _lock = log.lock()
+
+  // This finishes the discard of a run that stopped.
+  if discards_journal
+      and receipts.find(log.folder, :undo) is some(report)
+      and log.read_plan() is none {
+    say_already_undone()
+    io.write_stdout(report)
+    commands.discard(log)
+    return :complete
+  }
+
   plan = log.read_plan() else fail nothing_to_undo(target, marks.is_held(target.folder, none))
   commands.check_same_tree(log, plan, target)
 
@@ -119,7 +139,7 @@ pub fn undo_tree(named: Path, max_workers: Int, accepts_changes: Bool) -> Outcom
   log.sync()
   receipts.take_off(target.folder)  // The shift may have stopped just as its discard began.
   if log.unfinished(:undo, plan.subtree_count).is_empty() {
-    Log.line("idshift: this tree's shift was already undone, and the tree wasn't looked at")
+    say_already_undone()
   } else {
     marks.put(target.folder, :undoing(log.inode, log.name()))
     if is_resumed {
@@ -137,7 +157,17 @@ pub fn undo_tree(named: Path, max_workers: Int, accepts_changes: Bool) -> Outcom
     summary.add_left_alone(log.read_left_alone(:undo, number))
   }
 
-  io.write_stdout(summary.undo_text(failures))
-  if not failures.is_empty() { return :unfinished }
-  if summary.has_left_alone() { :with_exceptions } else { :complete }
+  report = summary.undo_text(failures)
+  io.write_stdout(report)
+  if not failures.is_empty() or summary.has_left_alone() {
+    if discards_journal { commands.say_journal_kept(log) }
+    return if failures.is_empty() { :with_exceptions } else { :unfinished }
+  }
+
+  if discards_journal {
+    _ = receipts.put(log.folder, :undo, report)  // Even with none, a second undo does no harm.
+    commands.discard(log)
+  }
+
+  :complete
 }
