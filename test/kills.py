@@ -176,3 +176,18 @@ while run.poll() is None and (count_in_journal("undone") or os.path.exists("root
 run.kill()
 run.wait()
 check_undo()
+
+# A discard is killed at ever later points. User 249 and group 199 map here, so the run exits with 0.
+DISCARD = [os.environ["PROGRAM"], "shift", "rootfs", "--from", "0:65536", "--to", "1:65536",
+           "--subtree-size", str(FILES_PER_FOLDER), "--discard-journal"]
+subprocess.run(DISCARD[:-1], check=True, capture_output=True)
+once = states()
+for remaining in range(2 * FOLDERS, -1, -FOLDERS // 2):
+    run = subprocess.Popen(DISCARD, stdout=subprocess.DEVNULL, stderr=subprocess.DEVNULL)
+    while run.poll() is None and len(glob.glob("rootfs.idshift/*")) > remaining:
+        pass
+    run.kill()
+    run.wait()
+
+subprocess.run(DISCARD, check=True, capture_output=True)
+assert glob.glob("rootfs*") == ["rootfs"] and states() == once

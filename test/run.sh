@@ -137,5 +137,31 @@ expect_shift 1 abandoned
 expect_exit 0 "$PROGRAM" undo abandoned
 expect_equal "$(find abandoned -printf '%U:%G\n' | sort -u)" 0:0
 
+# A journal that can't be removed is discarded by a later run, and no file is shifted twice.
+mkdir -p holder/rootfs
+touch holder/rootfs/file
+expect_shift 0 holder/rootfs
+if chattr +i holder; then
+  code=0
+  "$PROGRAM" shift holder/rootfs --from 0:65536 --to 1000:65536 --discard-journal > out 2> err ||
+    code=$?
+  chattr -i holder
+  expect_equal "$code $(cat out)" "2 2 files, 0 unmappable; 1 subtree, 0 failed"
+  grep -qF "the journal couldn't be removed" err
+fi
+
+for _ in 1 2; do
+  expect_shift 0 holder/rootfs --discard-journal
+  expect_equal "$(ls -A holder) $(stat -c %u holder/rootfs/file)" "rootfs 1000"
+done
+
+# Nor is it discarded if its report is lost.
+back="shift holder/rootfs --from 1000:65536 --to 0:65536 --discard-journal"
+code=0
+"$PROGRAM" $back > /dev/full 2> err || code=$?
+expect_equal $code 2
+expect_exit 0 "$PROGRAM" undo holder/rootfs --discard-journal
+expect_equal "$(ls -A holder) $(stat -c %u holder/rootfs/file)" "rootfs 1000"
+
 expect_exit 0 "$PROGRAM" --help
 expect_exit 2 "$PROGRAM" shift rootfs --from 101000:65536 --to 0:65536
