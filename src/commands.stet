@@ -136,6 +136,13 @@ pub spec fn is_none_left_alone(direction: Direction, subtree_count: Int) -> Bool
   }
 }
 
+// Whether no subtree is still to be done, and the run has printed its report.
+pub spec fn is_over(direction: Direction, subtree_count: Int) -> Bool {
+  (every number in 0..subtree_count { journal.is_journaled(direction, number) })
+    and is_none_left_alone(direction, subtree_count)
+    and io.write_stdout returned _
+}
+
 // Refuses a shift once an undo has begun, unless that has given every file back.
 fn retire_if_undone(log: Journal, target: Tree) {
   claim if succeeds {
@@ -193,6 +200,15 @@ fn leave_receipt(log: Journal, target: Tree, shift: Shift, report: Str) {
   }
 }
 
+// Whether the journal has no plan, and this shift's own receipt says that it's complete.
+spec fn was_discarded(shift: Shift) -> Bool {
+  last Journal.read_plan returned none
+    and pool.run never called
+    and any receipts.find(_, job) returned some(_) {
+      job is :shift(tree, done) and done == shift and Tree.id returned tree
+    }
+}
+
 // For a shift that has a receipt and no plan. The journal's folder is either new, or what's left
 // by a run that stopped.
 fn repeat_report(log: Journal, target: Tree, report: Str) {
@@ -220,7 +236,11 @@ pub fn shift_tree(
   }
 
   claim before find_or_make_plan { retire_if_undone returned _ }
-  claim before Journal.retire_plan { find_or_make_plan never called }
+  claim before Journal.retire_plan {
+    find_or_make_plan never called
+      or last Journal.save_plan(_, plan) returned _ and is_over(:shift, plan.subtree_count)
+  }
+
   claim before Journal.save_plan(_, plan) { find_or_make_plan returned plan }
   claim before Journal.read_plan { Tree.check_no_mounts returned _ and Journal.lock returned _ }
 
@@ -240,15 +260,37 @@ pub fn shift_tree(
 
   // A shift is called finished just if no subtree failed.
   claim if succeeds {
-    last pool.run returned failures
-      and failures.is_empty() == (result is :complete | :with_exceptions)
+    (last pool.run returned failures
+        and failures.is_empty() == (result is :complete | :with_exceptions))
+      or was_discarded(shift) and result is :complete
   }
 
   // And it's called complete only if every file of every subtree maps, and none is left alone.
   claim if succeeds and result is :complete {
-    last Journal.save_plan(_, plan) returned _
-      and do_all_map(shift, plan.subtree_count)
-      and is_none_left_alone(:shift, plan.subtree_count)
+    was_discarded(shift)
+      or last Journal.save_plan(_, plan) returned _
+        and do_all_map(shift, plan.subtree_count)
+        and is_none_left_alone(:shift, plan.subtree_count)
+  }
+
+  // A journal that has a plan is discarded only on request, once nothing is left to do or report.
+  claim before Journal.discard {
+    was_discarded(shift)
+      or discards_journal
+        and last Journal.save_plan(_, plan) returned _
+        and do_all_map(shift, plan.subtree_count)
+        and is_over(:shift, plan.subtree_count)
+  }
+
+  claim if succeeds and discards_journal { (result is :complete) == (Journal.discard returned _) }
+
+  // A run that's stopped in its discard can be repeated with no harm.
+  claim before Journal.discard {
+    was_discarded(shift)
+      or not shift.may_move_twice()
+      or any receipts.put(_, job, _) returned true {
+        job is :shift(tree, done) and done == shift and Tree.id returned tree
+      }
   }
 
   target = Tree.open(named)

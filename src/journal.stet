@@ -237,6 +237,24 @@ fn is_own_name(name: Str) -> Bool {
 
 // Removes the journal's files and then its folder, or nothing if anything else is in there.
 pub fn Journal.discard(self) {
+  claim before io.Folder.remove(folder, name) { folder.name == @folder.name and is_own_name(name) }
+  claim before io.remove_folder_if_empty { Journal.check_in_place returned _ }
+  claim if succeeds { io.remove_folder_if_empty returned true }
+
+  // No file goes while there's a plan that needs it.
+  claim before io.Folder.remove {
+    io.Folder.exists(_, "plan") returned false or Journal.retire_plan returned _
+  }
+
+  // None of these goes into a folder or follows a link.
+  claim never uses files except [
+    files.read,
+    Journal.retire_plan,
+    io.Folder.sync,
+    io.Folder.remove,
+    io.remove_folder_if_empty,
+  ]
+
   @check_in_place()
   entries = @folder.list()
   for entry in entries {

@@ -114,8 +114,16 @@ pub proof fn ids_never_merge(translation: Translation, first: Id, second: Id) {
   }
 }
 
+spec fn Translation.is_safe_to_repeat(self) -> Bool {
+  every id: Id {
+    if @new_id(id) is some(once) and @new_id(once) is some(twice) { twice == once }
+  }
+}
+
 // Whether an ID that has been moved could be moved on by a second shift.
 fn Translation.may_move_twice(self) -> Bool {
+  claim result or @is_safe_to_repeat()
+
   for position in 0..min(@from.ranges.size, @to.ranges.size) {
     source = @from.ranges[position]
     if source.start != @to.ranges[position].start
@@ -137,7 +145,11 @@ pub Owner is Shown {
 
 pub data Shift { users: Translation, groups: Translation }
 
-pub fn Shift.may_move_twice(self) -> Bool { @users.may_move_twice() or @groups.may_move_twice() }
+pub fn Shift.may_move_twice(self) -> Bool {
+  claim result or (@users.is_safe_to_repeat() and @groups.is_safe_to_repeat())
+
+  @users.may_move_twice() or @groups.may_move_twice()
+}
 
 // Whether files are on their way to their new owners, or back to their surveyed ones.
 pub type Direction = shift | undo

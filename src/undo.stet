@@ -63,6 +63,13 @@ fn say_already_undone() {
   Log.line("idshift: this tree's shift was already undone, and the tree wasn't looked at")
 }
 
+// Whether the journal has no plan, and its receipt says that the undo is complete.
+spec fn was_discarded() -> Bool {
+  last Journal.read_plan returned none
+    and pool.run never called
+    and any receipts.find(_, job) returned some(_) { job is :undo }
+}
+
 pub fn undo_tree(
   named: Path,
   max_workers: Int,
@@ -101,14 +108,26 @@ pub fn undo_tree(
   // An undo is called finished just if no subtree failed, and complete only if no file is left
   // alone.
   claim if succeeds {
-    last pool.run returned failures
-      and failures.is_empty() == (result is :complete | :with_exceptions)
+    (last pool.run returned failures
+        and failures.is_empty() == (result is :complete | :with_exceptions))
+      or was_discarded() and result is :complete
   }
 
   claim if succeeds and result is :complete {
-    last Journal.read_plan returned some(plan)
-      and commands.is_none_left_alone(:undo, plan.subtree_count)
+    was_discarded()
+      or last Journal.read_plan returned some(plan)
+        and commands.is_none_left_alone(:undo, plan.subtree_count)
   }
+
+  // The journal is discarded only on request, once nothing is left to do or report.
+  claim before Journal.discard {
+    discards_journal
+      and (was_discarded()
+        or last Journal.read_plan returned some(plan)
+          and commands.is_over(:undo, plan.subtree_count))
+  }
+
+  claim if succeeds and discards_journal { (result is :complete) == (Journal.discard returned _) }
 
   target = Tree.open(named)
   target.check_no_mounts()
