@@ -59,3 +59,76 @@ Journals:
 
 Time:
 - **A set-ID file is read again for each of its names.** One of 100 MB with 101 names takes 17 s to shift, and as long to undo.
+
+## 2027-01-07, of 57ecb11
+
+I ran the built program as root on ext4, and looked where the review above didn't. I found three more bugs, numbered on from its two. The code hasn't changed since that review.
+
+These worked:
+- 1,000 random trees with hard links, lists and capabilities, each shifted wholly or partly, changed at random, and then resumed or undone with `--accept-changes`. Each report listed just the changed paths, and each undo gave back the rest.
+- Unfinished shifts from four earlier commits, resumed, undone and discarded by this one.
+- INT, TERM, HUP and QUIT, an ignored SIGCHLD, too few descriptors, umask 777, no CAP_SETFCAP, and a tree swapped for its copy during a run.
+- The program inside its own tree, files named like the journal's unfinished saves, and paths of every length near 4,096 bytes.
+- 20,000 subtrees (12 s), 200,000 files with two names each (4 s), and an undo of 100,000 set-group-ID files that keep their owners (18 s).
+
+I didn't try mounts, overlays, a real power cut or a user other than root either.
+
+### Bug 3: an undo deletes other files in the journal's folder, if their names begin with `undo`
+
+    mkdir rootfs; touch rootfs/f
+    idshift shift rootfs --from 0:65536 --to 100000:65536
+    echo keep > rootfs.idshift/undo-notes.txt
+    idshift undo rootfs --discard-journal
+
+**Right answer:** undo-notes.txt survives, and the run says why the journal can't be removed and exits with 2, as it does for notes.txt. NOTES.md says that nothing in such a folder is removed, and rules 7 and 14 allow nothing but the journal to go.
+
+**What it did:** it deleted the file and the folder without a word, and exited with 0. Unlike bug 1, this needs no second shift. The file is deleted without `--discard-journal` too. So `idshift undo rootfs --accept-changes > rootfs.idshift/undo.log` deletes its own report.
+
+A discard also deletes a file of the operator's that's called `done-20270107`, and exits with 0.
+
+### Bug 4: without CAP_FSETID, set-group-ID bits are lost and the run succeeds
+
+This is root with fewer capabilities, as in a hardened service or container.
+
+    mkdir rootfs; cp /bin/true rootfs/wall; chmod 2755 rootfs/wall
+    setpriv --bounding-set -fsetid idshift shift rootfs --from 0:65536 --to 100000:65536 --discard-journal
+
+**Right answer:** wall keeps mode 2755, or else the run names it and fails, as it does for a capability when CAP_SETFCAP is missing. NOTES.md says that set-ID bits are put back. README.md calls it proved that a worker which reports success has given each regular file its set-ID bits.
+
+**What it did:** it printed `2 files, 0 unmappable; 1 subtree, 0 failed` and exited with 0. wall has mode 755, and the journal, the only record of its mode, is gone.
+
+If the journal is kept, an undo with full rights is refused with `./wall: changed since the survey`. A set-group-ID folder that has an access list loses its bit too. For that, the undo exits with 0 and leaves the bit off, against rule 11.
+
+### Bug 5: a set-user-ID file with two names can lose its bit under the name that isn't reported
+
+It takes a kill just after a change of owner, and then an accepted change to the name that was being worked on.
+
+    mkdir -p rootfs/a rootfs/b; cp /bin/true rootfs/a/su; chmod 4755 rootfs/a/su
+    ln rootfs/a/su rootfs/b/su
+    idshift shift rootfs --from 0:65536 --to 100000:65536 --subtree-size 2
+    strace -f -o /dev/null -P "$PWD/rootfs/b/su" -e inject=fchmod:signal=KILL idshift undo rootfs -j 1
+    rm rootfs/b/su
+    idshift undo rootfs --accept-changes
+
+**Right answer:** a/su has mode 4755, or is in the report. Rule 11 says that however an undo was interrupted, every file that it doesn't report has the privileges that it had before the shift.
+
+**What it did:** it listed only `left alone: ./b/su`, which no longer exists, and exited with 3. a/su has mode 755.
+
+A shift that's killed and resumed in the same way loses the bit too. Its undo then calls a/su changed, and with `--accept-changes` leaves it shifted.
+
+### More gaps for the owner to decide
+
+I saw each of these, and each run exits with 0 unless its line says otherwise.
+
+Wrong owners, with `--from 0:65536 --to 1000:65536`, which leave root's files as 2000 with no warning:
+- **A half-shifted tree that's copied without its attributes and journal is shifted again.** That's so after `cp -R --preserve=ownership`, and trees are copied when they move between hosts.
+- **A folder inside a finished tree is shifted again,** though the outer journal is still there.
+- **After a discard, the same mapping spelled another way shifts the tree again,** as `--from 0:1000,1000:64536 --to 1000:1000,2000:64536` does.
+
+Wrong privileges:
+- **A capability that's tied to a container is untied for good by a shift to the host's IDs.** Shift from 100000 to 0, and then from 0 to 200000, and it has no namespace root, so it holds on the host too. One shift from 100000 to 200000 keeps it tied.
+- **`idshift worker rootfs 0`, which `--help` lists, ignores the lock and a finished shift.** It put back a set-user-ID bit that had been taken off since the shift.
+
+Journals:
+- **A journal is shifted like any other tree.** Running `for t in *; do idshift shift "$t" …; done` a second time, as one would to resume, gives each journal to the container's root, if the old mapping has ID 0. Each tree's shift and undo then exit with 2 and `another user can write to the journal`. `idshift undo rootfs.idshift` mends it, but nothing says so.
+- **A damaged plan can pass for a good one.** With the lowest bit of its byte 25 flipped, `undo --discard-journal` said `already undone`, changed no owner and removed the journal. The other 361 flips that I tried, in the plan and the survey, made the undo exit with 2 or give the test file its right owner.
