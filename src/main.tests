@@ -1914,3 +1914,38 @@ test "a run that meets another's discard is refused or takes its turn" with scen
     expect_shifted_by(offset)
   })
 }
+
+// The tests from here on are about a tree whose owners have changed since its shift finished.
+const no_longer_shifted =
+  "idshift: this tree is no longer shifted, since its top's owner is outside the new ranges. "
+    + "To shift it afresh, remove "
+
+test "a tree that has got its old owners back isn't called shifted" with scenarios {
+  with_tree(() => {
+    at_first = owners()
+    (command, record) = each(
+      (shift_command, "/here/tree.idshift"),
+      (discarding_shift, "its attribute user.idshift.receipt"),
+    )
+
+    expect run_command(command).exit_code == 0
+    for path, (user, group) in at_first {
+      on_disk(() => file_details.chown(system.any_path("tree/{path}"), user, group))
+    }
+
+    on_disk(() => file_details.chmod("tree/usr/su", 0o4755))
+    expect run_command(each(shift_command, discarding_shift))
+      == CommandResult { exit_code: 2, stderr: "{no_longer_shifted}{record}\n" }
+    expect_shifted_by(0)
+
+    if command == shift_command {
+      on_disk(() => io.remove_tree("tree.idshift"))
+    } else {
+      expect_nothing_beside_tree()
+      on_disk(() => receipts.take_off(io.Folder.open_to_edit("tree")))
+    }
+
+    finish_shift()
+    expect_shifted_by(10)
+  })
+}
