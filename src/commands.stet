@@ -1,5 +1,6 @@
 // The steps of a shift, and those of a worker.
 import error
+import file_details
 import io
 import system
 import ./hard_links { HardLinks }
@@ -209,6 +210,15 @@ spec fn was_discarded(shift: Shift) -> Bool {
     }
 }
 
+// Whether the tree's top has been seen to have a user and a group in this shift's new ranges.
+spec fn was_top_seen_shifted(shift: Shift) -> Bool {
+  any file_details.metadata_of<io.Folder>(seen) returned top {
+    (any Tree.open returned target { seen.name == target.folder.name })
+      and (any range in shift.users.to.ranges { 0 <= top.user - range.start < range.count })
+      and any range in shift.groups.to.ranges { 0 <= top.group - range.start < range.count }
+  }
+}
+
 // For a shift that has a receipt and no plan. The journal's folder is either new, or what's left
 // by a run that stopped.
 fn repeat_report(log: Journal, target: Tree, report: Str) {
@@ -271,6 +281,14 @@ pub fn shift_tree(
       or last Journal.save_plan(_, plan) returned _
         and do_all_map(shift, plan.subtree_count)
         and is_none_left_alone(:shift, plan.subtree_count)
+  }
+
+  // With nothing left to do, neither a journal nor a receipt is enough to call it complete.
+  claim if succeeds and result is :complete {
+    was_top_seen_shifted(shift)
+      or any Journal.unfinished(_, direction, _) returned numbers {
+        direction is :shift and not numbers.is_empty()
+      }
   }
 
   // A journal that has a plan is discarded only on request, once nothing is left to do or report.

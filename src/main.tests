@@ -1949,3 +1949,64 @@ test "a tree that has got its old owners back isn't called shifted" with scenari
     expect_shifted_by(10)
   })
 }
+
+// What says that a shift is finished. Only a journal can say that it had exceptions.
+type Evidence = journal | receipt | both | unmappable | left_alone
+
+type NearId = Int where 0 <= it <= 130
+
+// Everything in the working folder, with when it last changed.
+fn change_times() -> List<(Text, Int, system.FileTime)> {
+  on_disk(() => {
+    here = io.Folder.open_to_read(".")
+    paths: List<Text> = [""] + here.walk("", _ => true).map(entry => copy entry.name)
+    paths.map(path => {
+      found = file_details.metadata_in(here, path) else panic("it was just listed")
+      (copy path, found.inode, found.changed)
+    })
+  })
+}
+
+test "a finished shift is refused just if it would exit with 0 and its top is outside the new ranges" (
+  user: NearId,
+  group: NearId,
+  evidence: Evidence,
+  discards: Bool,
+) with scenarios {
+  set_time_limit(120s)
+  with_tree(() => {
+    command = "{accepting_command} --from-groups 0:10,40:10 --to-groups 5:10,90:30"
+    if evidence is :unmappable {
+      on_disk(() => file_details.chown("tree/etc/hosts", 500, 500))
+    }
+
+    if evidence is :left_alone {
+      FileControl.chown_in.answer_next(:failed(:denied))
+      expect run_command(command.replace("-j 2", "-j 1")).exit_code == 1
+      write_file("tree/etc/new", "")
+    }
+
+    first = run_command(command)
+    if evidence is :both { write_file("tree.idshift/notes", "") }
+    if evidence is :receipt | :both { _ = run_command("{command} --discard-journal") }
+    on_disk(() => file_details.chown("tree", user, group))
+    (owned, times) = (owners(), change_times())
+
+    ending = run_command(if discards { "{command} --discard-journal" } else { copy command })
+    expect owners() == owned
+    if first.exit_code == 3 or (user is 10..=109 and group is 5..=14 | 90..=119) {
+      expect ending.stdout == first.stdout and ending.stderr.contains("already shifted")
+      expect ending.exit_code == if discards and evidence is :both { 2 } else { first.exit_code }
+      return
+    }
+
+    record = match evidence {
+      :receipt => "its attribute user.idshift.receipt"
+      :both => "its attribute user.idshift.receipt and /here/tree.idshift"
+      else => "/here/tree.idshift"
+    }
+
+    expect ending == CommandResult { exit_code: 2, stderr: "{no_longer_shifted}{record}\n" }
+    expect change_times() == times
+  })
+}
