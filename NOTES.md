@@ -2,8 +2,7 @@
 
 ## Open questions
 
-- **What should a shift with the same mappings do once the journal is discarded?** The ticket only says that other mappings survey afresh. A run can be killed just after it has removed the journal, and running it again would then shift every file twice, against rule 3. So a shift leaves a receipt in an attribute of the tree's top, and the same mappings say `already shifted`, as they do with a journal. The price is that a tree which is refilled in place, or given back its old owners some other way, needs its receipt taken off by hand.
-- **And where no receipt can be kept?** Rule 3 outranks the ticket, so if repeating the mappings could move an ID again, the journal is kept and the run exits with 2. With any other mappings it's discarded.
+None.
 
 ## Rules that must always hold
 
@@ -69,4 +68,5 @@
 - A journal isn't discarded if the report couldn't be printed.
 - Once a discard has begun to remove files, there's `nothing to undo`, even if it then stops. What's left is removed by the same shift, with or without `--discard-journal`, or by the same undo with it. An undo can only do that where the journal's folder can have attributes.
 - A shift's receipt lasts until another shift of that tree has finished its survey. If it can't be taken off then, that run exits with 2 and changes no owner.
-- A receipt doesn't count for a copy of the tree. The top's owner can forge one, which makes a shift change nothing and say `already shifted`.
+- A receipt doesn't count for a copy of the tree. The top's owner can forge one, which makes a shift change nothing and say `already shifted` or `no longer shifted`.
+- A finished shift that has unmappable files, or left some alone, repeats its report and exits with 3 whoever owns the top.

@@ -57,12 +57,31 @@ fn check_nothing_shared(links: HardLinks, shift: Shift) {
   fail error.other("files outside the tree would change. Replace those above with copies")
 }
 
-// A refusal mustn't leave a new journal in a half-shifted tree, or where the real one belongs. The
-// journal is looked for last, since another run on this tree may make it, and its mark, meanwhile.
-fn check_before_making_journal(target: Tree) {
+fn find_receipt(target: Tree, shift: Shift) -> Text? {
+  receipts.find(target.folder, :shift(target.id(), shift))
+}
+
+// `record` names what says that the shift is complete. The tree may have been refilled since.
+fn check_still_shifted(target: Tree, shift: Shift, record: LogLine) {
+  top = file_details.metadata_of(target.folder)
+  if shift.is_in_new_ranges(top.user, top.group) { return }
+
+  reason: LogLine = "since its top's owner is outside the new ranges"
+  fail error.other("this tree is no longer shifted, {reason}. To shift it afresh, remove {record}")
+}
+
+fn receipt_name() -> LogLine { "its attribute {receipts.attribute}" }
+
+// A refusal mustn't leave a new journal, which could be in a half-shifted tree or where the real
+// one belongs. The journal is looked for last, since another run on this tree may make it, and its
+// mark, meanwhile.
+fn check_before_making_journal(target: Tree, shift: Shift) {
   {
     target.check_not_half_shifted()
     target.check_no_shift_above()
+    if find_receipt(target, shift) is not none {
+      check_still_shifted(target, shift, receipt_name())
+    }
   } catch e {
     if not io.exists(target.journal_path()) { fail e }
   }
@@ -134,6 +153,14 @@ pub spec fn is_none_left_alone(direction: Direction, subtree_count: Int) -> Bool
     any Journal.read_left_alone(_, whose, asked) returned left {
       whose == direction and asked == number and left.paths.is_empty()
     }
+  }
+}
+
+inline fn add_left_alone(edit summary: Report, log: Journal, subtree_count: Size) {
+  for number in 0..subtree_count {
+    invariant summary.has_left_alone() or is_none_left_alone(:shift, number)
+
+    summary.add_left_alone(log.read_left_alone(:shift, number))
   }
 }
 
@@ -221,10 +248,11 @@ spec fn was_top_seen_shifted(shift: Shift) -> Bool {
 
 // For a shift that has a receipt and no plan. The journal's folder is either new, or what's left
 // by a run that stopped.
-fn repeat_report(log: Journal, target: Tree, report: Str) {
+fn repeat_report(log: Journal, target: Tree, shift: Shift, report: Str) {
   target.check_not_half_shifted()
+  check_still_shifted(target, shift, receipt_name())
   marks.take_off(target.folder, none)
-  advice: LogLine = "To shift it again, remove its attribute {receipts.attribute}"
+  advice: LogLine = "To shift it again, remove {receipt_name()}"
   Log.line("idshift: this tree was already shifted, and wasn't looked at. {advice}")
   io.write_stdout(report)
   discard(log)
@@ -313,12 +341,12 @@ pub fn shift_tree(
 
   target = Tree.open(named)
   target.check_no_mounts()
-  check_before_making_journal(target)
+  check_before_making_journal(target, shift)
   log = Journal.open_or_create(target.journal_path())
   _lock = log.lock()
-  if receipts.find(target.folder, :shift(target.id(), shift)) is some(report)
-      and log.read_plan() is none {
-    repeat_report(log, target, report)
+  receipt = find_receipt(target, shift)
+  if receipt is some(report) and log.read_plan() is none {
+    repeat_report(log, target, shift, report)
     return :complete
   }
 
@@ -333,11 +361,19 @@ pub fn shift_tree(
     summary.add_subtree(log.read_subtree(number))
   }
 
+  is_finished = log.unfinished(:shift, plan.subtree_count).is_empty()
+  if is_finished { add_left_alone(edit summary, log, plan.subtree_count) }
+  if is_finished and not summary.has_unmappable() and not summary.has_left_alone() {
+    name = system.unquoted_line(log.name())
+    record: LogLine = if receipt is none { name } else { "{receipt_name()} and {name}" }
+    check_still_shifted(target, shift, record)
+  }
+
   // Even a plan that was just read is saved again, since the run that wrote it may have ended
   // before it was durable. If a power cut then lost it, shifted files would be surveyed afresh.
   log.save_plan(plan)
   receipts.take_off(target.folder)
-  if not log.unfinished(:shift, plan.subtree_count).is_empty() {
+  if not is_finished {
     marks.put(target.folder, :shifting(log.inode, log.name()))
   } else if discards_journal {
     Log.line("idshift: this tree was already shifted, and wasn't looked at")
@@ -348,12 +384,7 @@ pub fn shift_tree(
 
   failures = pool.run(log, :shift, target.path, plan.subtree_count, max_workers, accepts_changes)
   if failures.is_empty() { marks.take_off(target.folder, log.inode) }
-
-  for number in 0..plan.subtree_count {
-    invariant summary.has_left_alone() or is_none_left_alone(:shift, number)
-
-    summary.add_left_alone(log.read_left_alone(:shift, number))
-  }
+  if not is_finished { add_left_alone(edit summary, log, plan.subtree_count) }
 
   report = summary.text(failures)
   io.write_stdout(report)

@@ -151,6 +151,11 @@ pub fn Shift.may_move_twice(self) -> Bool {
   @users.may_move_twice() or @groups.may_move_twice()
 }
 
+pub fn Shift.is_in_new_ranges(self, user: Int, group: Int) -> Bool {
+  @users.to.ranges.any(range => range.has(user))
+    and @groups.to.ranges.any(range => range.has(group))
+}
+
 // Whether files are on their way to their new owners, or back to their surveyed ones.
 pub type Direction = shift | undo
 
