@@ -2010,3 +2010,13 @@ test "a finished shift is refused just if it would exit with 0 and its top is ou
     expect change_times() == times
   })
 }
+
+// The tests from here on are about a journal that's named as the tree.
+test "a loop over every folder doesn't give a journal away" with scenarios {
+  with_tree(() => {
+    finish_shift()
+    expect_refusal(command_for("tree.idshift"), "is a journal")
+    expect owner("tree.idshift") == "0:0" and names_in(".") == ["data", "tree", "tree.idshift"]
+    expect run_command(undo_command) == undone_leaving([])
+  })
+}
