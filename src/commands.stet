@@ -11,7 +11,7 @@ import ./pool
 import ./receipts
 import ./report { Report, shown_path }
 import ./survey
-import ./tree { Tree }
+import ./tree { Tree, check_not_journal }
 import ./undo_worker
 import ./worker { Problem }
 
@@ -339,6 +339,7 @@ pub fn shift_tree(
       }
   }
 
+  check_not_journal(named)
   target = Tree.open(named)
   target.check_no_mounts()
   check_before_making_journal(target, shift)

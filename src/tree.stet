@@ -8,6 +8,8 @@ import ./journal { TreeId }
 import ./marks { Mark }
 import ./survey
 
+const journal_suffix = ".idshift"
+
 // `path` is absolute and has no links in it, so every way to name a tree finds the same journal.
 pub type Tree { pub readonly path: Text, pub readonly folder: io.Folder }
 
@@ -24,7 +26,18 @@ pub fn Tree.open(named: Path) -> Tree {
   Tree { path, folder: io.Folder.open_to_edit(named) }
 }
 
-fn Tree.journal_name(self) -> Text { "{@path}.idshift" }
+// A shifted journal would belong to the container, and its own tree could no longer use it.
+pub fn check_not_journal(named: Path) {
+  found = io.stat(named) catch io.Error { reason: :invalid, .. } { none }
+  if found?.kind != :folder { return }  // `Tree.open` says what's wrong with it.
+
+  path = io.real_path(named)
+  if path.ends_with(journal_suffix) {
+    fail error.other("the folder {path} is a journal, by its name, so it can't be shifted")
+  }
+}
+
+fn Tree.journal_name(self) -> Text { "{@path}{journal_suffix}" }
 
 pub fn Tree.journal_path(self) -> Path { system.any_path(@journal_name()) }
 
