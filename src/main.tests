@@ -2069,3 +2069,37 @@ test "a journal that an earlier release shifted can still be undone" with scenar
     expect run_command(undo_command) == undone_leaving([])
   })
 }
+
+// The tests from here on are about the operator's own files in the journal's folder.
+test "the ticket's examples of notes that are kept with a journal" with scenarios {
+  with_tree(() => {
+    write_file("rootfs/etc/passwd", "root\n")
+    expect run_command("shift rootfs {same_ids}")
+      == CommandResult { stdout: "3 files, 0 unmappable; 1 subtree, 0 failed\n" }
+    expect_refusal("shift rootfs.idshift/ {same_ids}", "is a journal")
+
+    notes = ["rootfs.idshift/undo-notes.txt", "rootfs.idshift/work.txt"]
+    for path in notes { write_file(path, "keep\n") }
+    runs: List<(Text, Text)> = [
+      ("undo rootfs", "3 files, 0 left alone; 1 subtree, 0 failed\n"),
+      (
+        "shift rootfs --from 0:4294967294 --to 0:4294967294 --subtree-size 2",
+        "3 files, 0 unmappable; 2 subtrees, 0 failed\n",
+      ),
+    ]
+
+    for (command, stdout) in runs {
+      expect run_command(command) == CommandResult { stdout }
+      ending = run_command("{command} --discard-journal")
+      for path in notes { expect read_file(path) == "keep\n" }
+      expect ending.exit_code == 2 and ending.stdout == stdout
+      expect ending.stderr.contains("undo-notes.txt")
+    }
+
+    write_file("web.idshift.old/f", "")
+    stdout = "2 files, 0 unmappable; 1 subtree, 0 failed\n"
+    command = "shift web.idshift.old {same_ids}"
+    expect run_command("{command} --discard-journal") == CommandResult { stdout }
+    expect run_command(command) == CommandResult { stdout, stderr: has_receipt }
+  })
+}
