@@ -193,6 +193,8 @@ pub fn Journal.read_undo(self) -> Undo? {
 
 // Saves what each subtree is to leave alone, in place of any lists of an undo that never began.
 pub fn Journal.begin_undo(self, undo: Undo, left_alone: [LeftAlone]) {
+  claim never uses files except [files.read, io.Folder.remove, io.Folder.sync, io.Folder.save]
+
   for name in @folder.list_names() {
     if name.starts_with("undo") { @folder.remove(name, durable: false) }
   }
@@ -211,6 +213,7 @@ pub fn Journal.retire_plan(self) { @folder.rename("plan", "retired") }
 
 pub fn Journal.empty_if_retired(self) {
   claim before io.Folder.remove { io.Folder.exists(_, "retired") returned true }
+  claim never uses files except [files.read, io.Folder.remove, io.Folder.sync]
 
   if @folder.exists("retired") { @remove_retired(@folder.list_names()) }
 }
@@ -227,7 +230,7 @@ fn Journal.remove_retired(self, names: [Text]) {
 }
 
 // Whether a run, or a save that it didn't finish, could have made a file of this name.
-fn is_own_name(name: Str) -> Bool {
+pub fn is_own_name(name: Str) -> Bool {
   if name is "plan" | "undo" | "retired" or file_trees.is_unfinished(name) { return true }
 
   (prefix, some(number)) = name.cut_last('-') else return false

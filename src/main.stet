@@ -132,6 +132,9 @@ claim before FileControl.chown_in(_, _, user, group) inside commands.work_on_sub
     }
 }
 
+// No run removes a file that isn't named as one of the journal's own.
+claim before io.Folder.remove(_, name) { journal.is_own_name(name) }
+
 // There's no other way to change the tree or the journal than those that have claims.
 claim never uses files except [
   files.read,

@@ -2103,3 +2103,87 @@ test "the ticket's examples of notes that are kept with a journal" with scenario
     expect run_command(command) == CommandResult { stdout, stderr: has_receipt }
   })
 }
+
+// Names that are nearly the journal's own.
+const near_names: List<Text> = [
+  "notes.txt", "undo.log", "undone", "undo-left-", "undo-at-x", "done-notes", "done-00", "done-+1",
+  "done--1", "left-over", "subtree-1.bak", "plan~", ".plan.swp", ".partial-tree-of-site",
+  ".notes.0123456789abcdef.saving~",
+]
+
+// Names that the journal could have used, but doesn't need for this tree.
+const spare_names: List<Text> = [
+  "done-7", "left-0", "subtree-7", "undo-left-0", "undo-at-0", "undone-7",
+]
+
+// Puts the item in the journal's folder, and returns what shows that it's still there, untouched.
+fn leave_in_journal(name: Str, item: Item) -> (Text, Int, system.FileTime) {
+  path = system.any_path("tree.idshift/{name}")
+  on_disk(() => {
+    io.make_private_folders("tree.idshift")
+    match item {
+      :nothing => {}
+      :file => io.open_to_write(path).add("mine")
+      :folder => io.make_folders(path)
+      :link => file_details.make_symlink("nowhere", path)
+      :pipe => file_details.make_pipe(path, 0o600)
+    }
+  })
+
+  change_times().first_where(((found, _, _)) => found == "tree.idshift/{name}")
+    else panic("it was just made")
+}
+
+test "whatever the operator leaves in the journal's folder survives, and hinders only a discard"
+    with scenarios {
+  set_time_limit(120s)
+  with_tree(() => {
+    item = each(Item.file, :folder, :link, :pipe)
+    name = each(if item is :file { copy near_names } else { near_names + spare_names })
+
+    // It's there before the first shift, or after a discard, when the shifts go by a receipt.
+    has_discarded = each(false, true)
+    if has_discarded { expect run_command(discarding_shift).exit_code == 0 }
+    mine = leave_in_journal(name, item)
+    commands: List<Text> = if has_discarded {
+      [shift_command, shift_command.replace("--from 0:100 --to 10:100", same_ids)]
+    } else {
+      [shift_command, undo_command, shift_command]
+    }
+
+    for command in commands {
+      stdout = if command == undo_command { all_undone } else { all_done }
+      plain = run_command(command)
+      expect plain.exit_code == 0 and plain.stdout == stdout
+      discarding = run_command("{command} --discard-journal")
+      expect discarding.exit_code == 2 and discarding.stdout == stdout
+      expect discarding.stderr.contains("/{name}\" isn't one of the journal's files")
+      expect change_times().has(mine)
+    }
+
+    expect_shifted_by(10)
+  })
+}
+
+test "a link or a folder whose name the journal needs is named, and isn't replaced or believed"
+    with scenarios {
+  with_tree(() => {
+    name = each("plan", "subtree-0", "done-0", "undo", "undone-0", "retired")
+    mine = leave_in_journal(name, each(Item.folder, :link))
+    var hindered = 0
+    for (command, offset) in [(shift_command, 10), (undo_command, 0), (shift_command, 10)] {
+      ending = run_command(command)
+      if ending.exit_code != 0 {
+        hindered += 1
+        expect (ending.stdout + ending.stderr).contains("tree.idshift/{name}")
+        expect change_times().has(mine)
+        on_disk(() => io.remove(system.any_path("tree.idshift/{name}")))
+        expect run_command(command).exit_code == 0
+      }
+
+      expect_shifted_by(offset)
+    }
+
+    expect hindered == 1
+  })
+}
