@@ -20,6 +20,7 @@ None.
 12. From when an undo begins until it finishes, no file of that tree is shifted.
 13. A journal is never discarded while a subtree is still to be shifted or undone.
 14. Discarding removes nothing but that tree's own journal.
+15. No run removes anything from the journal's folder but the journal's own files.
 
 ## Other rules
 
@@ -62,8 +63,9 @@ None.
 - A privilege that's taken away while a finished shift is being undone is a change, unless a worker of the undo has already reached that file. Then it's put back, since a stopped worker can leave a file looking just the same.
 - A folder's set-ID bits aren't surveyed, so an undo neither notices nor reverses a change to them.
 - A file that can't be given away, such as an immutable one, doesn't fail an undo if it's still just as it was surveyed.
-- A shift that follows an undo empties the journal before its survey, with or without `--discard-journal`. If it's refused after that, there's `nothing to undo`.
-- A journal's folder that holds anything but the journal's own files can't be discarded, and nothing in it is removed.
+- A shift that follows an undo removes the journal's files before its survey, with or without `--discard-journal`. If it's refused after that, there's `nothing to undo`.
+- A journal's folder that holds anything but the journal's own files can't be discarded, and the discard removes nothing in it. A shift that goes by a receipt, and wasn't asked to discard, leaves such a folder as it is.
+- A link or a folder that has a name which the journal needs for a file of its own stops the run or fails the subtree, and is named.
 - A journal is discarded even if it lies inside another tree whose shift or undo is unfinished, to which that's a change.
 - A journal isn't discarded if the report couldn't be printed.
 - Once a discard has begun to remove files, there's `nothing to undo`, even if it then stops. What's left is removed by the same shift, with or without `--discard-journal`, or by the same undo with it. An undo can only do that where the journal's folder can have attributes.

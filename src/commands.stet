@@ -246,16 +246,14 @@ spec fn was_top_seen_shifted(shift: Shift) -> Bool {
   }
 }
 
-// For a shift that has a receipt and no plan. The journal's folder is either new, or what's left
-// by a run that stopped.
-fn repeat_report(log: Journal, target: Tree, shift: Shift, report: Str) {
+// For a shift that has a receipt and no plan.
+fn repeat_report(target: Tree, shift: Shift, report: Str) {
   target.check_not_half_shifted()
   check_still_shifted(target, shift, receipt_name())
   marks.take_off(target.folder, none)
   advice: LogLine = "To shift it again, remove {receipt_name()}"
   Log.line("idshift: this tree was already shifted, and wasn't looked at. {advice}")
   io.write_stdout(report)
-  discard(log)
 }
 
 pub fn shift_tree(
@@ -347,7 +345,10 @@ pub fn shift_tree(
   _lock = log.lock()
   receipt = find_receipt(target, shift)
   if receipt is some(report) and log.read_plan() is none {
-    repeat_report(log, target, shift, report)
+    repeat_report(target, shift, report)
+
+    // The journal's folder is new, or was left by a run that stopped, unless the operator uses it.
+    if discards_journal or log.find_stranger() is none { discard(log) }
     return :complete
   }
 

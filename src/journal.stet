@@ -13,7 +13,8 @@
 //   undone-N     like done-N
 //   retired      the plan of a shift that's been undone, while the next shift empties the journal
 //
-// A journal that's being discarded has its plan retired in the same way.
+// A journal that's being discarded has its plan retired in the same way. Anything else in the
+// folder is the operator's, as is a link or a folder that has one of these names.
 import bytes { Bytes }
 import error
 import file_details
@@ -45,6 +46,23 @@ table left_prefix(direction: Direction) -> Str {
 table done_prefix(direction: Direction) -> Str {
   :shift => "done-"
   :undo  => "undone-"
+}
+
+fn is_saved_name(name: Str) -> Bool {
+  if name is "plan" | "undo" | "retired" { return true }
+
+  (prefix, some(digits)) = name.cut_last('-') else return false
+  prefix is "subtree" | "left" | "done" | "undo-left" | "undo-at" | "undone"
+    and digits.to_int() is some(number)
+    and digits == "{number}"
+}
+
+// Whether a run could have made a file of this name. A save that it didn't finish leaves
+// .NAME.HEX.saving~ behind.
+pub fn is_own_name(name: Str) -> Bool {
+  is_saved_name(name)
+    or file_trees.is_unfinished(name)
+      and is_saved_name(name.trim_prefix(".").cut_last('.').0.cut_last('.').0)
 }
 
 // Its inode number tells it from other journals, even if it's renamed.
@@ -88,6 +106,26 @@ pub fn Journal.find(path: Path) -> Journal? {
 
 pub fn Journal.name(self) -> Str { @folder.name }
 
+fn Journal.has_file(self, name: Str) -> Bool { @folder.stat(name)?.kind == :file }
+
+fn Journal.own_files(self, prefix: Str = "") -> List<Text> {
+  claim if succeeds {
+    every name in result { is_own_name(name) }
+  }
+
+  @folder.list_names()
+    .filter(name => name.starts_with(prefix) and is_own_name(name) and @has_file(name))
+}
+
+// Returns the name of something in the folder that isn't one of the journal's files.
+pub fn Journal.find_stranger(self) -> Text? {
+  @folder.list_names().filter(name => not is_own_name(name) or not @has_file(name)).first()
+}
+
+fn Journal.obstacle(self, name: Str) -> error.Error {
+  error.other("{@folder.name_of(name)} isn't one of the journal's files")
+}
+
 fn Journal.check_in_place(self) {
   opened = file_details.metadata_of(@folder)
   found = file_details.metadata(@path, follow: false)
@@ -99,7 +137,7 @@ fn Journal.check_in_place(self) {
 // Keeps other runs out until the result is dropped.
 pub fn Journal.lock(self) -> io.Lock {
   lock = @folder.lock(0s) catch io.Error { reason: :busy, .. } {
-    if @folder.exists("undo") {
+    if @has_file("undo") {
       fail error.other("another run has this tree. Let it finish the undo")
     }
 
@@ -126,7 +164,7 @@ pub fn Journal.read_plan(self) -> Plan? {
   }
 
   saved = @folder.read("plan") catch io.Error { reason: :missing, .. } {
-    names = @folder.list_names()
+    names = @own_files()
     if names.has("retired") { return none }
 
     has_begun = names.any(name => {
@@ -183,11 +221,20 @@ pub fn Journal.read_undo(self) -> Undo? {
       some(undo) => any io.Folder.read(_, file) returned saved {
         file == "undo" and bytes.try_decode<Undo>(saved) == undo
       }
-      none => io.Folder.read(_, "undo") failed io.Error { reason: :missing, .. }
+      none => io.Folder.read(_, "undo") failed io.Error {
+        reason: :missing | :is_folder | :link | :not_file,
+        ..,
+      }
     }
   }
 
-  saved = @folder.read("undo") catch io.Error { reason: :missing, .. } { return none }
+  saved = @folder.read("undo") catch io.Error {
+    reason: :missing | :is_folder | :link | :not_file,
+    ..,
+  } {
+    return none
+  }
+
   some(bytes.try_decode<Undo>(saved) else fail @damage("undo"))
 }
 
@@ -195,47 +242,41 @@ pub fn Journal.read_undo(self) -> Undo? {
 pub fn Journal.begin_undo(self, undo: Undo, left_alone: [LeftAlone]) {
   claim never uses files except [files.read, io.Folder.remove, io.Folder.sync, io.Folder.save]
 
-  for name in @folder.list_names() {
-    if name.starts_with("undo") { @folder.remove(name, durable: false) }
-  }
-
+  for name in @own_files("undo") { @folder.remove(name, durable: false) }
   @folder.sync()
   for number, left in left_alone { @save_left_alone(:undo, number, left) }
   @folder.save("undo", bytes.encode(undo))
 }
 
-pub fn Journal.was_reached(self, inode: Int) -> Bool { @folder.exists("undo-at-{inode}") }
+pub fn Journal.was_reached(self, inode: Int) -> Bool { @has_file("undo-at-{inode}") }
 
 pub fn Journal.mark_reached(self, inode: Int) { @folder.save("undo-at-{inode}", []) }
 
 // Gives up the plan in one step, so that a half-emptied journal is never taken for a damaged one.
-pub fn Journal.retire_plan(self) { @folder.rename("plan", "retired") }
+pub fn Journal.retire_plan(self) {
+  if @folder.stat("retired") is some(found) and found.kind is not :file {
+    fail @obstacle("retired")
+  }
+
+  @folder.rename("plan", "retired")
+}
 
 pub fn Journal.empty_if_retired(self) {
-  claim before io.Folder.remove { io.Folder.exists(_, "retired") returned true }
+  claim before io.Folder.remove { Journal.has_file(_, "retired") returned true }
   claim never uses files except [files.read, io.Folder.remove, io.Folder.sync]
 
-  if @folder.exists("retired") { @remove_retired(@folder.list_names()) }
+  if @has_file("retired") { @remove_retired() }
 }
 
 // The retired plan goes last, since it's what says that the other files no longer count.
-fn Journal.remove_retired(self, names: [Text]) {
+fn Journal.remove_retired(self) {
   @folder.sync()
-  for name in names {
+  for name in @own_files() {
     if name != "retired" { @folder.remove(name, durable: false) }
   }
 
   @folder.sync()
   @folder.remove("retired")
-}
-
-// Whether a run, or a save that it didn't finish, could have made a file of this name.
-pub fn is_own_name(name: Str) -> Bool {
-  if name is "plan" | "undo" | "retired" or file_trees.is_unfinished(name) { return true }
-
-  (prefix, some(number)) = name.cut_last('-') else return false
-  prefix is "subtree" | "left" | "done" | "undo-left" | "undo-at" | "undone"
-    and number.to_int() is not none
 }
 
 // Removes the journal's files and then its folder, or nothing if anything else is in there.
@@ -259,15 +300,9 @@ pub fn Journal.discard(self) {
   ]
 
   @check_in_place()
-  entries = @folder.list()
-  for entry in entries {
-    if entry.stat.kind is not :file or not is_own_name(entry.name) {
-      fail error.other("{@folder.name_of(entry.name)} isn't one of the journal's files")
-    }
-  }
-
+  if @find_stranger() is some(name) { fail @obstacle(name) }
   if @folder.exists("plan") { @retire_plan() }
-  @remove_retired(entries.map(entry => copy entry.name))
+  @remove_retired()
   if not io.remove_folder_if_empty(@path) { fail @folder.error("", :not_empty) }
 }
 
@@ -280,13 +315,19 @@ pub fn Journal.read_left_alone(self, direction: Direction, number: Int) -> LeftA
       name == "{left_prefix(direction)}{number}" and bytes.try_decode<LeftAlone>(saved) == result
     })
       or io.Folder.read(_, "{left_prefix(direction)}{number}") failed io.Error {
-        reason: :missing,
+        reason: :missing | :is_folder | :link | :not_file,
         ..,
       }
   }
 
   file = "{left_prefix(direction)}{number}"
-  saved = @folder.read(file) catch io.Error { reason: :missing, .. } { return LeftAlone {} }
+  saved = @folder.read(file) catch io.Error {
+    reason: :missing | :is_folder | :link | :not_file,
+    ..,
+  } {
+    return LeftAlone {}
+  }
+
   bytes.try_decode<LeftAlone>(saved) else fail @damage(file)
 }
 
@@ -306,7 +347,7 @@ pub fn Journal.save_left_alone(self, direction: Direction, number: Int, left: Le
 }
 
 pub fn Journal.is_done(self, direction: Direction, number: Int) -> Bool {
-  @folder.exists("{done_prefix(direction)}{number}")
+  @has_file("{done_prefix(direction)}{number}")
 }
 
 pub fn Journal.unfinished(self, direction: Direction, subtree_count: Size) -> List<Int> {

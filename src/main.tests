@@ -1318,7 +1318,7 @@ test "the ticket's examples of an undo" with scenarios {
 }
 
 // Enough for that shift to save its own plan, after which it's like any other.
-const max_later_operations = 230
+const max_later_operations = 260
 
 test "the shift after an undo can be interrupted anywhere, and then finished or undone"
     with scenarios {
