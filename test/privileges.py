@@ -1,0 +1,64 @@
+#!/usr/bin/env python3
+"""Checks that the real system takes no privilege from a file without the report saying so."""
+import os
+import shutil
+import stat
+import struct
+import subprocess
+import sys
+
+SHIFT = [os.environ["PROGRAM"], "shift", "rootfs", "--from", "0:65536", "--to", "100000:65536"]
+UNDO = [os.environ["PROGRAM"], "undo", "rootfs"]
+FEWER_RIGHTS = ["setpriv", "--bounding-set", "-fsetid", "--inh-caps", "-fsetid", "--clear-groups"]
+ACCESS = "system.posix_acl_access"
+NOBODY = 0xffffffff
+ACCESS_LIST = struct.pack("<I", 2) + b"".join(
+    struct.pack("<HHI", *entry)
+    for entry in [(1, 7, NOBODY), (2, 5, 4), (4, 5, NOBODY), (16, 5, NOBODY), (32, 5, NOBODY)])
+
+
+def run(command, exit_code):
+    """Returns the lines of the report, apart from the last."""
+    ending = subprocess.run(command, capture_output=True, text=True)
+    assert ending.returncode == exit_code, ending
+    return ending.stdout.splitlines()[:-1]
+
+
+def start_tree():
+    for name in ["rootfs", "rootfs.idshift"]:
+        shutil.rmtree(name, ignore_errors=True)
+    os.mkdir("rootfs")
+
+
+def mode_of(name):
+    return stat.S_IMODE(os.lstat(f"rootfs/{name}").st_mode)
+
+
+def check_fewer_rights():
+    start_tree()
+    makers = {"pipe": os.mkfifo, "plain": os.mkdir, "shared": os.mkdir, "wall": os.mknod}
+    for name, make in makers.items():
+        make(f"rootfs/{name}")
+        os.chown(f"rootfs/{name}", 0, 5)
+        os.chmod(f"rootfs/{name}", 0o2755)
+    os.setxattr("rootfs/shared", ACCESS, ACCESS_LIST)
+
+    for command, group in [(SHIFT, 100005), (UNDO, 5), ([*SHIFT, "--discard-journal"], 100005)]:
+        named = sorted(line.split(":")[0].strip() for line in run(FEWER_RIGHTS + command, 1)[1:])
+        assert named == ["./pipe", "./shared", "./wall"], named
+        run(command, 0)
+        for name in makers:
+            assert (mode_of(name), os.lstat(f"rootfs/{name}").st_gid) == (0o2755, group), name
+
+
+try:
+    os.mknod("probe")
+    os.chown("probe", 100000, 100000)
+    os.setxattr("probe", ACCESS, ACCESS_LIST)
+    subprocess.run([*FEWER_RIGHTS, "true"], check=True)
+except (OSError, subprocess.CalledProcessError) as error:
+    with open(os.environ["SKIP_FILE"], "w") as reason:
+        reason.write(f"this needs root, access lists and setpriv: {error}")
+    sys.exit(0)
+
+check_fewer_rights()
