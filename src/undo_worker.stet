@@ -24,7 +24,7 @@ fn has_lost_privilege(folder: io.Folder, path: Str, record: Record) -> Bool {
 
 // Fails unless the file has just its surveyed owner, lists and privileges.
 fn check_untouched(folder: io.Folder, path: Str, record: Record, shift: Shift) {
-  worker.check_as_surveyed(folder, path, record, record.owner, shift)
+  _ = worker.check_as_surveyed(folder, path, record, record.owner, shift)
   has_same_privileges = capability_of(folder, path, record) == record.privileges?.capability
     and not has_lost_privilege(folder, path, record)
   if not has_same_privileges { fail Reason.changed }
@@ -51,7 +51,7 @@ pub fn find_changes(
       new_owner =
         shift.new_owner(record.owner) else return check_untouched(folder, path, record, shift)
 
-      worker.check_as_surveyed(folder, path, record, new_owner, shift)
+      _ = worker.check_as_surveyed(folder, path, record, new_owner, shift)
       is_other_program = record.kind is :regular
         and not privileges.is_program_as_surveyed(folder.open(path), record.privileges, shift.users)
       if is_other_program or (was_shift_finished and has_lost_privilege(folder, path, record)) {

@@ -99,7 +99,7 @@ pub fn check_as_surveyed(
   record: Record,
   new_owner: Owner,
   shift: Shift,
-) {
+) -> unix.Metadata {
   found = file_details.metadata_in(folder, path) else fail Reason.gone(:missing)
   if not is_as_surveyed(found, record, new_owner) or is_successor(folder, path, record, found) {
     fail Reason.changed
@@ -108,6 +108,8 @@ pub fn check_as_surveyed(
   with_handle(folder, path, record.kind, handle => {
     if not has_surveyed_lists(handle, record, shift) { fail Reason.changed }
   })
+
+  found
 }
 
 fn set_lists(handle: system.OpenFile, lists: AccessLists) {
@@ -130,6 +132,18 @@ spec fn is_handle_of(handle: system.OpenFile, folder: io.Folder, path: Str) -> B
     or any io.Folder.subfolder(above, below) returned opened {
       above.name == folder.name and below == path and opened.handle == handle
     }
+}
+
+// Whether the file at `path` has been seen with this mode's set-ID bits since it was last changed.
+spec fn ends_with_bits(path: Str, mode: Int) -> Bool {
+  (mode & 0o6000) == 0
+    or last file_details.metadata_in(_, path) returned some(found)
+      and (found.mode & (mode & 0o6000)) == (mode & 0o6000)
+      and (after FileControl.chown_in returned _ { file_details.metadata_in(_, path) returned _ })
+      and (after FileControl.chmod_in returned _ { file_details.metadata_in(_, path) returned _ })
+      and after FileControl.set_attribute returned _ {
+        file_details.metadata_in(_, path) returned _
+      }
 }
 
 // Gives the file its new owner, or in an undo its surveyed one. It does so even if the owner is
@@ -172,6 +186,14 @@ pub fn set_owner(
       and is_ours_to_change(found, record, new_owner)
   }
 
+  // Whatever the system answered, the file really has its surveyed set-ID bits.
+  claim if succeeds and record.privileges is some(saved) { ends_with_bits(path, saved.mode) }
+
+  // A folder's aren't surveyed, so it has those that it was found with.
+  claim if succeeds and record.kind is :folder and record.privileges is none {
+    last check_as_surveyed returned at_first and ends_with_bits(path, at_first.mode)
+  }
+
   mode = record.privileges.map(saved => Int(saved.mode))
   owner = if direction is :shift { new_owner } else { record.owner }
   new_lists = record.lists_after(shift, direction)
@@ -189,7 +211,7 @@ pub fn set_owner(
     if record.privileges is some(saved) { saved.restore_capability(file, shift.users, direction) }
     if new_lists is some(lists) { set_lists(file.handle, lists) }
   } else {
-    check_as_surveyed(folder, path, record, new_owner, shift)
+    _ = check_as_surveyed(folder, path, record, new_owner, shift)
     file_details.set_metadata(folder, path, mode: mode, user: owner.user, group: owner.group)
     if new_lists is some(lists) and not lists.is_empty() {
       with_handle(folder, path, record.kind, handle => set_lists(handle, lists))
@@ -247,7 +269,7 @@ fn shift_file(tree: io.Folder, shift: Shift, record: Record) {
 
   long_paths.reach(tree, record.path, (folder, path) => match shift.new_owner(record.owner) {
     some(owner) => set_owner(folder, path, record, owner, shift, :shift)
-    none => check_as_surveyed(folder, path, record, record.owner, shift)
+    none => _ = check_as_surveyed(folder, path, record, record.owner, shift)
   })
 }
 
