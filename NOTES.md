@@ -32,6 +32,8 @@ None.
 - The tree's top folder is shifted too, and so are symbolic links themselves, devices, pipes and sockets.
 - A file with several names is counted and reported under each. One that doesn't map may have names outside the tree, since it isn't changed.
 - Set-user-ID and set-group-ID bits and file capabilities are put back after the change of owner. A capability that's tied to a user namespace has that namespace's root ID shifted, if it maps.
+- A worker that lacks CAP_FSETID, and isn't in the group that a set-group-ID file is to have, doesn't touch that file, names it and fails. That goes for a folder only if it has an access list to be written. It doesn't fail an undo if the file is still just as it was surveyed.
+- If the system drops a set-ID bit all the same, as a security module might, the file is named and its subtree fails. A later run puts the bit back, but a folder's has to be put back by hand.
 - A shifted access control list has its entries in the order of their new IDs. The lists of pipes, sockets and devices aren't shifted or reported, and nor are NFSv4's.
 - A list that's added, removed or edited since the survey makes its file a changed one. So does `chmod` on a file that has an access list, since that edits the list.
 - A shift that was surveyed before lists were shifted leaves them as they are, unreported.

@@ -22,3 +22,9 @@ pub fn owner_at(path: Path) -> Text {
 pub fn mode_at(path: Path) -> Int {
   (file_details.metadata(path, follow: false) else panic("a test's file exists")).mode
 }
+
+// What /proc/self/status says of root's capabilities.
+pub fn process_status(has_cap_fsetid: Bool = true) -> Text {
+  effective = if has_cap_fsetid { "000001ffffffffff" } else { "000001ffffffffef" }
+  "Name:\texe\nCapPrm:\t000001ffffffffff\nCapEff:\t{effective}\nCapBnd:\t000001ffffffffff\n"
+}

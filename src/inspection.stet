@@ -37,7 +37,7 @@ fn describe(reason: Reason) -> Text {
     :added => "added since the survey"
     :changed => "changed since the survey"
     :gone(_) => "removed since the survey"
-    :not_synced | :failed(_) => "{reason}"
+    :would_lose_bit | :lost_bit | :not_synced | :failed(_) => "{reason}"
   }
 }
 

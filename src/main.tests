@@ -7,7 +7,7 @@ import server/scenarios {
   start_command, wait, write_file,
 }
 import ./capabilities { WithCapabilities }
-import ./helpers { mode_at, owner_at }
+import ./helpers { mode_at, owner_at, process_status }
 import ./model { ModelTree, Named, Node, mixed_mappings }
 
 // The mappings overlap, so a second shift would show. The tree makes four subtrees.
@@ -64,6 +64,7 @@ fn run_program(name: Str) -> u8 {
 fn with_tree(scene: fn()) {
   scenarios.run(main, autostart: false, other_programs: run_program, () => {
     set_mounts(["/", "/proc"])
+    write_file("/proc/self/status", process_status())
     make_tree()
     scene()
   })
@@ -848,6 +849,7 @@ fn with_model_tree(nodes: [Node], scene: fn(ModelTree)) {
     other_programs: run_with_capabilities,
     () => {
       set_mounts(["/", "/proc"])
+      write_file("/proc/self/status", process_status())
       model = on_disk(() => ModelTree.create(nodes))
       sync_tree_disk()
       scene(model)

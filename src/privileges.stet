@@ -8,6 +8,8 @@ import unix
 import ./mapping { Direction, Id, Translation }
 
 const set_id_bits = 0o6000
+const set_group_bit = 0o2000
+const cap_fsetid = 1 << 4
 const capability_attribute = "security.capability"
 
 // A capability that's only for one user namespace ends with the ID of that namespace's root.
@@ -50,7 +52,7 @@ pub fn Privileges.of_file(
   take capability: List<u8>? = none,
 ) -> Privileges? {
   if metadata.kind is :folder { return none }  // A folder keeps its bits.
-  if (metadata.mode & set_id_bits) == 0 and capability is none { return none }
+  if not has_set_id_bits(metadata.mode) and capability is none { return none }
   mode = Mode.of(metadata.mode) else panic("the system reports a valid mode")
   Privileges { mode, capability, modified: metadata.modified }
 }
@@ -58,6 +60,30 @@ pub fn Privileges.of_file(
 pub fn Privileges.of_regular_file(file: io.File, metadata: unix.Metadata) -> Privileges? {
   found = try Privileges.of_file(metadata, read_capability(file))
   Privileges { ..found, digest: digest_of(file) }
+}
+
+pub fn has_set_id_bits(mode: Int) -> Bool { (mode & set_id_bits) != 0 }
+
+pub fn has_bits_of(found: unix.Metadata, mode: Int) -> Bool {
+  bits = mode & set_id_bits
+  (found.mode & bits) == bits
+}
+
+// std has no call that gives a process's capabilities.
+fn has_cap_fsetid() -> Bool {
+  path: Path = "/proc/self/status"
+  (_, some(rest)) = io.read(path).cut_bytes("\nCapEff:") else fail io.error(path, :invalid)
+  effective = rest.cut('\n').0.trim().parse_digits(16) else fail io.error(path, :invalid)
+  (effective & cap_fsetid) != 0
+}
+
+// When a process sets the mode or the access list of a file in another group than its own, Linux
+// silently drops the set-group-ID bit, unless the process has CAP_FSETID.
+pub fn can_keep_bits(mode: Int, group: Id) -> Bool {
+  (mode & set_group_bit) == 0
+    or Process.group() == group
+    or has_cap_fsetid()
+    or Process.groups() is :ok(groups) and groups.has(group)
 }
 
 // Whether `written` grants just what `saved` did, to the same root under its new ID if it has one.

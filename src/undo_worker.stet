@@ -141,7 +141,7 @@ fn restore_file(log: Journal, undo: Undo, tree: io.Folder, shift: Shift, record:
     if undo.was_shift_finished { check_privileges_kept(log, folder, path, record, new_owner) }
     worker.set_owner(folder, path, record, new_owner, shift, :undo) catch e {
       // What kept a shift from finishing, such as an immutable file, mustn't keep its undo too.
-      if e is not io.Error { reason: :denied, .. } { fail e }
+      if e is not io.Error { reason: :denied, .. } | Reason(:would_lose_bit) { fail e }
       check_untouched(folder, path, record, shift) catch _ { fail e }
     }
   })

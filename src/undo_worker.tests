@@ -4,7 +4,7 @@ import net
 import system { FakeDisk }
 import unix { FakeProcess }
 import ./capabilities { WithCapabilities, capability_at, capability_for, set_capability }
-import ./helpers { mode_at, owner_at, shift_between }
+import ./helpers { mode_at, owner_at, process_status, shift_between }
 import ./stored_lists { list_at, list_naming, set_list }
 import ./survey
 
@@ -27,6 +27,7 @@ fn add_program(path: Path, id: u16) {
 
 // Makes a tree, and surveys it as one subtree.
 fn surveyed() -> Subtree {
+  Fs.write_file("/proc/self/status", process_status())
   io.make_folders("tree")
   add_program("tree/su", 0)
   add_program("tree/stray", 100)
@@ -151,5 +152,19 @@ test "a privilege that an undo's own worker has dropped is put back" {
     expect capability_at("tree/su") == []
     expect restore(subtree, was_shift_finished: true, used) == []
     expect_program("tree/su", 0)
+  }
+}
+
+test "a bit that couldn't be kept fails an undo just if its file has been shifted" {
+  with FileInfo = WithCapabilities {}, FileControl = WithCapabilities {} {
+    subtree = surveyed()
+    is_shifted = each(false, true)
+    if is_shifted { shift(subtree) }
+
+    Process.own_group = 7
+    Fs.write_file("/proc/self/status", process_status(has_cap_fsetid: false))
+    expect restore(subtree)
+      == if is_shifted { [Problem { path: "su", reason: :would_lose_bit }] } else { [] }
+    expect mode_at("tree/su") == 0o6755
   }
 }

@@ -18,6 +18,8 @@ pub type Reason =
   | added
   | changed
   | gone(system.FsError)  // It was removed, or it or a folder above it is now of another kind.
+  | would_lose_bit
+  | lost_bit
   | not_synced
   | failed(system.FsError)
 
@@ -37,6 +39,8 @@ pub Reason is Shown {
     match self {
       :added => "added since the survey, so left alone"
       :changed => "changed since the survey, so left alone"
+      :would_lose_bit => "its set-group-ID bit can't be kept without CAP_FSETID"
+      :lost_bit => "the system didn't let it keep its set-ID bits"
       :not_synced => "the new owners couldn't be synced to disk"
       :gone(cause) | :failed(cause) => "{cause}"
     }
@@ -116,6 +120,36 @@ fn set_lists(handle: system.OpenFile, lists: AccessLists) {
   lists.write(handle) catch cause { fail Reason.failed(cause) }
 }
 
+fn check_can_keep_bits(mode: Int, owner: Owner) {
+  can_keep = privileges.can_keep_bits(mode, owner.group) catch e { fail Reason.failed(e.reason) }
+  if not can_keep { fail Reason.would_lose_bit }
+}
+
+// Fails unless the file has its set-ID bits. A worker at any of its other names may just have
+// dropped them, so they're put back once for each of those.
+inline fn check_bits_kept(
+  folder: io.Folder,
+  path: Str,
+  record: Record,
+  new_owner: Owner,
+  at_first: unix.Metadata,
+  put_back: fn() fails io.Error,
+) {
+  mode = record.privileges?.mode else at_first.mode
+  if not privileges.has_set_id_bits(mode) { return }
+
+  var other_names = if record.kind is :folder { 0 } else { at_first.links - 1 }
+  loop {
+    found = file_details.metadata_in(folder, path) else fail Reason.gone(:missing)
+    if privileges.has_bits_of(found, mode) { return }
+    if not is_as_surveyed(found, record, new_owner) { fail Reason.changed }
+    if other_names <= 0 { fail Reason.lost_bit }
+
+    other_names -= 1
+    put_back()
+  }
+}
+
 // Whether `found` has the surveyed inode, and belongs to nobody but its old owner or its new one.
 spec fn is_ours_to_change(found: unix.Metadata, record: Record, owner: Owner) -> Bool {
   found.inode == record.inode
@@ -186,6 +220,15 @@ pub fn set_owner(
       and is_ours_to_change(found, record, new_owner)
   }
 
+  // A regular file gets back its privileges, after the change that drops them.
+  claim if succeeds and record.kind is :regular and record.privileges is some(saved) {
+    after FileControl.chown_in returned _ {
+      FileControl.chmod_in returned :done
+        and (saved.capability is none
+          or FileControl.set_attribute(_, "security.capability") returned :done)
+    }
+  }
+
   // Whatever the system answered, the file really has its surveyed set-ID bits.
   claim if succeeds and record.privileges is some(saved) { ends_with_bits(path, saved.mode) }
 
@@ -207,15 +250,29 @@ pub fn set_owner(
       and has_surveyed_lists(file.handle, record, shift)
     if not is_unchanged { fail Reason.changed }
 
+    if mode is some(bits) { check_can_keep_bits(bits, owner) }
     file_details.set_metadata(file, mode: mode, user: owner.user, group: owner.group)
     if record.privileges is some(saved) { saved.restore_capability(file, shift.users, direction) }
     if new_lists is some(lists) { set_lists(file.handle, lists) }
+    check_bits_kept(folder, path, record, new_owner, found, () => {
+      file_details.set_metadata(file, mode: mode)
+    })
   } else {
-    _ = check_as_surveyed(folder, path, record, new_owner, shift)
+    found = check_as_surveyed(folder, path, record, new_owner, shift)
+
+    // Nothing records a folder's bits, so one that was dropped couldn't be put back.
+    if mode is not none or new_lists is some(lists) and not lists.access.is_empty() {
+      check_can_keep_bits(mode else found.mode, owner)
+    }
+
     file_details.set_metadata(folder, path, mode: mode, user: owner.user, group: owner.group)
     if new_lists is some(lists) and not lists.is_empty() {
       with_handle(folder, path, record.kind, handle => set_lists(handle, lists))
     }
+
+    check_bits_kept(folder, path, record, new_owner, found, () => {
+      file_details.set_metadata(folder, path, mode: mode)
+    })
   }
 }
 

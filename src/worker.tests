@@ -1,15 +1,17 @@
 import exec { FakeExec, FakeStreams, Script, Scripts }
 import net
 import system { FakeDisk }
+import unix { FakeProcess }
 import ./capabilities { WithCapabilities, capability_at, capability_for, set_capability }
 import ./creation_times { WithCreationTimes }
-import ./helpers { mode_at, owner_at, shift_between, translation }
+import ./helpers { mode_at, owner_at, process_status, shift_between, translation }
 import ./model { SmallId }
 import ./stored_lists { Slot, list_at, list_naming, set_list }
 
 with Fs, Disk, FileInfo, FileControl = FakeDisk.new(),
   Exec, Scripts = FakeExec.new(),
-  Net = FakeStreams.new()
+  Net = FakeStreams.new(),
+  Process = FakeProcess.new()
 
 fn add_file(path: Path, user: u16, group: u16) {
   io.save(path, "")
@@ -18,6 +20,7 @@ fn add_file(path: Path, user: u16, group: u16) {
 
 // Surveys a small tree as one subtree, after `extend` has added to it.
 fn surveyed(extend: fn() fails io.Error) -> Subtree {
+  Fs.write_file("/proc/self/status", process_status())
   io.make_folders("tree/etc")
   add_file("tree/etc/hosts", 1, 2)
   add_file("tree/note", 3, 3)
@@ -462,4 +465,59 @@ test "a survey from before lists were shifted leaves them as they are" {
     expect work(subtree) == [] and owner_at("tree/note") == "13:13"
     expect list_at("tree/note", :access) == list
   }
+}
+
+type Holder = program | pipe | plain_folder | listed_folder
+
+// Surveys the small tree with a set-group-ID item in it, whose group will be 15.
+fn surveyed_with_bit(holder: Holder) -> Subtree {
+  with FileInfo = WithCapabilities {} {
+    surveyed(() => {
+      match holder {
+        :program => io.save("tree/item", "")
+        :pipe => file_details.make_pipe("tree/item", 0o600)
+        :plain_folder | :listed_folder => io.make_folders("tree/item")
+      }
+
+      file_details.chown("tree/item", 5, 5)
+      file_details.chmod("tree/item", 0o2755)
+      if holder is :listed_folder { set_list("tree/item", :access, list_naming([(4, 5)], [])) }
+    })
+  }
+}
+
+test "a file is named and left whole just if this process couldn't keep its set-group-ID bit" {
+  holder = each(Holder.all)
+  subtree = surveyed_with_bit(holder)
+  has_cap_fsetid = each(false, true)
+  Fs.write_file("/proc/self/status", process_status(has_cap_fsetid))
+  (group, other_group) = (each(0, 5, 15), each(5, 15))
+  Process.own_group = group
+  Process.own_groups = [other_group]
+
+  problems = with FileInfo = WithCapabilities {}, FileControl = WithCapabilities {} {
+    work(subtree)
+  }
+
+  if has_cap_fsetid or group == 15 or other_group == 15 or holder is :plain_folder {
+    expect problems == [] and owner_at("tree/item") == "15:15"
+  } else {
+    expect problems == [Problem { path: "item", reason: :would_lose_bit }]
+    expect owner_at("tree/item") == "5:5"
+  }
+
+  expect mode_at("tree/item") == 0o2755
+}
+
+test "a bit that's gone after a successful chmod is tried again once for each other name" {
+  (names, losses) = (each(1..=3), each(0..=3))
+  subtree = surveyed(() => file_details.chmod("tree/note", 0o4755))
+  for number in 1..names { file_details.make_hard_link("tree/note", "name-{number}") }
+  for _ in 0..min(losses, names) { FileControl.chmod_in.answer_next(:done) }
+
+  if losses >= names {
+    expect work(subtree) == [Problem { path: "note", reason: :lost_bit }]
+  }
+
+  expect work(subtree) == [] and mode_at("tree/note") == 0o4755
 }
