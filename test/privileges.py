@@ -10,6 +10,7 @@ import sys
 SHIFT = [os.environ["PROGRAM"], "shift", "rootfs", "--from", "0:65536", "--to", "100000:65536"]
 UNDO = [os.environ["PROGRAM"], "undo", "rootfs"]
 FEWER_RIGHTS = ["setpriv", "--bounding-set", "-fsetid", "--inh-caps", "-fsetid", "--clear-groups"]
+TRACE = ["strace", "-f", "-o", "/dev/null"]
 ACCESS = "system.posix_acl_access"
 NOBODY = 0xffffffff
 ACCESS_LIST = struct.pack("<I", 2) + b"".join(
@@ -51,14 +52,36 @@ def check_fewer_rights():
             assert (mode_of(name), os.lstat(f"rootfs/{name}").st_gid) == (0o2755, group), name
 
 
+def check_second_name(is_undone):
+    start_tree()
+    for folder in "ab":
+        os.mkdir(f"rootfs/{folder}")
+    os.mknod("rootfs/a/su")
+    os.chmod("rootfs/a/su", 0o4755)
+    os.link("rootfs/a/su", "rootfs/b/su")
+    command = [*SHIFT, "--subtree-size", "2"]
+    if is_undone:
+        run(command, 0)
+        command = UNDO
+
+    kill = [*TRACE, "-P", os.path.realpath("rootfs/b/su"), "-e", "inject=fchmod:signal=KILL"]
+    assert run([*kill, *command, "-j", "1"], 1) == [
+        "failed subtree ./b: its worker was killed by signal 9"]
+    os.remove("rootfs/b/su")
+    assert run([*command, "--accept-changes"], 3) == ["left alone: ./b/su"]
+    assert mode_of("a/su") == 0o4755, oct(mode_of("a/su"))
+
+
 try:
     os.mknod("probe")
     os.chown("probe", 100000, 100000)
     os.setxattr("probe", ACCESS, ACCESS_LIST)
-    subprocess.run([*FEWER_RIGHTS, "true"], check=True)
+    subprocess.run([*FEWER_RIGHTS, *TRACE, "true"], check=True)
 except (OSError, subprocess.CalledProcessError) as error:
     with open(os.environ["SKIP_FILE"], "w") as reason:
-        reason.write(f"this needs root, access lists and setpriv: {error}")
+        reason.write(f"this needs root, access lists, setpriv and strace: {error}")
     sys.exit(0)
 
 check_fewer_rights()
+check_second_name(is_undone=True)
+check_second_name(is_undone=False)
