@@ -2189,3 +2189,73 @@ test "a link or a folder whose name the journal needs is named, and isn't replac
     expect hindered == 1
   })
 }
+
+// The tests from here on are about privileged files whose names change after an interruption.
+const twice_named: List<Node> = [
+  Node { form: :set_id, user: 5, group: 1, place: :bin, second_place: :usr, access: mappable_list },
+  Node { form: :capable(5), user: 0, group: 5, place: :bin, second_place: :usr },
+]
+
+type Meddling = removed | replaced | rewritten | moved | both_moved
+
+// Returns the file's names afterwards.
+fn meddle(meddling: Meddling, name: Str, other: Str) -> List<Text> {
+  tree = io.Folder.open_to_edit("tree")
+  match meddling {
+    :removed | :replaced => {
+      tree.remove(name)
+      if meddling is :replaced { tree.save(name, "") }
+      [other]
+    }
+    :rewritten => {
+      io.open_to_write(system.any_path("tree/{name}")).add("exec sh\n")
+      [name, other]
+    }
+    :moved => {
+      tree.rename(name, "{other}-moved")
+      ["{other}-moved", other]
+    }
+    :both_moved => {
+      for path in [name, other] { tree.rename(path, "{path}-moved") }
+      ["{name}-moved", "{other}-moved"]
+    }
+  }
+}
+
+const max_twice_named_operations = 600
+
+test "wherever a run stops, and whatever becomes of a name, the others are whole or listed"
+    with scenarios {
+  set_time_limit(120s)
+  with_model_tree(twice_named, model => {
+    command = each(mixed_command, undo_command)
+    if command == undo_command { expect run_command(mixed_command).exit_code == 0 }
+    operation = each(1..=max_twice_named_operations)
+    was_interrupted = interrupt_run(operation, :kill, command.replace("-j 2", each("-j 1", "-j 2")))
+    if operation == max_twice_named_operations { expect not was_interrupted }
+
+    stripped = [0, 1].filter(number => on_disk(() => model.is_stripped("./usr/bin/{number}")))
+    if stripped.is_empty() { return }
+
+    number = each(stripped)
+    (first, second) = ("usr/bin/{number}", "usr/{number}-again")
+    (name, other) = each((first, second), (second, first))
+    meddling = each(Meddling.all)
+    names = on_disk(() => meddle(meddling, name, other))
+    sync_tree_disk()
+
+    ending = run_command("{command} --accept-changes")
+    power_loss()
+
+    // A change in a finished subtree needn't be noticed.
+    expect ending.exit_code == if ending.stdout.contains("left alone: ") { 3 } else { 0 }
+    expect run_command(command).stdout == ending.stdout
+    for path in names {
+      if not ending.stdout.contains("left alone: ./{path}\n") {
+        on_disk(() => model.expect_finished("./{first}", "./{path}", command == undo_command))
+      }
+    }
+
+    if meddling is :rewritten { expect on_disk(() => model.is_stripped("./{first}")) }
+  })
+}

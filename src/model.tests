@@ -168,6 +168,20 @@ pub fn ModelTree.expect_untouched(self) {
   for name, node in @nodes { expect (name, state_of(name, node)) == (name, node.before()) }
 }
 
+// Whether a privileged file is without its set-ID bits or its capability.
+pub fn ModelTree.is_stripped(self, name: Str) -> Bool {
+  node = @nodes.get(name) else panic("it's there")
+  (found, before) = (state_of(name, node), node.before())
+  found.mode != before.mode or found.capability.size < before.capability.size
+}
+
+// Checks that the file which was made as `name`, and is at `new_name`, is wholly shifted or undone.
+pub fn ModelTree.expect_finished(self, name: Str, new_name: Str, is_undone: Bool) {
+  node = @nodes.get(name) else panic("it's there")
+  expected = if is_undone { node.before() } else { node.after() }
+  expect (new_name, state_of(new_name, node)) == (new_name, expected)
+}
+
 // Gives the file with this number one more name, outside the tree, unless it's a folder. Returns
 // its names in the tree if a shift would change it.
 pub fn ModelTree.share(self, number: Int) -> List<Text> {
