@@ -21,6 +21,7 @@ None.
 13. A journal is never discarded while a subtree is still to be shifted or undone.
 14. Discarding removes nothing but that tree's own journal.
 15. No run removes anything from the journal's folder but the journal's own files.
+16. Once a shift or an undo has finished, it has cost no file a set-ID bit or a capability under any name in the tree that it doesn't report.
 
 ## Other rules
 
@@ -39,7 +40,8 @@ None.
 - A shift that was surveyed before lists were shifted leaves them as they are, unreported.
 - A folder becomes a subtree if it holds at least `--subtree-size` names, counting itself but not the subtrees below it. The top folder's subtree has the rest. A resumed run keeps the first run's subtrees.
 - If any part of the tree can't be read during the survey, the run stops and no owner has changed.
-- If a file of an unfinished subtree was added, removed, replaced or given to someone else since the survey, its worker leaves it alone, names it, shifts the rest and fails, unless the change is accepted. That goes for an unmappable file too. A shift doesn't notice changes in a finished subtree.
+- If a file of an unfinished subtree was added, removed, replaced or given to someone else since the survey, its worker leaves it alone, names it, shifts the rest and fails, unless the change is accepted. That goes for an unmappable file too. A shift doesn't notice changes in a finished subtree, unless it reopens it.
+- A resumed shift or undo reopens a finished subtree that has any name of a file of an unfinished one, if that file has lost a privilege. The whole subtree is then done again, so its other changes are noticed too. While such names are being looked for, a subtree that can't be read is also reopened.
 - A path whose change has been accepted stays accepted, even if its subtree failed for another reason. No later run fails on it or shifts it, even if the change is undone.
 - When a new folder is accepted, all that's in it is listed as left alone too. An unmappable file that's left alone is listed both ways. The last line counts the files that the survey found.
 - A replacement that has the removed file's inode number is noticed only if it has another modification time. Even then it's missed if it's a pipe, a device or a socket, or if the file system keeps no creation times.

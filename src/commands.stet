@@ -9,6 +9,7 @@ import ./mapping { Direction, Shift }
 import ./marks
 import ./pool
 import ./receipts
+import ./reopening
 import ./report { Report, shown_path }
 import ./survey
 import ./tree { Tree, check_not_journal }
@@ -377,6 +378,7 @@ pub fn shift_tree(
   receipts.take_off(target.folder)
   if not is_finished {
     marks.put(target.folder, :shifting(log.inode, log.name()))
+    reopening.reopen_stripped(log, target.folder, plan, :shift)
   } else if discards_journal {
     Log.line("idshift: this tree was already shifted, and wasn't looked at")
   } else {

@@ -3,7 +3,8 @@
 //   subtree-N  the survey of one subtree
 //   plan       the mappings and the number of subtrees, saved once the whole survey is durable
 //   left-N     the files of that subtree that are left alone, if any, saved by its worker
-//   done-N     an empty file, saved once that subtree's worker has exited successfully
+//   done-N     an empty file, saved once that subtree's worker has exited successfully, and
+//              removed if the subtree is reopened
 //
 // An undo adds these:
 //
@@ -106,20 +107,21 @@ pub fn Journal.find(path: Path) -> Journal? {
 
 pub fn Journal.name(self) -> Str { @folder.name }
 
-fn Journal.has_file(self, name: Str) -> Bool { @folder.stat(name)?.kind == :file }
+fn Journal.has_file(self, name: Str) -> Bool {
+  is_own_name(name) and @folder.stat(name)?.kind == :file
+}
 
 fn Journal.own_files(self, prefix: Str = "") -> List<Text> {
   claim if succeeds {
     every name in result { is_own_name(name) }
   }
 
-  @folder.list_names()
-    .filter(name => name.starts_with(prefix) and is_own_name(name) and @has_file(name))
+  @folder.list_names().filter(name => name.starts_with(prefix) and @has_file(name))
 }
 
 // Returns the name of something in the folder that isn't one of the journal's files.
 pub fn Journal.find_stranger(self) -> Text? {
-  @folder.list_names().filter(name => not is_own_name(name) or not @has_file(name)).first()
+  @folder.list_names().filter(name => not @has_file(name)).first()
 }
 
 fn Journal.obstacle(self, name: Str) -> error.Error {
@@ -381,6 +383,14 @@ pub fn Journal.claim_unfinished(self, direction: Direction, subtree_count: Size)
 pub fn Journal.mark_done(self, direction: Direction, take claimed: Claim) {
   Claim { number } = take claimed
   @folder.save("{done_prefix(direction)}{number}", [])
+}
+
+// Makes a subtree unfinished again, durably.
+pub fn Journal.reopen(self, direction: Direction, number: Int) {
+  claim never uses files except [files.read, io.Folder.remove]
+
+  file = "{done_prefix(direction)}{number}"
+  if @has_file(file) { @folder.remove(file) }
 }
 
 // Whether the subtree has been found to be done, or has been marked as done.

@@ -11,6 +11,7 @@ import ./mapping { Mapping, Shift, Translation }
 import ./marks
 import ./pool
 import ./receipts
+import ./reopening
 import ./tree { Tree }
 import ./undo
 import ./undo_worker
@@ -135,6 +136,9 @@ claim before FileControl.chown_in(_, _, user, group) inside commands.work_on_sub
 // No run removes a file that isn't named as one of the journal's own.
 claim before io.Folder.remove(_, name) { journal.is_own_name(name) }
 
+// A subtree that the pool has found done, or has journaled so, stays done for the rest of the run.
+claim before Journal.reopen { pool.run never called }
+
 // There's no other way to change the tree or the journal than those that have claims.
 claim never uses files except [
   files.read,
@@ -150,6 +154,7 @@ claim never uses files except [
   Journal.save_plan,
   Journal.save_left_alone,
   Journal.mark_done,
+  Journal.reopen,
   Journal.discard,
   marks.put,
   marks.take_off,
@@ -167,6 +172,7 @@ claim never uses Journal.discard except [commands.shift_tree, undo.undo_tree]
 claim never uses Journal.begin_undo except [undo.undo_tree]
 claim never uses Journal.save_left_alone except [commands.work_on_subtree, Journal.begin_undo]
 claim never uses Journal.mark_done except [pool.run]
+claim never uses Journal.reopen except [reopening.reopen_stripped]
 claim never uses marks.put except [commands.shift_tree, undo.undo_tree]
 claim never uses marks.take_off except [commands.shift_tree, undo.undo_tree]
 claim never uses receipts.put except [commands.shift_tree, undo.undo_tree]

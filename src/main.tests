@@ -2259,3 +2259,44 @@ test "wherever a run stops, and whatever becomes of a name, the others are whole
     if meddling is :rewritten { expect on_disk(() => model.is_stripped("./{first}")) }
   })
 }
+
+// Leaves the tree as if this command's worker for usr was killed at su, and that name then removed.
+fn strip_and_remove_su(command: Str) {
+  if command == accepting_undo { finish_shift() }
+  entry = if command == accepting_undo { "undone-2" } else { "done-2" }
+  expect run_command(command).exit_code == 0
+  on_disk(() => {
+    io.remove(system.any_path("tree.idshift/{entry}"))
+    file_details.chmod("tree/usr/su", 0o755)
+    io.remove("tree/usr/su")
+  })
+
+  sync_tree_disk()
+}
+
+test "a run that reopens a subtree can be interrupted anywhere, and reopens no other"
+    with scenarios {
+  set_time_limit(120s)
+  with_tree(() => {
+    command = each(accepting_command, accepting_undo)
+    strip_and_remove_su(command)
+    write_file("tree/etc/unnoticed", "")
+    operation = each(1..=max_operations)
+    was_interrupted = interrupt_run(operation, each(Interruption.all), command)
+    if operation == max_operations { expect not was_interrupted }
+
+    ending = run_command(command)
+    expect ending.exit_code == 3 and ending.stdout.starts_with("left alone: ./usr/su\n10 files")
+    power_loss()
+    expect on_disk(() => mode_at("tree/home/su")) == 0o4755
+  })
+}
+
+test "an undo checks a reopened subtree for names outside the tree" with scenarios {
+  with_tree(() => {
+    strip_and_remove_su(accepting_undo)
+    on_disk(() => file_details.make_hard_link("tree/home/su", "su"))
+    expect_undo_refused(accepting_undo, ["home/su"])
+    expect on_disk(() => mode_at("su")) == 0o755
+  })
+}

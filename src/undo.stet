@@ -9,6 +9,7 @@ import ./left_alone { LeftAlone }
 import ./marks
 import ./pool
 import ./receipts
+import ./reopening
 import ./report { Report }
 import ./survey
 import ./tree { Tree }
@@ -162,6 +163,7 @@ pub fn undo_tree(
   } else {
     marks.put(target.folder, :undoing(log.inode, log.name()))
     if is_resumed {
+      reopening.reopen_stripped(log, target.folder, plan, :undo)
       links = survey.count_names(target.folder, refuses_marks: false)
       inspection.check_nothing_shared(log, plan, links)
     }

@@ -16,7 +16,7 @@ fn capability_of(folder: io.Folder, path: Str, record: Record) -> List<u8>? {
 }
 
 // For a file that has no privilege but its surveyed ones.
-fn has_lost_privilege(folder: io.Folder, path: Str, record: Record) -> Bool {
+pub fn has_lost_privilege(folder: io.Folder, path: Str, record: Record) -> Bool {
   saved = record.privileges else return false
   file_details.metadata_in(folder, path)?.mode != saved.mode
     or (saved.capability is not none and capability_of(folder, path, record) is none)

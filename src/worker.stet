@@ -61,7 +61,7 @@ fn is_as_surveyed(found: unix.Metadata, record: Record, new_owner: Owner) -> Boo
 
 // Whether `found` is a later file, though it may have the surveyed inode number. Neither time can
 // say so alone: a write changes one, and an overlay changes the other when it copies a file up.
-fn is_successor(folder: io.Folder, path: Str, record: Record, found: unix.Metadata) -> Bool {
+pub fn is_successor(folder: io.Folder, path: Str, record: Record, found: unix.Metadata) -> Bool {
   times = record.times else return false
   if found.modified == times.modified { return false }
 
