@@ -1,5 +1,7 @@
 # Reviews
 
+Since these reviews, bugs 1, 3, 4 and 5 have been fixed, a journal is no longer shifted, and a stale receipt is refused if the top shows it. The owner has kept the other findings as limits, which README.md and NOTES.md give.
+
 ## 2027-01-07, of e9bb65e
 
 I ran the built program as root, on ext4 and tmpfs, and found two bugs.
