@@ -105,7 +105,8 @@ fn restore_file(log: Journal, undo: Undo, tree: io.Folder, shift: Shift, record:
 
   // Success means that the file was found untouched, or has been given its owner and its lists.
   claim if succeeds {
-    check_untouched returned _ or FileControl.chown_in returned :done
+    check_untouched returned _
+      or FileControl.chown_in returned :done and worker.set_owner returned _
   }
 
   claim if succeeds and record.kind is not :other and record.lists is some(surveyed) {

@@ -281,9 +281,9 @@ fn shift_file(tree: io.Folder, shift: Shift, record: Record) {
   // The system is only ever asked for the owner that this file's surveyed one maps to.
   claim before FileControl.chown_in(_, _, user, group) { shift.maps_to(record.owner, user, group) }
 
-  // If that maps, success means that the system has made the change.
+  // If that maps, success means that the system has made the change, and it has been checked.
   claim if succeeds and shift.new_owner(record.owner) is not none {
-    FileControl.chown_in returned :done
+    FileControl.chown_in returned :done and set_owner(record: record) returned _
   }
 
   // It gets no privilege that it didn't have, and a namespace's root moves as a user does.
