@@ -430,6 +430,42 @@ test "a mistake in the command changes nothing" with scenarios {
   })
 }
 
+test "a refused command says what's wrong with it" with scenarios {
+  with_tree(() => {
+    write_file("rootfs/etc/passwd", "root\n")
+    expect_refusal("shift rootfs --from 0:10,10:10 --to 100:10,109:10", "overlap")
+    expect_refusal("shift rootfs --from 1:4294967295 --to 0:4294967295", "4294967294")
+    expect_refusal("shift rootfs {same_ids} --workers 0", "at least 1")
+    expect_refusal("shift nowhere {same_ids}", "no such file or folder")
+  })
+}
+
+test "a journal keeps the groups' mappings, and undoes their shift unless its plan is damaged"
+    with scenarios {
+  with_tree(() => {
+    write_file("rootfs/etc/passwd", "root\n")
+    groups = "--from-groups 0:10,10:4294967285 --to-groups 0:10,10:4294967285"
+    expect run_command("shift rootfs {same_ids} {groups} --subtree-size 1")
+      == CommandResult { stdout: "3 files, 0 unmappable; 2 subtrees, 0 failed\n" }
+    expect_refusal("shift ./rootfs/ {same_ids}", "--from-groups 0:10,10:4294967285")
+
+    write_file("rootfs/var/log/boot", "")
+    expect run_command("undo rootfs/. --accept-changes") == CommandResult {
+      exit_code: 3,
+      stdout: """
+        left alone: ./var
+        left alone: ./var/log
+        left alone: ./var/log/boot
+        3 files, 3 left alone; 2 subtrees, 0 failed
+
+        """,
+    }
+
+    write_file("rootfs.idshift/plan", "junk")
+    expect_refusal("undo rootfs", "damaged")
+  })
+}
+
 test "ranges aren't dropped because their option was given twice" with scenarios {
   with_tree(() => {
     option = each("--from", "--to", "--from-groups", "--to-groups")
