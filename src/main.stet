@@ -5,17 +5,19 @@ import exec
 import io
 import system
 import unix
-import ./commands { Outcome }
 import ./journal { Journal }
 import ./mapping { Mapping, Shift, Translation }
 import ./marks
 import ./pool
 import ./receipts
 import ./reopening
+import ./runs { Outcome }
+import ./shift
 import ./tree { Tree }
 import ./undo
 import ./undo_worker
 import ./worker
+import ./worker_command
 
 // Shifts the owners of a tree's files from one ID mapping to another.
 type Action =
@@ -90,16 +92,16 @@ fn check_flag_not_repeated() {
 
 fn perform(action: Action) -> Outcome {
   claim if succeeds {
-    commands.shift_tree returned result
+    shift.shift_tree returned result
       or undo.undo_tree returned result
-      or commands.work_on_subtree returned result
+      or worker_command.work_on_subtree returned result
   }
 
   check_flag_not_repeated()
   match action {
     :shift(tree, options) => {
       max_workers = options.workers else Process.cpu_count()
-      commands.shift_tree(
+      shift.shift_tree(
         tree.path(),
         options.shift(),
         max_workers,
@@ -113,14 +115,14 @@ fn perform(action: Action) -> Outcome {
       undo.undo_tree(tree.path(), max_workers, options.accept_changes, options.discard_journal)
     }
     :worker(tree, subtree, options) =>
-      commands.work_on_subtree(tree.path(), subtree, options.accept_changes)
+      worker_command.work_on_subtree(tree.path(), subtree, options.accept_changes)
   }
 }
 
 // However often a worker is run, it asks the system for the same owners: those that the saved
 // mappings give to the saved survey's, or in an undo the survey's own. A file's present owner never
 // enters into it.
-claim before FileControl.chown_in(_, _, user, group) inside commands.work_on_subtree {
+claim before FileControl.chown_in(_, _, user, group) inside worker_command.work_on_subtree {
   last Journal.read_plan returned some(plan)
     and last Journal.read_subtree returned subtree
     and last Journal.read_undo returned begun
@@ -165,19 +167,19 @@ claim never uses files except [
   undo_worker.restore_subtree,
 ]
 
-claim never uses Journal.save_survey except [commands.shift_tree]
-claim never uses Journal.save_plan except [commands.shift_tree]
-claim never uses Journal.retire_plan except [commands.shift_tree, Journal.discard]
-claim never uses Journal.discard except [commands.shift_tree, undo.undo_tree]
+claim never uses Journal.save_survey except [shift.shift_tree]
+claim never uses Journal.save_plan except [shift.shift_tree]
+claim never uses Journal.retire_plan except [shift.shift_tree, Journal.discard]
+claim never uses Journal.discard except [shift.shift_tree, undo.undo_tree]
 claim never uses Journal.begin_undo except [undo.undo_tree]
-claim never uses Journal.save_left_alone except [commands.work_on_subtree, Journal.begin_undo]
+claim never uses Journal.save_left_alone except [worker_command.work_on_subtree, Journal.begin_undo]
 claim never uses Journal.mark_done except [pool.run]
 claim never uses Journal.reopen except [reopening.reopen_stripped]
-claim never uses marks.put except [commands.shift_tree, undo.undo_tree]
-claim never uses marks.take_off except [commands.shift_tree, undo.undo_tree]
-claim never uses receipts.put except [commands.shift_tree, undo.undo_tree]
-claim never uses receipts.take_off except [commands.shift_tree, undo.undo_tree]
-claim never uses pool.run except [commands.shift_tree, undo.undo_tree]
+claim never uses marks.put except [shift.shift_tree, undo.undo_tree]
+claim never uses marks.take_off except [shift.shift_tree, undo.undo_tree]
+claim never uses receipts.put except [shift.shift_tree, undo.undo_tree]
+claim never uses receipts.take_off except [shift.shift_tree, undo.undo_tree]
+claim never uses pool.run except [shift.shift_tree, undo.undo_tree]
 
 fn main() -> u8 {
   // The exit codes that scripts rely on.

@@ -4,7 +4,7 @@ import file_details
 import io
 import system
 import unix
-import ./journal { TreeId }
+import ./journal { Journal, Plan, TreeId }
 import ./marks { Mark }
 import ./survey
 
@@ -44,6 +44,12 @@ pub fn Tree.journal_path(self) -> Path { system.any_path(@journal_name()) }
 pub fn Tree.id(self) -> TreeId {
   created = survey.creation_time(@folder.handle) catch cause { fail @folder.error("", cause) }
   TreeId { inode: file_details.metadata_of(@folder).inode, created }
+}
+
+pub fn check_same_tree(log: Journal, plan: Plan, target: Tree) {
+  if plan.tree != target.id() {
+    fail error.other("the journal {log.name()} is for another tree that was once at this path")
+  }
 }
 
 fn mark_on(folder: io.Folder) -> Mark? {

@@ -2,7 +2,6 @@
 import error
 import io
 import system
-import ./commands { Outcome }
 import ./inspection
 import ./journal { Journal, Plan, Undo }
 import ./left_alone { LeftAlone }
@@ -11,8 +10,9 @@ import ./pool
 import ./receipts
 import ./reopening
 import ./report { Report }
+import ./runs { Outcome }
 import ./survey
-import ./tree { Tree }
+import ./tree { Tree, check_same_tree }
 
 // Takes off the mark of a shift that stopped in its survey. Any other mark says where the tree's
 // real journal was.
@@ -117,15 +117,14 @@ pub fn undo_tree(
   claim if succeeds and result is :complete {
     was_discarded()
       or last Journal.read_plan returned some(plan)
-        and commands.is_none_left_alone(:undo, plan.subtree_count)
+        and runs.is_none_left_alone(:undo, plan.subtree_count)
   }
 
   // The journal is discarded only on request, once nothing is left to do or report.
   claim before Journal.discard {
     discards_journal
       and (was_discarded()
-        or last Journal.read_plan returned some(plan)
-          and commands.is_over(:undo, plan.subtree_count))
+        or last Journal.read_plan returned some(plan) and runs.is_over(:undo, plan.subtree_count))
   }
 
   claim if succeeds and discards_journal { (result is :complete) == (Journal.discard returned _) }
@@ -144,12 +143,12 @@ pub fn undo_tree(
       and log.read_plan() is none {
     say_already_undone()
     io.write_stdout(report)
-    commands.discard(log)
+    runs.discard(log)
     return :complete
   }
 
   plan = log.read_plan() else fail nothing_to_undo(target, marks.is_held(target.folder, none))
-  commands.check_same_tree(log, plan, target)
+  check_same_tree(log, plan, target)
 
   var summary = Report.new(plan.shift)
   for number in 0..plan.subtree_count { summary.add_subtree(log.read_subtree(number)) }
@@ -173,7 +172,7 @@ pub fn undo_tree(
   if failures.is_empty() { marks.take_off(target.folder, log.inode) }
 
   for number in 0..plan.subtree_count {
-    invariant summary.has_left_alone() or commands.is_none_left_alone(:undo, number)
+    invariant summary.has_left_alone() or runs.is_none_left_alone(:undo, number)
 
     summary.add_left_alone(log.read_left_alone(:undo, number))
   }
@@ -181,13 +180,13 @@ pub fn undo_tree(
   report = summary.undo_text(failures)
   io.write_stdout(report)
   if not failures.is_empty() or summary.has_left_alone() {
-    if discards_journal { commands.say_journal_kept(log) }
+    if discards_journal { runs.say_journal_kept(log) }
     return if failures.is_empty() { :with_exceptions } else { :unfinished }
   }
 
   if discards_journal {
     _ = receipts.put(log.folder, :undo, report)  // Even with none, a second undo does no harm.
-    commands.discard(log)
+    runs.discard(log)
   }
 
   :complete

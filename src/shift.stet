@@ -1,33 +1,19 @@
-// The steps of a shift, and those of a worker.
+// The steps of a shift.
 import error
 import file_details
 import io
 import system
 import ./hard_links { HardLinks }
 import ./journal { Journal, Plan }
-import ./mapping { Direction, Shift }
+import ./mapping { Shift }
 import ./marks
 import ./pool
 import ./receipts
 import ./reopening
 import ./report { Report, shown_path }
+import ./runs { Outcome }
 import ./survey
-import ./tree { Tree, check_not_journal }
-import ./undo_worker
-import ./worker { Problem }
-
-pub table Outcome   | exit_code: u8 {
-  complete          | 0
-  unfinished        | 1
-  could_not_proceed | 2
-  with_exceptions   | 3
-}
-
-pub fn check_same_tree(log: Journal, plan: Plan, target: Tree) {
-  if plan.tree != target.id() {
-    fail error.other("the journal {log.name()} is for another tree that was once at this path")
-  }
-}
+import ./tree { Tree, check_not_journal, check_same_tree }
 
 // Any other mappings would be applied on top of these, to the files that are already shifted.
 fn check_same_shift(log: Journal, plan: Plan, target: Tree, shift: Shift) {
@@ -148,28 +134,12 @@ spec fn do_all_map(shift: Shift, subtree_count: Int) -> Bool {
   }
 }
 
-// Whether the journal has been found to leave nothing alone in this many subtrees.
-pub spec fn is_none_left_alone(direction: Direction, subtree_count: Int) -> Bool {
-  every number in 0..subtree_count {
-    any Journal.read_left_alone(_, whose, asked) returned left {
-      whose == direction and asked == number and left.paths.is_empty()
-    }
-  }
-}
-
 inline fn add_left_alone(edit summary: Report, log: Journal, subtree_count: Size) {
   for number in 0..subtree_count {
-    invariant summary.has_left_alone() or is_none_left_alone(:shift, number)
+    invariant summary.has_left_alone() or runs.is_none_left_alone(:shift, number)
 
     summary.add_left_alone(log.read_left_alone(:shift, number))
   }
-}
-
-// Whether no subtree is still to be done, and the run has printed its report.
-pub spec fn is_over(direction: Direction, subtree_count: Int) -> Bool {
-  (every number in 0..subtree_count { journal.is_journaled(direction, number) })
-    and is_none_left_alone(direction, subtree_count)
-    and io.write_stdout returned _
 }
 
 // Refuses a shift once an undo has begun, unless that has given every file back.
@@ -186,7 +156,7 @@ fn retire_if_undone(log: Journal, target: Tree) {
       and (every number in 0..plan.subtree_count {
         Journal.is_done(_, :undo, number) returned true
       })
-      and is_none_left_alone(:undo, plan.subtree_count)
+      and runs.is_none_left_alone(:undo, plan.subtree_count)
   }
 
   plan = log.read_plan() else return
@@ -200,7 +170,7 @@ fn retire_if_undone(log: Journal, target: Tree) {
   }
 
   for number in 0..plan.subtree_count {
-    invariant is_none_left_alone(:undo, number)
+    invariant runs.is_none_left_alone(:undo, number)
 
     if not log.read_left_alone(:undo, number).paths.is_empty() {
       advice: LogLine = "To shift it again, remove {log.name()} first"
@@ -212,12 +182,6 @@ fn retire_if_undone(log: Journal, target: Tree) {
   target.check_not_half_shifted()
   target.check_no_shift_above()
   log.retire_plan()
-}
-
-pub fn say_journal_kept(log: Journal) { Log.line("idshift: journal kept at {log.name()}") }
-
-pub fn discard(log: Journal) {
-  log.discard() catch e { fail error.other("the journal couldn't be removed: {e}") }
 }
 
 // With neither a journal nor a receipt, a run that's stopped now would be repeated from its survey.
@@ -275,7 +239,7 @@ pub fn shift_tree(
   claim before find_or_make_plan { retire_if_undone returned _ }
   claim before Journal.retire_plan {
     find_or_make_plan never called
-      or last Journal.save_plan(_, plan) returned _ and is_over(:shift, plan.subtree_count)
+      or last Journal.save_plan(_, plan) returned _ and runs.is_over(:shift, plan.subtree_count)
   }
 
   claim before Journal.save_plan(_, plan) { find_or_make_plan returned plan }
@@ -307,7 +271,7 @@ pub fn shift_tree(
     was_discarded(shift)
       or last Journal.save_plan(_, plan) returned _
         and do_all_map(shift, plan.subtree_count)
-        and is_none_left_alone(:shift, plan.subtree_count)
+        and runs.is_none_left_alone(:shift, plan.subtree_count)
   }
 
   // With nothing left to do, neither a journal nor a receipt is enough to call it complete.
@@ -324,7 +288,7 @@ pub fn shift_tree(
       or discards_journal
         and last Journal.save_plan(_, plan) returned _
         and do_all_map(shift, plan.subtree_count)
-        and is_over(:shift, plan.subtree_count)
+        and runs.is_over(:shift, plan.subtree_count)
   }
 
   claim if succeeds and discards_journal { (result is :complete) == (Journal.discard returned _) }
@@ -349,7 +313,7 @@ pub fn shift_tree(
     repeat_report(target, shift, report)
 
     // The journal's folder is new, or was left by a run that stopped, unless the operator uses it.
-    if discards_journal or log.find_stranger() is none { discard(log) }
+    if discards_journal or log.find_stranger() is none { runs.discard(log) }
     return :complete
   }
 
@@ -393,81 +357,14 @@ pub fn shift_tree(
   report = summary.text(failures)
   io.write_stdout(report)
   if not failures.is_empty() or summary.has_unmappable() or summary.has_left_alone() {
-    if discards_journal { say_journal_kept(log) }
+    if discards_journal { runs.say_journal_kept(log) }
     return if failures.is_empty() { :with_exceptions } else { :unfinished }
   }
 
   if discards_journal {
     leave_receipt(log, target, shift, report)
-    discard(log)
+    runs.discard(log)
   }
 
   :complete
-}
-
-// Whether each problem is a change, and has just been saved in this subtree's list.
-spec fn is_all_left_alone(problems: [Problem], direction: Direction, number: Int) -> Bool {
-  last Journal.save_left_alone(_, direction, number, left) returned _
-    and every problem in problems { problem.reason.is_change() and left.paths.has(problem.path) }
-}
-
-pub fn work_on_subtree(named: Path, number: Int, accepts_changes: Bool) -> Outcome {
-  // A worker goes by the journal alone, and only on the tree that the journal is for.
-  claim before worker.shift_subtree(_, shift, subtree, _) {
-    Journal.read_subtree(_, number) returned subtree
-      and last Journal.read_plan returned some(plan)
-      and shift == plan.shift
-      and number < plan.subtree_count
-      and Tree.id returned plan.tree
-      and last Journal.read_undo returned none
-  }
-
-  claim before undo_worker.restore_subtree(_, undo, _, shift, subtree, _) {
-    Journal.read_subtree(_, number) returned subtree
-      and last Journal.read_plan returned some(plan)
-      and shift == plan.shift
-      and number < plan.subtree_count
-      and Tree.id returned plan.tree
-      and last Journal.read_undo returned some(begun)
-      and begun == undo
-  }
-
-  // It succeeds only if each problem is a change, and is in the journal for every later report.
-  claim if succeeds and result is :complete {
-    (last worker.shift_subtree returned problems and is_all_left_alone(problems, :shift, number))
-      or last undo_worker.restore_subtree returned problems
-        and is_all_left_alone(problems, :undo, number)
-  }
-
-  // A file that was left alone stays in the journal.
-  claim before Journal.save_left_alone(_, direction, saved_number, left) {
-    saved_number == number
-      and last Journal.read_left_alone(_, direction, number) returned earlier
-      and every path in earlier.paths { left.paths.has(path) }
-  }
-
-  target = Tree.open(named)
-  log = Journal.open(target.journal_path())
-  plan = log.read_plan() else fail error.other("this tree hasn't been surveyed")
-  check_same_tree(log, plan, target)
-  if number >= plan.subtree_count { fail error.other("there's no subtree {number}") }
-
-  subtree = log.read_subtree(number)
-  begun = log.read_undo()
-  direction: Direction = if begun is none { :shift } else { :undo }
-  var left = log.read_left_alone(direction, number)
-  found = match begun {
-    none => worker.shift_subtree(target.folder, plan.shift, subtree, left.paths)
-    some(undo) =>
-      undo_worker.restore_subtree(log, undo, target.folder, plan.shift, subtree, left.paths)
-  }
-
-  var problems = left.accept(found, accepts_changes)
-  problems.append(left.add_contents(target.folder, subtree, found))
-  for problem in problems {
-    io.print_error("{shown_path(problem.path)}: {problem.reason}")
-  }
-
-  log.save_left_alone(direction, number, left)
-  if problems.is_empty() { :complete } else { :unfinished }
 }
