@@ -362,6 +362,10 @@ pub fn Journal.unfinished(self, direction: Direction, subtree_count: Size) -> Li
   List.filled_by(subtree_count, number => number).filter(number => not @is_done(direction, number))
 }
 
+pub fn Journal.is_finished(self, direction: Direction, plan: Plan) -> Bool {
+  @unfinished(direction, plan.subtree_count).is_empty()
+}
+
 // A subtree that this run has taken on. It has to be either journaled as done or released.
 pub unique type Claim { pub readonly number: Int } must finish
 

@@ -11,7 +11,7 @@ import ./marks
 import ./pool
 import ./receipts
 import ./reopening
-import ./runs { Outcome }
+import ./runs { Outcome, Settings }
 import ./shift
 import ./tree { Tree }
 import ./undo
@@ -79,6 +79,22 @@ fn Options.shift(self) -> Shift {
   }
 }
 
+fn Options.settings(self) -> Settings {
+  Settings {
+    max_workers: @workers else Process.cpu_count(),
+    accepts_changes: @accept_changes,
+    discards_journal: @discard_journal,
+  }
+}
+
+fn UndoOptions.settings(self) -> Settings {
+  Settings {
+    max_workers: @workers else Process.cpu_count(),
+    accepts_changes: @accept_changes,
+    discards_journal: @discard_journal,
+  }
+}
+
 // std refuses a repeated option only if it takes a value.
 fn check_flag_not_repeated() {
   arguments = Env.args()
@@ -99,21 +115,9 @@ fn perform(action: Action) -> Outcome {
 
   check_flag_not_repeated()
   match action {
-    :shift(tree, options) => {
-      max_workers = options.workers else Process.cpu_count()
-      shift.shift_tree(
-        tree.path(),
-        options.shift(),
-        max_workers,
-        options.subtree_size,
-        options.accept_changes,
-        options.discard_journal,
-      )
-    }
-    :undo(tree, options) => {
-      max_workers = options.workers else Process.cpu_count()
-      undo.undo_tree(tree.path(), max_workers, options.accept_changes, options.discard_journal)
-    }
+    :shift(tree, options) =>
+      shift.shift_tree(tree.path(), options.shift(), options.subtree_size, options.settings())
+    :undo(tree, options) => undo.undo_tree(tree.path(), options.settings())
     :worker(tree, subtree, options) =>
       worker_command.work_on_subtree(tree.path(), subtree, options.accept_changes)
   }

@@ -11,7 +11,7 @@ import ./pool
 import ./receipts
 import ./reopening
 import ./report { Report, shown_path }
-import ./runs { Outcome }
+import ./runs { Outcome, Run, Settings, do_all_map, is_none_left_alone, is_over }
 import ./survey
 import ./tree { Tree, check_not_journal, check_same_tree }
 
@@ -25,8 +25,7 @@ fn check_same_shift(log: Journal, plan: Plan, target: Tree, shift: Shift) {
   )
 
   // A shift's last step is to take its mark off.
-  if log.unfinished(:shift, plan.subtree_count).is_empty()
-      and not marks.is_held(target.folder, log.inode) {
+  if log.is_finished(:shift, plan) and not marks.is_held(target.folder, log.inode) {
     fail error.other("this tree was shifted with {options}. To shift it again, remove {log.name()}")
   }
 
@@ -122,26 +121,6 @@ fn find_or_make_plan(log: Journal, target: Tree, shift: Shift, subtree_size: Int
   Plan { tree: target.id(), shift, subtree_count }
 }
 
-// Whether this many subtrees have been read from the journal, and all of their files map.
-spec fn do_all_map(shift: Shift, subtree_count: Int) -> Bool {
-  every number in 0..subtree_count {
-    any Journal.read_subtree(_, asked) returned subtree {
-      asked == number and every record in subtree.records {
-        shift.new_owner(record.owner) is not none
-          and if record.lists is some(lists) { lists.shifted(shift) is not none }
-      }
-    }
-  }
-}
-
-inline fn add_left_alone(edit summary: Report, log: Journal, subtree_count: Size) {
-  for number in 0..subtree_count {
-    invariant summary.has_left_alone() or runs.is_none_left_alone(:shift, number)
-
-    summary.add_left_alone(log.read_left_alone(:shift, number))
-  }
-}
-
 // Refuses a shift once an undo has begun, unless that has given every file back.
 fn retire_if_undone(log: Journal, target: Tree) {
   claim if succeeds {
@@ -156,7 +135,7 @@ fn retire_if_undone(log: Journal, target: Tree) {
       and (every number in 0..plan.subtree_count {
         Journal.is_done(_, :undo, number) returned true
       })
-      and runs.is_none_left_alone(:undo, plan.subtree_count)
+      and is_none_left_alone(:undo, plan.subtree_count)
   }
 
   plan = log.read_plan() else return
@@ -164,13 +143,12 @@ fn retire_if_undone(log: Journal, target: Tree) {
   check_same_tree(log, plan, target)
 
   // An undo's last step is to take its mark off.
-  if not log.unfinished(:undo, plan.subtree_count).is_empty()
-      or marks.is_held(target.folder, log.inode) {
+  if not log.is_finished(:undo, plan) or marks.is_held(target.folder, log.inode) {
     fail error.other("this tree is partly undone. Run `undo` to finish that first")
   }
 
   for number in 0..plan.subtree_count {
-    invariant runs.is_none_left_alone(:undo, number)
+    invariant is_none_left_alone(:undo, number)
 
     if not log.read_left_alone(:undo, number).paths.is_empty() {
       advice: LogLine = "To shift it again, remove {log.name()} first"
@@ -182,15 +160,6 @@ fn retire_if_undone(log: Journal, target: Tree) {
   target.check_not_half_shifted()
   target.check_no_shift_above()
   log.retire_plan()
-}
-
-// With neither a journal nor a receipt, a run that's stopped now would be repeated from its survey.
-fn leave_receipt(log: Journal, target: Tree, shift: Shift, report: Str) {
-  if not receipts.put(target.folder, :shift(target.id(), shift), report)
-      and shift.may_move_twice() {
-    reason: LogLine = "the tree's top can't keep the attribute that would stop a second shift"
-    fail error.other("the journal {log.name()} couldn't be removed: {reason}")
-  }
 }
 
 // Whether the journal has no plan, and this shift's own receipt says that it's complete.
@@ -211,24 +180,58 @@ spec fn was_top_seen_shifted(shift: Shift) -> Bool {
   }
 }
 
-// For a shift that has a receipt and no plan.
-fn repeat_report(target: Tree, shift: Shift, report: Str) {
+// `remedy` is what it would take to shift the tree again, unless this run is about to see to that.
+fn say_already_shifted(remedy: LogLine?) {
+  advice: LogLine = if remedy is some(step) { ". To shift it again, {step}" } else { "" }
+  Log.line("idshift: this tree was already shifted, and wasn't looked at{advice}")
+}
+
+// A run that finds this shift's receipt, and no plan, only repeats the receipt's report.
+fn repeat_from_receipt(log: Journal, target: Tree, shift: Shift, report: Str, settings: Settings) {
   target.check_not_half_shifted()
   check_still_shifted(target, shift, receipt_name())
   marks.take_off(target.folder, none)
-  advice: LogLine = "To shift it again, remove {receipt_name()}"
-  Log.line("idshift: this tree was already shifted, and wasn't looked at. {advice}")
+  say_already_shifted("remove {receipt_name()}")
   io.write_stdout(report)
+
+  // The journal's folder is new, or was left by a run that stopped, unless the operator uses it.
+  if settings.discards_journal or log.find_stranger() is none { runs.discard(log) }
 }
 
-pub fn shift_tree(
-  named: Path,
-  shift: Shift,
-  max_workers: Int,
-  subtree_size: Int,
-  accepts_changes: Bool,
-  discards_journal: Bool,
-) -> Outcome {
+// Makes the plan durable, and the only record of the shift. Even one that was just read is saved
+// again, since the run that wrote it may have ended before it was durable. If a power cut then lost
+// it, shifted files would be surveyed afresh.
+fn commit_to_plan(run: Run) {
+  run.log.save_plan(run.plan)
+  receipts.take_off(run.target.folder)
+}
+
+// A run that finds every subtree done only repeats the journal's report.
+fn repeat_from_journal(run: Run, edit summary: Report, has_receipt: Bool) -> Outcome {
+  run.add_left_alone(edit summary)
+  if not summary.has_unmappable() and not summary.has_left_alone() {
+    name = system.unquoted_line(run.log.name())
+    record: LogLine = if has_receipt { "{receipt_name()} and {name}" } else { name }
+    check_still_shifted(run.target, run.plan.shift, record)
+  }
+
+  commit_to_plan(run)
+  say_already_shifted(if run.settings.discards_journal { none } else { "remove {run.log.name()}" })
+  failures = run.finish_subtrees()  // No worker starts, but the mark may still be on.
+  run.conclude(summary, failures)
+}
+
+// A fresh run and a resumed one go the same way, once they have a plan.
+fn shift_unfinished(run: Run, edit summary: Report) -> Outcome {
+  commit_to_plan(run)
+  marks.put(run.target.folder, :shifting(run.log.inode, run.log.name()))
+  reopening.reopen_stripped(run.log, run.target.folder, run.plan, :shift)
+  failures = run.finish_subtrees()
+  run.add_left_alone(edit summary)
+  run.conclude(summary, failures)
+}
+
+pub fn shift_tree(named: Path, shift: Shift, subtree_size: Int, settings: Settings) -> Outcome {
   claim before pool.run(_, direction, _, subtree_count, _, _) {
     direction is :shift
       and last Journal.save_plan(_, plan) returned _
@@ -239,7 +242,7 @@ pub fn shift_tree(
   claim before find_or_make_plan { retire_if_undone returned _ }
   claim before Journal.retire_plan {
     find_or_make_plan never called
-      or last Journal.save_plan(_, plan) returned _ and runs.is_over(:shift, plan.subtree_count)
+      or last Journal.save_plan(_, plan) returned _ and is_over(:shift, plan.subtree_count)
   }
 
   claim before Journal.save_plan(_, plan) { find_or_make_plan returned plan }
@@ -271,7 +274,7 @@ pub fn shift_tree(
     was_discarded(shift)
       or last Journal.save_plan(_, plan) returned _
         and do_all_map(shift, plan.subtree_count)
-        and runs.is_none_left_alone(:shift, plan.subtree_count)
+        and is_none_left_alone(:shift, plan.subtree_count)
   }
 
   // With nothing left to do, neither a journal nor a receipt is enough to call it complete.
@@ -285,13 +288,15 @@ pub fn shift_tree(
   // A journal that has a plan is discarded only on request, once nothing is left to do or report.
   claim before Journal.discard {
     was_discarded(shift)
-      or discards_journal
+      or settings.discards_journal
         and last Journal.save_plan(_, plan) returned _
         and do_all_map(shift, plan.subtree_count)
-        and runs.is_over(:shift, plan.subtree_count)
+        and is_over(:shift, plan.subtree_count)
   }
 
-  claim if succeeds and discards_journal { (result is :complete) == (Journal.discard returned _) }
+  claim if succeeds and settings.discards_journal {
+    (result is :complete) == (Journal.discard returned _)
+  }
 
   // A run that's stopped in its discard can be repeated with no harm.
   claim before Journal.discard {
@@ -310,10 +315,7 @@ pub fn shift_tree(
   _lock = log.lock()
   receipt = find_receipt(target, shift)
   if receipt is some(report) and log.read_plan() is none {
-    repeat_report(target, shift, report)
-
-    // The journal's folder is new, or was left by a run that stopped, unless the operator uses it.
-    if discards_journal or log.find_stranger() is none { runs.discard(log) }
+    repeat_from_receipt(log, target, shift, report, settings)
     return :complete
   }
 
@@ -321,50 +323,12 @@ pub fn shift_tree(
   log.empty_if_retired()
   receipts.take_off(log.folder)  // An undo may have stopped while it was discarding this journal.
   plan = find_or_make_plan(log, target, shift, subtree_size)
-  var summary = Report.new(shift)
-  for number in 0..plan.subtree_count {
-    invariant summary.has_unmappable() or do_all_map(shift, number)
 
-    summary.add_subtree(log.read_subtree(number))
-  }
-
-  is_finished = log.unfinished(:shift, plan.subtree_count).is_empty()
-  if is_finished { add_left_alone(edit summary, log, plan.subtree_count) }
-  if is_finished and not summary.has_unmappable() and not summary.has_left_alone() {
-    name = system.unquoted_line(log.name())
-    record: LogLine = if receipt is none { name } else { "{receipt_name()} and {name}" }
-    check_still_shifted(target, shift, record)
-  }
-
-  // Even a plan that was just read is saved again, since the run that wrote it may have ended
-  // before it was durable. If a power cut then lost it, shifted files would be surveyed afresh.
-  log.save_plan(plan)
-  receipts.take_off(target.folder)
-  if not is_finished {
-    marks.put(target.folder, :shifting(log.inode, log.name()))
-    reopening.reopen_stripped(log, target.folder, plan, :shift)
-  } else if discards_journal {
-    Log.line("idshift: this tree was already shifted, and wasn't looked at")
+  run = Run { direction: :shift, target, log, plan, settings }
+  var summary = run.begin_report()
+  if run.is_finished() {
+    repeat_from_journal(run, edit summary, has_receipt: receipt is not none)
   } else {
-    advice: LogLine = "To shift it again, remove {log.name()}"
-    Log.line("idshift: this tree was already shifted, and wasn't looked at. {advice}")
+    shift_unfinished(run, edit summary)
   }
-
-  failures = pool.run(log, :shift, target.path, plan.subtree_count, max_workers, accepts_changes)
-  if failures.is_empty() { marks.take_off(target.folder, log.inode) }
-  if not is_finished { add_left_alone(edit summary, log, plan.subtree_count) }
-
-  report = summary.text(failures)
-  io.write_stdout(report)
-  if not failures.is_empty() or summary.has_unmappable() or summary.has_left_alone() {
-    if discards_journal { runs.say_journal_kept(log) }
-    return if failures.is_empty() { :with_exceptions } else { :unfinished }
-  }
-
-  if discards_journal {
-    leave_receipt(log, target, shift, report)
-    runs.discard(log)
-  }
-
-  :complete
 }

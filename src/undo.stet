@@ -3,14 +3,13 @@ import error
 import io
 import system
 import ./inspection
-import ./journal { Journal, Plan, Undo }
+import ./journal { Journal, Undo }
 import ./left_alone { LeftAlone }
 import ./marks
 import ./pool
 import ./receipts
 import ./reopening
-import ./report { Report }
-import ./runs { Outcome }
+import ./runs { Outcome, Run, Settings, is_none_left_alone, is_over }
 import ./survey
 import ./tree { Tree, check_same_tree }
 
@@ -26,33 +25,31 @@ fn nothing_to_undo(target: Tree, was_surveying: Bool) -> error.Error {
 }
 
 // Fails unless an undo may begin. Returns what it's to leave alone in each subtree.
-fn look(
-  log: Journal,
-  target: Tree,
-  plan: Plan,
-  undo: Undo,
-  accepts_changes: Bool,
-) -> List<LeftAlone> {
+fn look(run: Run, undo: Undo) -> List<LeftAlone> {
+  Run { target, log, plan, settings, .. } = run
   target.check_no_shift_above()
   log.check_trusted()  // Until the mark was on, a shift above could have given the journal away.
   links = survey.count_names(target.folder, refuses_marks: true) catch survey.MarkedFolder(inner) {
     fail inner.mark.refusal("{target.path}/{inner.path}")
   }
 
-  inspection.inspect(log, target.folder, plan, links, undo.was_shift_finished, accepts_changes)
+  inspection.inspect(
+    log, target.folder, plan, links, undo.was_shift_finished, settings.accepts_changes,
+  )
 }
 
 // As in a survey, the tree is marked before any other mark is looked for. An unfinished shift has
 // marked it already, and keeps that mark if the undo is refused.
-fn begin(log: Journal, target: Tree, plan: Plan, accepts_changes: Bool) {
+fn begin(run: Run) {
+  Run { target, log, plan, .. } = run
   target.check_journal_will_last()
-  undo = Undo { was_shift_finished: log.unfinished(:shift, plan.subtree_count).is_empty() }
+  undo = Undo { was_shift_finished: log.is_finished(:shift, plan) }
   if undo.was_shift_finished {
     if not marks.is_held(target.folder, log.inode) { target.check_not_half_shifted() }
     marks.put(target.folder, :undoing(log.inode, log.name()))
   }
 
-  left_alone = look(log, target, plan, undo, accepts_changes) catch e {
+  left_alone = look(run, undo) catch e {
     if undo.was_shift_finished { marks.take_off(target.folder, log.inode) }
     fail e
   }
@@ -64,6 +61,30 @@ fn say_already_undone() {
   Log.line("idshift: this tree's shift was already undone, and the tree wasn't looked at")
 }
 
+// Begins the undo or resumes it, or only repeats its report if every subtree is undone.
+fn undo_by_plan(run: Run) -> Outcome {
+  Run { target, log, plan, .. } = run
+  var summary = run.begin_report()
+  is_resumed = log.read_undo() is not none
+  if not is_resumed { begin(run) }
+  log.sync()
+  receipts.take_off(target.folder)  // The shift may have stopped just as its discard began.
+  if run.is_finished() {
+    say_already_undone()
+  } else {
+    marks.put(target.folder, :undoing(log.inode, log.name()))
+    if is_resumed {
+      reopening.reopen_stripped(log, target.folder, plan, :undo)
+      links = survey.count_names(target.folder, refuses_marks: false)
+      inspection.check_nothing_shared(log, plan, links)
+    }
+  }
+
+  failures = run.finish_subtrees()
+  run.add_left_alone(edit summary)
+  run.conclude(summary, failures)
+}
+
 // Whether the journal has no plan, and its receipt says that the undo is complete.
 spec fn was_discarded() -> Bool {
   last Journal.read_plan returned none
@@ -71,12 +92,7 @@ spec fn was_discarded() -> Bool {
     and any receipts.find(_, job) returned some(_) { job is :undo }
 }
 
-pub fn undo_tree(
-  named: Path,
-  max_workers: Int,
-  accepts_changes: Bool,
-  discards_journal: Bool,
-) -> Outcome {
+pub fn undo_tree(named: Path, settings: Settings) -> Outcome {
   claim before Journal.read_plan { Tree.check_no_mounts returned _ and Journal.lock returned _ }
 
   // No owner changes until an undo has passed its look, and is durably in the journal.
@@ -117,17 +133,19 @@ pub fn undo_tree(
   claim if succeeds and result is :complete {
     was_discarded()
       or last Journal.read_plan returned some(plan)
-        and runs.is_none_left_alone(:undo, plan.subtree_count)
+        and is_none_left_alone(:undo, plan.subtree_count)
   }
 
   // The journal is discarded only on request, once nothing is left to do or report.
   claim before Journal.discard {
-    discards_journal
+    settings.discards_journal
       and (was_discarded()
-        or last Journal.read_plan returned some(plan) and runs.is_over(:undo, plan.subtree_count))
+        or last Journal.read_plan returned some(plan) and is_over(:undo, plan.subtree_count))
   }
 
-  claim if succeeds and discards_journal { (result is :complete) == (Journal.discard returned _) }
+  claim if succeeds and settings.discards_journal {
+    (result is :complete) == (Journal.discard returned _)
+  }
 
   target = Tree.open(named)
   target.check_no_mounts()
@@ -138,7 +156,7 @@ pub fn undo_tree(
   _lock = log.lock()
 
   // This finishes the discard of a run that stopped.
-  if discards_journal
+  if settings.discards_journal
       and receipts.find(log.folder, :undo) is some(report)
       and log.read_plan() is none {
     say_already_undone()
@@ -149,45 +167,6 @@ pub fn undo_tree(
 
   plan = log.read_plan() else fail nothing_to_undo(target, marks.is_held(target.folder, none))
   check_same_tree(log, plan, target)
-
-  var summary = Report.new(plan.shift)
-  for number in 0..plan.subtree_count { summary.add_subtree(log.read_subtree(number)) }
-
-  is_resumed = log.read_undo() is not none
-  if not is_resumed { begin(log, target, plan, accepts_changes) }
-  log.sync()
-  receipts.take_off(target.folder)  // The shift may have stopped just as its discard began.
-  if log.unfinished(:undo, plan.subtree_count).is_empty() {
-    say_already_undone()
-  } else {
-    marks.put(target.folder, :undoing(log.inode, log.name()))
-    if is_resumed {
-      reopening.reopen_stripped(log, target.folder, plan, :undo)
-      links = survey.count_names(target.folder, refuses_marks: false)
-      inspection.check_nothing_shared(log, plan, links)
-    }
-  }
-
-  failures = pool.run(log, :undo, target.path, plan.subtree_count, max_workers, accepts_changes)
-  if failures.is_empty() { marks.take_off(target.folder, log.inode) }
-
-  for number in 0..plan.subtree_count {
-    invariant summary.has_left_alone() or runs.is_none_left_alone(:undo, number)
-
-    summary.add_left_alone(log.read_left_alone(:undo, number))
-  }
-
-  report = summary.undo_text(failures)
-  io.write_stdout(report)
-  if not failures.is_empty() or summary.has_left_alone() {
-    if discards_journal { runs.say_journal_kept(log) }
-    return if failures.is_empty() { :with_exceptions } else { :unfinished }
-  }
-
-  if discards_journal {
-    _ = receipts.put(log.folder, :undo, report)  // Even with none, a second undo does no harm.
-    runs.discard(log)
-  }
-
-  :complete
+  run = Run { direction: :undo, target, log, plan, settings }
+  undo_by_plan(run)
 }
