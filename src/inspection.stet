@@ -6,10 +6,10 @@ import ./hard_links { HardLinks }
 import ./journal { Journal, Plan }
 import ./left_alone { LeftAlone }
 import ./mapping { Shift }
+import ./problems { Problem, Reason }
 import ./report { shown_path }
 import ./survey { Subtree }
 import ./undo_worker
-import ./worker { Problem, Reason }
 
 // Returns whether any of these subtrees' files that map have a name outside the tree.
 fn name_shared_files(log: Journal, shift: Shift, numbers: [Int], links: HardLinks) -> Bool {

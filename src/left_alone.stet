@@ -4,8 +4,8 @@ import file_trees
 import io
 import system
 import ./long_paths
+import ./problems { Problem, Reason }
 import ./survey { Subtree }
-import ./worker { Problem, Reason }
 
 // One subtree's. A path that's here is never shifted, even if its change is undone, so every later
 // report can go on listing it.

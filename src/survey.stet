@@ -74,6 +74,21 @@ pub table kind_of(kind: system.FileKind) -> Kind {
   else    => :other
 }
 
+// Passes `use` the regular file or the folder at `path`.
+pub inline fn with_handle<E>(
+  folder: io.Folder,
+  path: Str,
+  kind: Kind,
+  use: fn(system.OpenFile) fails E | io.Error,
+) {
+  match kind {
+    :regular => use(folder.open(path).handle)
+    :folder if path.is_empty() => use(folder.handle)
+    :folder => use(folder.subfolder(path).handle)
+    :other => {}  // A link or a device can't be opened.
+  }
+}
+
 pub fn creation_time(handle: system.OpenFile) -> Int? {
   match FileInfo.id_of(handle) {
     :ok(identity) => identity.created

@@ -8,8 +8,10 @@ import ./journal { Journal, Undo }
 import ./long_paths
 import ./mapping { Owner, Shift }
 import ./privileges
+import ./problems { Problem, Reason }
 import ./survey { Record, Subtree }
-import ./worker { Problem, Reason }
+import ./syncing
+import ./worker
 
 fn capability_of(folder: io.Folder, path: Str, record: Record) -> List<u8>? {
   if record.kind is :regular { privileges.read_capability(folder.open(path)) } else { none }
@@ -30,7 +32,7 @@ fn check_untouched(folder: io.Folder, path: Str, record: Record, shift: Shift) {
   if not has_same_privileges { fail Reason.changed }
 
   surveyed = record.lists else return
-  worker.with_handle(folder, path, record.kind, handle => {
+  survey.with_handle(folder, path, record.kind, handle => {
     found = AccessLists.of(handle, record.kind is :folder) catch cause { fail Reason.failed(cause) }
     if found != surveyed { fail Reason.changed }
   })
@@ -165,7 +167,7 @@ pub fn restore_subtree(
       and not left_alone.has(record.path)
   }
 
-  claim never uses files except [files.read, restore_file, worker.make_durable]
+  claim never uses files except [files.read, restore_file, syncing.make_durable]
 
   // No file is skipped without a word.
   claim every record in subtree.records {
@@ -174,7 +176,7 @@ pub fn restore_subtree(
 
   // A failed sync never passes for a change.
   claim if every problem in result { problem.reason.is_change() } {
-    after restore_file returned _ { worker.make_durable returned _ }
+    after restore_file returned _ { syncing.make_durable returned _ }
   }
 
   var problems = worker.visit_files(
@@ -183,6 +185,6 @@ pub fn restore_subtree(
     left_alone,
     record => restore_file(log, undo, tree, shift, record),
   )
-  worker.sync_subtree(tree, subtree, edit problems)
+  syncing.sync_subtree(tree, subtree, edit problems)
   problems
 }

@@ -2,7 +2,6 @@
 //
 // That owner follows from the survey alone. So a worker can be stopped anywhere and run again, and
 // two workers that meet two names of one file both give it the same owner.
-import exec
 import file_details
 import io
 import system
@@ -11,43 +10,9 @@ import ./access_lists { AccessLists }
 import ./long_paths
 import ./mapping { Direction, Owner, Shift }
 import ./privileges
+import ./problems { Problem, Reason }
 import ./survey { Record, Subtree }
-
-// The survey says nothing about a file that was added or changed later, so that's left alone.
-pub type Reason =
-  | added
-  | changed
-  | gone(system.FsError)  // It was removed, or it or a folder above it is now of another kind.
-  | would_lose_bit
-  | lost_bit
-  | not_synced
-  | failed(system.FsError)
-
-// Why a surveyed file couldn't be reached or shifted.
-pub fn Reason.of(cause: system.FsError) -> Reason {
-  if cause is :missing | :not_folder | :is_folder | :not_file | :link {
-    :gone(cause)
-  } else {
-    :failed(cause)
-  }
-}
-
-pub fn Reason.is_change(self) -> Bool { self is :added | :changed | :gone(_) }
-
-pub Reason is Shown {
-  fn text(self) -> Text {
-    match self {
-      :added => "added since the survey, so left alone"
-      :changed => "changed since the survey, so left alone"
-      :would_lose_bit => "its set-group-ID bit can't be kept without CAP_FSETID"
-      :lost_bit => "the system didn't let it keep its set-ID bits"
-      :not_synced => "the new owners couldn't be synced to disk"
-      :gone(cause) | :failed(cause) => "{cause}"
-    }
-  }
-}
-
-pub data Problem { path: Text, reason: Reason }
+import ./syncing
 
 // Whether `found` is the file that was surveyed, either before its shift or after it. The user and
 // the group are judged apart, since a look during another worker's change may see one of each.
@@ -82,21 +47,6 @@ fn has_surveyed_lists(handle: system.OpenFile, record: Record, shift: Shift) -> 
   found.is_either(surveyed, record.new_lists(shift) else surveyed)
 }
 
-// Passes `use` the regular file or the folder at `path`.
-pub inline fn with_handle<E>(
-  folder: io.Folder,
-  path: Str,
-  kind: survey.Kind,
-  use: fn(system.OpenFile) fails E | io.Error,
-) {
-  match kind {
-    :regular => use(folder.open(path).handle)
-    :folder if path.is_empty() => use(folder.handle)
-    :folder => use(folder.subfolder(path).handle)
-    :other => {}  // A link or a device can't be opened.
-  }
-}
-
 pub fn check_as_surveyed(
   folder: io.Folder,
   path: Str,
@@ -109,7 +59,7 @@ pub fn check_as_surveyed(
     fail Reason.changed
   }
 
-  with_handle(folder, path, record.kind, handle => {
+  survey.with_handle(folder, path, record.kind, handle => {
     if not has_surveyed_lists(handle, record, shift) { fail Reason.changed }
   })
 
@@ -267,7 +217,7 @@ pub fn set_owner(
 
     file_details.set_metadata(folder, path, mode: mode, user: owner.user, group: owner.group)
     if new_lists is some(lists) and not lists.is_empty() {
-      with_handle(folder, path, record.kind, handle => set_lists(handle, lists))
+      survey.with_handle(folder, path, record.kind, handle => set_lists(handle, lists))
     }
 
     check_bits_kept(folder, path, record, new_owner, found, () => {
@@ -381,63 +331,6 @@ pub inline fn visit_files(
   problems
 }
 
-fn sync_with_owner(handle: system.OpenFile) {
-  if Disk.sync(handle, whole: true) is :failed(cause) { fail Reason.failed(cause) }
-}
-
-// `sync_tree` won't do here, since it promises only contents and names, and not owners.
-fn sync_each(tree: io.Folder, subtree: Subtree, changed: Set<Text>) {
-  for record in subtree.records {
-    if changed.has(record.path) { continue }
-    long_paths.reach(tree, record.path, (folder, path) => {
-      with_handle(folder, path, record.kind, sync_with_owner)
-    })
-  }
-}
-
-// std declines to sync a whole file system where that might fail silently, as on an overlay or an
-// older kernel. Yet it's the only way to cover links and devices. So the system's own program does
-// it, and the files and folders are then synced one by one, which does report a failure.
-fn sync_in_two_steps(tree: io.Folder, subtree: Subtree, problems: [Problem]) {
-  options = exec.Start { error: :inherit }
-  ending = exec.run("sync -f -- {exec.any_argument(tree.name)}", options) catch _ {
-    fail Reason.not_synced
-  }
-
-  if ending.status is not :exited(0) { fail Reason.not_synced }
-  changes = problems.filter(problem => problem.reason.is_change())
-  sync_each(tree, subtree, Set.of(changes.map(problem => copy problem.path)))
-}
-
-pub fn make_durable(tree: io.Folder, subtree: Subtree, problems: [Problem]) {
-  claim never uses files except [files.read, FileControl.sync_filesystem, Disk.sync, exec.run]
-  claim if succeeds {
-    FileControl.sync_filesystem returned :done
-      or (any exec.run returned ending { ending.status is :exited(0) }) and sync_each returned _
-  }
-
-  claim if fails Reason(reason) { not reason.is_change() }
-
-  match FileControl.sync_filesystem(tree.handle) {
-    :done => {}
-    :failed(:invalid) => sync_in_two_steps(tree, subtree, problems)
-    :failed(cause) => fail Reason.failed(cause)
-    :timed_out | :canceled | :malformed => fail Reason.not_synced
-  }
-}
-
-pub inline fn sync_subtree(tree: io.Folder, subtree: Subtree, edit problems: List<Problem>) {
-  make_durable(tree, subtree, problems) catch e {
-    reason = match e {
-      Reason(own) => own
-      io.Error(error) => Reason.failed(error.reason)
-    }
-
-    problems.push(Problem { path: subtree.root, reason })
-    prove not problems[problems.size - 1].reason.is_change()
-  }
-}
-
 // If its only problems are changes, every other file whose owner maps has its new owner, durably.
 pub fn shift_subtree(
   tree: io.Folder,
@@ -459,7 +352,7 @@ pub fn shift_subtree(
   }
 
   claim never uses file_details.set_metadata except [set_owner]
-  claim never uses files except [files.read, shift_file, make_durable]
+  claim never uses files except [files.read, shift_file, syncing.make_durable]
 
   // No file is skipped without a word.
   claim every record in subtree.records {
@@ -468,10 +361,10 @@ pub fn shift_subtree(
 
   // A failed sync never passes for a change.
   claim if every problem in result { problem.reason.is_change() } {
-    after shift_file returned _ { make_durable returned _ }
+    after shift_file returned _ { syncing.make_durable returned _ }
   }
 
   var problems = visit_files(tree, subtree, left_alone, record => shift_file(tree, shift, record))
-  sync_subtree(tree, subtree, edit problems)
+  syncing.sync_subtree(tree, subtree, edit problems)
   problems
 }
