@@ -2,14 +2,16 @@
 // on standard error each file that's in the undo's way, and changes nothing.
 import error
 import io
+import ./changes
 import ./hard_links { HardLinks }
 import ./journal { Journal, Plan }
 import ./left_alone { LeftAlone }
+import ./long_paths
 import ./mapping { Shift }
+import ./privileges
 import ./problems { Problem, Reason }
 import ./report { shown_path }
 import ./survey { Subtree }
-import ./undo_worker
 
 // Returns whether any of these subtrees' files that map have a name outside the tree.
 fn name_shared_files(log: Journal, shift: Shift, numbers: [Int], links: HardLinks) -> Bool {
@@ -30,6 +32,32 @@ fn name_shared_files(log: Journal, shift: Shift, numbers: [Int], links: HardLink
   }
 
   not paths.is_empty()
+}
+
+// Returns what has changed since the survey, and changes nothing. No worker may be running.
+fn find_changes(
+  tree: io.Folder,
+  shift: Shift,
+  subtree: Subtree,
+  left_alone: Set<Text>,
+  was_shift_finished: Bool,
+) -> List<Problem> {
+  claim never uses files except [files.read]
+
+  changes.visit_files(tree, subtree, left_alone, record => {
+    long_paths.reach(tree, record.path, (folder, path) => {
+      new_owner = shift.new_owner(record.owner)
+        else return changes.check_untouched(folder, path, record, shift)
+
+      _ = changes.check_as_surveyed(folder, path, record, new_owner, shift)
+      is_other_program = record.kind is :regular
+        and not privileges.is_program_as_surveyed(folder.open(path), record.privileges, shift.users)
+      if is_other_program
+          or (was_shift_finished and changes.has_lost_privilege(folder, path, record)) {
+        fail Reason.changed
+      }
+    })
+  })
 }
 
 fn describe(reason: Reason) -> Text {
@@ -76,7 +104,7 @@ spec fn is_cleared(number: Int, left: LeftAlone, accepts_changes: Bool) -> Bool 
       and asked == number
       and (every path in earlier.paths { left.paths.has(path) })
       and any Journal.read_subtree(_, surveyed) returned subtree {
-        surveyed == number and any undo_worker.find_changes(_, _, checked, _, _) returned found {
+        surveyed == number and any find_changes(_, _, checked, _, _) returned found {
           checked == subtree and every problem in found {
             problem.reason.is_change()
               and left.paths.has(problem.path)
@@ -114,7 +142,7 @@ pub fn inspect(
 
     subtree = log.read_subtree(number)
     var left = log.read_left_alone(:shift, number)
-    found = undo_worker.find_changes(tree, plan.shift, subtree, left.paths, was_shift_finished)
+    found = find_changes(tree, plan.shift, subtree, left.paths, was_shift_finished)
     var problems = left.accept(found, accepts_changes)
     problems.append(left.add_contents(tree, subtree, found))
     name_problems(tree, subtree, problems)

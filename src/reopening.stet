@@ -6,12 +6,11 @@ import file_details
 import file_trees
 import io
 import system
+import ./changes
 import ./journal { Journal, Plan }
 import ./long_paths
 import ./mapping { Direction }
 import ./survey { Record }
-import ./undo_worker
-import ./worker
 
 // Whether a worker may have stripped this file under some other name than the record's.
 fn is_suspect(tree: io.Folder, plan: Plan, record: Record) -> Bool {
@@ -20,7 +19,7 @@ fn is_suspect(tree: io.Folder, plan: Plan, record: Record) -> Bool {
   long_paths.reach(tree, record.path, (folder, path) => {
     found = file_details.metadata_in(folder, path) else return true
     found.inode != record.inode
-      or found.links > 1 and undo_worker.has_lost_privilege(folder, path, record)
+      or found.links > 1 and changes.has_lost_privilege(folder, path, record)
   }) catch _ {
     true
   }
@@ -32,8 +31,8 @@ fn may_be_stripped(tree: io.Folder, name: Str, record: Record) -> Bool {
   long_paths.reach(tree, name, (folder, path) => {
     found = file_details.metadata_in(folder, path) else return false
     survey.kind_of(found.kind) == record.kind
-      and not worker.is_successor(folder, path, record, found)
-      and undo_worker.has_lost_privilege(folder, path, record)
+      and not changes.is_successor(folder, path, record, found)
+      and changes.has_lost_privilege(folder, path, record)
   }) catch _ {
     true
   }

@@ -4,64 +4,14 @@ import file_details
 import io
 import system
 import ./access_lists { AccessLists }
+import ./changes
 import ./journal { Journal, Undo }
 import ./long_paths
 import ./mapping { Owner, Shift }
-import ./privileges
 import ./problems { Problem, Reason }
 import ./survey { Record, Subtree }
 import ./syncing
 import ./worker
-
-fn capability_of(folder: io.Folder, path: Str, record: Record) -> List<u8>? {
-  if record.kind is :regular { privileges.read_capability(folder.open(path)) } else { none }
-}
-
-// For a file that has no privilege but its surveyed ones.
-pub fn has_lost_privilege(folder: io.Folder, path: Str, record: Record) -> Bool {
-  saved = record.privileges else return false
-  file_details.metadata_in(folder, path)?.mode != saved.mode
-    or (saved.capability is not none and capability_of(folder, path, record) is none)
-}
-
-// Fails unless the file has just its surveyed owner, lists and privileges.
-fn check_untouched(folder: io.Folder, path: Str, record: Record, shift: Shift) {
-  _ = worker.check_as_surveyed(folder, path, record, record.owner, shift)
-  has_same_privileges = capability_of(folder, path, record) == record.privileges?.capability
-    and not has_lost_privilege(folder, path, record)
-  if not has_same_privileges { fail Reason.changed }
-
-  surveyed = record.lists else return
-  survey.with_handle(folder, path, record.kind, handle => {
-    found = AccessLists.of(handle, record.kind is :folder) catch cause { fail Reason.failed(cause) }
-    if found != surveyed { fail Reason.changed }
-  })
-}
-
-// Returns what has changed since the survey, and changes nothing. No worker may be running.
-pub fn find_changes(
-  tree: io.Folder,
-  shift: Shift,
-  subtree: Subtree,
-  left_alone: Set<Text>,
-  was_shift_finished: Bool,
-) -> List<Problem> {
-  claim never uses files except [files.read]
-
-  worker.visit_files(tree, subtree, left_alone, record => {
-    long_paths.reach(tree, record.path, (folder, path) => {
-      new_owner =
-        shift.new_owner(record.owner) else return check_untouched(folder, path, record, shift)
-
-      _ = worker.check_as_surveyed(folder, path, record, new_owner, shift)
-      is_other_program = record.kind is :regular
-        and not privileges.is_program_as_surveyed(folder.open(path), record.privileges, shift.users)
-      if is_other_program or (was_shift_finished and has_lost_privilege(folder, path, record)) {
-        fail Reason.changed
-      }
-    })
-  })
-}
 
 // After a finished shift, a privilege is put back only if one of the undo's workers, stopped or
 // still running, may have dropped it. The file's owner usually shows that. But the system drops a
@@ -75,7 +25,7 @@ fn check_privileges_kept(
   new_owner: Owner,
 ) {
   saved = record.privileges else return
-  has_lost = has_lost_privilege(folder, path, record)
+  has_lost = changes.has_lost_privilege(folder, path, record)
 
   // This comes second, so that it shows a change that another worker has made meanwhile.
   found = file_details.metadata_in(folder, path) else fail Reason.gone(:missing)
@@ -107,12 +57,12 @@ fn restore_file(log: Journal, undo: Undo, tree: io.Folder, shift: Shift, record:
 
   // Success means that the file was found untouched, or has been given its owner and its lists.
   claim if succeeds {
-    check_untouched returned _
+    changes.check_untouched returned _
       or FileControl.chown_in returned :done and worker.set_owner returned _
   }
 
   claim if succeeds and record.kind is not :other and record.lists is some(surveyed) {
-    check_untouched returned _
+    changes.check_untouched returned _
       or surveyed.shifted(shift) is none
       or (surveyed.access == [] and surveyed.defaults == [])
       or AccessLists.write returned _
@@ -120,7 +70,7 @@ fn restore_file(log: Journal, undo: Undo, tree: io.Folder, shift: Shift, record:
 
   // And a regular file gets back its privileges, after the change that drops them.
   claim if succeeds and record.kind is :regular and record.privileges is some(saved) {
-    check_untouched returned _
+    changes.check_untouched returned _
       or after FileControl.chown_in returned _ {
         FileControl.chmod_in returned :done
           and (saved.capability is none
@@ -139,13 +89,13 @@ fn restore_file(log: Journal, undo: Undo, tree: io.Folder, shift: Shift, record:
 
   long_paths.reach(tree, record.path, (folder, path) => {
     new_owner =
-      shift.new_owner(record.owner) else return check_untouched(folder, path, record, shift)
+      shift.new_owner(record.owner) else return changes.check_untouched(folder, path, record, shift)
 
     if undo.was_shift_finished { check_privileges_kept(log, folder, path, record, new_owner) }
     worker.set_owner(folder, path, record, new_owner, shift, :undo) catch e {
       // What kept a shift from finishing, such as an immutable file, mustn't keep its undo too.
       if e is not io.Error { reason: :denied, .. } | Reason(:would_lose_bit) { fail e }
-      check_untouched(folder, path, record, shift) catch _ { fail e }
+      changes.check_untouched(folder, path, record, shift) catch _ { fail e }
     }
   })
 }
@@ -179,7 +129,7 @@ pub fn restore_subtree(
     after restore_file returned _ { syncing.make_durable returned _ }
   }
 
-  var problems = worker.visit_files(
+  var problems = changes.visit_files(
     tree,
     subtree,
     left_alone,

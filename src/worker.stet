@@ -7,64 +7,13 @@ import io
 import system
 import unix
 import ./access_lists { AccessLists }
+import ./changes
 import ./long_paths
 import ./mapping { Direction, Owner, Shift }
 import ./privileges
 import ./problems { Problem, Reason }
 import ./survey { Record, Subtree }
 import ./syncing
-
-// Whether `found` is the file that was surveyed, either before its shift or after it. The user and
-// the group are judged apart, since a look during another worker's change may see one of each.
-fn is_as_surveyed(found: unix.Metadata, record: Record, new_owner: Owner) -> Bool {
-  found.inode == record.inode
-    and survey.kind_of(found.kind) == record.kind
-    and (found.user == record.owner.user or found.user == new_owner.user)
-    and (found.group == record.owner.group or found.group == new_owner.group)
-    and privileges.is_metadata_as_surveyed(found, record.privileges)
-}
-
-// Whether `found` is a later file, though it may have the surveyed inode number. Neither time can
-// say so alone: a write changes one, and an overlay changes the other when it copies a file up.
-pub fn is_successor(folder: io.Folder, path: Str, record: Record, found: unix.Metadata) -> Bool {
-  times = record.times else return false
-  if found.modified == times.modified { return false }
-
-  match found.kind {
-    :file => survey.creation_time(folder.open(path).handle) != times.created
-    :folder => survey.creation_time(folder.subfolder(path).handle) != times.created
-    :link => true  // A link can't be written to.
-    else => false
-  } catch system.FsError(cause) {
-    fail Reason.failed(cause)
-  }
-}
-
-// Whether the open file's lists are the surveyed ones, either before their shift or after it.
-fn has_surveyed_lists(handle: system.OpenFile, record: Record, shift: Shift) -> Bool {
-  surveyed = record.lists else return true
-  found = AccessLists.of(handle, record.kind is :folder) catch cause { fail Reason.failed(cause) }
-  found.is_either(surveyed, record.new_lists(shift) else surveyed)
-}
-
-pub fn check_as_surveyed(
-  folder: io.Folder,
-  path: Str,
-  record: Record,
-  new_owner: Owner,
-  shift: Shift,
-) -> unix.Metadata {
-  found = file_details.metadata_in(folder, path) else fail Reason.gone(:missing)
-  if not is_as_surveyed(found, record, new_owner) or is_successor(folder, path, record, found) {
-    fail Reason.changed
-  }
-
-  survey.with_handle(folder, path, record.kind, handle => {
-    if not has_surveyed_lists(handle, record, shift) { fail Reason.changed }
-  })
-
-  found
-}
 
 fn set_lists(handle: system.OpenFile, lists: AccessLists) {
   lists.write(handle) catch cause { fail Reason.failed(cause) }
@@ -92,7 +41,7 @@ inline fn check_bits_kept(
   loop {
     found = file_details.metadata_in(folder, path) else fail Reason.gone(:missing)
     if privileges.has_bits_of(found, mode) { return }
-    if not is_as_surveyed(found, record, new_owner) { fail Reason.changed }
+    if not changes.is_as_surveyed(found, record, new_owner) { fail Reason.changed }
     if other_names <= 0 { fail Reason.lost_bit }
 
     other_names -= 1
@@ -184,7 +133,7 @@ pub fn set_owner(
 
   // A folder's aren't surveyed, so it has those that it was found with.
   claim if succeeds and record.kind is :folder and record.privileges is none {
-    last check_as_surveyed returned at_first and ends_with_bits(path, at_first.mode)
+    last changes.check_as_surveyed returned at_first and ends_with_bits(path, at_first.mode)
   }
 
   mode = record.privileges.map(saved => Int(saved.mode))
@@ -194,10 +143,10 @@ pub fn set_owner(
     // One handle for the check and the change, so that the file can't be swapped between them.
     file = folder.open(path)
     found = file_details.metadata_of(file)
-    is_unchanged = is_as_surveyed(found, record, new_owner)
-      and not is_successor(folder, path, record, found)
+    is_unchanged = changes.is_as_surveyed(found, record, new_owner)
+      and not changes.is_successor(folder, path, record, found)
       and privileges.is_program_as_surveyed(file, record.privileges, shift.users)
-      and has_surveyed_lists(file.handle, record, shift)
+      and changes.has_surveyed_lists(file.handle, record, shift)
     if not is_unchanged { fail Reason.changed }
 
     if mode is some(bits) { check_can_keep_bits(bits, owner) }
@@ -208,7 +157,7 @@ pub fn set_owner(
       file_details.set_metadata(file, mode: mode)
     })
   } else {
-    found = check_as_surveyed(folder, path, record, new_owner, shift)
+    found = changes.check_as_surveyed(folder, path, record, new_owner, shift)
 
     // Nothing records a folder's bits, so one that was dropped couldn't be put back.
     if mode is not none or new_lists is some(lists) and not lists.access.is_empty() {
@@ -276,59 +225,8 @@ fn shift_file(tree: io.Folder, shift: Shift, record: Record) {
 
   long_paths.reach(tree, record.path, (folder, path) => match shift.new_owner(record.owner) {
     some(owner) => set_owner(folder, path, record, owner, shift, :shift)
-    none => _ = check_as_surveyed(folder, path, record, record.owner, shift)
+    none => _ = changes.check_as_surveyed(folder, path, record, record.owner, shift)
   })
-}
-
-fn find_added_files(tree: io.Folder, subtree: Subtree, edit problems: List<Problem>) {
-  var known = Set.of(subtree.nested)
-  for record in subtree.records { known.add(record.path) }
-
-  named = Set.of(problems.map(problem => copy problem.path))
-  for record in subtree.records {
-    if record.kind is not :folder { continue }
-    names = long_paths.reach(tree, record.path, (folder, path) => folder.list_names(path)) catch e {
-      if not named.has(record.path) {
-        problems.push(Problem { path: record.path, reason: Reason.of(e.reason) })
-      }
-
-      continue
-    }
-
-    for name in names {
-      path = if record.path.is_empty() { copy name } else { "{record.path}/{name}" }
-      if not known.has(path) { problems.push(Problem { path, reason: :added }) }
-    }
-  }
-}
-
-// Passes `act` each surveyed file, and goes on past one that it fails on. Those that were
-// `left_alone` count as changed instead. Any file that has been added is a problem too.
-pub inline fn visit_files(
-  tree: io.Folder,
-  subtree: Subtree,
-  left_alone: Set<Text>,
-  act: fn(Record) fails Reason | io.Error,
-) -> List<Problem> {
-  var problems = List<Problem>()
-  for record in subtree.records {
-    if left_alone.has(record.path) {
-      problems.push(Problem { path: record.path, reason: :changed })
-      continue
-    }
-
-    act(record) catch e {
-      reason = match e {
-        Reason(own) => own
-        io.Error(error) => Reason.of(error.reason)
-      }
-
-      problems.push(Problem { path: record.path, reason })
-    }
-  }
-
-  find_added_files(tree, subtree, edit problems)
-  problems
 }
 
 // If its only problems are changes, every other file whose owner maps has its new owner, durably.
@@ -364,7 +262,8 @@ pub fn shift_subtree(
     after shift_file returned _ { syncing.make_durable returned _ }
   }
 
-  var problems = visit_files(tree, subtree, left_alone, record => shift_file(tree, shift, record))
+  var problems =
+    changes.visit_files(tree, subtree, left_alone, record => shift_file(tree, shift, record))
   syncing.sync_subtree(tree, subtree, edit problems)
   problems
 }
