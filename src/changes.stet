@@ -13,11 +13,11 @@ import ./privileges
 import ./problems { Problem, Reason }
 import ./survey { Record, Subtree }
 
-pub fn is_as_surveyed(found: unix.Metadata, record: Record, new_owner: Owner) -> Bool {
+pub fn is_as_surveyed(found: unix.Metadata, record: Record, shifted_owner: Owner) -> Bool {
   found.inode == record.inode
     and survey.kind_of(found.kind) == record.kind
-    and (found.user == record.owner.user or found.user == new_owner.user)
-    and (found.group == record.owner.group or found.group == new_owner.group)
+    and (found.user == record.owner.user or found.user == shifted_owner.user)
+    and (found.group == record.owner.group or found.group == shifted_owner.group)
     and privileges.is_metadata_as_surveyed(found, record.privileges)
 }
 
@@ -38,21 +38,22 @@ pub fn is_successor(folder: io.Folder, path: Str, record: Record, found: unix.Me
 }
 
 // Whether the open file's lists are the surveyed ones, either before their shift or after it.
-pub fn has_surveyed_lists(handle: system.OpenFile, record: Record, shift: Shift) -> Bool {
+fn has_surveyed_lists(handle: system.OpenFile, record: Record, shift: Shift) -> Bool {
   surveyed = record.lists else return true
   found = AccessLists.of(handle, record.kind is :folder) catch cause { fail Reason.failed(cause) }
   found.is_either(surveyed, record.new_lists(shift) else surveyed)
 }
 
+// Fails unless the file is the surveyed one, before its shift or after it. Returns what it saw.
 pub fn check_as_surveyed(
   folder: io.Folder,
   path: Str,
   record: Record,
-  new_owner: Owner,
+  shifted_owner: Owner,
   shift: Shift,
 ) -> unix.Metadata {
   found = file_details.metadata_in(folder, path) else fail Reason.gone(:missing)
-  if not is_as_surveyed(found, record, new_owner) or is_successor(folder, path, record, found) {
+  if not is_as_surveyed(found, record, shifted_owner) or is_successor(folder, path, record, found) {
     fail Reason.changed
   }
 
@@ -60,6 +61,24 @@ pub fn check_as_surveyed(
     if not has_surveyed_lists(handle, record, shift) { fail Reason.changed }
   })
 
+  found
+}
+
+// The same for the regular file that was opened at `path`, whose contents and capability count too.
+pub fn check_open_file(
+  file: io.File,
+  folder: io.Folder,
+  path: Str,
+  record: Record,
+  shifted_owner: Owner,
+  shift: Shift,
+) -> unix.Metadata {
+  found = file_details.metadata_of(file)
+  is_unchanged = is_as_surveyed(found, record, shifted_owner)
+    and not is_successor(folder, path, record, found)
+    and privileges.is_program_as_surveyed(file, record.privileges, shift.users)
+    and has_surveyed_lists(file.handle, record, shift)
+  if not is_unchanged { fail Reason.changed }
   found
 }
 

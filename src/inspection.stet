@@ -46,10 +46,10 @@ fn find_changes(
 
   changes.visit_files(tree, subtree, left_alone, record => {
     long_paths.reach(tree, record.path, (folder, path) => {
-      new_owner = shift.new_owner(record.owner)
+      shifted_owner = shift.new_owner(record.owner)
         else return changes.check_untouched(folder, path, record, shift)
 
-      _ = changes.check_as_surveyed(folder, path, record, new_owner, shift)
+      _ = changes.check_as_surveyed(folder, path, record, shifted_owner, shift)
       is_other_program = record.kind is :regular
         and not privileges.is_program_as_surveyed(folder.open(path), record.privileges, shift.users)
       if is_other_program

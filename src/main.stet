@@ -16,7 +16,7 @@ import ./shift
 import ./tree { Tree }
 import ./undo
 import ./undo_worker
-import ./worker
+import ./shift_worker
 import ./worker_command
 
 // Shifts the owners of a tree's files from one ID mapping to another.
@@ -167,7 +167,7 @@ claim never uses files except [
   receipts.put,
   receipts.take_off,
   exec.start,
-  worker.shift_subtree,
+  shift_worker.shift_subtree,
   undo_worker.restore_subtree,
 ]
 

@@ -2,16 +2,15 @@
 // a shift's worker, it can be stopped anywhere and run again.
 import file_details
 import io
-import system
 import ./access_lists { AccessLists }
 import ./changes
 import ./journal { Journal, Undo }
 import ./long_paths
 import ./mapping { Owner, Shift }
 import ./problems { Problem, Reason }
+import ./reowning { reown }
 import ./survey { Record, Subtree }
 import ./syncing
-import ./worker
 
 // After a finished shift, a privilege is put back only if one of the undo's workers, stopped or
 // still running, may have dropped it. The file's owner usually shows that. But the system drops a
@@ -22,18 +21,20 @@ fn check_privileges_kept(
   folder: io.Folder,
   path: Str,
   record: Record,
-  new_owner: Owner,
+  shifted_owner: Owner,
 ) {
   saved = record.privileges else return
   has_lost = changes.has_lost_privilege(folder, path, record)
 
   // This comes second, so that it shows a change that another worker has made meanwhile.
   found = file_details.metadata_in(folder, path) else fail Reason.gone(:missing)
-  is_shifted = found.user == new_owner.user and found.group == new_owner.group
+  is_shifted = found.user == shifted_owner.user and found.group == shifted_owner.group
 
   {
     if has_lost and is_shifted and not log.was_reached(record.inode) { fail Reason.changed }
-    if saved.capability is not none or new_owner == record.owner { log.mark_reached(record.inode) }
+    if saved.capability is not none or shifted_owner == record.owner {
+      log.mark_reached(record.inode)
+    }
   } catch io.Error(error) {
     fail Reason.failed(error.reason)  // The journal's trouble mustn't pass for a change.
   }
@@ -57,8 +58,7 @@ fn restore_file(log: Journal, undo: Undo, tree: io.Folder, shift: Shift, record:
 
   // Success means that the file was found untouched, or has been given its owner and its lists.
   claim if succeeds {
-    changes.check_untouched returned _
-      or FileControl.chown_in returned :done and worker.set_owner returned _
+    changes.check_untouched returned _ or FileControl.chown_in returned :done and reown returned _
   }
 
   claim if succeeds and record.kind is not :other and record.lists is some(surveyed) {
@@ -79,20 +79,23 @@ fn restore_file(log: Journal, undo: Undo, tree: io.Folder, shift: Shift, record:
   }
 
   // A file that doesn't map isn't changed, and nor is any other file.
-  claim if shift.new_owner(record.owner) is none { worker.set_owner never called }
-  claim never uses files except [files.read, worker.set_owner, Journal.mark_reached]
-  claim before worker.set_owner(folder, path, used, new_owner, _, _) {
+  claim if shift.new_owner(record.owner) is none { reown never called }
+  claim never uses files except [files.read, reown, Journal.mark_reached]
+  claim before reown(folder, path, used, shifted_owner, _, _) {
     folder.name_of(path) == tree.name_of(record.path)
       and used == record
-      and shift.new_owner(record.owner) == new_owner
+      and shift.new_owner(record.owner) == shifted_owner
   }
 
   long_paths.reach(tree, record.path, (folder, path) => {
-    new_owner =
+    shifted_owner =
       shift.new_owner(record.owner) else return changes.check_untouched(folder, path, record, shift)
 
-    if undo.was_shift_finished { check_privileges_kept(log, folder, path, record, new_owner) }
-    worker.set_owner(folder, path, record, new_owner, shift, :undo) catch e {
+    if undo.was_shift_finished {
+      check_privileges_kept(log, folder, path, record, shifted_owner)
+    }
+
+    reown(folder, path, record, shifted_owner, shift, :undo) catch e {
       // What kept a shift from finishing, such as an immutable file, mustn't keep its undo too.
       if e is not io.Error { reason: :denied, .. } | Reason(:would_lose_bit) { fail e }
       changes.check_untouched(folder, path, record, shift) catch _ { fail e }

@@ -7,6 +7,7 @@ import ./capabilities { WithCapabilities, capability_at, capability_for, set_cap
 import ./helpers { mode_at, owner_at, process_status, shift_between }
 import ./stored_lists { list_at, list_naming, set_list }
 import ./survey
+import ./shift_worker
 
 with Fs, Disk, FileInfo, FileControl = FakeDisk.new(),
   Exec, Scripts = FakeExec.new(),
@@ -37,7 +38,8 @@ fn surveyed() -> Subtree {
 }
 
 fn shift(subtree: Subtree) {
-  expect worker.shift_subtree(io.Folder.open_to_edit("tree"), the_shift(), subtree, Set()) == []
+  expect shift_worker.shift_subtree(io.Folder.open_to_edit("tree"), the_shift(), subtree, Set())
+    == []
 }
 
 fn restore(
@@ -112,7 +114,7 @@ test "a privilege that's taken from a shifted file is put back only if the shift
   with FileInfo = WithCapabilities {}, FileControl = WithCapabilities {} {
     subtree = surveyed()
     used = shift_between("0:100", each("100:100", "0:100"))
-    expect worker.shift_subtree(io.Folder.open_to_edit("tree"), used, subtree, Set()) == []
+    expect shift_worker.shift_subtree(io.Folder.open_to_edit("tree"), used, subtree, Set()) == []
     if each(true, false) {
       file_details.chmod("tree/su", 0o2755)
     } else {
@@ -135,7 +137,7 @@ test "a privilege that an undo's own worker has dropped is put back" {
   subtree = with FileInfo = WithCapabilities {}, FileControl = WithCapabilities {} { surveyed() }
   used = shift_between("0:100", each("100:100", "0:100"))
   with FileInfo = WithCapabilities {}, FileControl = WithCapabilities {} {
-    expect worker.shift_subtree(io.Folder.open_to_edit("tree"), used, subtree, Set()) == []
+    expect shift_worker.shift_subtree(io.Folder.open_to_edit("tree"), used, subtree, Set()) == []
   }
 
   // Either the change of owner fails once the capability has gone, or the mode isn't put back.

@@ -8,7 +8,7 @@ import ./report { shown_path }
 import ./runs { Outcome }
 import ./tree { Tree, check_same_tree }
 import ./undo_worker
-import ./worker
+import ./shift_worker
 
 // Whether each problem is a change, and has just been saved in this subtree's list.
 spec fn is_all_left_alone(problems: [Problem], direction: Direction, number: Int) -> Bool {
@@ -18,7 +18,7 @@ spec fn is_all_left_alone(problems: [Problem], direction: Direction, number: Int
 
 pub fn work_on_subtree(named: Path, number: Int, accepts_changes: Bool) -> Outcome {
   // A worker goes by the journal alone, and only on the tree that the journal is for.
-  claim before worker.shift_subtree(_, shift, subtree, _) {
+  claim before shift_worker.shift_subtree(_, shift, subtree, _) {
     Journal.read_subtree(_, number) returned subtree
       and last Journal.read_plan returned some(plan)
       and shift == plan.shift
@@ -39,7 +39,8 @@ pub fn work_on_subtree(named: Path, number: Int, accepts_changes: Bool) -> Outco
 
   // It succeeds only if each problem is a change, and is in the journal for every later report.
   claim if succeeds and result is :complete {
-    (last worker.shift_subtree returned problems and is_all_left_alone(problems, :shift, number))
+    (last shift_worker.shift_subtree returned problems
+        and is_all_left_alone(problems, :shift, number))
       or last undo_worker.restore_subtree returned problems
         and is_all_left_alone(problems, :undo, number)
   }
@@ -62,7 +63,7 @@ pub fn work_on_subtree(named: Path, number: Int, accepts_changes: Bool) -> Outco
   direction: Direction = if begun is none { :shift } else { :undo }
   var left = log.read_left_alone(direction, number)
   found = match begun {
-    none => worker.shift_subtree(target.folder, plan.shift, subtree, left.paths)
+    none => shift_worker.shift_subtree(target.folder, plan.shift, subtree, left.paths)
     some(undo) =>
       undo_worker.restore_subtree(log, undo, target.folder, plan.shift, subtree, left.paths)
   }
