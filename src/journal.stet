@@ -1,28 +1,15 @@
-// The journal is a folder beside the tree, whose files each appear whole or not at all:
+// The journal is a folder beside the tree, whose files each appear whole or not at all.
+// journal_files.stet lists them. Anything else in the folder is the operator's, as is a link or a
+// folder that has one of their names.
 //
-//   subtree-N  the survey of one subtree
-//   plan       the mappings and the number of subtrees, saved once the whole survey is durable
-//   left-N     the files of that subtree that are left alone, if any, saved by its worker
-//   done-N     an empty file, saved once that subtree's worker has exited successfully, and
-//              removed if the subtree is reopened
-//
-// An undo adds these:
-//
-//   undo-left-N  like left-N
-//   undo         saved as it begins, after which every worker is the undo's
-//   undo-at-I    an empty file, saved before a worker may drop the privileges of inode I
-//   undone-N     like done-N
-//   retired      the plan of a shift that's been undone, while the next shift empties the journal
-//
-// A journal that's being discarded has its plan retired in the same way. Anything else in the
-// folder is the operator's, as is a link or a folder that has one of these names.
+// The claims here spell the names out, so they also check that earlier journals are still found.
 import bytes { Bytes }
 import error
 import file_details
-import file_trees
 import io
 import system
 import unix
+import ./journal_files { FileKind, Stage, done_file, is_own_name, left_file, stage_of }
 import ./left_alone { LeftAlone }
 import ./mapping { Direction, Shift }
 import ./survey { Subtree }
@@ -38,33 +25,6 @@ Plan is Bytes { is_saved = true }
 pub data Undo { was_shift_finished: Bool }
 
 Undo is Bytes { is_saved = true }
-
-table left_prefix(direction: Direction) -> Str {
-  :shift => "left-"
-  :undo  => "undo-left-"
-}
-
-table done_prefix(direction: Direction) -> Str {
-  :shift => "done-"
-  :undo  => "undone-"
-}
-
-fn is_saved_name(name: Str) -> Bool {
-  if name is "plan" | "undo" | "retired" { return true }
-
-  (prefix, some(digits)) = name.cut_last('-') else return false
-  prefix is "subtree" | "left" | "done" | "undo-left" | "undo-at" | "undone"
-    and digits.to_int() is some(number)
-    and digits == "{number}"
-}
-
-// Whether a run could have made a file of this name. A save that it didn't finish leaves
-// .NAME.HEX.saving~ behind.
-pub fn is_own_name(name: Str) -> Bool {
-  is_saved_name(name)
-    or file_trees.is_unfinished(name)
-      and is_saved_name(name.trim_prefix(".").cut_last('.').0.cut_last('.').0)
-}
 
 // Its inode number tells it from other journals, even if it's renamed.
 pub type Journal { path: Path, pub readonly folder: io.Folder, pub readonly inode: Int }
@@ -111,12 +71,14 @@ fn Journal.has_file(self, name: Str) -> Bool {
   is_own_name(name) and @folder.stat(name)?.kind == :file
 }
 
-fn Journal.own_files(self, prefix: Str = "") -> List<Text> {
+// Returns the names of the journal's own files, or just of those that one stage has saved.
+fn Journal.own_files(self, stage: Stage? = none) -> List<Text> {
   claim if succeeds {
     every name in result { is_own_name(name) }
   }
 
-  @folder.list_names().filter(name => name.starts_with(prefix) and @has_file(name))
+  @folder.list_names()
+    .filter(name => (stage is none or stage_of(name) == stage) and @has_file(name))
 }
 
 // Returns the name of something in the folder that isn't one of the journal's files.
@@ -139,7 +101,7 @@ fn Journal.check_in_place(self) {
 // Keeps other runs out until the result is dropped.
 pub fn Journal.lock(self) -> io.Lock {
   lock = @folder.lock(0s) catch io.Error { reason: :busy, .. } {
-    if @has_file("undo") {
+    if @has_file(FileKind.undo.stem) {
       fail error.other("another run has this tree. Let it finish the undo")
     }
 
@@ -165,19 +127,15 @@ pub fn Journal.read_plan(self) -> Plan? {
     }
   }
 
-  saved = @folder.read("plan") catch io.Error { reason: :missing, .. } {
+  file = FileKind.plan.stem
+  saved = @folder.read(file) catch io.Error { reason: :missing, .. } {
     names = @own_files()
-    if names.has("retired") { return none }
-
-    has_begun = names.any(name => {
-      name.starts_with("done-") or name.starts_with("left-") or name.starts_with("undo")
-    })
-
-    if has_begun { fail @damage("plan") }
+    if names.has(FileKind.retired.stem) { return none }
+    if names.any(name => stage_of(name) is some(:shift | :undo)) { fail @damage(file) }
     return none
   }
 
-  some(bytes.try_decode<Plan>(saved) else fail @damage("plan"))
+  some(bytes.try_decode<Plan>(saved) else fail @damage(file))
 }
 
 pub fn Journal.read_subtree(self, number: Int) -> Subtree {
@@ -187,7 +145,7 @@ pub fn Journal.read_subtree(self, number: Int) -> Subtree {
     }
   }
 
-  file = "subtree-{number}"
+  file = FileKind.subtree.numbered(number)
   bytes.try_decode<Subtree>(@folder.read(file)) else fail @damage(file)
 }
 
@@ -198,7 +156,7 @@ pub fn Journal.save_survey<E>(
 ) -> Size {
   var files = List<Text>()
   fill(subtree => {
-    file = "subtree-{files.size}"
+    file = FileKind.subtree.numbered(files.size)
     @folder.save(file, bytes.encode(subtree), durable: false)
     files.push(file)
   })
@@ -213,7 +171,20 @@ pub fn Journal.save_plan(self, plan: Plan) {
     io.Folder.save(_, "plan", bytes.encode(plan), durable: true) returned _
   }
 
-  @folder.save("plan", bytes.encode(plan))
+  @folder.save(FileKind.plan.stem, bytes.encode(plan))
+}
+
+// Returns none if the journal has no such file of its own. Either the name is free, or the operator
+// has given it to a folder, a link, or something else that isn't a regular file, such as a pipe.
+fn Journal.read_if_saved(self, file: Str) -> List<u8>? {
+  @folder.read(file) catch io.Error { reason: :missing | :is_folder | :link | :not_file, .. } {
+    return none
+  }
+}
+
+// Whether a read has shown that no regular file has this name.
+spec fn was_found_unsaved(file: Str) -> Bool {
+  io.Folder.read(_, file) failed io.Error { reason: :missing | :is_folder | :link | :not_file, .. }
 }
 
 // Returns none if no undo has begun.
@@ -223,62 +194,52 @@ pub fn Journal.read_undo(self) -> Undo? {
       some(undo) => any io.Folder.read(_, file) returned saved {
         file == "undo" and bytes.try_decode<Undo>(saved) == undo
       }
-      none => io.Folder.read(_, "undo") failed io.Error {
-        reason: :missing | :is_folder | :link | :not_file,
-        ..,
-      }
+      none => was_found_unsaved("undo")
     }
   }
 
-  saved = @folder.read("undo") catch io.Error {
-    reason: :missing | :is_folder | :link | :not_file,
-    ..,
-  } {
-    return none
-  }
-
-  some(bytes.try_decode<Undo>(saved) else fail @damage("undo"))
+  file = FileKind.undo.stem
+  saved = try @read_if_saved(file)
+  some(bytes.try_decode<Undo>(saved) else fail @damage(file))
 }
 
 // Saves what each subtree is to leave alone, in place of any lists of an undo that never began.
 pub fn Journal.begin_undo(self, undo: Undo, left_alone: [LeftAlone]) {
   claim never uses files except [files.read, io.Folder.remove, io.Folder.sync, io.Folder.save]
 
-  for name in @own_files("undo") { @folder.remove(name, durable: false) }
+  for name in @own_files(stage: :undo) { @folder.remove(name, durable: false) }
   @folder.sync()
   for number, left in left_alone { @save_left_alone(:undo, number, left) }
-  @folder.save("undo", bytes.encode(undo))
+  @folder.save(FileKind.undo.stem, bytes.encode(undo))
 }
 
-pub fn Journal.was_reached(self, inode: Int) -> Bool { @has_file("undo-at-{inode}") }
+pub fn Journal.was_reached(self, inode: Int) -> Bool { @has_file(FileKind.undo_at.numbered(inode)) }
 
-pub fn Journal.mark_reached(self, inode: Int) { @folder.save("undo-at-{inode}", []) }
+pub fn Journal.mark_reached(self, inode: Int) { @folder.save(FileKind.undo_at.numbered(inode), []) }
 
 // Gives up the plan in one step, so that a half-emptied journal is never taken for a damaged one.
 pub fn Journal.retire_plan(self) {
-  if @folder.stat("retired") is some(found) and found.kind is not :file {
-    fail @obstacle("retired")
-  }
-
-  @folder.rename("plan", "retired")
+  retired = FileKind.retired.stem
+  if @folder.stat(retired) is some(found) and found.kind is not :file { fail @obstacle(retired) }
+  @folder.rename(FileKind.plan.stem, retired)
 }
 
 pub fn Journal.empty_if_retired(self) {
   claim before io.Folder.remove { Journal.has_file(_, "retired") returned true }
   claim never uses files except [files.read, io.Folder.remove, io.Folder.sync]
 
-  if @has_file("retired") { @remove_retired() }
+  if @has_file(FileKind.retired.stem) { @remove_retired() }
 }
 
 // The retired plan goes last, since it's what says that the other files no longer count.
 fn Journal.remove_retired(self) {
   @folder.sync()
   for name in @own_files() {
-    if name != "retired" { @folder.remove(name, durable: false) }
+    if name != FileKind.retired.stem { @folder.remove(name, durable: false) }
   }
 
   @folder.sync()
-  @folder.remove("retired")
+  @folder.remove(FileKind.retired.stem)
 }
 
 // Removes the journal's files and then its folder, or nothing if anything else is in there.
@@ -303,7 +264,7 @@ pub fn Journal.discard(self) {
 
   @check_in_place()
   if @find_stranger() is some(name) { fail @obstacle(name) }
-  if @folder.exists("plan") { @retire_plan() }
+  if @folder.exists(FileKind.plan.stem) { @retire_plan() }
   @remove_retired()
   if not io.remove_folder_if_empty(@path) { fail @folder.error("", :not_empty) }
 }
@@ -311,25 +272,19 @@ pub fn Journal.discard(self) {
 // What has been read may have been saved by a run that was killed before it was durable.
 pub fn Journal.sync(self) { @folder.sync() }
 
+spec fn left_prefix(direction: Direction) -> Str {
+  if direction is :shift { "left-" } else { "undo-left-" }
+}
+
 pub fn Journal.read_left_alone(self, direction: Direction, number: Int) -> LeftAlone {
   claim if succeeds {
     (any io.Folder.read(_, name) returned saved {
       name == "{left_prefix(direction)}{number}" and bytes.try_decode<LeftAlone>(saved) == result
-    })
-      or io.Folder.read(_, "{left_prefix(direction)}{number}") failed io.Error {
-        reason: :missing | :is_folder | :link | :not_file,
-        ..,
-      }
+    }) or was_found_unsaved("{left_prefix(direction)}{number}")
   }
 
-  file = "{left_prefix(direction)}{number}"
-  saved = @folder.read(file) catch io.Error {
-    reason: :missing | :is_folder | :link | :not_file,
-    ..,
-  } {
-    return LeftAlone {}
-  }
-
+  file = left_file(direction, number)
+  saved = @read_if_saved(file) else return LeftAlone {}
   bytes.try_decode<LeftAlone>(saved) else fail @damage(file)
 }
 
@@ -344,12 +299,12 @@ pub fn Journal.save_left_alone(self, direction: Direction, number: Int, left: Le
   }
 
   if not left.paths.is_empty() {
-    @folder.save("{left_prefix(direction)}{number}", bytes.encode(left))
+    @folder.save(left_file(direction, number), bytes.encode(left))
   }
 }
 
 pub fn Journal.is_done(self, direction: Direction, number: Int) -> Bool {
-  @has_file("{done_prefix(direction)}{number}")
+  @has_file(done_file(direction, number))
 }
 
 pub fn Journal.unfinished(self, direction: Direction, subtree_count: Size) -> List<Int> {
@@ -386,14 +341,14 @@ pub fn Journal.claim_unfinished(self, direction: Direction, subtree_count: Size)
 
 pub fn Journal.mark_done(self, direction: Direction, take claimed: Claim) {
   Claim { number } = take claimed
-  @folder.save("{done_prefix(direction)}{number}", [])
+  @folder.save(done_file(direction, number), [])
 }
 
 // Makes a subtree unfinished again, durably.
 pub fn Journal.reopen(self, direction: Direction, number: Int) {
   claim never uses files except [files.read, io.Folder.remove]
 
-  file = "{done_prefix(direction)}{number}"
+  file = done_file(direction, number)
   if @has_file(file) { @folder.remove(file) }
 }
 

@@ -125,6 +125,29 @@ fn full_journal() -> Journal {
   journal
 }
 
+test "a journal's files have the names that earlier releases gave them" {
+  _ = full_journal()
+  expect io.list_names("journal") == [
+    "done-0", "left-0", "plan", "subtree-0", "subtree-1", "undo", "undo-at-12", "undo-left-0",
+    "undone-0",
+  ]
+}
+
+test "an undo begins without any earlier undo's files, and with all of its shift's" {
+  full_journal().begin_undo(Undo { was_shift_finished: true }, [])
+  expect io.list_names("journal") == ["done-0", "left-0", "plan", "subtree-0", "subtree-1", "undo"]
+}
+
+test "any file that's saved after the survey shows that a plan was lost" {
+  fill_journal()
+  io.remove("journal/plan")
+  journal = Journal.open("journal")
+  expect journal.read_plan() is none
+
+  io.save("journal/{each("left-0", "done-0", "undo", "undo-left-0", "undone-0", "undo-at-12")}", "")
+  expect journal.read_plan() fails e and "{e}".contains("the journal is damaged")
+}
+
 test "a discarded journal is gone for good, and what's beside it stays" {
   journal = full_journal()
   io.save("journal.old", "mine")

@@ -6,6 +6,7 @@ import io
 import system
 import unix
 import ./journal { Journal }
+import ./journal_files
 import ./mapping { Mapping, Shift, Translation }
 import ./marks
 import ./pool
@@ -13,10 +14,10 @@ import ./receipts
 import ./reopening
 import ./runs { Outcome, Settings }
 import ./shift
+import ./shift_worker
 import ./tree { Tree }
 import ./undo
 import ./undo_worker
-import ./shift_worker
 import ./worker_command
 
 // Shifts the owners of a tree's files from one ID mapping to another.
@@ -140,7 +141,7 @@ claim before FileControl.chown_in(_, _, user, group) inside worker_command.work_
 }
 
 // No run removes a file that isn't named as one of the journal's own.
-claim before io.Folder.remove(_, name) { journal.is_own_name(name) }
+claim before io.Folder.remove(_, name) { journal_files.is_own_name(name) }
 
 // A subtree that the pool has found done, or has journaled so, stays done for the rest of the run.
 claim before Journal.reopen { pool.run never called }
