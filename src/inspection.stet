@@ -8,31 +8,11 @@ import ./journal { Journal, Plan }
 import ./left_alone { LeftAlone }
 import ./long_paths
 import ./mapping { Shift }
+import ./outside_names
 import ./privileges
 import ./problems { Problem, Reason }
 import ./report { shown_path }
 import ./survey { Subtree }
-
-// Returns whether any of these subtrees' files that map have a name outside the tree.
-fn name_shared_files(log: Journal, shift: Shift, numbers: [Int], links: HardLinks) -> Bool {
-  shared = links.shared_inodes()
-  if shared.is_empty() { return false }
-
-  var paths = List<Text>()
-  for number in numbers {
-    for record in log.read_subtree(number).records {
-      if shared.get(record.path) == record.inode and shift.new_owner(record.owner) is not none {
-        paths.push(record.path)
-      }
-    }
-  }
-
-  for path in paths.sorted() {
-    io.print_error("{shown_path(path)}: also has a name outside the tree")
-  }
-
-  not paths.is_empty()
-}
 
 // Returns what has changed since the survey, and changes nothing. No worker may be running.
 fn find_changes(
@@ -80,19 +60,6 @@ fn name_problems(tree: io.Folder, subtree: Subtree, problems: [Problem]) {
   contents = changed.paths.difference(named).map(path => Problem { path, reason: :added })
   for problem in (problems + contents + unread).sorted_by(problem => problem.path[..]) {
     io.print_error("{shown_path(problem.path)}: {describe(problem.reason)}")
-  }
-}
-
-fn sharing_refusal() -> error.Error {
-  error.other(
-    "files outside the tree would change. Remove their names there, or replace those above with copies"
-  )
-}
-
-// For an undo that's resumed.
-pub fn check_nothing_shared(log: Journal, plan: Plan, links: HardLinks) {
-  if name_shared_files(log, plan.shift, log.unfinished(:undo, plan.subtree_count), links) {
-    fail sharing_refusal()
   }
 }
 
@@ -152,7 +119,7 @@ pub fn inspect(
   }
 
   all_subtrees = List.filled_by(plan.subtree_count, number => number)
-  if name_shared_files(log, plan.shift, all_subtrees, links) { fail sharing_refusal() }
+  outside_names.check_for_undo(links, plan.shift, log, all_subtrees)
   if has_errors {
     fail error.other("not all of the files above could be checked")
   }

@@ -3,14 +3,14 @@ import error
 import file_details
 import io
 import system
-import ./hard_links { HardLinks }
 import ./journal { Journal, Plan }
 import ./mapping { Shift }
 import ./marks
+import ./outside_names
 import ./pool
 import ./receipts
 import ./reopening
-import ./report { Report, shown_path }
+import ./report { Report }
 import ./runs { Outcome, Run, Settings, do_all_map, is_none_left_alone, is_over }
 import ./survey
 import ./tree { Tree, check_not_journal, check_same_tree }
@@ -30,17 +30,6 @@ fn check_same_shift(log: Journal, plan: Plan, target: Tree, shift: Shift) {
   }
 
   fail error.other("this tree is partly shifted. Finish that first, with {options}")
-}
-
-fn check_nothing_shared(links: HardLinks, shift: Shift) {
-  paths = links.shared_paths(shift)
-  if paths.is_empty() { return }
-
-  for path in paths {
-    io.print_error("{shown_path(path)}: also has a name outside the tree")
-  }
-
-  fail error.other("files outside the tree would change. Replace those above with copies")
 }
 
 fn find_receipt(target: Tree, shift: Shift) -> Text? {
@@ -84,7 +73,7 @@ fn survey_tree(log: Journal, target: Tree, shift: Shift, subtree_size: Int) -> S
   target.check_no_shift_above()
   log.check_trusted()  // Until the mark was on, a shift above could have given the journal away.
   log.save_survey(add => {
-    check_nothing_shared(survey.split(target.folder, subtree_size, add), shift)
+    outside_names.check_for_shift(survey.split(target.folder, subtree_size, add), shift)
   }) catch survey.MarkedFolder(inner) {
     fail inner.mark.refusal("{target.path}/{inner.path}")
   }

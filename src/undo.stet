@@ -6,6 +6,7 @@ import ./inspection
 import ./journal { Journal, Undo }
 import ./left_alone { LeftAlone }
 import ./marks
+import ./outside_names
 import ./pool
 import ./receipts
 import ./reopening
@@ -76,7 +77,8 @@ fn undo_by_plan(run: Run) -> Outcome {
     if is_resumed {
       reopening.reopen_stripped(log, target.folder, plan, :undo)
       links = survey.count_names(target.folder, refuses_marks: false)
-      inspection.check_nothing_shared(log, plan, links)
+      remaining = log.unfinished(:undo, plan.subtree_count)
+      outside_names.check_for_undo(links, plan.shift, log, remaining)
     }
   }
 
