@@ -41,19 +41,21 @@ pub fn find(folder: system.OpenFile) -> Mark? { parse(attributes.read(folder, at
 // Does nothing where no mark can be kept.
 pub fn put(top: io.Folder, mark: Mark) { _ = attributes.keep(top, attribute, mark.spelling()) }
 
-// Whether the top has a mark that the run which holds this journal may take off. With no
-// journal, that's only a survey's.
-pub fn is_held(top: io.Folder, journal_inode: Int?) -> Bool {
+// Whose mark a run may take off. `:survey` is one that a survey left, before there was any plan.
+// `:journal` is either that, or the mark of the shift or the undo whose journal has this inode.
+pub type Holder = survey | journal(inode: Int)
+
+pub fn is_held_by(top: io.Folder, holder: Holder) -> Bool {
   mark = find(top.handle) catch cause { fail top.error("", cause) }
   match mark {
     some(:surveying) => true
-    some(:shifting(inode, _) | :undoing(inode, _)) => journal_inode == inode
+    some(:shifting(inode, _) | :undoing(inode, _)) => holder == :journal(inode)
     none => false
   }
 }
 
-pub fn take_off(top: io.Folder, journal_inode: Int?) {
-  if is_held(top, journal_inode) { attributes.write(top, attribute, "") }
+pub fn take_off(top: io.Folder, holder: Holder) {
+  if is_held_by(top, holder) { attributes.write(top, attribute, "") }
   attributes.sync(top)  // An earlier run may have been killed just before this.
 }
 

@@ -79,7 +79,7 @@ pub fn Run.finish_subtrees(self) -> List<Failure> {
   Settings { max_workers, accepts_changes, .. } = @settings
   failures =
     pool.run(@log, @direction, @target.path, @plan.subtree_count, max_workers, accepts_changes)
-  if failures.is_empty() { marks.take_off(@target.folder, @log.inode) }
+  if failures.is_empty() { marks.take_off(@target.folder, :journal(@log.inode)) }
   failures
 }
 

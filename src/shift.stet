@@ -25,7 +25,7 @@ fn check_same_shift(log: Journal, plan: Plan, target: Tree, shift: Shift) {
   )
 
   // A shift's last step is to take its mark off.
-  if log.is_finished(:shift, plan) and not marks.is_held(target.folder, log.inode) {
+  if log.is_finished(:shift, plan) and not marks.is_held_by(target.folder, :journal(log.inode)) {
     fail error.other("this tree was shifted with {options}. To shift it again, remove {log.name()}")
   }
 
@@ -62,21 +62,16 @@ fn check_before_making_journal(target: Tree, shift: Shift) {
   }
 }
 
-// Returns the number of subtrees. The tree is marked before any other mark is looked for, so that
-// of two runs that begin at once on nested trees, at least one sees the other.
+// Returns the number of subtrees.
 fn survey_tree(log: Journal, target: Tree, shift: Shift, subtree_size: Int) -> Size {
   claim before survey.split(_, _, _) {
     marks.put returned _ and after marks.put returned _ { Tree.check_no_shift_above returned _ }
   }
 
   marks.put(target.folder, :surveying)
-  target.check_no_shift_above()
-  log.check_trusted()  // Until the mark was on, a shift above could have given the journal away.
-  log.save_survey(add => {
+  target.refuse_overlaps(log, () => log.save_survey(add => {
     outside_names.check_for_shift(survey.split(target.folder, subtree_size, add), shift)
-  }) catch survey.MarkedFolder(inner) {
-    fail inner.mark.refusal("{target.path}/{inner.path}")
-  }
+  }))
 }
 
 // A tree is surveyed only while it has no plan, which is before any worker has started.
@@ -103,7 +98,7 @@ fn find_or_make_plan(log: Journal, target: Tree, shift: Shift, subtree_size: Int
   target.check_journal_will_last()
   target.check_not_half_shifted()
   subtree_count = survey_tree(log, target, shift, subtree_size) catch e {
-    marks.take_off(target.folder, log.inode)
+    marks.take_off(target.folder, :journal(log.inode))
     fail e
   }
 
@@ -132,7 +127,7 @@ fn retire_if_undone(log: Journal, target: Tree) {
   check_same_tree(log, plan, target)
 
   // An undo's last step is to take its mark off.
-  if not log.is_finished(:undo, plan) or marks.is_held(target.folder, log.inode) {
+  if not log.is_finished(:undo, plan) or marks.is_held_by(target.folder, :journal(log.inode)) {
     fail error.other("this tree is partly undone. Run `undo` to finish that first")
   }
 
@@ -179,7 +174,7 @@ fn say_already_shifted(remedy: LogLine?) {
 fn repeat_from_receipt(log: Journal, target: Tree, shift: Shift, report: Str, settings: Settings) {
   target.check_not_half_shifted()
   check_still_shifted(target, shift, receipt_name())
-  marks.take_off(target.folder, none)
+  marks.take_off(target.folder, :survey)
   say_already_shifted("remove {receipt_name()}")
   io.write_stdout(report)
 

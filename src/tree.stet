@@ -74,6 +74,19 @@ pub fn Tree.check_no_shift_above(self) {
   }
 }
 
+// Returns what `walk` finds, unless it meets a marked folder or there's one above the tree. The
+// tree has to be marked first, so that of two runs that begin at once on nested trees, at least one
+// sees the other.
+pub inline fn Tree.refuse_overlaps<T: Owned, E>(
+  self,
+  log: Journal,
+  walk: fn() -> T fails E | survey.MarkedFolder,
+) -> T {
+  @check_no_shift_above()
+  log.check_trusted()  // Until the mark was on, a shift above could have given the journal away.
+  walk() catch survey.MarkedFolder(inner) { fail inner.mark.refusal("{@path}/{inner.path}") }
+}
+
 // `point` is spelled as the system's table spells it.
 data Mount { point: Text, file_system: Text }
 

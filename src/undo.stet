@@ -17,7 +17,7 @@ import ./tree { Tree, check_same_tree }
 // Takes off the mark of a shift that stopped in its survey. Any other mark says where the tree's
 // real journal was.
 fn nothing_to_undo(target: Tree, was_surveying: Bool) -> error.Error {
-  if was_surveying { marks.take_off(target.folder, none) }
+  if was_surveying { marks.take_off(target.folder, :survey) }
   target.check_not_half_shifted() catch error.Error(refusal) {
     return error.other("there's nothing to undo beside this tree, but {refusal}")
   }
@@ -28,30 +28,24 @@ fn nothing_to_undo(target: Tree, was_surveying: Bool) -> error.Error {
 // Fails unless an undo may begin. Returns what it's to leave alone in each subtree.
 fn look(run: Run, undo: Undo) -> List<LeftAlone> {
   Run { target, log, plan, settings, .. } = run
-  target.check_no_shift_above()
-  log.check_trusted()  // Until the mark was on, a shift above could have given the journal away.
-  links = survey.count_names(target.folder, refuses_marks: true) catch survey.MarkedFolder(inner) {
-    fail inner.mark.refusal("{target.path}/{inner.path}")
-  }
-
+  links = target.refuse_overlaps(log, () => survey.count_names(target.folder, refuses_marks: true))
   inspection.inspect(
     log, target.folder, plan, links, undo.was_shift_finished, settings.accepts_changes,
   )
 }
 
-// As in a survey, the tree is marked before any other mark is looked for. An unfinished shift has
-// marked it already, and keeps that mark if the undo is refused.
+// An unfinished shift has marked the tree already, and keeps that mark if the undo is refused.
 fn begin(run: Run) {
   Run { target, log, plan, .. } = run
   target.check_journal_will_last()
   undo = Undo { was_shift_finished: log.is_finished(:shift, plan) }
   if undo.was_shift_finished {
-    if not marks.is_held(target.folder, log.inode) { target.check_not_half_shifted() }
+    if not marks.is_held_by(target.folder, :journal(log.inode)) { target.check_not_half_shifted() }
     marks.put(target.folder, :undoing(log.inode, log.name()))
   }
 
   left_alone = look(run, undo) catch e {
-    if undo.was_shift_finished { marks.take_off(target.folder, log.inode) }
+    if undo.was_shift_finished { marks.take_off(target.folder, :journal(log.inode)) }
     fail e
   }
 
@@ -153,7 +147,7 @@ pub fn undo_tree(named: Path, settings: Settings) -> Outcome {
   target.check_no_mounts()
 
   // The mark is read first, since a shift that's just beginning makes its journal before its mark.
-  was_surveying = marks.is_held(target.folder, none)
+  was_surveying = marks.is_held_by(target.folder, :survey)
   log = Journal.find(target.journal_path()) else fail nothing_to_undo(target, was_surveying)
   _lock = log.lock()
 
@@ -167,7 +161,7 @@ pub fn undo_tree(named: Path, settings: Settings) -> Outcome {
     return :complete
   }
 
-  plan = log.read_plan() else fail nothing_to_undo(target, marks.is_held(target.folder, none))
+  plan = log.read_plan() else fail nothing_to_undo(target, marks.is_held_by(target.folder, :survey))
   check_same_tree(log, plan, target)
   run = Run { direction: :undo, target, log, plan, settings }
   undo_by_plan(run)
