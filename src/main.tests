@@ -57,14 +57,31 @@ fn sync_program() -> u8 {
   if FileControl.sync_filesystem(folder.handle) is :done | :failed(:invalid) { 0 } else { 1 }
 }
 
-fn run_program(name: Str) -> u8 {
-  if name == "sync" { sync_program() } else { main() }
+// The simulated disk has no capabilities or access control lists, unless they're imitated.
+type Attributes = plain | imitated
+
+fn run_idshift(attributes: Attributes) -> u8 {
+  match attributes {
+    :plain => main()
+    :imitated => with FileInfo = WithCapabilities {}, FileControl = WithCapabilities {} { main() }
+  }
+}
+
+fn with_machine(attributes: Attributes, scene: fn()) {
+  scenarios.run(
+    () => run_idshift(attributes),
+    autostart: false,
+    other_programs: name => if name == "sync" { sync_program() } else { run_idshift(attributes) },
+    () => {
+      set_mounts(["/", "/proc"])
+      write_file("/proc/self/status", process_status())
+      scene()
+    },
+  )
 }
 
 fn with_tree(scene: fn()) {
-  scenarios.run(main, autostart: false, other_programs: run_program, () => {
-    set_mounts(["/", "/proc"])
-    write_file("/proc/self/status", process_status())
+  with_machine(:plain, () => {
     make_tree()
     scene()
   })
@@ -95,12 +112,22 @@ const all_done = "10 files, 0 unmappable; 4 subtrees, 0 failed\n"
 const already_shifted = "idshift: this tree was already shifted, and wasn't looked at. "
   + "To shift it again, remove /here/tree.idshift\n"
 
+table Work | done_prefix: Str | warning: Str {
+  shift    | "done-"          | already_shifted
+  undo     | "undone-"        | already_undone
+}
+
 // What the next run should say on standard error: whether the journal leaves it nothing to do.
-fn next_warning(subtree_count: Int) -> Str {
-  is_done = List
-    .filled_by(subtree_count, number => read_file("tree.idshift/done-{number}"))
-    .all(entry => entry is not none)
-  if is_done { already_shifted } else { "" }
+fn next_warning(work: Work, subtree_count: Int) -> Str {
+  is_done = every number in 0..subtree_count {
+    read_file("tree.idshift/{work.done_prefix}{number}") is not none
+  }
+
+  if is_done { work.warning } else { "" }
+}
+
+fn finish_shift() {
+  expect run_command(shift_command) == CommandResult { stdout: all_done }
 }
 
 test "a tree is shifted, and a second run changes nothing" with scenarios {
@@ -114,7 +141,7 @@ test "a tree is shifted, and a second run changes nothing" with scenarios {
 
 test "a tree that was refilled in place doesn't pass for shifted without a word" with scenarios {
   with_tree(() => {
-    expect run_command(shift_command) == CommandResult { stdout: all_done }
+    finish_shift()
     write_file("tree/etc/new", "")
     expect run_command(shift_command) == CommandResult { stdout: all_done, stderr: already_shifted }
     expect owner("tree/etc/new") == "0:0"
@@ -124,7 +151,7 @@ test "a tree that was refilled in place doesn't pass for shifted without a word"
 test "every way to name the tree finds the same journal" with scenarios {
   with_tree(() => {
     on_disk(() => file_details.make_symlink("/here", "/alias"))
-    expect run_command(shift_command).exit_code == 0
+    finish_shift()
     name = each("tree/", "./tree/.", "/here/tree", "tree/etc/..", "/alias/tree")
     expect run_command(command_for(name)).stdout == all_done
     expect_shifted_by(10)
@@ -177,7 +204,7 @@ test "a failed subtree is listed with its errors, and the next run finishes it" 
         """,
     }
 
-    expect run_command(shift_command) == CommandResult { stdout: all_done }
+    finish_shift()
     expect_shifted_by(10)
   })
 }
@@ -275,7 +302,7 @@ test "other mappings are refused until the journal is removed" with scenarios {
     }
 
     expect_refusal("{back} --from-groups 0:100 --to-groups 10:100", "partly shifted")
-    expect run_command(shift_command).exit_code == 0
+    finish_shift()
     expect_refusal(back, "To shift it again, remove /here/tree.idshift")
     expect_shifted_by(10)
 
@@ -302,13 +329,14 @@ test "a half-shifted tree isn't shifted again under another name" with scenarios
   })
 }
 
-test "nor is a folder inside it or above it, until its shift is finished" with scenarios {
+test "no folder inside or above a half-shifted tree is shifted until that shift is finished"
+    with scenarios {
   with_tree(() => {
     (name, exit_code) = each(("tree/etc", 0), ("/here", 3))  // User 105 won't map.
     other = command_for(name)
     _ = run_with_a_failure()
     expect_refusal(other, "the shift of /here/tree is unfinished")
-    expect run_command(shift_command) == CommandResult { stdout: all_done }
+    finish_shift()
     expect_shifted_by(10)
 
     expect run_command(other).exit_code == exit_code
@@ -327,14 +355,14 @@ test "a tree that can't be marked is shifted all the same" with scenarios {
   with_tree(() => {
     cause = each(system.FsError.unsupported, :denied, :full)
     for _ in 0..2 { FileControl.set_attribute.answer_next(:failed(cause)) }
-    expect run_command(shift_command) == CommandResult { stdout: all_done }
+    finish_shift()
     expect_shifted_by(10)
   })
 }
 
 test "a finished shift's journal doesn't take off a later shift's mark" with scenarios {
   with_tree(() => {
-    expect run_command(shift_command).exit_code == 0
+    finish_shift()
     on_disk(() => io.rename("tree.idshift", "first"))
     _ = run_with_a_failure()
     on_disk(() => {
@@ -349,7 +377,7 @@ test "a finished shift's journal doesn't take off a later shift's mark" with sce
 
 test "a journal isn't used for another tree at the same path" with scenarios {
   with_tree(() => {
-    expect run_command(shift_command).exit_code == 0
+    finish_shift()
     on_disk(() => io.rename("tree", "earlier"))
     make_tree()
     expect_refusal(shift_command, "is for another tree")
@@ -497,7 +525,7 @@ test "a file that's shared with another tree is refused until it's replaced by a
     expect_shifted_by(0)
 
     on_disk(() => io.copy_file("hosts", "tree/etc/hosts"))
-    expect run_command(shift_command) == CommandResult { stdout: all_done }
+    finish_shift()
     expect_shifted_by(10)
     expect owner("hosts") == "0:0"
   })
@@ -510,7 +538,7 @@ test "a tree may be a mount, but may not hold one" with scenarios {
     expect_shifted_by(0)
 
     set_mounts(["/", "/here/tree", "/here/tree2/proc"])
-    expect run_command(shift_command).exit_code == 0
+    finish_shift()
   })
 }
 
@@ -575,14 +603,14 @@ test "a tree is shifted just if its journal will last as long as it does" (
       expect_refusal(shift_command, "wouldn't outlast a restart")
       expect_shifted_by(0)
     } else {
-      expect run_command(shift_command) == CommandResult { stdout: all_done }
+      finish_shift()
     }
   })
 }
 
 // Runs the command once more, and checks that its work is complete and durable.
 fn expect_next_run_to_finish() {
-  stderr = next_warning(4)
+  stderr = next_warning(:shift, 4)
   expect run_command(shift_command) == CommandResult { stdout: all_done, stderr }
   power_loss()
   expect_shifted_by(10)
@@ -609,7 +637,7 @@ test "whatever fails, the next run leaves every file shifted once" with scenario
 type Interruption = kill | power_loss
 
 // Interrupts a run just before that file operation. Returns false if it had ended by then.
-fn interrupt_run(operation: Int, how: Interruption, command: Str = shift_command) -> Bool {
+fn interrupt_run(operation: Int, how: Interruption, command: Str) -> Bool {
   (_, interrupted) = sim.pause_at_file_operation(
     operation,
     1m,
@@ -627,6 +655,14 @@ fn interrupt_run(operation: Int, how: Interruption, command: Str = shift_command
   interrupted is not none
 }
 
+// Has the test run once for each way to interrupt the command at each of its file operations. It
+// has to have fewer of those than `limit`, so that none is left out.
+fn interrupt_anywhere(command: Str, limit: Int, ways: [Interruption] = Interruption.all) {
+  operation = each(1..=limit)
+  was_interrupted = interrupt_run(operation, each(ways), command)
+  if operation == limit { expect not was_interrupted }
+}
+
 const max_operations = 400
 
 type Operation = Int where 1 <= it <= max_operations
@@ -634,9 +670,7 @@ type Operation = Int where 1 <= it <= max_operations
 test "a run can be interrupted at any of its file operations" with scenarios {
   set_time_limit(120s)
   with_tree(() => {
-    operation = each(1..=max_operations)
-    was_interrupted = interrupt_run(operation, each(Interruption.all))
-    if operation == max_operations { expect not was_interrupted }  // So none was left out.
+    interrupt_anywhere(shift_command, max_operations)
     expect_next_run_to_finish()
   })
 }
@@ -648,7 +682,7 @@ test "a power cut as a resumed run begins its changes doesn't lose the plan" wit
   run_as_written()
   with_tree(() => {
     main_host().edit_disk(disk => disk.mount("tree"))
-    _ = interrupt_run(each(1..=max_operations), :kill)
+    interrupt_anywhere(shift_command, max_operations, ways: [:kill])
 
     _ = start_command(shift_command)
     while owner("tree/etc") == "0:0" { wait(1ms) }
@@ -663,7 +697,7 @@ test "every file is shifted once across many interruptions" (
 ) with scenarios {
   set_time_limit(120s)
   with_tree(() => {
-    for (operation, how) in interruptions { _ = interrupt_run(operation, how) }
+    for (operation, how) in interruptions { _ = interrupt_run(operation, how, shift_command) }
     expect_next_run_to_finish()
   })
 }
@@ -686,16 +720,20 @@ table Overlap | tree: Str {
   above       | "/here"
 }
 
-// Every user and group in the tree, by path.
-fn owners() -> Map<Text, (Int, Int)> {
+// The folder, whose own path is empty, and all that's below it.
+fn metadata_below(top: Path) -> List<(Text, unix.Metadata)> {
   on_disk(() => {
-    tree = io.Folder.open_to_read("tree")
-    paths: List<Text> = [""] + tree.walk("", _ => true).map(entry => copy entry.name)
-    Map.of(paths, path => {
-      found = file_details.metadata_in(tree, path) else panic("it was just listed")
-      (copy path, (found.user, found.group))
+    folder = io.Folder.open_to_read(top)
+    paths: List<Text> = [""] + folder.walk("", _ => true).map(entry => copy entry.name)
+    paths.map(path => {
+      (copy path, file_details.metadata_in(folder, path) else panic("it was just listed"))
     })
   })
+}
+
+// Every user and group in the tree, by path.
+fn owners() -> Map<Text, (Int, Int)> {
+  Map.of(metadata_below("tree"), ((path, found)) => (copy path, (found.user, found.group)))
 }
 
 fn run_overlapping(overlap: Overlap) -> CommandResult {
@@ -712,8 +750,8 @@ test "wherever a shift was interrupted, no other begins on its half-shifted file
   set_time_limit(120s)
   with_tree(() => {
     at_first = owners()
-    was_interrupted = interrupt_run(operation, how)
-    is_half_shifted = owners() != at_first and next_warning(4) == ""
+    was_interrupted = interrupt_run(operation, how, shift_command)
+    is_half_shifted = owners() != at_first and next_warning(:shift, 4) == ""
     if not is_half_shifted and was_interrupted { return }
 
     overlap = each(Overlap.all)
@@ -823,7 +861,7 @@ test "whatever has changed, a shift that accepts it ends, and lists just that fo
 
     lines = changed.sorted().map(path => "left alone: ./{path}\n")
     for command in [accepting_command, shift_command] {
-      stderr = next_warning(4)
+      stderr = next_warning(:shift, 4)
       exit_code = if changed.is_empty() { 0 } else { 3 }
       expect run_command(command)
         == CommandResult { exit_code, stdout: lines.join("") + all_done, stderr }
@@ -870,32 +908,17 @@ const mixed_files: List<Node> = [
   Node { form: :pipe, user: 1, group: 2, place: :top },
 ]
 
-fn main_with_capabilities() -> u8 {
-  with FileInfo = WithCapabilities {}, FileControl = WithCapabilities {} { main() }
-}
-
-fn run_with_capabilities(name: Str) -> u8 {
-  if name == "sync" { sync_program() } else { main_with_capabilities() }
-}
-
 fn with_model_tree(nodes: [Node], scene: fn(ModelTree)) {
-  scenarios.run(
-    main_with_capabilities,
-    autostart: false,
-    other_programs: run_with_capabilities,
-    () => {
-      set_mounts(["/", "/proc"])
-      write_file("/proc/self/status", process_status())
-      model = on_disk(() => ModelTree.create(nodes))
-      sync_tree_disk()
-      scene(model)
-    },
-  )
+  with_machine(:imitated, () => {
+    model = on_disk(() => ModelTree.create(nodes))
+    sync_tree_disk()
+    scene(model)
+  })
 }
 
 fn expect_next_run_to_match(model: ModelTree) {
   on_disk(() => model.expect_no_harm())
-  stderr = next_warning(model.folder_count())
+  stderr = next_warning(:shift, model.folder_count())
   expect run_command(mixed_command)
     == CommandResult { exit_code: model.exit_code(), stdout: model.report(), stderr }
   power_loss()
@@ -909,9 +932,7 @@ type MixedOperation = Int where 1 <= it <= max_mixed_operations
 test "a mixed tree's shift can be interrupted at any of its file operations" with scenarios {
   set_time_limit(120s)
   with_model_tree(mixed_files, model => {
-    operation = each(1..=max_mixed_operations)
-    was_interrupted = interrupt_run(operation, each(Interruption.all), mixed_command)
-    if operation == max_mixed_operations { expect not was_interrupted }  // So none was left out.
+    interrupt_anywhere(mixed_command, max_mixed_operations)
     expect_next_run_to_match(model)
   })
 }
@@ -982,10 +1003,6 @@ const all_undone = "10 files, 0 left alone; 4 subtrees, 0 failed\n"
 
 const already_undone =
   "idshift: this tree's shift was already undone, and the tree wasn't looked at\n"
-
-fn finish_shift() {
-  expect run_command(shift_command) == CommandResult { stdout: all_done }
-}
 
 // Shifts all of the tree, or all but the folder etc.
 fn shift_some_or_all() {
@@ -1150,7 +1167,7 @@ fn expect_undo_refused(command: Str, paths: [Text]) {
 test "a refused undo says why, and the shift can be resumed or reported as before" with scenarios {
   with_tree(() => {
     shift_some_or_all()
-    stderr = next_warning(4)
+    stderr = next_warning(:shift, 4)
     write_file("tree/usr/new/inside", "")
     on_disk(() => io.remove("tree/usr/link"))
     on_disk(() => file_details.chown("tree/home/note", 70, 70))
@@ -1173,7 +1190,7 @@ test "a refused undo says why, and the shift can be resumed or reported as befor
 test "a set-ID bit that's taken away is a change just if the shift had finished" with scenarios {
   with_tree(() => {
     shift_some_or_all()
-    was_finished = next_warning(4) != ""
+    was_finished = next_warning(:shift, 4) != ""
     on_disk(() => file_details.chmod("tree/usr/su", 0o755))
     if not was_finished {
       expect run_command(undo_command) == undone_leaving([])
@@ -1315,7 +1332,7 @@ test "wherever a shift stopped, it's undone or there's nothing to undo, and no m
     with scenarios {
   set_time_limit(120s)
   with_tree(() => {
-    _ = interrupt_run(each(1..=max_operations), each(Interruption.all))
+    interrupt_anywhere(shift_command, max_operations)
     if read_file("tree.idshift/plan") is none {
       expect_refusal(undo_command, "nothing to undo")
     } else {
@@ -1328,7 +1345,7 @@ test "wherever a shift stopped, it's undone or there's nothing to undo, and no m
   })
 }
 
-test "the ticket's examples of an undo" with scenarios {
+test "an undone tree can be shifted again, unless its undo left a file alone" with scenarios {
   with_tree(() => {
     write_file("rootfs/etc/passwd", "root\n")
     expect_refusal("undo rootfs", "nothing to undo")
@@ -1402,19 +1419,10 @@ test "a set-ID bit that's taken away during an undo of a finished shift is a cha
   })
 }
 
-// What the next undo should say on standard error: whether the journal leaves it nothing to do.
-fn next_undo_warning(subtree_count: Int) -> Str {
-  is_done = every number in 0..subtree_count {
-    read_file("tree.idshift/undone-{number}") is not none
-  }
-
-  if is_done { already_undone } else { "" }
-}
-
 // Runs the undo once more, and checks that its work is complete and durable.
 fn expect_next_undo_to_match(model: ModelTree) {
   on_disk(() => model.expect_no_harm())
-  stderr = next_undo_warning(model.folder_count())
+  stderr = next_warning(:undo, model.folder_count())
   expect run_command(undo_command) == CommandResult { stdout: model.undo_report(), stderr }
   power_loss()
   on_disk(() => model.expect_untouched())
@@ -1428,9 +1436,7 @@ test "a mixed tree's undo can be interrupted at any of its file operations" with
   set_time_limit(120s)
   with_model_tree(mixed_files, model => {
     expect run_command(mixed_command).exit_code == 3
-    operation = each(1..=max_undo_operations)
-    was_interrupted = interrupt_run(operation, each(Interruption.all), undo_command)
-    if operation == max_undo_operations { expect not was_interrupted }  // So none was left out.
+    interrupt_anywhere(undo_command, max_undo_operations)
     expect_next_undo_to_match(model)
   })
 }
@@ -1500,7 +1506,7 @@ test "whatever has changed, an undo refuses it, or accepts it and lists just tha
     if not changed.is_empty() { expect_undo_refused(undo_command, changed) }
     for (operation, how) in interruptions { _ = interrupt_run(operation, how, accepting_undo) }
     for command in [accepting_undo, undo_command] {
-      stderr = next_undo_warning(4)
+      stderr = next_warning(:undo, 4)
       expect run_command(command) == CommandResult { ..undone_leaving(changed), stderr }
       power_loss()
     }
@@ -1520,7 +1526,7 @@ test "wherever an undo was interrupted, it has either begun or left the shift as
     write_file("tree/new", "")
     sync_tree_disk()
     shifted = owners()
-    _ = interrupt_run(each(1..=max_operations), each(Interruption.all), accepting_undo)
+    interrupt_anywhere(accepting_undo, max_operations)
     if read_file("tree.idshift/undo") is none {
       expect owners() == shifted
       expect run_command(shift_command)
@@ -1529,7 +1535,7 @@ test "wherever an undo was interrupted, it has either begun or left the shift as
       // Nothing stays accepted.
       on_disk(() => io.remove("tree/new"))
       expect run_command(undo_command) == undone_leaving([])
-    } else if next_undo_warning(4) == "" {
+    } else if next_warning(:undo, 4) == "" {
       before = owners()
       expect_refusal(shift_command, "`undo`")
       for overlap in Overlap.all {
@@ -1620,7 +1626,7 @@ fn expect_nothing_beside_tree() { expect names_in(".") == ["data", "tree"] }
 test "a shift discards its journal, whether it's new, resumed or already done" with scenarios {
   with_tree(() => {
     if each(false, true) { shift_some_or_all() }
-    stderr = if next_warning(4) == "" { "" } else { "{shifted_before}\n" }
+    stderr = if next_warning(:shift, 4) == "" { "" } else { "{shifted_before}\n" }
     expect run_command(discarding_shift) == CommandResult { stdout: all_done, stderr }
     power_loss()
     expect_nothing_beside_tree()
@@ -1671,7 +1677,7 @@ test "a shift that fails keeps its journal, and the option isn't remembered" wit
   })
 }
 
-test "so does one with a file that doesn't map, or is left alone" with scenarios {
+test "a shift keeps its journal if a file doesn't map, or is left alone" with scenarios {
   with_tree(() => {
     command = each("shift tree --from 0:90 --to 10:90", accepting_command)
     if command == accepting_command {
@@ -1740,7 +1746,7 @@ test "an undo discards its journal, whether it's new, resumed or already done" w
       _ = if each(false, true) { run_command(undo_command) } else { undo_with_a_failure() }
     }
 
-    stderr = next_undo_warning(4)
+    stderr = next_warning(:undo, 4)
     expect run_command(discarding_undo) == CommandResult { stdout: all_undone, stderr }
     power_loss()
     expect_refusal(each(undo_command, discarding_undo), "nothing to undo")
@@ -1791,7 +1797,7 @@ test "with nothing to undo, nothing is discarded" with scenarios {
   })
 }
 
-test "the ticket's examples of discarding a journal" with scenarios {
+test "a discard leaves nothing for a later shift of the tree or its holder to meet" with scenarios {
   with_tree(() => {
     write_file("box/rootfs/etc/passwd", "root\n")
     expect run_command("shift box/rootfs {same_ids} --discard-journal")
@@ -1836,11 +1842,7 @@ test "wherever a discarding shift is interrupted, no file is stranded or shifted
     with scenarios {
   set_time_limit(120s)
   with_tree(() => {
-    operation = each(1..=max_discarding_operations)
-    was_interrupted = interrupt_run(operation, each(Interruption.all), discarding_shift)
-
-    // So none was left out.
-    if operation == max_discarding_operations { expect not was_interrupted }
+    interrupt_anywhere(discarding_shift, max_discarding_operations)
 
     // A tree that can't be undone is either untouched or wholly shifted.
     if read_file("tree.idshift/plan") is none {
@@ -1878,9 +1880,7 @@ test "wherever a discard is interrupted, other mappings need nothing removed by 
   with_tree(() => {
     main_host().edit_disk(disk => disk.mount("tree"))
     finish_shift()
-    operation = each(1..=max_closing_operations)
-    was_interrupted = interrupt_run(operation, each(Interruption.all), discarding_shift)
-    if operation == max_closing_operations { expect not was_interrupted }
+    interrupt_anywhere(discarding_shift, max_closing_operations)
     if read_file("tree.idshift/plan") is not none or each(false, true) {
       expect_next_run_to_discard()
     }
@@ -1896,9 +1896,7 @@ test "wherever an undo's discard is interrupted, the next run finishes it" with 
   with_tree(() => {
     finish_shift()
     expect run_command(undo_command) == undone_leaving([])
-    operation = each(1..=max_closing_operations)
-    was_interrupted = interrupt_run(operation, each(Interruption.all), discarding_undo)
-    if operation == max_closing_operations { expect not was_interrupted }
+    interrupt_anywhere(discarding_undo, max_closing_operations)
 
     if each(false, true) { return expect_next_run_to_discard() }
     if on_disk(() => io.exists("tree.idshift")) {
@@ -1995,14 +1993,7 @@ type NearId = Int where 0 <= it <= 130
 
 // Everything in the working folder, with when it last changed.
 fn change_times() -> List<(Text, Int, system.FileTime)> {
-  on_disk(() => {
-    here = io.Folder.open_to_read(".")
-    paths: List<Text> = [""] + here.walk("", _ => true).map(entry => copy entry.name)
-    paths.map(path => {
-      found = file_details.metadata_in(here, path) else panic("it was just listed")
-      (copy path, found.inode, found.changed)
-    })
-  })
+  metadata_below(".").map(((path, found)) => (copy path, found.inode, found.changed))
 }
 
 test "a finished shift is refused just if it would exit with 0 and its top is outside the new ranges" (
@@ -2109,7 +2100,8 @@ test "a journal that an earlier release shifted can still be undone" with scenar
 }
 
 // The tests from here on are about the operator's own files in the journal's folder.
-test "the ticket's examples of notes that are kept with a journal" with scenarios {
+test "notes in a journal's folder outlast an undo and a shift, and stop their discards"
+    with scenarios {
   with_tree(() => {
     write_file("rootfs/etc/passwd", "root\n")
     expect run_command("shift rootfs {same_ids}")
@@ -2266,9 +2258,8 @@ test "wherever a run stops, and whatever becomes of a name, the others are whole
   with_model_tree(twice_named, model => {
     command = each(mixed_command, undo_command)
     if command == undo_command { expect run_command(mixed_command).exit_code == 0 }
-    operation = each(1..=max_twice_named_operations)
-    was_interrupted = interrupt_run(operation, :kill, command.replace("-j 2", each("-j 1", "-j 2")))
-    if operation == max_twice_named_operations { expect not was_interrupted }
+    interrupted = command.replace("-j 2", each("-j 1", "-j 2"))
+    interrupt_anywhere(interrupted, max_twice_named_operations, ways: [:kill])
 
     stripped = [0, 1].filter(number => on_disk(() => model.is_stripped("./usr/bin/{number}")))
     if stripped.is_empty() { return }
@@ -2317,9 +2308,7 @@ test "a run that reopens a subtree can be interrupted anywhere, and reopens no o
     command = each(accepting_command, accepting_undo)
     strip_and_remove_su(command)
     write_file("tree/etc/unnoticed", "")
-    operation = each(1..=max_operations)
-    was_interrupted = interrupt_run(operation, each(Interruption.all), command)
-    if operation == max_operations { expect not was_interrupted }
+    interrupt_anywhere(command, max_operations)
 
     ending = run_command(command)
     expect ending.exit_code == 3 and ending.stdout.starts_with("left alone: ./usr/su\n10 files")
