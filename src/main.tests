@@ -1,53 +1,35 @@
 // These tests run the real main, and its real workers, on a simulated machine.
 import file_details
+import io
 import sim
+import system
 import tasks
 import server/scenarios {
-  CommandResult, current_failure, kill, main_host, power_loss, read_file, remove_file, run_command,
-  start_command, wait, write_file,
+  CommandResult, main_host, power_loss, read_file, remove_file, run_command, start_command, wait,
+  write_file,
 }
 import ./capabilities { WithCapabilities }
-import ./helpers { mode_at, owner_at, process_status }
-import ./model { ModelTree, Named, Node, mixed_mappings }
-
-// The mappings overlap, so a second shift would show. The tree makes four subtrees.
-const shift_command = "shift tree --from 0:100 --to 10:100 --subtree-size 3 -j 2"
-
-const files: List<(Text, u16, u16)> = [
-  ("etc/hosts", 0, 0),
-  ("etc/shadow", 0, 42),
-  ("home/note", 95, 5),
-  ("usr/su", 1, 1),
-]
-
-// Runs a step of a test on the simulated machine's disk.
-fn on_disk<R>(step: fn() -> R fails io.Error) -> R {
-  main_host().run_function(() => step() catch e { panic("a test's own step failed: {e}") })
+import ./helpers { mode_at, process_status }
+import ./model { Node, mixed_mappings }
+import ./receipts
+import ./scenes/support/interruptions {
+  Interruption, Operation, interrupt_anywhere, interrupt_run, max_operations,
 }
-
-fn sync_tree_disk() {
-  expect on_disk(() => FileControl.sync_filesystem(io.Folder.open_to_edit("tree").handle)) == :done
+import ./scenes/support/machine {
+  change_times, expect_nothing_beside_tree, expect_refusal, names_in, on_disk, owner, owners,
+  set_mounts, sync_tree_disk,
 }
-
-fn make_tree() {
-  for (name, user, group) in files {
-    path = system.any_path("tree/{name}")
-    write_file("tree/{name}", name)
-    on_disk(() => file_details.chown(path, user, group))
-  }
-
-  on_disk(() => {
-    file_details.chmod("tree/usr/su", 0o4755)
-    file_details.make_hard_link("tree/usr/su", "tree/home/su")
-    file_details.make_symlink("su", "tree/usr/link")
-  })
-
-  sync_tree_disk()
+import ./scenes/support/mixed_tree {
+  MixedOperation, Nodes, expect_next_run_to_match, expect_next_undo_to_match, mappable_list,
+  max_mixed_operations, mixed_command, mixed_files, with_model_tree,
 }
-
-fn set_mounts(mount_points: [Str]) {
-  lines = mount_points.map(mount_point => "26 1 0:24 / {mount_point} rw - ext4 /dev/vda rw\n")
-  write_file("/proc/self/mountinfo", lines.join(""))
+import ./scenes/support/replacements { Item, Spot, replace_with }
+import ./scenes/support/small_tree {
+  accepting_command, accepting_undo, all_done, all_undone, already_shifted, already_undone,
+  command_for, discarding_shift, discarding_undo, expect_next_run_to_finish, expect_shifted_by,
+  expect_undo_refused, finish_shift, has_receipt, journal_kept, make_tree, next_warning, plan_only,
+  run_with_a_failure, same_ids, shift_command, shift_some_or_all, shifted_before, undo_command,
+  undo_with_a_failure, undone_leaving, with_tree,
 }
 
 // Stands in for the system's sync program. That works where std declines to, but in a run with the
@@ -58,7 +40,7 @@ fn sync_program() -> u8 {
 }
 
 // The simulated disk has no capabilities or access control lists, unless they're imitated.
-type Attributes = plain | imitated
+pub type Attributes = plain | imitated
 
 fn run_idshift(attributes: Attributes) -> u8 {
   match attributes {
@@ -67,7 +49,7 @@ fn run_idshift(attributes: Attributes) -> u8 {
   }
 }
 
-fn with_machine(attributes: Attributes, scene: fn()) {
+pub fn with_machine(attributes: Attributes, scene: fn()) {
   scenarios.run(
     () => run_idshift(attributes),
     autostart: false,
@@ -78,56 +60,6 @@ fn with_machine(attributes: Attributes, scene: fn()) {
       scene()
     },
   )
-}
-
-fn with_tree(scene: fn()) {
-  with_machine(:plain, () => {
-    make_tree()
-    scene()
-  })
-}
-
-fn owner(path: Path) -> Text { on_disk(() => owner_at(path)) }
-
-// Checks that every user and group is this much more than it was at first.
-fn expect_shifted_by(offset: Int) {
-  for (name, user, group) in files {
-    expect owner(system.any_path("tree/{name}")) == "{offset + user}:{offset + group}"
-  }
-
-  for name in ["", "/etc", "/home", "/usr"] {
-    expect owner(system.any_path("tree{name}")) == "{offset}:{offset}"
-  }
-
-  expect on_disk(() => mode_at("tree/usr/su")) == 0o4755
-
-  // A link depends on `sync_program` under this fault, so that case has a test of its own.
-  if current_failure() is not some(:unsupported) {
-    expect owner("tree/usr/link") == "{offset}:{offset}"
-  }
-}
-
-const all_done = "10 files, 0 unmappable; 4 subtrees, 0 failed\n"
-
-const already_shifted = "idshift: this tree was already shifted, and wasn't looked at. "
-  + "To shift it again, remove /here/tree.idshift\n"
-
-table Work | done_prefix: Str | warning: Str {
-  shift    | "done-"          | already_shifted
-  undo     | "undone-"        | already_undone
-}
-
-// What the next run should say on standard error: whether the journal leaves it nothing to do.
-fn next_warning(work: Work, subtree_count: Int) -> Str {
-  is_done = every number in 0..subtree_count {
-    read_file("tree.idshift/{work.done_prefix}{number}") is not none
-  }
-
-  if is_done { work.warning } else { "" }
-}
-
-fn finish_shift() {
-  expect run_command(shift_command) == CommandResult { stdout: all_done }
 }
 
 test "a tree is shifted, and a second run changes nothing" with scenarios {
@@ -186,12 +118,6 @@ test "unmappable files keep their owners, and every run lists them" with scenari
   )
 }
 
-// Runs the command while one file can't be given away.
-fn run_with_a_failure() -> CommandResult {
-  FileControl.chown_in.answer_next(:failed(:denied))
-  run_command(shift_command.replace("-j 2", "-j 1"))
-}
-
 test "a failed subtree is listed with its errors, and the next run finishes it" with scenarios {
   with_tree(() => {
     expect run_with_a_failure() == CommandResult {
@@ -227,8 +153,6 @@ test "a shift that's unfinished says so, even if it also has unmappable files" w
     expect run_command(command).exit_code == 3
   })
 }
-
-const accepting_command = "{shift_command} --accept-changes"
 
 test "a shift can be finished once the file that failed has been removed" with scenarios {
   with_tree(() => {
@@ -287,11 +211,6 @@ test "one accepted change doesn't excuse a later one" with scenarios {
   })
 }
 
-fn expect_refusal(arguments: Str, reason: Str) {
-  ending = run_command(arguments)
-  expect ending.exit_code == 2 and ending.stdout == "" and ending.stderr.contains(reason)
-}
-
 test "other mappings are refused until the journal is removed" with scenarios {
   with_tree(() => {
     back = "shift tree --from 10:100 --to 0:100"
@@ -311,8 +230,6 @@ test "other mappings are refused until the journal is removed" with scenarios {
     expect_shifted_by(0)
   })
 }
-
-fn command_for(tree: Str) -> Text { shift_command.replace("shift tree", "shift {tree}") }
 
 test "a half-shifted tree isn't shifted again under another name" with scenarios {
   with_tree(() => {
@@ -412,8 +329,6 @@ test "a worker refuses a subtree that isn't in a finished survey" with scenarios
     expect owner("tree/etc") == "0:0"
   })
 }
-
-const same_ids = "--from 0:4294967295 --to 0:4294967295"
 
 test "accepting changes makes no difference to a tree that has none" with scenarios {
   with_tree(() => {
@@ -608,14 +523,6 @@ test "a tree is shifted just if its journal will last as long as it does" (
   })
 }
 
-// Runs the command once more, and checks that its work is complete and durable.
-fn expect_next_run_to_finish() {
-  stderr = next_warning(:shift, 4)
-  expect run_command(shift_command) == CommandResult { stdout: all_done, stderr }
-  power_loss()
-  expect_shifted_by(10)
-}
-
 test "a link's new owner is durable even where std won't sync the file system" with scenarios {
   with_tree(() => {
     FileControl.sync_filesystem.answer_next(:failed(:invalid))
@@ -633,39 +540,6 @@ test "whatever fails, the next run leaves every file shifted once" with scenario
     expect_next_run_to_finish()
   })
 }
-
-type Interruption = kill | power_loss
-
-// Interrupts a run just before that file operation. Returns false if it had ended by then.
-fn interrupt_run(operation: Int, how: Interruption, command: Str) -> Bool {
-  (_, interrupted) = sim.pause_at_file_operation(
-    operation,
-    1m,
-    () => run_command(command),
-    _ => {
-      match how {
-        :kill => kill()
-        :power_loss => power_loss()
-      }
-
-      true
-    },
-  )
-
-  interrupted is not none
-}
-
-// Has the test run once for each way to interrupt the command at each of its file operations. It
-// has to have fewer of those than `limit`, so that none is left out.
-fn interrupt_anywhere(command: Str, limit: Int, ways: [Interruption] = Interruption.all) {
-  operation = each(1..=limit)
-  was_interrupted = interrupt_run(operation, each(ways), command)
-  if operation == limit { expect not was_interrupted }
-}
-
-const max_operations = 400
-
-type Operation = Int where 1 <= it <= max_operations
 
 test "a run can be interrupted at any of its file operations" with scenarios {
   set_time_limit(120s)
@@ -718,22 +592,6 @@ table Overlap | tree: Str {
   renamed     | "renamed"
   inside      | "tree/etc"
   above       | "/here"
-}
-
-// The folder, whose own path is empty, and all that's below it.
-fn metadata_below(top: Path) -> List<(Text, unix.Metadata)> {
-  on_disk(() => {
-    folder = io.Folder.open_to_read(top)
-    paths: List<Text> = [""] + folder.walk("", _ => true).map(entry => copy entry.name)
-    paths.map(path => {
-      (copy path, file_details.metadata_in(folder, path) else panic("it was just listed"))
-    })
-  })
-}
-
-// Every user and group in the tree, by path.
-fn owners() -> Map<Text, (Int, Int)> {
-  Map.of(metadata_below("tree"), ((path, found)) => (copy path, (found.user, found.group)))
 }
 
 fn run_overlapping(overlap: Overlap) -> CommandResult {
@@ -790,44 +648,6 @@ test "of two runs at once on nested trees, each shifts all of its files or none"
   })
 }
 
-// Leaves a plan, with nothing shifted and no subtree done.
-fn plan_only() {
-  for _ in 0..10 { FileControl.chown_in.answer_next(:failed(:denied)) }
-  expect run_command(shift_command).stdout.ends_with("4 failed\n")
-}
-
-type Item = nothing | file | folder | link | pipe
-
-// A place in the tree, and the surveyed names below it.
-table Spot | path: Str   | below: [Str] {
-  file     | "home/note" | []
-  folder   | "etc"       | ["etc/hosts", "etc/shadow"]
-  link     | "usr/link"  | []
-  free     | "home/new"  | []
-}
-
-// Puts a new item of user 70's in the spot. Returns the paths that have changed.
-fn replace_with(spot: Spot, item: Item) -> List<Text> {
-  path = system.any_path("tree/{spot.path}")
-  if spot is :folder { io.remove_tree(path) } else { io.remove(path) }
-  var paths: List<Text> = [spot.path]
-  for below in spot.below { paths.push(below) }
-  match item {
-    :nothing => return if spot is :free { [] } else { paths }
-    :file => io.save(path, "")
-    :link => file_details.make_symlink("nowhere", path)
-    :pipe => file_details.make_pipe(path, 0o600)
-    :folder => {
-      io.make_folders(path)
-      io.save("{path}/inside", "")
-      paths.push("{spot.path}/inside")
-    }
-  }
-
-  file_details.chown(path, 70, 70)
-  paths
-}
-
 test "whatever fails, a file that was left alone is in the next report" with scenarios {
   set_time_limit(120s)
   with_tree(() => {
@@ -876,59 +696,6 @@ test "whatever has changed, a shift that accepts it ends, and lists just that fo
   })
 }
 
-// The tests from here on have several ranges, other mappings for groups, and every kind of file.
-const mixed_command = "shift tree {mixed_mappings} --subtree-size 1 -j 2"
-
-const mappable_list = Named { users: [(0, 7), (2, 4)], groups: [(0, 5), (5, 1)] }
-const unmappable_list = Named { users: [(1, 6)], groups: [(4, 5)] }
-
-const mixed_files: List<Node> = [
-  Node {
-    form: :capable(5),
-    user: 0,
-    group: 5,
-    place: :bin,
-    second_place: :usr,
-    access: mappable_list,
-  },
-  Node { form: :set_id, user: 5, group: 1, place: :usr, second_place: :top },
-  Node { form: :capable(0), user: 3, group: 0, place: :bin },
-  Node { form: :set_id, user: 2, group: 4, place: :top, access: mappable_list },
-  Node { form: :plain, user: 6, group: 7, place: :usr, access: unmappable_list },
-  Node { form: :folder, user: 7, group: 4, place: :top },
-  Node {
-    form: :folder,
-    user: 1,
-    group: 1,
-    place: :top,
-    access: mappable_list,
-    inherited: mappable_list,
-  },
-  Node { form: :link, user: 4, group: 3, place: :bin },
-  Node { form: :pipe, user: 1, group: 2, place: :top },
-]
-
-fn with_model_tree(nodes: [Node], scene: fn(ModelTree)) {
-  with_machine(:imitated, () => {
-    model = on_disk(() => ModelTree.create(nodes))
-    sync_tree_disk()
-    scene(model)
-  })
-}
-
-fn expect_next_run_to_match(model: ModelTree) {
-  on_disk(() => model.expect_no_harm())
-  stderr = next_warning(:shift, model.folder_count())
-  expect run_command(mixed_command)
-    == CommandResult { exit_code: model.exit_code(), stdout: model.report(), stderr }
-  power_loss()
-  on_disk(() => model.expect_shifted())
-}
-
-const max_mixed_operations = 800
-
-type MixedOperation = Int where 1 <= it <= max_mixed_operations
-
 test "a mixed tree's shift can be interrupted at any of its file operations" with scenarios {
   set_time_limit(120s)
   with_model_tree(mixed_files, model => {
@@ -936,8 +703,6 @@ test "a mixed tree's shift can be interrupted at any of its file operations" wit
     expect_next_run_to_match(model)
   })
 }
-
-type Nodes = List<Node> where it.size <= 10
 
 test "any tree ends up as the model says, across many interruptions" (
   nodes: Nodes,
@@ -994,25 +759,6 @@ test "a mixed tree's shift is durable even where std won't sync the file system"
     power_loss()
     on_disk(() => model.expect_shifted())
   })
-}
-
-// The tests from here on are about undoing a shift.
-const undo_command = "undo tree -j 2"
-const accepting_undo = "{undo_command} --accept-changes"
-const all_undone = "10 files, 0 left alone; 4 subtrees, 0 failed\n"
-
-const already_undone =
-  "idshift: this tree's shift was already undone, and the tree wasn't looked at\n"
-
-// Shifts all of the tree, or all but the folder etc.
-fn shift_some_or_all() {
-  if each(true, false) { finish_shift() } else { expect run_with_a_failure().exit_code == 1 }
-}
-
-// Leaves the subtree etc unfinished, since one of its files couldn't be given back.
-fn undo_with_a_failure() -> CommandResult {
-  FileControl.chown_in.answer_next(:failed(:full))
-  run_command(undo_command.replace("-j 2", "-j 1"))
 }
 
 test "a shift is undone, finished or not, and a second undo touches nothing" with scenarios {
@@ -1144,24 +890,6 @@ test "a mistake in an undo's command changes nothing" with scenarios {
     expect_refusal("undo alias", "symbolic link")
     expect_shifted_by(10)
   })
-}
-
-// The report and the exit code of an undo that has finished.
-fn undone_leaving(paths: [Text]) -> CommandResult {
-  lines = paths.sorted().map(path => "left alone: ./{path}\n").join("")
-  CommandResult {
-    exit_code: if paths.is_empty() { 0 } else { 3 },
-    stdout: "{lines}10 files, {paths.size} left alone; 4 subtrees, 0 failed\n",
-  }
-}
-
-// Checks that an undo is refused, names just these files, and changes no owner.
-fn expect_undo_refused(command: Str, paths: [Text]) {
-  before = owners()
-  ending = run_command(command)
-  named = ending.stderr.cut_text("idshift: ").0.lines().map(line => copy line.cut(':').0)
-  expect ending.exit_code == 2 and ending.stdout == "" and owners() == before
-  expect named.sorted() == paths.sorted().map(path => "./{path}")
 }
 
 test "a refused undo says why, and the shift can be resumed or reported as before" with scenarios {
@@ -1419,15 +1147,6 @@ test "a set-ID bit that's taken away during an undo of a finished shift is a cha
   })
 }
 
-// Runs the undo once more, and checks that its work is complete and durable.
-fn expect_next_undo_to_match(model: ModelTree) {
-  on_disk(() => model.expect_no_harm())
-  stderr = next_warning(:undo, model.folder_count())
-  expect run_command(undo_command) == CommandResult { stdout: model.undo_report(), stderr }
-  power_loss()
-  on_disk(() => model.expect_untouched())
-}
-
 const max_undo_operations = 1100
 
 type UndoOperation = Int where 1 <= it <= max_undo_operations
@@ -1610,19 +1329,6 @@ test "a survey has no stale owner from an undo inside the tree that ends meanwhi
   })
 }
 
-// The tests from here on are about discarding the journal.
-const discarding_shift = "{shift_command} --discard-journal"
-const journal_kept = "idshift: journal kept at /here/tree.idshift\n"
-const shifted_before = "idshift: this tree was already shifted, and wasn't looked at"
-
-const has_receipt =
-  "{shifted_before}. To shift it again, remove its attribute user.idshift.receipt\n"
-
-fn names_in(folder: Path) -> List<Text> { on_disk(() => io.list_names(folder)) }
-
-// The simulated machine has a folder named data from the start.
-fn expect_nothing_beside_tree() { expect names_in(".") == ["data", "tree"] }
-
 test "a shift discards its journal, whether it's new, resumed or already done" with scenarios {
   with_tree(() => {
     if each(false, true) { shift_some_or_all() }
@@ -1736,8 +1442,6 @@ test "with no receipt, a journal is kept just if its mappings could be applied t
     expect_next_run_to_finish()
   })
 }
-
-const discarding_undo = "{undo_command} --discard-journal"
 
 test "an undo discards its journal, whether it's new, resumed or already done" with scenarios {
   with_tree(() => {
@@ -1990,11 +1694,6 @@ test "a tree that has got its old owners back isn't called shifted" with scenari
 type Evidence = journal | receipt | both | unmappable | left_alone
 
 type NearId = Int where 0 <= it <= 130
-
-// Everything in the working folder, with when it last changed.
-fn change_times() -> List<(Text, Int, system.FileTime)> {
-  metadata_below(".").map(((path, found)) => (copy path, found.inode, found.changed))
-}
 
 test "a finished shift is refused just if it would exit with 0 and its top is outside the new ranges" (
   user: NearId,
