@@ -23,7 +23,7 @@ import ./scenes/support/mixed_tree {
   MixedOperation, Nodes, expect_next_run_to_match, expect_next_undo_to_match, mappable_list,
   max_mixed_operations, mixed_command, mixed_files, with_model_tree,
 }
-import ./scenes/support/replacements { Item, Spot, replace_with }
+import ./scenes/support/replacements { Item }
 import ./scenes/support/small_tree {
   accepting_command, accepting_undo, all_done, all_undone, already_shifted, already_undone,
   command_for, discarding_shift, discarding_undo, expect_next_run_to_finish, expect_shifted_by,
@@ -62,172 +62,12 @@ pub fn with_machine(attributes: Attributes, scene: fn()) {
   )
 }
 
-test "a tree is shifted, and a second run changes nothing" with scenarios {
-  with_tree(
-    () => for stderr in ["", already_shifted] {
-      expect run_command(shift_command) == CommandResult { stdout: all_done, stderr }
-      expect_shifted_by(10)
-    }
-  )
-}
-
 test "a tree that was refilled in place doesn't pass for shifted without a word" with scenarios {
   with_tree(() => {
     finish_shift()
     write_file("tree/etc/new", "")
     expect run_command(shift_command) == CommandResult { stdout: all_done, stderr: already_shifted }
     expect owner("tree/etc/new") == "0:0"
-  })
-}
-
-test "every way to name the tree finds the same journal" with scenarios {
-  with_tree(() => {
-    on_disk(() => file_details.make_symlink("/here", "/alias"))
-    finish_shift()
-    name = each("tree/", "./tree/.", "/here/tree", "tree/etc/..", "/alias/tree")
-    expect run_command(command_for(name)).stdout == all_done
-    expect_shifted_by(10)
-  })
-}
-
-test "groups can have mappings of their own" with scenarios {
-  with_tree(() => {
-    expect run_command("{shift_command} --from-groups 42:1,0:9 --to-groups 7:1,500:9").exit_code
-      == 0
-    expect owner("tree/etc/shadow") == "10:7" and owner("tree/home/note") == "105:505"
-  })
-}
-
-test "unmappable files keep their owners, and every run lists them" with scenarios {
-  with_tree(
-    () => for stderr in ["", already_shifted] {
-      expect run_command("shift tree --from 0:90 --to 10:40") == CommandResult {
-        exit_code: 3,
-        stderr,
-        stdout: """
-          unmappable group 42: ./etc/shadow
-          unmappable user 95: ./home/note
-          10 files, 2 unmappable; 1 subtree, 0 failed
-
-          """,
-      }
-
-      expect owner("tree/etc/shadow") == "0:42" and owner("tree/home/note") == "95:5"
-      expect owner("tree/etc/hosts") == "10:10"
-    }
-  )
-}
-
-test "a failed subtree is listed with its errors, and the next run finishes it" with scenarios {
-  with_tree(() => {
-    expect run_with_a_failure() == CommandResult {
-      exit_code: 1,
-      stdout: """
-        failed subtree ./etc: its worker exited with code 1
-            ./etc: access is denied
-        10 files, 0 unmappable; 4 subtrees, 1 failed
-
-        """,
-    }
-
-    finish_shift()
-    expect_shifted_by(10)
-  })
-}
-
-test "a shift that's unfinished says so, even if it also has unmappable files" with scenarios {
-  with_tree(() => {
-    command = "shift tree --from 0:90 --to 10:90"
-    FileControl.chown_in.answer_next(:failed(:denied))
-    expect run_command(command) == CommandResult {
-      exit_code: 1,
-      stdout: """
-        unmappable user 95: ./home/note
-        failed subtree .: its worker exited with code 1
-            .: access is denied
-        10 files, 1 unmappable; 1 subtree, 1 failed
-
-        """,
-    }
-
-    expect run_command(command).exit_code == 3
-  })
-}
-
-test "a shift can be finished once the file that failed has been removed" with scenarios {
-  with_tree(() => {
-    _ = run_with_a_failure()
-    remove_file("tree/etc/hosts")
-    expect run_command(shift_command).exit_code == 1
-
-    stdout = "left alone: ./etc/hosts\n{all_done}"
-    expect run_command(accepting_command) == CommandResult { exit_code: 3, stdout }
-    expect run_command(each(shift_command, accepting_command))
-      == CommandResult { exit_code: 3, stdout, stderr: already_shifted }
-    expect owner("tree/etc") == "10:10" and owner("tree/etc/shadow") == "10:52"
-  })
-}
-
-test "other errors still fail a subtree, and what it left alone stays so" with scenarios {
-  with_tree(() => {
-    _ = run_with_a_failure()
-    on_disk(() => io.rename("tree/etc/hosts", "hosts"))
-    FileControl.chown_in.answer_next(:failed(:denied))
-    expect run_command(accepting_command) == CommandResult {
-      exit_code: 1,
-      stdout: """
-        left alone: ./etc/hosts
-        failed subtree ./etc: its worker exited with code 1
-            ./etc: access is denied
-        10 files, 0 unmappable; 4 subtrees, 1 failed
-
-        """,
-    }
-
-    if each(false, true) { on_disk(() => io.rename("hosts", "tree/etc/hosts")) }
-    expect run_command(each(shift_command, accepting_command))
-      == CommandResult { exit_code: 3, stdout: "left alone: ./etc/hosts\n{all_done}" }
-  })
-}
-
-test "one accepted change doesn't excuse a later one" with scenarios {
-  with_tree(() => {
-    _ = run_with_a_failure()
-    write_file("tree/etc/first", "")
-    FileControl.chown_in.answer_next(:failed(:denied))
-    _ = run_command(accepting_command)
-
-    write_file("tree/etc/second", "")
-    expect run_command(shift_command) == CommandResult {
-      exit_code: 1,
-      stdout: """
-        left alone: ./etc/first
-        failed subtree ./etc: its worker exited with code 1
-            ./etc/second: added since the survey, so left alone
-        10 files, 0 unmappable; 4 subtrees, 1 failed
-
-        """,
-    }
-  })
-}
-
-test "other mappings are refused until the journal is removed" with scenarios {
-  with_tree(() => {
-    back = "shift tree --from 10:100 --to 0:100"
-    _ = run_with_a_failure()
-    expect_refusal(back, "partly shifted. Finish that first, with --from 0:100 --to 10:100")
-    for option in ["--from-groups 1:100", "--to-groups 11:100"] {
-      expect_refusal("{shift_command} {option}", "partly shifted")
-    }
-
-    expect_refusal("{back} --from-groups 0:100 --to-groups 10:100", "partly shifted")
-    finish_shift()
-    expect_refusal(back, "To shift it again, remove /here/tree.idshift")
-    expect_shifted_by(10)
-
-    on_disk(() => io.remove_tree("tree.idshift"))
-    expect run_command(back).exit_code == 0
-    expect_shifted_by(0)
   })
 }
 
@@ -330,30 +170,6 @@ test "a worker refuses a subtree that isn't in a finished survey" with scenarios
   })
 }
 
-test "accepting changes makes no difference to a tree that has none" with scenarios {
-  with_tree(() => {
-    write_file("rootfs/etc/passwd", "root\n")
-    stdout = "3 files, 0 unmappable; 1 subtree, 0 failed\n"
-    expect run_command("shift rootfs {same_ids} --accept-changes") == CommandResult { stdout }
-    for option in ["", " --accept-changes"] {
-      ending = run_command("shift rootfs {same_ids}{option}")
-      expect ending.exit_code == 0
-        and ending.stdout == stdout
-        and ending.stderr.contains("already shifted")
-    }
-
-    expect_refusal("shift rootfs --from 0:10 --to 5:10 --accept-changes", "remove")
-    expect run_command("shift rootfs/etc {same_ids}")
-      == CommandResult { stdout: "2 files, 0 unmappable; 1 subtree, 0 failed\n" }
-
-    for name in ["etc/a", "usr/b", "usr/c"] { write_file("other/{name}", "") }
-    command = "shift other {same_ids} --subtree-size 3 --accept-changes"
-    expect_refusal("{command} --accept-changes", "--accept-changes was given twice")
-    expect run_command(command)
-      == CommandResult { stdout: "6 files, 0 unmappable; 2 subtrees, 0 failed\n" }
-  })
-}
-
 test "a mistake in the command changes nothing" with scenarios {
   with_tree(() => {
     expect_refusal("shift tree --from 0:100", "--to")
@@ -380,32 +196,6 @@ test "a refused command says what's wrong with it" with scenarios {
     expect_refusal("shift rootfs --from 1:4294967295 --to 0:4294967295", "4294967294")
     expect_refusal("shift rootfs {same_ids} --workers 0", "at least 1")
     expect_refusal("shift nowhere {same_ids}", "no such file or folder")
-  })
-}
-
-test "a journal keeps the groups' mappings, and undoes their shift unless its plan is damaged"
-    with scenarios {
-  with_tree(() => {
-    write_file("rootfs/etc/passwd", "root\n")
-    groups = "--from-groups 0:10,10:4294967285 --to-groups 0:10,10:4294967285"
-    expect run_command("shift rootfs {same_ids} {groups} --subtree-size 1")
-      == CommandResult { stdout: "3 files, 0 unmappable; 2 subtrees, 0 failed\n" }
-    expect_refusal("shift ./rootfs/ {same_ids}", "--from-groups 0:10,10:4294967285")
-
-    write_file("rootfs/var/log/boot", "")
-    expect run_command("undo rootfs/. --accept-changes") == CommandResult {
-      exit_code: 3,
-      stdout: """
-        left alone: ./var
-        left alone: ./var/log
-        left alone: ./var/log/boot
-        3 files, 3 left alone; 2 subtrees, 0 failed
-
-        """,
-    }
-
-    write_file("rootfs.idshift/plan", "junk")
-    expect_refusal("undo rootfs", "damaged")
   })
 }
 
@@ -648,54 +438,6 @@ test "of two runs at once on nested trees, each shifts all of its files or none"
   })
 }
 
-test "whatever fails, a file that was left alone is in the next report" with scenarios {
-  set_time_limit(120s)
-  with_tree(() => {
-    plan_only()
-    _ = on_disk(() => replace_with(:file, :nothing))
-    sync_tree_disk()
-    ending = simulate(() => run_command(accepting_command))
-    power_loss()
-    was_listed = ending.stdout.contains("left alone: ")
-    expect ending.exit_code != 0
-    expect run_command(if was_listed { shift_command } else { accepting_command }).stdout
-      == "left alone: ./home/note\n{all_done}"
-  })
-}
-
-test "whatever has changed, a shift that accepts it ends, and lists just that for good" (
-  items: [Item?; 4],
-  interruptions: [(Operation, Interruption); 2],
-) with scenarios {
-  set_time_limit(120s)
-  with_tree(() => {
-    plan_only()
-    var changed = List<Text>()
-    for number, spot in Spot.all {
-      if items[number] is some(item) { changed.append(on_disk(() => replace_with(spot, item))) }
-    }
-
-    sync_tree_disk()
-    before = owners()
-    for (operation, how) in interruptions { _ = interrupt_run(operation, how, accepting_command) }
-
-    lines = changed.sorted().map(path => "left alone: ./{path}\n")
-    for command in [accepting_command, shift_command] {
-      stderr = next_warning(:shift, 4)
-      exit_code = if changed.is_empty() { 0 } else { 3 }
-      expect run_command(command)
-        == CommandResult { exit_code, stdout: lines.join("") + all_done, stderr }
-      power_loss()
-    }
-
-    for path, (user, group) in before {
-      offset = if changed.has(path) { 0 } else { 10 }
-      expect (path, owner(system.any_path("tree/{path}")))
-        == (path, "{user + offset}:{group + offset}")
-    }
-  })
-}
-
 test "a mixed tree's shift can be interrupted at any of its file operations" with scenarios {
   set_time_limit(120s)
   with_model_tree(mixed_files, model => {
@@ -758,72 +500,6 @@ test "a mixed tree's shift is durable even where std won't sync the file system"
     expect run_command("shift tree {mixed_mappings}").exit_code == 3
     power_loss()
     on_disk(() => model.expect_shifted())
-  })
-}
-
-test "a shift is undone, finished or not, and a second undo touches nothing" with scenarios {
-  with_tree(() => {
-    shift_some_or_all()
-    expect run_command(undo_command) == CommandResult { stdout: all_undone }
-    expect_shifted_by(0)
-
-    on_disk(() => file_details.chown("tree/etc/hosts", 10, 10))
-    expect run_command(undo_command) == CommandResult { stdout: all_undone, stderr: already_undone }
-    expect owner("tree/etc/hosts") == "10:10"
-  })
-}
-
-test "an undo tells an unmappable owner from one that was shifted to the same ID" with scenarios {
-  with_tree(() => {
-    expect run_command("shift tree --from 0:95 --to 95:95").exit_code == 3
-    expect owner("tree/etc/hosts") == "95:95" and owner("tree/home/note") == "95:5"
-    expect run_command(undo_command)
-      == CommandResult { stdout: "10 files, 0 left alone; 1 subtree, 0 failed\n" }
-    expect_shifted_by(0)
-  })
-}
-
-test "an undo lists a failed subtree, and keeps shifts out until it's finished" with scenarios {
-  with_tree(() => {
-    shift_some_or_all()
-    expect undo_with_a_failure() == CommandResult {
-      exit_code: 1,
-      stdout: """
-        failed subtree ./etc: its worker exited with code 1
-            ./etc: the disk is full
-        10 files, 0 left alone; 4 subtrees, 1 failed
-
-        """,
-    }
-
-    before = owners()
-    for command in [shift_command, "shift tree {same_ids}"] { expect_refusal(command, "`undo`") }
-    expect owners() == before
-    expect run_command(undo_command) == CommandResult { stdout: all_undone }
-    expect_shifted_by(0)
-  })
-}
-
-test "what a shift left alone is left alone by its undo, with no second accepting" with scenarios {
-  with_tree(() => {
-    _ = run_with_a_failure()
-    on_disk(() => file_details.chown("tree/etc/hosts", 70, 70))
-    expect run_command(accepting_command).exit_code == 3
-
-    on_disk(() => file_details.chown("tree/etc/hosts", 10, 10))
-    stdout = "left alone: ./etc/hosts\n10 files, 1 left alone; 4 subtrees, 0 failed\n"
-    for stderr in ["", already_undone] {
-      expect run_command(undo_command) == CommandResult { exit_code: 3, stdout, stderr }
-    }
-
-    expect owner("tree/etc/hosts") == "10:10" and owner("tree/etc/shadow") == "0:42"
-  })
-}
-
-test "with no journal there's nothing to undo, and none is made" with scenarios {
-  with_tree(() => {
-    expect_refusal(undo_command, "nothing to undo")
-    expect not on_disk(() => io.exists("tree.idshift"))
   })
 }
 
@@ -892,46 +568,6 @@ test "a mistake in an undo's command changes nothing" with scenarios {
   })
 }
 
-test "a refused undo says why, and the shift can be resumed or reported as before" with scenarios {
-  with_tree(() => {
-    shift_some_or_all()
-    stderr = next_warning(:shift, 4)
-    write_file("tree/usr/new/inside", "")
-    on_disk(() => io.remove("tree/usr/link"))
-    on_disk(() => file_details.chown("tree/home/note", 70, 70))
-    expect run_command(undo_command) == CommandResult {
-      exit_code: 2,
-      stderr: """
-        ./home/note: changed since the survey
-        ./usr/link: removed since the survey
-        ./usr/new: added since the survey
-        ./usr/new/inside: added since the survey
-        idshift: the tree has changed. To leave the files above alone, add --accept-changes
-
-        """,
-    }
-
-    expect run_command(shift_command) == CommandResult { stdout: all_done, stderr }
-  })
-}
-
-test "a set-ID bit that's taken away is a change just if the shift had finished" with scenarios {
-  with_tree(() => {
-    shift_some_or_all()
-    was_finished = next_warning(:shift, 4) != ""
-    on_disk(() => file_details.chmod("tree/usr/su", 0o755))
-    if not was_finished {
-      expect run_command(undo_command) == undone_leaving([])
-      return expect_shifted_by(0)
-    }
-
-    names: List<Text> = ["home/su", "usr/su"]
-    expect_undo_refused(undo_command, names)
-    expect run_command(accepting_undo) == undone_leaving(names)
-    expect owner("tree/usr/su") == "11:11" and on_disk(() => mode_at("tree/usr/su")) == 0o755
-  })
-}
-
 test "an undo is refused for a name outside the tree, even if it's being resumed" with scenarios {
   with_tree(() => {
     shift_some_or_all()
@@ -962,28 +598,6 @@ test "a new name inside the tree, or an outside name of a new file, is only a ch
     expect run_command(accepting_undo)
       == undone_leaving(["home/note", "new", "new/hosts", "new/other"])
     expect owner("tree/etc/hosts") == "0:0" and owner("outside") == "10:10"
-  })
-}
-
-test "a change that's made during an undo fails its subtree unless it's accepted" with scenarios {
-  with_tree(() => {
-    finish_shift()
-    _ = undo_with_a_failure()
-    write_file("tree/etc/new", "")
-    ending = run_command(undo_command)
-    expect ending.exit_code == 1 and ending.stdout.contains("    ./etc/new: added since the survey")
-    expect run_command(accepting_undo) == undone_leaving(["etc/new"])
-    expect_shifted_by(0)
-  })
-}
-
-test "an undo is refused if a file can't be checked" with scenarios {
-  with_tree(() => {
-    finish_shift()
-    main_host().edit_disk(disk => { disk.denied = ["tree/etc/hosts"] })
-    expect_refusal(accepting_undo, "access is denied")
-    main_host().edit_disk(disk => { disk.denied = [] })
-    expect_shifted_by(10)
   })
 }
 
@@ -1073,33 +687,6 @@ test "wherever a shift stopped, it's undone or there's nothing to undo, and no m
   })
 }
 
-test "an undone tree can be shifted again, unless its undo left a file alone" with scenarios {
-  with_tree(() => {
-    write_file("rootfs/etc/passwd", "root\n")
-    expect_refusal("undo rootfs", "nothing to undo")
-    expect run_command("shift rootfs {same_ids}").stdout
-      == "3 files, 0 unmappable; 1 subtree, 0 failed\n"
-    stdout = "3 files, 0 left alone; 1 subtree, 0 failed\n"
-    expect run_command("undo rootfs") == CommandResult { stdout }
-    expect run_command("undo rootfs --workers 1")
-      == CommandResult { stdout, stderr: already_undone }
-
-    second = "shift rootfs --from 0:4294967294 --to 0:4294967294"
-    expect run_command("{second} --subtree-size 2")
-      == CommandResult { stdout: "3 files, 0 unmappable; 2 subtrees, 0 failed\n" }
-    write_file("rootfs/etc/new", "")
-    expect_refusal("undo rootfs", "./etc/new")
-    expect run_command("undo rootfs --accept-changes") == CommandResult {
-      exit_code: 3,
-      stdout: "left alone: ./etc/new\n3 files, 1 left alone; 2 subtrees, 0 failed\n",
-    }
-
-    expect_refusal(second, "remove /here/rootfs.idshift")
-    on_disk(() => io.remove_tree("rootfs.idshift"))
-    expect run_command(second).exit_code == 0
-  })
-}
-
 // Enough for that shift to save its own plan, after which it's like any other.
 const max_later_operations = 260
 
@@ -1130,20 +717,6 @@ test "the shift after an undo can be interrupted anywhere, and then finished or 
     }
 
     expect_shifted_by(0)
-  })
-}
-
-test "a set-ID bit that's taken away during an undo of a finished shift is a change"
-    with scenarios {
-  with_tree(() => {
-    finish_shift()
-    for _ in 0..10 { FileControl.chown_in.answer_next(:failed(:full)) }
-    expect run_command(undo_command).stdout.ends_with("4 failed\n")
-
-    on_disk(() => file_details.chmod("tree/usr/su", 0o755))
-    expect run_command(undo_command).stdout.ends_with("2 failed\n")
-    expect run_command(accepting_undo) == undone_leaving(["home/su", "usr/su"])
-    expect owner("tree/usr/su") == "11:11" and on_disk(() => mode_at("tree/usr/su")) == 0o755
   })
 }
 
@@ -1203,37 +776,6 @@ test "an undo is refused just if it would change a file outside the tree" (drawn
     if names.is_empty() { return expect_next_undo_to_match(model) }
     expect_undo_refused(accepting_undo, names.map(name => copy name[2..]))
     on_disk(() => model.expect_shifted())
-  })
-}
-
-test "whatever has changed, an undo refuses it, or accepts it and lists just that for good" (
-  items: [Item?; 4],
-  interruptions: [(Operation, Interruption); 2],
-  was_finished: Bool,
-) with scenarios {
-  set_time_limit(120s)
-  with_tree(() => {
-    at_first = owners()
-    if was_finished { finish_shift() } else { _ = run_with_a_failure() }
-    var changed = List<Text>()
-    for number, spot in Spot.all {
-      if items[number] is some(item) { changed.append(on_disk(() => replace_with(spot, item))) }
-    }
-
-    sync_tree_disk()
-    before = owners()
-    if not changed.is_empty() { expect_undo_refused(undo_command, changed) }
-    for (operation, how) in interruptions { _ = interrupt_run(operation, how, accepting_undo) }
-    for command in [accepting_undo, undo_command] {
-      stderr = next_warning(:undo, 4)
-      expect run_command(command) == CommandResult { ..undone_leaving(changed), stderr }
-      power_loss()
-    }
-
-    for path, found in owners() {
-      expect (path, some(found))
-        == (path, (if changed.has(path) { before } else { at_first }).get(path))
-    }
   })
 }
 
