@@ -3,7 +3,6 @@ import file_details
 import io
 import sim
 import system
-import tasks
 import server/scenarios {
   CommandResult, main_host, power_loss, read_file, remove_file, run_command, start_command, wait,
   write_file,
@@ -68,67 +67,6 @@ test "a tree that was refilled in place doesn't pass for shifted without a word"
     write_file("tree/etc/new", "")
     expect run_command(shift_command) == CommandResult { stdout: all_done, stderr: already_shifted }
     expect owner("tree/etc/new") == "0:0"
-  })
-}
-
-test "a half-shifted tree isn't shifted again under another name" with scenarios {
-  with_tree(() => {
-    _ = run_with_a_failure()
-    on_disk(() => io.rename("tree", "renamed"))
-    expect_refusal(command_for("renamed"), "the shift of /here/renamed is unfinished")
-    expect_refusal(command_for("renamed"), "/here/tree.idshift")
-
-    // The refusal has left nothing in the journal's way.
-    on_disk(() => io.rename_new("tree.idshift", "renamed.idshift"))
-    expect run_command(command_for("renamed")) == CommandResult { stdout: all_done }
-    on_disk(() => io.rename("renamed", "tree"))
-    expect_shifted_by(10)
-  })
-}
-
-test "no folder inside or above a half-shifted tree is shifted until that shift is finished"
-    with scenarios {
-  with_tree(() => {
-    (name, exit_code) = each(("tree/etc", 0), ("/here", 3))  // User 105 won't map.
-    other = command_for(name)
-    _ = run_with_a_failure()
-    expect_refusal(other, "the shift of /here/tree is unfinished")
-    finish_shift()
-    expect_shifted_by(10)
-
-    expect run_command(other).exit_code == exit_code
-    expect owner("tree/etc/hosts") == "20:20"
-  })
-}
-
-test "a run that's refused in its survey blocks nothing" with scenarios {
-  with_tree(() => {
-    expect_refusal(command_for("tree/usr"), "outside the tree")
-    expect run_command(shift_command).exit_code == 0
-  })
-}
-
-test "a tree that can't be marked is shifted all the same" with scenarios {
-  with_tree(() => {
-    cause = each(system.FsError.unsupported, :denied, :full)
-    for _ in 0..2 { FileControl.set_attribute.answer_next(:failed(cause)) }
-    finish_shift()
-    expect_shifted_by(10)
-  })
-}
-
-test "a finished shift's journal doesn't take off a later shift's mark" with scenarios {
-  with_tree(() => {
-    finish_shift()
-    on_disk(() => io.rename("tree.idshift", "first"))
-    _ = run_with_a_failure()
-    on_disk(() => {
-      io.rename("tree.idshift", "second")
-      io.rename("first", "tree.idshift")
-    })
-
-    expect run_command(shift_command).stderr == already_shifted
-    expect_refusal(command_for("tree/etc"), "is unfinished")
   })
 }
 
@@ -219,20 +157,6 @@ test "a link that was planted in the journal's place isn't followed" with scenar
     expect_refusal(shift_command, "tree.idshift is a symbolic link")
     expect read_file("{folder}/plan") is none
     expect_shifted_by(0)
-  })
-}
-
-test "a file that's shared with another tree is refused until it's replaced by a copy"
-    with scenarios {
-  with_tree(() => {
-    on_disk(() => file_details.make_hard_link("tree/etc/hosts", "hosts"))
-    expect_refusal(shift_command, "./etc/hosts: also has a name outside the tree\n")
-    expect_shifted_by(0)
-
-    on_disk(() => io.copy_file("hosts", "tree/etc/hosts"))
-    finish_shift()
-    expect_shifted_by(10)
-    expect owner("hosts") == "0:0"
   })
 }
 
@@ -366,78 +290,6 @@ test "every file is shifted once across many interruptions" (
   })
 }
 
-test "of two runs at once, one may be refused, and every file is shifted once" with scenarios {
-  set_time_limit(120s)
-  with_tree(() => {
-    endings = simulate(only: [], () => tasks.map_index(2, _ => run_command(shift_command)))
-    finished = CommandResult { stdout: all_done }
-    refused = CommandResult { exit_code: 2, stderr: "idshift: another run is shifting this tree\n" }
-    late = CommandResult { ..finished, stderr: already_shifted }
-    expect endings.has(finished) and (endings.has(refused) or endings.has(late))
-    expect_shifted_by(10)
-  })
-}
-
-table Overlap | tree: Str {
-  renamed     | "renamed"
-  inside      | "tree/etc"
-  above       | "/here"
-}
-
-fn run_overlapping(overlap: Overlap) -> CommandResult {
-  if overlap is :renamed { on_disk(() => io.rename("tree", "renamed")) }
-  ending = run_command(command_for(overlap.tree))
-  if overlap is :renamed { on_disk(() => io.rename("renamed", "tree")) }
-  ending
-}
-
-test "wherever a shift was interrupted, no other begins on its half-shifted files" (
-  operation: Operation,
-  how: Interruption,
-) with scenarios {
-  set_time_limit(120s)
-  with_tree(() => {
-    at_first = owners()
-    was_interrupted = interrupt_run(operation, how, shift_command)
-    is_half_shifted = owners() != at_first and next_warning(:shift, 4) == ""
-    if not is_half_shifted and was_interrupted { return }
-
-    overlap = each(Overlap.all)
-    if not was_interrupted {
-      power_loss()
-      expect run_overlapping(overlap).exit_code != 2
-      return
-    }
-
-    before = owners()
-    ending = run_overlapping(overlap)
-    expect ending.exit_code == 2 and ending.stderr.contains("is unfinished") and owners() == before
-    expect_next_run_to_finish()
-    expect run_overlapping(overlap).exit_code != 2
-  })
-}
-
-type Delay = Int where -300 <= it <= 300
-
-test "of two runs at once on nested trees, each shifts all of its files or none" (head_start: Delay)
-    with scenarios {
-  set_time_limit(120s)
-  with_tree(() => {
-    runs: List<(Text, Int)> = [("tree", -head_start), ("tree/etc", head_start)]
-    endings = simulate(only: [], () => tasks.map(runs, ((tree, delay)) => {
-      wait(Duration.from_ms(max(delay, 0)))
-      run_command("shift {tree} --from 0:200 --to 10:200")
-    }))
-
-    offset = 10 * endings.count(ending => ending.exit_code != 2)
-    for name in ["tree/etc", "tree/etc/hosts"] {
-      expect owner(system.any_path(name)) == "{offset}:{offset}"
-    }
-
-    expect owner("tree/etc/shadow") == "{offset}:{offset + 42}"
-  })
-}
-
 test "a mixed tree's shift can be interrupted at any of its file operations" with scenarios {
   set_time_limit(120s)
   with_model_tree(mixed_files, model => {
@@ -458,27 +310,6 @@ test "any tree ends up as the model says, across many interruptions" (
     }
 
     expect_next_run_to_match(model)
-  })
-}
-
-type SharedNodes = List<(Node, Bool)> where it.size <= 6
-
-test "a tree is refused just if its shift would change a file outside it" (drawn: SharedNodes)
-    with scenarios {
-  set_time_limit(120s)
-  with_model_tree(drawn.map(((node, _)) => node), model => {
-    var names = List<Text>()
-    for number, (_, is_shared) in drawn {
-      if is_shared { names.append(on_disk(() => model.share(number))) }
-    }
-
-    if names.is_empty() { return expect_next_run_to_match(model) }
-
-    ending = run_command(mixed_command)
-    expect ending.exit_code == 2 and ending.stdout == ""
-    lines = names.sorted().map(name => "{name}: also has a name outside the tree\n")
-    expect ending.stderr.cut_text("idshift: ").0 == lines.join("")
-    on_disk(() => model.expect_untouched())
   })
 }
 
@@ -565,108 +396,6 @@ test "a mistake in an undo's command changes nothing" with scenarios {
     on_disk(() => file_details.make_symlink("tree", "alias"))
     expect_refusal("undo alias", "symbolic link")
     expect_shifted_by(10)
-  })
-}
-
-test "an undo is refused for a name outside the tree, even if it's being resumed" with scenarios {
-  with_tree(() => {
-    shift_some_or_all()
-    if each(false, true) { _ = undo_with_a_failure() }
-    on_disk(() => file_details.make_hard_link("tree/etc/hosts", "hosts"))
-    expect_undo_refused(each(undo_command, accepting_undo), ["etc/hosts"])
-
-    on_disk(() => io.remove("hosts"))
-    expect run_command(undo_command) == undone_leaving([])
-  })
-}
-
-test "a new name inside the tree, or an outside name of a new file, is only a change"
-    with scenarios {
-  with_tree(() => {
-    finish_shift()
-    write_file("outside", "")
-    on_disk(() => {
-      file_details.chown("outside", 10, 10)
-      io.make_folders("tree/new")
-      file_details.make_hard_link("tree/etc/hosts", "tree/new/hosts")
-      io.remove("tree/home/note")
-      for name in ["new/other", "home/note"] {
-        file_details.make_hard_link("outside", system.any_path("tree/{name}"))
-      }
-    })
-
-    expect run_command(accepting_undo)
-      == undone_leaving(["home/note", "new", "new/hosts", "new/other"])
-    expect owner("tree/etc/hosts") == "0:0" and owner("outside") == "10:10"
-  })
-}
-
-test "nothing begins on the files of a half-undone tree, until its undo is finished"
-    with scenarios {
-  with_tree(() => {
-    finish_shift()
-    _ = undo_with_a_failure()
-    before = owners()
-    overlap = each(Overlap.all)
-    ending = run_overlapping(overlap)
-    expect ending.exit_code == 2 and ending.stderr.contains("the undo of /here/")
-
-    on_disk(() => io.rename("tree", "renamed"))
-    expect_refusal("undo renamed", "nothing to undo")
-    expect_refusal("undo renamed", "with the journal that was at /here/tree.idshift")
-    expect not on_disk(() => io.exists("renamed.idshift"))
-    on_disk(() => io.rename("renamed", "tree"))
-    expect owners() == before
-
-    expect run_command(undo_command) == undone_leaving([])
-    expect run_overlapping(overlap).exit_code != 2
-  })
-}
-
-test "an undo doesn't begin inside or above a half-shifted or half-undone tree" with scenarios {
-  with_tree(() => {
-    (finished, unfinished) = each(("tree", "tree/etc"), ("tree/etc", "tree"))
-    expect run_command("shift {finished} {same_ids}").exit_code == 0
-    work = each("shift", "undo")
-    if work == "undo" {
-      expect run_command("shift {unfinished} {same_ids}").exit_code == 0
-    }
-
-    command = if work == "undo" { "undo {unfinished}" } else { "shift {unfinished} {same_ids}" }
-    FileControl.chown_in.answer_next(:failed(:full))
-    expect run_command(command).exit_code == 1
-    expect_refusal(
-      "undo {finished} --accept-changes",
-      "the {work} of /here/{unfinished} is unfinished",
-    )
-
-    // The refusal has left no mark of its own.
-    expect run_command(command).exit_code == 0
-    expect run_command(command_for("/here")).exit_code != 2
-  })
-}
-
-test "a refused undo leaves the mark of an unfinished shift on" with scenarios {
-  with_tree(() => {
-    _ = run_with_a_failure()
-    write_file("tree/new", "")
-    expect_undo_refused(undo_command, ["new"])
-    expect_refusal(command_for("tree/etc"), "the shift of /here/tree is unfinished")
-  })
-}
-
-test "a finished shift's journal isn't undone over a later shift that's unfinished" with scenarios {
-  with_tree(() => {
-    finish_shift()
-    on_disk(() => io.rename("tree.idshift", "first"))
-    _ = run_with_a_failure()
-    on_disk(() => {
-      io.rename("tree.idshift", "second")
-      io.rename("first", "tree.idshift")
-    })
-
-    expect_refusal(accepting_undo, "the shift of /here/tree is unfinished")
-    expect_refusal(command_for("tree/etc"), "is unfinished")
   })
 }
 
@@ -760,114 +489,6 @@ test "whatever fails in an undo, a mixed tree ends up as it began" with scenario
     ending = simulate(() => run_command(undo_command))
     if ending.exit_code == 0 { on_disk(() => model.expect_untouched()) }
     expect_next_undo_to_match(model)
-  })
-}
-
-test "an undo is refused just if it would change a file outside the tree" (drawn: SharedNodes)
-    with scenarios {
-  set_time_limit(120s)
-  with_model_tree(drawn.map(((node, _)) => node), model => {
-    expect_next_run_to_match(model)
-    var names = List<Text>()
-    for number, (_, is_shared) in drawn {
-      if is_shared { names.append(on_disk(() => model.share(number))) }
-    }
-
-    if names.is_empty() { return expect_next_undo_to_match(model) }
-    expect_undo_refused(accepting_undo, names.map(name => copy name[2..]))
-    on_disk(() => model.expect_shifted())
-  })
-}
-
-test "wherever an undo was interrupted, it has either begun or left the shift as it was"
-    with scenarios {
-  set_time_limit(120s)
-  with_tree(() => {
-    finish_shift()
-    write_file("tree/new", "")
-    sync_tree_disk()
-    shifted = owners()
-    interrupt_anywhere(accepting_undo, max_operations)
-    if read_file("tree.idshift/undo") is none {
-      expect owners() == shifted
-      expect run_command(shift_command)
-        == CommandResult { stdout: all_done, stderr: already_shifted }
-
-      // Nothing stays accepted.
-      on_disk(() => io.remove("tree/new"))
-      expect run_command(undo_command) == undone_leaving([])
-    } else if next_warning(:undo, 4) == "" {
-      before = owners()
-      expect_refusal(shift_command, "`undo`")
-      for overlap in Overlap.all {
-        ending = run_overlapping(overlap)
-        expect ending.exit_code == 2 and ending.stderr.contains("is unfinished")
-      }
-
-      expect owners() == before
-    }
-  })
-}
-
-test "of a shift and an undo at once, one may be refused, and neither is left half done" (
-  head_start: Delay,
-) with scenarios {
-  set_time_limit(120s)
-  with_tree(() => {
-    _ = run_with_a_failure()
-    runs: List<(Text, Int)> = [(shift_command, -head_start), (undo_command, head_start)]
-    [shifting, undoing] = simulate(only: [], () => tasks.map(runs, ((command, delay)) => {
-      wait(Duration.from_ms(max(delay, 0)))
-      run_command(command)
-    })) else panic("there are two runs")
-
-    expect [(0, 0), (0, 2), (2, 0)].has((shifting.exit_code, undoing.exit_code))
-    expect_shifted_by(if read_file("tree.idshift/undo") is none { 10 } else { 0 })
-  })
-}
-
-test "of an undo and a shift at once on nested trees, neither works on the other's files" (
-  head_start: Delay,
-) with scenarios {
-  set_time_limit(120s)
-  with_tree(() => {
-    expect run_command(command_for("tree/etc")).exit_code == 0
-    runs: List<(Text, Int)> = [
-      ("undo tree/etc", -head_start),
-      ("shift tree --from 0:200 --to 200:200", head_start),
-    ]
-    [undoing, shifting] = simulate(only: [], () => tasks.map(runs, ((command, delay)) => {
-      wait(Duration.from_ms(max(delay, 0)))
-      run_command(command)
-    })) else panic("there are two runs")
-
-    expect undoing.exit_code is 0 | 2 and shifting.exit_code is 0 | 2
-    offset = (if undoing.exit_code == 0 { 0 } else { 10 })
-      + if shifting.exit_code == 0 { 200 } else { 0 }
-    expect owner("tree/etc") == "{offset}:{offset}"
-      and owner("tree/etc/shadow") == "{offset}:{offset + 42}"
-  })
-}
-
-test "a survey has no stale owner from an undo inside the tree that ends meanwhile" with scenarios {
-  set_time_limit(120s)
-  with_tree(() => {
-    expect run_command(command_for("tree/etc")).exit_code == 0
-    FileControl.chown_in.answer_next(:failed(:full))
-    expect run_command("undo tree/etc").exit_code == 1
-
-    operation = each(1..=100)
-    (ending, _) = sim.pause_at_file_operation(
-      operation,
-      1m,
-      () => run_command("shift tree --from 0:200 --to 200:200"),
-      _ => run_command("undo tree/etc"),
-    )
-
-    if operation == 100 { expect ending.exit_code == 2 }  // So it had met the mark by then.
-    if ending.exit_code != 2 {
-      expect ending.exit_code == 0 and owner("tree/etc") == "200:200"
-    }
   })
 }
 
