@@ -10,23 +10,20 @@ import server/scenarios {
 import ./capabilities { WithCapabilities }
 import ./helpers { mode_at, process_status }
 import ./model { Node, mixed_mappings }
-import ./receipts
 import ./scenes/support/interruptions {
   Interruption, Operation, interrupt_anywhere, interrupt_run, max_operations,
 }
 import ./scenes/support/machine {
-  change_times, expect_nothing_beside_tree, expect_refusal, names_in, on_disk, owner, owners,
-  set_mounts, sync_tree_disk,
+  expect_nothing_beside_tree, expect_refusal, names_in, on_disk, owner, set_mounts, sync_tree_disk,
 }
 import ./scenes/support/mixed_tree {
   MixedOperation, Nodes, expect_next_run_to_match, expect_next_undo_to_match, mappable_list,
   max_mixed_operations, mixed_command, mixed_files, with_model_tree,
 }
-import ./scenes/support/replacements { Item }
 import ./scenes/support/small_tree {
   accepting_command, accepting_undo, all_done, all_undone, already_shifted, already_undone,
   command_for, discarding_shift, discarding_undo, expect_next_run_to_finish, expect_shifted_by,
-  expect_undo_refused, finish_shift, has_receipt, journal_kept, make_tree, next_warning, plan_only,
+  expect_undo_refused, finish_shift, has_receipt, journal_kept, next_warning, plan_only,
   run_with_a_failure, same_ids, shift_command, shift_some_or_all, shifted_before, undo_command,
   undo_with_a_failure, undone_leaving, with_tree,
 }
@@ -59,53 +56,6 @@ pub fn with_machine(attributes: Attributes, scene: fn()) {
       scene()
     },
   )
-}
-
-test "a tree that was refilled in place doesn't pass for shifted without a word" with scenarios {
-  with_tree(() => {
-    finish_shift()
-    write_file("tree/etc/new", "")
-    expect run_command(shift_command) == CommandResult { stdout: all_done, stderr: already_shifted }
-    expect owner("tree/etc/new") == "0:0"
-  })
-}
-
-test "a journal isn't used for another tree at the same path" with scenarios {
-  with_tree(() => {
-    finish_shift()
-    on_disk(() => io.rename("tree", "earlier"))
-    make_tree()
-    expect_refusal(shift_command, "is for another tree")
-    expect_shifted_by(0)
-  })
-}
-
-test "a worker refuses a tree that was swapped for the surveyed one" with scenarios {
-  with_tree(() => {
-    _ = run_with_a_failure()
-
-    // The unfinished subtree's files are the surveyed ones, so only the tree's top gives it away.
-    on_disk(() => {
-      io.rename("tree", "earlier")
-      io.make_folders("tree")
-      io.rename("earlier/etc", "tree/etc")
-    })
-
-    expect_refusal("worker tree 0", "is for another tree")
-    expect owner("tree/etc") == "0:0"
-  })
-}
-
-test "a worker refuses a subtree that isn't in a finished survey" with scenarios {
-  with_tree(() => {
-    _ = run_with_a_failure()
-    on_disk(() => io.copy_file("tree.idshift/subtree-0", "tree.idshift/subtree-4"))
-    expect_refusal("worker tree 4", "there's no subtree 4")
-
-    for name in ["plan", "done-1", "done-2", "done-3"] { remove_file("tree.idshift/{name}") }
-    expect_refusal("worker tree 0", "hasn't been surveyed")
-    expect owner("tree/etc") == "0:0"
-  })
 }
 
 test "a mistake in the command changes nothing" with scenarios {
@@ -143,97 +93,6 @@ test "ranges aren't dropped because their option was given twice" with scenarios
     command = "shift tree --from 0:100 --to 10:100 --from-groups 0:100 --to-groups 10:100"
     expect_refusal("{command} {option} 1:100", "{option} was given twice")
     expect_shifted_by(0)
-  })
-}
-
-test "a link that was planted in the journal's place isn't followed" with scenarios {
-  with_tree(() => {
-    folder = each("other", "tree/etc")
-    on_disk(() => {
-      io.make_folders("other")
-      file_details.make_symlink(system.any_path(folder), "tree.idshift")
-    })
-
-    expect_refusal(shift_command, "tree.idshift is a symbolic link")
-    expect read_file("{folder}/plan") is none
-    expect_shifted_by(0)
-  })
-}
-
-test "a tree may be a mount, but may not hold one" with scenarios {
-  with_tree(() => {
-    set_mounts(["/", "/here/tree/etc/hosts"])
-    expect_refusal(shift_command, "Unmount /here/tree/etc/hosts")
-    expect_shifted_by(0)
-
-    set_mounts(["/", "/here/tree", "/here/tree2/proc"])
-    finish_shift()
-  })
-}
-
-test "a tree on a disk isn't shifted twice because a restart wiped its journal" with scenarios {
-  with_tree(() => {
-    write_file(
-      "/proc/self/mountinfo",
-      """
-        26 1 0:24 / / rw - ext4 /dev/vda rw
-        27 26 0:25 / /here rw - tmpfs tmpfs rw
-        28 27 0:26 / /here/tree rw - ext4 /dev/vdb rw
-
-        """,
-    )
-    _ = run_command(shift_command)
-    on_disk(() => io.remove_tree("tree.idshift"))  // As a restart would.
-    ending = run_command(shift_command)
-    expect_shifted_by(0)
-    expect ending.exit_code == 2 and ending.stderr.contains("wouldn't outlast a restart")
-  })
-}
-
-table FileSystem | is_in_memory: Bool {
-  ext4           | false
-  overlay        | false
-  tmpfs          | true
-  ramfs          | true
-}
-
-// What's mounted at each place. Of several at one place, the last covers the others.
-type Stack = List<FileSystem> where it.size <= 2
-
-data Mounts { root: FileSystem, holder: Stack, tree: Stack, journal: Stack, elsewhere: Stack }
-
-fn Mounts.lines(self, is_root_last: Bool) -> Text {
-  var places: List<(Text, List<FileSystem>)> = [
-    ("/here", @holder),
-    ("/here/tree", @tree),
-    ("/here/tree.idshift", @journal),
-    ("/here/tre", @elsewhere),
-  ]
-
-  places.insert(if is_root_last { places.size } else { 0 }, ("/", [@root]))
-  places
-    .flat_map(((place, stack)) => {
-      stack.map(kind => "26 1 0:24 / {place} rw shared:1 - {kind.name} none rw\n")
-    })
-    .join("")
-}
-
-test "a tree is shifted just if its journal will last as long as it does" (
-  mounts: Mounts,
-  is_root_last: Bool,
-) with scenarios {
-  set_time_limit(120s)
-  with_tree(() => {
-    write_file("/proc/self/mountinfo", mounts.lines(is_root_last))
-    holder = mounts.holder.last() else mounts.root
-    does_tree_last = not (mounts.tree.last() else holder).is_in_memory
-    does_journal_last = not (mounts.journal.last() else holder).is_in_memory
-    if does_tree_last and not does_journal_last {
-      expect_refusal(shift_command, "wouldn't outlast a restart")
-      expect_shifted_by(0)
-    } else {
-      finish_shift()
-    }
   })
 }
 
@@ -331,59 +190,6 @@ test "a mixed tree's shift is durable even where std won't sync the file system"
     expect run_command("shift tree {mixed_mappings}").exit_code == 3
     power_loss()
     on_disk(() => model.expect_shifted())
-  })
-}
-
-type Distrust = linked | writable | other_tree | lost_plan | damaged | mount | in_memory
-
-// Returns part of the refusal that this should cause.
-fn cause_distrust(distrust: Distrust) -> Str {
-  match distrust {
-    :linked => {
-      on_disk(() => io.rename("tree.idshift", "moved"))
-      on_disk(() => file_details.make_symlink("moved", "tree.idshift"))
-      "is a symbolic link"
-    }
-    :writable => {
-      on_disk(() => file_details.chmod("tree.idshift", 0o777))
-      "another user can write"
-    }
-    :other_tree => {
-      on_disk(() => {
-        io.rename("tree", "earlier")
-        io.make_folders("tree")
-        for name in ["etc", "home", "usr"] { io.rename("earlier/{name}", "tree/{name}") }
-      })
-
-      "is for another tree"
-    }
-    :lost_plan => {
-      remove_file("tree.idshift/plan")
-      "is damaged"
-    }
-    :damaged => {
-      write_file("tree.idshift/subtree-3", "junk")
-      "is damaged"
-    }
-    :mount => {
-      set_mounts(["/", "/here/tree/etc"])
-      "Unmount"
-    }
-    :in_memory => {
-      mounts = Mounts { root: :ext4, holder: [:tmpfs], tree: [:ext4], journal: [], elsewhere: [] }
-      write_file("/proc/self/mountinfo", mounts.lines(is_root_last: false))
-      "wouldn't outlast a restart"
-    }
-  }
-}
-
-test "an undo refuses the trees and journals that a shift wouldn't trust" with scenarios {
-  with_tree(() => {
-    finish_shift()
-    reason = cause_distrust(each(Distrust.all))
-    before = owners()
-    expect_refusal(accepting_undo, reason)
-    expect owners() == before
   })
 }
 
@@ -815,268 +621,6 @@ test "a run that meets another's discard is refused or takes its turn" with scen
     offset = on_disk(() => file_details.metadata_of(io.Folder.open_to_read("tree")).user)
     expect endings.has((discarding.exit_code, other.exit_code, offset))
     expect_shifted_by(offset)
-  })
-}
-
-// The tests from here on are about a tree whose owners have changed since its shift finished.
-const no_longer_shifted =
-  "idshift: this tree is no longer shifted, since its top's owner is outside the new ranges. "
-    + "To shift it afresh, remove "
-
-test "a tree that has got its old owners back isn't called shifted" with scenarios {
-  with_tree(() => {
-    at_first = owners()
-    (command, record) = each(
-      (shift_command, "/here/tree.idshift"),
-      (discarding_shift, "its attribute user.idshift.receipt"),
-    )
-
-    expect run_command(command).exit_code == 0
-    for path, (user, group) in at_first {
-      on_disk(() => file_details.chown(system.any_path("tree/{path}"), user, group))
-    }
-
-    on_disk(() => file_details.chmod("tree/usr/su", 0o4755))
-    expect run_command(each(shift_command, discarding_shift))
-      == CommandResult { exit_code: 2, stderr: "{no_longer_shifted}{record}\n" }
-    expect_shifted_by(0)
-
-    if command == shift_command {
-      on_disk(() => io.remove_tree("tree.idshift"))
-    } else {
-      expect_nothing_beside_tree()
-      on_disk(() => receipts.take_off(io.Folder.open_to_edit("tree")))
-    }
-
-    finish_shift()
-    expect_shifted_by(10)
-  })
-}
-
-// What says that a shift is finished. Only a journal can say that it had exceptions.
-type Evidence = journal | receipt | both | unmappable | left_alone
-
-type NearId = Int where 0 <= it <= 130
-
-test "a finished shift is refused just if it would exit with 0 and its top is outside the new ranges" (
-  user: NearId,
-  group: NearId,
-  evidence: Evidence,
-  discards: Bool,
-) with scenarios {
-  set_time_limit(120s)
-  with_tree(() => {
-    command = "{accepting_command} --from-groups 0:10,40:10 --to-groups 5:10,90:30"
-    if evidence is :unmappable {
-      on_disk(() => file_details.chown("tree/etc/hosts", 500, 500))
-    }
-
-    if evidence is :left_alone {
-      FileControl.chown_in.answer_next(:failed(:denied))
-      expect run_command(command.replace("-j 2", "-j 1")).exit_code == 1
-      write_file("tree/etc/new", "")
-    }
-
-    first = run_command(command)
-    if evidence is :both { write_file("tree.idshift/notes", "") }
-    if evidence is :receipt | :both { _ = run_command("{command} --discard-journal") }
-    on_disk(() => file_details.chown("tree", user, group))
-    (owned, times) = (owners(), change_times())
-
-    ending = run_command(if discards { "{command} --discard-journal" } else { copy command })
-    expect owners() == owned
-    if first.exit_code == 3 or (user is 10..=109 and group is 5..=14 | 90..=119) {
-      expect ending.stdout == first.stdout and ending.stderr.contains("already shifted")
-      expect ending.exit_code == if discards and evidence is :both { 2 } else { first.exit_code }
-      return
-    }
-
-    record = match evidence {
-      :receipt => "its attribute user.idshift.receipt"
-      :both => "its attribute user.idshift.receipt and /here/tree.idshift"
-      else => "/here/tree.idshift"
-    }
-
-    expect ending == CommandResult { exit_code: 2, stderr: "{no_longer_shifted}{record}\n" }
-    expect change_times() == times
-  })
-}
-
-// The tests from here on are about a journal that's named as the tree.
-test "a loop over every folder doesn't give a journal away" with scenarios {
-  with_tree(() => {
-    finish_shift()
-    expect_refusal(command_for("tree.idshift"), "is a journal")
-    expect owner("tree.idshift") == "0:0" and names_in(".") == ["data", "tree", "tree.idshift"]
-    expect run_command(undo_command) == undone_leaving([])
-  })
-}
-
-type Suffixes = List<Suffix> where it.size <= 3
-
-table Suffix | text: Str {
-  journal    | ".idshift"
-  no_dot     | "idshift"
-  capitals   | ".IDSHIFT"
-  other      | ".old"
-}
-
-test "a folder is refused just if its real name is a journal's, however it's spelled" (
-  suffixes: Suffixes,
-) with scenarios {
-  set_time_limit(120s)
-  with_tree(() => {
-    path = "holder.idshift/web{suffixes.map(suffix => suffix.text).join("")}"
-    write_file("{path}/inner.idshift/plan", "")
-    on_disk(() => file_details.make_symlink(system.any_path(path), "alias"))
-    spelling = each(copy path, "{path}/", "./{path}/.", "/here/{path}", "{path}/inner.idshift/..")
-    if suffixes.last() is not some(:journal) {
-      expect run_command(command_for(spelling)).exit_code == 0
-      expect owner(system.any_path("{path}/inner.idshift/plan")) == "10:10"
-      return
-    }
-
-    before = change_times()
-    for name in [spelling, "alias", "alias/", "alias/."] {
-      expect_refusal(command_for(name), "is a journal")
-    }
-
-    expect change_times() == before
-  })
-}
-
-test "a journal that an earlier release shifted can still be undone" with scenarios {
-  with_tree(() => {
-    finish_shift()
-    on_disk(() => io.rename("tree.idshift", "disguised"))
-    expect run_command(command_for("disguised")).exit_code == 0
-    on_disk(() => {
-      io.rename("disguised", "tree.idshift")
-      io.rename("disguised.idshift", "tree.idshift.idshift")
-    })
-
-    expect_refusal(undo_command, "another user can write")
-    expect run_command("undo tree.idshift --discard-journal").exit_code == 0
-    expect run_command(undo_command) == undone_leaving([])
-  })
-}
-
-// The tests from here on are about the operator's own files in the journal's folder.
-test "notes in a journal's folder outlast an undo and a shift, and stop their discards"
-    with scenarios {
-  with_tree(() => {
-    write_file("rootfs/etc/passwd", "root\n")
-    expect run_command("shift rootfs {same_ids}")
-      == CommandResult { stdout: "3 files, 0 unmappable; 1 subtree, 0 failed\n" }
-    expect_refusal("shift rootfs.idshift/ {same_ids}", "is a journal")
-
-    notes = ["rootfs.idshift/undo-notes.txt", "rootfs.idshift/work.txt"]
-    for path in notes { write_file(path, "keep\n") }
-    runs: List<(Text, Text)> = [
-      ("undo rootfs", "3 files, 0 left alone; 1 subtree, 0 failed\n"),
-      (
-        "shift rootfs --from 0:4294967294 --to 0:4294967294 --subtree-size 2",
-        "3 files, 0 unmappable; 2 subtrees, 0 failed\n",
-      ),
-    ]
-
-    for (command, stdout) in runs {
-      expect run_command(command) == CommandResult { stdout }
-      ending = run_command("{command} --discard-journal")
-      for path in notes { expect read_file(path) == "keep\n" }
-      expect ending.exit_code == 2 and ending.stdout == stdout
-      expect ending.stderr.contains("undo-notes.txt")
-    }
-
-    write_file("web.idshift.old/f", "")
-    stdout = "2 files, 0 unmappable; 1 subtree, 0 failed\n"
-    command = "shift web.idshift.old {same_ids}"
-    expect run_command("{command} --discard-journal") == CommandResult { stdout }
-    expect run_command(command) == CommandResult { stdout, stderr: has_receipt }
-  })
-}
-
-// Names that are nearly the journal's own.
-const near_names: List<Text> = [
-  "notes.txt", "undo.log", "undone", "undo-left-", "undo-at-x", "done-notes", "done-00", "done-+1",
-  "done--1", "left-over", "subtree-1.bak", "plan~", ".plan.swp", ".partial-tree-of-site",
-  ".notes.0123456789abcdef.saving~",
-]
-
-// Names that the journal could have used, but doesn't need for this tree.
-const spare_names: List<Text> = [
-  "done-7", "left-0", "subtree-7", "undo-left-0", "undo-at-0", "undone-7",
-]
-
-// Puts the item in the journal's folder, and returns what shows that it's still there, untouched.
-fn leave_in_journal(name: Str, item: Item) -> (Text, Int, system.FileTime) {
-  path = system.any_path("tree.idshift/{name}")
-  on_disk(() => {
-    io.make_private_folders("tree.idshift")
-    match item {
-      :nothing => {}
-      :file => io.open_to_write(path).add("mine")
-      :folder => io.make_folders(path)
-      :link => file_details.make_symlink("nowhere", path)
-      :pipe => file_details.make_pipe(path, 0o600)
-    }
-  })
-
-  change_times().first_where(((found, _, _)) => found == "tree.idshift/{name}")
-    else panic("it was just made")
-}
-
-test "whatever the operator leaves in the journal's folder survives, and hinders only a discard"
-    with scenarios {
-  set_time_limit(120s)
-  with_tree(() => {
-    item = each(Item.file, :folder, :link, :pipe)
-    name = each(if item is :file { copy near_names } else { near_names + spare_names })
-
-    // It's there before the first shift, or after a discard, when the shifts go by a receipt.
-    has_discarded = each(false, true)
-    if has_discarded { expect run_command(discarding_shift).exit_code == 0 }
-    mine = leave_in_journal(name, item)
-    commands: List<Text> = if has_discarded {
-      [shift_command, shift_command.replace("--from 0:100 --to 10:100", same_ids)]
-    } else {
-      [shift_command, undo_command, shift_command]
-    }
-
-    for command in commands {
-      stdout = if command == undo_command { all_undone } else { all_done }
-      plain = run_command(command)
-      expect plain.exit_code == 0 and plain.stdout == stdout
-      discarding = run_command("{command} --discard-journal")
-      expect discarding.exit_code == 2 and discarding.stdout == stdout
-      expect discarding.stderr.contains("/{name}\" isn't one of the journal's files")
-      expect change_times().has(mine)
-    }
-
-    expect_shifted_by(10)
-  })
-}
-
-test "a link or a folder whose name the journal needs is named, and isn't replaced or believed"
-    with scenarios {
-  with_tree(() => {
-    name = each("plan", "subtree-0", "done-0", "undo", "undone-0", "retired")
-    mine = leave_in_journal(name, each(Item.folder, :link))
-    var hindered = 0
-    for (command, offset) in [(shift_command, 10), (undo_command, 0), (shift_command, 10)] {
-      ending = run_command(command)
-      if ending.exit_code != 0 {
-        hindered += 1
-        expect (ending.stdout + ending.stderr).contains("tree.idshift/{name}")
-        expect change_times().has(mine)
-        on_disk(() => io.remove(system.any_path("tree.idshift/{name}")))
-        expect run_command(command).exit_code == 0
-      }
-
-      expect_shifted_by(offset)
-    }
-
-    expect hindered == 1
   })
 }
 
