@@ -1,4 +1,4 @@
-// The workers here are scripts. main.tests runs real ones.
+// The workers here are scripts. The tests in scenes/ run real ones.
 import clock { FakeRandom }
 import exec { FakeExec, FakeStreams, Script, Scripts }
 import net
