@@ -3,7 +3,7 @@
 import file_details
 import io
 import server/scenarios { write_file }
-import ./capabilities { WithCapabilities }
+import ./imitated_attributes { WithCapabilitiesAndLists }
 import ./helpers { process_status }
 import ./scenes/support/machine { expect_refusal, on_disk, set_mounts }
 import ./scenes/support/small_tree {
@@ -23,7 +23,10 @@ pub type Attributes = plain | imitated
 fn run_idshift(attributes: Attributes) -> u8 {
   match attributes {
     :plain => main()
-    :imitated => with FileInfo = WithCapabilities {}, FileControl = WithCapabilities {} { main() }
+    :imitated => with FileInfo = WithCapabilitiesAndLists {},
+        FileControl = WithCapabilitiesAndLists {} {
+      main()
+    }
   }
 }
 

@@ -3,7 +3,7 @@
 import file_details
 import io
 import system
-import ./capabilities { capability_at, capability_for, set_capability }
+import ./imitated_attributes { capability_at, capability_for, set_capability }
 import ./helpers { mode_at, owner_at }
 import ./stored_lists { list_at, list_naming, set_list }
 

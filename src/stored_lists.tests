@@ -1,4 +1,5 @@
-// Access control lists as Linux stores them, under the names that `WithCapabilities` gives them.
+// Access control lists as Linux stores them, under the names that `WithCapabilitiesAndLists` gives
+// them.
 import io
 import system
 import unix

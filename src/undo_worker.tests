@@ -1,19 +1,13 @@
-import clock { FakeRandom }
-import exec { FakeExec, FakeStreams, Scripts }
-import net
-import system { FakeDisk }
-import unix { FakeProcess }
-import ./capabilities { WithCapabilities, capability_at, capability_for, set_capability }
+import unix
 import ./helpers { mode_at, owner_at, process_status, shift_between }
+import ./imitated_attributes {
+  WithCapabilitiesAndLists, capability_at, capability_for, set_capability, shift_with_attributes,
+  survey_whole_tree,
+}
+import ./reowning
 import ./stored_lists { list_at, list_naming, set_list }
-import ./survey
-import ./shift_worker
 
-with Fs, Disk, FileInfo, FileControl = FakeDisk.new(),
-  Exec, Scripts = FakeExec.new(),
-  Net = FakeStreams.new(),
-  Process = FakeProcess.new(),
-  Random = FakeRandom.new()
+with reowning
 
 // User 100 doesn't map, and is what user 0 becomes.
 fn the_shift() -> Shift { shift_between("0:100", "100:100") }
@@ -32,23 +26,24 @@ fn surveyed() -> Subtree {
   io.make_folders("tree")
   add_program("tree/su", 0)
   add_program("tree/stray", 100)
-  var found = List<Subtree>()
-  _ = survey.split(io.Folder.open_to_read("tree"), 1000, subtree => found.push(subtree))
-  found.remove(0)
+  survey_whole_tree()
 }
 
-fn shift(subtree: Subtree) {
-  expect shift_worker.shift_subtree(io.Folder.open_to_edit("tree"), the_shift(), subtree, Set())
-    == []
+fn shift(subtree: Subtree, used: Shift = the_shift()) {
+  expect shift_with_attributes(used, subtree) == []
 }
 
 fn restore(
   subtree: Subtree,
   was_shift_finished: Bool = false,
   used: Shift = the_shift(),
+  drops_capabilities: Bool = true,
 ) -> List<Problem> {
   (log, tree) = (Journal.open_or_create("journal"), io.Folder.open_to_edit("tree"))
-  restore_subtree(log, Undo { was_shift_finished }, tree, used, subtree, Set())
+  with FileInfo = WithCapabilitiesAndLists {},
+      FileControl = WithCapabilitiesAndLists { drops_capabilities } {
+    restore_subtree(log, Undo { was_shift_finished }, tree, used, subtree, Set())
+  }
 }
 
 fn expect_program(path: Path, id: u16) {
@@ -58,87 +53,76 @@ fn expect_program(path: Path, id: u16) {
 }
 
 test "every file is durably as it was surveyed, whether or not it was shifted" {
-  with FileInfo = WithCapabilities {}, FileControl = WithCapabilities {} {
-    subtree = surveyed()
-    if each(false, true) { shift(subtree) }
-    for _ in 0..each(1, 2) { expect restore(subtree) == [] }
-    Disk.restart(each(0..6))
-    expect owner_at("tree") == "0:0"
-    expect_program("tree/su", 0)
-    expect_program("tree/stray", 100)
-  }
+  subtree = surveyed()
+  if each(false, true) { shift(subtree) }
+  for _ in 0..each(1, 2) { expect restore(subtree) == [] }
+  Disk.restart(each(0..6))
+  expect owner_at("tree") == "0:0"
+  expect_program("tree/su", 0)
+  expect_program("tree/stray", 100)
 }
 
 test "a file that was given away since the survey is left alone" {
-  with FileInfo = WithCapabilities {}, FileControl = WithCapabilities {} {
-    subtree = surveyed()
-    shift(subtree)
-    file_details.chown("tree/su", 7, 7)
-    expect restore(subtree) == [Problem { path: "su", reason: :changed }]
-    expect owner_at("tree/su") == "7:7" and owner_at("tree") == "0:0"
-  }
+  subtree = surveyed()
+  shift(subtree)
+  file_details.chown("tree/su", 7, 7)
+  set_capability("tree/su", [])  // As that would on Linux.
+  expect restore(subtree) == [Problem { path: "su", reason: :changed }]
+  expect owner_at("tree/su") == "7:7" and owner_at("tree") == "0:0"
 }
 
 test "an unmappable file whose privileges have changed doesn't pass for restored" {
-  with FileInfo = WithCapabilities {}, FileControl = WithCapabilities {} {
-    subtree = surveyed()
-    match each(0..3) {
-      0 => file_details.chmod("tree/stray", 0o4755)
-      1 => set_capability("tree/stray", [])
-      else => set_capability("tree/stray", capability_for(none))
-    }
-
-    expect restore(subtree) == [Problem { path: "stray", reason: :changed }]
+  subtree = surveyed()
+  match each(0..3) {
+    0 => file_details.chmod("tree/stray", 0o4755)
+    1 => set_capability("tree/stray", [])
+    else => set_capability("tree/stray", capability_for(none))
   }
+
+  expect restore(subtree) == [Problem { path: "stray", reason: :changed }]
 }
 
 test "a file that can't be given away is a problem just if it isn't as it was surveyed" {
-  subtree = with FileInfo = WithCapabilities {}, FileControl = WithCapabilities {} { surveyed() }
+  subtree = surveyed()
   difference = each(0..5)
-  with FileInfo = WithCapabilities {} {
-    match difference {
-      0 => {}
-      1 => file_details.chown("tree/su", 100, 100)
-      2 => file_details.chmod("tree/su", 0o755)
-      3 => set_capability("tree/su", [])
-      else => set_list("tree/su", :access, list_naming([(104, 5)], []))
-    }
-
-    for _ in 0..2 { FileControl.chown_in.answer_next(:failed(:denied)) }
-    denied = Problem { path: "su", reason: :failed(:denied) }
-    expect restore(subtree) == if difference == 0 { [] } else { [denied] }
+  match difference {
+    0 => {}
+    1 => file_details.chown("tree/su", 100, 100)
+    2 => file_details.chmod("tree/su", 0o755)
+    3 => set_capability("tree/su", [])
+    else => set_list("tree/su", :access, list_naming([(104, 5)], []))
   }
+
+  for _ in 0..2 { FileControl.chown_in.answer_next(:failed(:denied)) }
+  denied = Problem { path: "su", reason: :failed(:denied) }
+  expect restore(subtree, drops_capabilities: false) == if difference == 0 { [] } else { [denied] }
 }
 
 test "a privilege that's taken from a shifted file is put back only if the shift was unfinished" {
-  with FileInfo = WithCapabilities {}, FileControl = WithCapabilities {} {
-    subtree = surveyed()
-    used = shift_between("0:100", each("100:100", "0:100"))
-    expect shift_worker.shift_subtree(io.Folder.open_to_edit("tree"), used, subtree, Set()) == []
-    if each(true, false) {
-      file_details.chmod("tree/su", 0o2755)
-    } else {
-      set_capability("tree/su", [])
-    }
-
-    before = (owner_at("tree/su"), mode_at("tree/su"), capability_at("tree/su"))
-    for _ in 0..2 {
-      expect restore(subtree, was_shift_finished: true, used)
-        == [Problem { path: "su", reason: :changed }]
-      expect (owner_at("tree/su"), mode_at("tree/su"), capability_at("tree/su")) == before
-    }
-
-    expect restore(subtree, was_shift_finished: false, used) == []
-    expect_program("tree/su", 0)
+  subtree = surveyed()
+  used = shift_between("0:100", each("100:100", "0:100"))
+  shift(subtree, used)
+  if each(true, false) {
+    file_details.chmod("tree/su", 0o2755)
+  } else {
+    set_capability("tree/su", [])
   }
+
+  before = (owner_at("tree/su"), mode_at("tree/su"), capability_at("tree/su"))
+  for _ in 0..2 {
+    expect restore(subtree, was_shift_finished: true, used)
+      == [Problem { path: "su", reason: :changed }]
+    expect (owner_at("tree/su"), mode_at("tree/su"), capability_at("tree/su")) == before
+  }
+
+  expect restore(subtree, was_shift_finished: false, used) == []
+  expect_program("tree/su", 0)
 }
 
 test "a privilege that an undo's own worker has dropped is put back" {
-  subtree = with FileInfo = WithCapabilities {}, FileControl = WithCapabilities {} { surveyed() }
+  subtree = surveyed()
   used = shift_between("0:100", each("100:100", "0:100"))
-  with FileInfo = WithCapabilities {}, FileControl = WithCapabilities {} {
-    expect shift_worker.shift_subtree(io.Folder.open_to_edit("tree"), used, subtree, Set()) == []
-  }
+  shift(subtree, used)
 
   // Either the change of owner fails once the capability has gone, or the mode isn't put back.
   if each(true, false) {
@@ -148,25 +132,21 @@ test "a privilege that an undo's own worker has dropped is put back" {
     FileControl.chmod_in.answer_next(:failed(:full))
   }
 
-  with FileInfo = WithCapabilities {}, FileControl = WithCapabilities {} {
-    expect restore(subtree, was_shift_finished: true, used)
-      == [Problem { path: "su", reason: :failed(:full) }]
-    expect capability_at("tree/su") == []
-    expect restore(subtree, was_shift_finished: true, used) == []
-    expect_program("tree/su", 0)
-  }
+  expect restore(subtree, was_shift_finished: true, used)
+    == [Problem { path: "su", reason: :failed(:full) }]
+  expect capability_at("tree/su") == []
+  expect restore(subtree, was_shift_finished: true, used) == []
+  expect_program("tree/su", 0)
 }
 
 test "a bit that couldn't be kept fails an undo just if its file has been shifted" {
-  with FileInfo = WithCapabilities {}, FileControl = WithCapabilities {} {
-    subtree = surveyed()
-    is_shifted = each(false, true)
-    if is_shifted { shift(subtree) }
+  subtree = surveyed()
+  is_shifted = each(false, true)
+  if is_shifted { shift(subtree) }
 
-    Process.own_group = 7
-    Fs.write_file("/proc/self/status", process_status(has_cap_fsetid: false))
-    expect restore(subtree)
-      == if is_shifted { [Problem { path: "su", reason: :would_lose_bit }] } else { [] }
-    expect mode_at("tree/su") == 0o6755
-  }
+  Process.own_group = 7
+  Fs.write_file("/proc/self/status", process_status(has_cap_fsetid: false))
+  expect restore(subtree)
+    == if is_shifted { [Problem { path: "su", reason: :would_lose_bit }] } else { [] }
+  expect mode_at("tree/su") == 0o6755
 }

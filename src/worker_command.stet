@@ -6,9 +6,9 @@ import ./mapping { Direction }
 import ./problems { Problem }
 import ./report { shown_path }
 import ./runs { Outcome }
+import ./shift_worker
 import ./tree { Tree, check_same_tree }
 import ./undo_worker
-import ./shift_worker
 
 // Whether each problem is a change, and has just been saved in this subtree's list.
 spec fn is_all_left_alone(problems: [Problem], direction: Direction, number: Int) -> Bool {

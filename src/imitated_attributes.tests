@@ -1,9 +1,13 @@
-// Gives the fake disk file capabilities, which it can't store, by keeping them under another name.
-// As on Linux, a change of owner drops them. Access control lists get other names too.
+// Gives the fake disk file capabilities and access control lists, which it can't store, by keeping
+// them under other names.
 import io
 import system
 import unix
+import ./mapping { Shift }
+import ./problems { Problem }
+import ./shift_worker
 import ./stored_lists { Slot }
+import ./survey { Subtree }
 
 const stand_in = "user.capability"
 
@@ -36,9 +40,10 @@ fn stored_name(name: Str) -> Str {
   if name == "security.capability" { stand_in } else { name }
 }
 
-pub data WithCapabilities {}
+// Linux drops a capability just before it changes the owner, unless it refuses the change outright.
+pub data WithCapabilitiesAndLists { drops_capabilities: Bool = true }
 
-pub WithCapabilities is FileInfo {
+pub WithCapabilitiesAndLists is FileInfo {
   fn get_attribute(self, f: system.OpenFile, name: Str) -> FileInfo.get_attribute {
     answer = FileInfo.get_attribute(f, stored_name(name))
     if answer is :ok([]) { :failed(:missing) } else { answer }
@@ -61,7 +66,7 @@ pub WithCapabilities is FileInfo {
     are_new_files_private
 }
 
-pub WithCapabilities is FileControl {
+pub WithCapabilitiesAndLists is FileControl {
   fn set_attribute(self, f: system.OpenFile, name: Str, data: [u8]) -> FileControl.set_attribute {
     FileControl.set_attribute(f, stored_name(name), data)
   }
@@ -73,8 +78,9 @@ pub WithCapabilities is FileControl {
     user: Int?,
     group: Int?,
   ) -> FileControl.chown_in {
-    has_capability = name.is_empty() and FileInfo.get_attribute(at, stand_in) is :ok(_)
-    if has_capability and FileControl.set_attribute(at, stand_in, []) is :failed(cause) {
+    must_drop =
+      @drops_capabilities and name.is_empty() and FileInfo.get_attribute(at, stand_in) is :ok(_)
+    if must_drop and FileControl.set_attribute(at, stand_in, []) is :failed(cause) {
       return :failed(cause)
     }
 
@@ -101,4 +107,20 @@ pub WithCapabilities is FileControl {
     sync_filesystem,
     send_to_drive,
     clone_file
+}
+
+// Surveys the folder "tree" as one subtree, with its imitated attributes.
+pub fn survey_whole_tree() -> Subtree {
+  var found = List<Subtree>()
+  with FileInfo = WithCapabilitiesAndLists {} {
+    _ = survey.split(io.Folder.open_to_read("tree"), 1000, subtree => found.push(subtree))
+  }
+
+  found.remove(0)
+}
+
+pub fn shift_with_attributes(shift: Shift, subtree: Subtree) -> List<Problem> {
+  with FileInfo = WithCapabilitiesAndLists {}, FileControl = WithCapabilitiesAndLists {} {
+    shift_worker.shift_subtree(io.Folder.open_to_edit("tree"), shift, subtree, Set())
+  }
 }
