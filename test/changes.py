@@ -1,14 +1,13 @@
 #!/usr/bin/env python3
 """Puts each kind of file in each other kind's place, on a real disk, and accepts the changes."""
-import glob
 import itertools
 import os
 import stat
-import subprocess
 
-# Every file keeps its owner, so this doesn't need root.
-COMMAND = [os.environ["PROGRAM"], "shift", "rootfs", "--from", "0:4294967295",
-           "--to", "0:4294967295", "--subtree-size", "2"]
+from helpers import PROGRAM, SAME_IDS, journal_files, report_of, run
+
+SHIFT = [PROGRAM, "shift", "rootfs", *SAME_IDS, "--subtree-size", "2"]
+UNDO = [PROGRAM, "undo", "rootfs"]
 KINDS = ["nothing", "file", "folder", "link", "loop", "pipe", "socket"]
 
 
@@ -26,37 +25,44 @@ def create(kind, path):
     return [path]
 
 
-def shift(*options):
-    run = subprocess.run([*COMMAND, *options], capture_output=True, text=True)
-    return run.returncode, run.stdout.splitlines()[:-1]
+def shift_and_change():
+    """Leaves a shift with no subtree done. Returns the changed paths, as a report spells them."""
+    os.mkdir("rootfs")
+    os.mkdir("removed")
+    places = {f"rootfs/{old}-{new}": (old, new) for old, new in itertools.product(KINDS, KINDS)}
+    changed = {made for path, (old, _) in places.items() for made in create(old, path)}
+    assert report_of(SHIFT, 0) == []
+
+    for entry in journal_files("done-*"):
+        os.remove(entry)
+    for path, (old, new) in places.items():
+        if old != "nothing":
+            os.rename(path, path.replace("rootfs", "removed"))  # So its inode number isn't reused.
+        changed.update(create(new, path))
+    return [path.replace("rootfs", ".") for path in sorted(changed)]
 
 
-os.mkdir("rootfs")
-os.mkdir("removed")
-places = {f"rootfs/{old}-{new}": (old, new) for old, new in itertools.product(KINDS, KINDS)}
-changed = {made for path, (old, _) in places.items() for made in create(old, path)}
-assert shift() == (0, [])
+def expect_accepted_for_good(command, changed):
+    lines = [f"left alone: {path}" for path in changed]
+    for options in [["--accept-changes"], []]:
+        report = report_of([*command, *options], 3)
+        assert report == lines, set(report) ^ set(lines)
 
-for entry in glob.glob("rootfs.idshift/done-*"):
-    os.remove(entry)
-for path, (old, new) in places.items():
-    if old != "nothing":
-        os.rename(path, path.replace("rootfs", "removed"))  # So its inode number isn't reused.
-    changed.update(create(new, path))
 
-lines = [f"left alone: {path.replace('rootfs', '.')}" for path in sorted(changed)]
-assert shift()[0] == 1
-for options in [["--accept-changes"], []]:
-    ending = shift(*options)
-    assert ending == (3, lines), (ending[0], set(ending[1]) ^ set(lines))
+def check_shift(changed):
+    run(SHIFT, 1)
+    expect_accepted_for_good(SHIFT, changed)
 
-# An undo finds the same changes by itself, in a shift that had finished without them.
-for entry in glob.glob("rootfs.idshift/left-*"):
-    os.remove(entry)
-UNDO = [os.environ["PROGRAM"], "undo", "rootfs"]
-refused = subprocess.run(UNDO, capture_output=True, text=True)
-named = sorted(line.split(":")[0] for line in refused.stderr.splitlines()[:-1])
-assert (refused.returncode, named) == (2, [line.split(": ")[1] for line in lines]), refused
-for options in [["--accept-changes"], []]:
-    run = subprocess.run([*UNDO, *options], capture_output=True, text=True)
-    assert (run.returncode, run.stdout.splitlines()[:-1]) == (3, lines), run
+
+def check_undo(changed):
+    """An undo finds the same changes by itself, in a shift that had finished without them."""
+    for entry in journal_files("left-*"):
+        os.remove(entry)
+    named = sorted(line.split(":")[0] for line in run(UNDO, 2).stderr.splitlines()[:-1])
+    assert named == changed, set(named) ^ set(changed)
+    expect_accepted_for_good(UNDO, changed)
+
+
+changed_paths = shift_and_change()
+check_shift(changed_paths)
+check_undo(changed_paths)

@@ -6,21 +6,21 @@ import os
 import signal
 import struct
 import subprocess
-import sys
 import time
+
+from helpers import (ACCESS, DEFAULT, NAMED_GROUP, NAMED_USER, PROGRAM, journal_files, pack_list,
+                     run, skip, unpack_list)
 
 FOLDERS, FILES_PER_FOLDER = 200, 250
 CAPABILITY = "security.capability"
-ACCESS, DEFAULT = "system.posix_acl_access", "system.posix_acl_default"
-NAMED_USER, NAMED_GROUP = 2, 8
 
 # Every new ID is an old one too, so a second shift would show. Two ranges of users trade places,
 # the groups all move up, and the tree's last user and last group don't map.
-COMMAND = [os.environ["PROGRAM"], "shift", "rootfs",
-           "--from", "0:100,100:149", "--to", "149:100,0:149",
-           "--from-groups", "0:199,200:65536", "--to-groups", "1000:199,1200:65536",
-           "--workers", "4", "--subtree-size", str(FILES_PER_FOLDER)]
-UNDO = [os.environ["PROGRAM"], "undo", "rootfs", "--workers", "4"]
+SHIFT = [PROGRAM, "shift", "rootfs",
+         "--from", "0:100,100:149", "--to", "149:100,0:149",
+         "--from-groups", "0:199,200:65536", "--to-groups", "1000:199,1200:65536",
+         "--workers", "4", "--subtree-size", str(FILES_PER_FOLDER)]
+UNDO = [PROGRAM, "undo", "rootfs", "--workers", "4"]
 NEW_USERS = dict(enumerate([*range(149, 249), *range(149)]))
 NEW_GROUPS = {group: group + 1000 for group in range(FILES_PER_FOLDER) if group != 199}
 
@@ -30,15 +30,9 @@ def capability_for(root):
     return struct.pack("<6I", 0x03000001, 1 << 13, 0, 0, 0, root)
 
 
-def packed(entries):
-    return struct.pack("<I", 2) + b"".join(struct.pack("<HHI", *entry) for entry in entries)
-
-
 def list_naming(user, group):
     """The two users trade places in a shift, if this one is over 99."""
-    nobody = 0xffffffff
-    return packed([(1, 7, nobody), (NAMED_USER, 1, 1), (NAMED_USER, 6, user), (4, 5, nobody),
-                   (NAMED_GROUP, 4, group), (16, 5, nobody), (32, 5, nobody)])
+    return pack_list(users=[(1, 1), (6, user)], groups=[(4, group)])
 
 
 def can_set(attribute, value):
@@ -78,7 +72,7 @@ def make_tree():
 def state_of(path):
     status = os.lstat(path)
     capability = os.getxattr(path, CAPABILITY) if CAPABILITY in os.listxattr(path) else None
-    lists = {name: list(struct.iter_unpack("<HHI", os.getxattr(path, name)[4:]))
+    lists = {name: unpack_list(os.getxattr(path, name))
              for name in (ACCESS, DEFAULT) if name in os.listxattr(path)}
     return status.st_uid, status.st_gid, status.st_mode, capability, lists
 
@@ -114,18 +108,74 @@ def shifted(user, group, mode, capability, lists):
             capability and capability_for(NEW_USERS[user]), shifted_lists(lists) or lists)
 
 
-def count_in_journal(prefix):
-    return len(glob.glob(f"rootfs.idshift/{prefix}-*"))
+def count_in_journal(pattern):
+    return len(journal_files(pattern))
 
 
-def kill_at(prefix, count, kill_signal, command=COMMAND, exit_code=3):
-    """Signals a run, but not its workers, once the journal has that many such files."""
-    run = subprocess.Popen(command, stdout=subprocess.DEVNULL)
-    while run.poll() is None and count_in_journal(prefix) < count:
-        time.sleep(0.001)
-    run.send_signal(kill_signal)
-    assert run.wait() in (exit_code, -kill_signal), run.returncode
-    return run.returncode != exit_code
+def kill_when(is_time, command, exit_code, kill_signal=signal.SIGKILL, poll_seconds=0.001):
+    """Signals a run, but not its workers, once it's time. Returns False if it had ended by then."""
+    process = subprocess.Popen(command, stdout=subprocess.DEVNULL)
+    while process.poll() is None and not is_time():
+        time.sleep(poll_seconds)
+    process.send_signal(kill_signal)
+    assert process.wait() in (exit_code, -kill_signal), process.returncode
+    return process.returncode != exit_code
+
+
+def check_killed_shift(before):
+    kills = kill_when(lambda: count_in_journal("subtree-*") >= FOLDERS // 2, SHIFT, 3)
+    for done in range(1, FOLDERS, 10):
+        kill_signal = signal.SIGKILL if done % 20 == 1 else signal.SIGTERM
+        kills += kill_when(lambda: count_in_journal("done-*") >= done, SHIFT, 3, kill_signal)
+    assert kills >= 2, "the runs ended before they could be killed"
+
+    was_finished = count_in_journal("done-*") == FOLDERS + 1
+    last = run(SHIFT, 3)
+    lines = [f"unmappable {ids}: {path.replace('rootfs', '.')}\n"
+             for path, state in sorted(before.items()) if (ids := unmappable_part(*state))]
+    summary = f"{len(before):,} files, {len(lines)} unmappable; {FOLDERS + 1} subtrees, 0 failed\n"
+    warning = "idshift: this tree was already shifted" if was_finished else ""
+    assert last.stdout == "".join(lines) + summary, last
+    assert last.stderr.split(",")[0] == warning, last
+    assert states() == {path: shifted(*state) for path, state in before.items()}
+
+
+def check_killed_undo(before):
+    kills = 0
+    for done in range(1, FOLDERS, 20):
+        kills += kill_when(lambda: count_in_journal("undone-*") >= done, UNDO, 0)
+    assert kills >= 2, "the undos ended before they could be killed"
+
+    last = run(UNDO, 0)
+    summary = f"{len(before):,} files, 0 left alone; {FOLDERS + 1} subtrees, 0 failed\n"
+    assert last.stdout == summary, last
+    assert states() == before
+
+
+def check_abandoned_shift(before):
+    """This shift follows an undo, so it begins by emptying the journal."""
+    def is_halfway():
+        return (not journal_files("undone-*") and not journal_files("retired")
+                and count_in_journal("done-*") >= FOLDERS // 2)
+
+    kill_when(is_halfway, SHIFT, 3)
+    check_killed_undo(before)
+
+
+def check_killed_discard():
+    """User 249 and group 199 map here, so the run exits with 0."""
+    shift = [PROGRAM, "shift", "rootfs", "--from", "0:65536", "--to", "1:65536",
+             "--subtree-size", str(FILES_PER_FOLDER)]
+    discard = [*shift, "--discard-journal"]
+    run(shift, 0)
+    once = states()
+
+    # It's killed at ever later points. A discard is too quick for a pause between looks.
+    for remaining in range(2 * FOLDERS, -1, -FOLDERS // 2):
+        kill_when(lambda: count_in_journal("*") <= remaining, discard, 0, poll_seconds=0)
+
+    run(discard, 0)
+    assert glob.glob("rootfs*") == ["rootfs"] and states() == once
 
 
 try:
@@ -133,61 +183,11 @@ try:
 except OSError as error:
     if os.geteuid() == 0 and not isinstance(error, PermissionError):
         raise
-    with open(os.environ["SKIP_FILE"], "w") as reason:
-        reason.write("only root can give files away")
-    sys.exit(0)
+    skip("only root can give files away")
 
-before = states()
-
-kills = kill_at("subtree", FOLDERS // 2, signal.SIGKILL)
-for done in range(1, FOLDERS, 10):
-    kills += kill_at("done", done, signal.SIGKILL if done % 20 == 1 else signal.SIGTERM)
-assert kills >= 2, "the runs ended before they could be killed"
-
-was_finished = count_in_journal("done") == FOLDERS + 1
-last = subprocess.run(COMMAND, capture_output=True, text=True)
-lines = [f"unmappable {ids}: {path.replace('rootfs', '.')}\n"
-         for path, state in sorted(before.items()) if (ids := unmappable_part(*state))]
-summary = f"{len(before):,} files, {len(lines)} unmappable; {FOLDERS + 1} subtrees, 0 failed\n"
-assert (last.returncode, last.stdout) == (3, "".join(lines) + summary), last
-assert last.stderr.split(",")[0] == "idshift: this tree was already shifted" * was_finished, last
-assert states() == {path: shifted(*state) for path, state in before.items()}
-
-
-def check_undo():
-    kills = 0
-    for done in range(1, FOLDERS, 20):
-        kills += kill_at("undone", done, signal.SIGKILL, UNDO, exit_code=0)
-    assert kills >= 2, "the undos ended before they could be killed"
-
-    last = subprocess.run(UNDO, capture_output=True, text=True)
-    summary = f"{len(before):,} files, 0 left alone; {FOLDERS + 1} subtrees, 0 failed\n"
-    assert (last.returncode, last.stdout) == (0, summary), last
-    assert states() == before
-
-
-check_undo()
-
-# The next shift is abandoned halfway. It begins by emptying the journal.
-run = subprocess.Popen(COMMAND, stdout=subprocess.DEVNULL)
-while run.poll() is None and (count_in_journal("undone") or os.path.exists("rootfs.idshift/retired")
-                              or count_in_journal("done") < FOLDERS // 2):
-    time.sleep(0.001)
-run.kill()
-run.wait()
-check_undo()
-
-# A discard is killed at ever later points. User 249 and group 199 map here, so the run exits with 0.
-DISCARD = [os.environ["PROGRAM"], "shift", "rootfs", "--from", "0:65536", "--to", "1:65536",
-           "--subtree-size", str(FILES_PER_FOLDER), "--discard-journal"]
-subprocess.run(DISCARD[:-1], check=True, capture_output=True)
-once = states()
-for remaining in range(2 * FOLDERS, -1, -FOLDERS // 2):
-    run = subprocess.Popen(DISCARD, stdout=subprocess.DEVNULL, stderr=subprocess.DEVNULL)
-    while run.poll() is None and len(glob.glob("rootfs.idshift/*")) > remaining:
-        pass
-    run.kill()
-    run.wait()
-
-subprocess.run(DISCARD, check=True, capture_output=True)
-assert glob.glob("rootfs*") == ["rootfs"] and states() == once
+# Each of these goes on from where the one before it leaves the tree.
+at_first = states()
+check_killed_shift(at_first)
+check_killed_undo(at_first)
+check_abandoned_shift(at_first)
+check_killed_discard()

@@ -3,26 +3,15 @@
 import os
 import shutil
 import stat
-import struct
 import subprocess
-import sys
 
-SHIFT = [os.environ["PROGRAM"], "shift", "rootfs", "--from", "0:65536", "--to", "100000:65536"]
-UNDO = [os.environ["PROGRAM"], "undo", "rootfs"]
+from helpers import ACCESS, PROGRAM, pack_list, report_of, run, skip
+
+SHIFT = [PROGRAM, "shift", "rootfs", "--from", "0:65536", "--to", "100000:65536"]
+UNDO = [PROGRAM, "undo", "rootfs"]
 FEWER_RIGHTS = ["setpriv", "--bounding-set", "-fsetid", "--inh-caps", "-fsetid", "--clear-groups"]
 TRACE = ["strace", "-f", "-o", "/dev/null"]
-ACCESS = "system.posix_acl_access"
-NOBODY = 0xffffffff
-ACCESS_LIST = struct.pack("<I", 2) + b"".join(
-    struct.pack("<HHI", *entry)
-    for entry in [(1, 7, NOBODY), (2, 5, 4), (4, 5, NOBODY), (16, 5, NOBODY), (32, 5, NOBODY)])
-
-
-def run(command, exit_code):
-    """Returns the lines of the report, apart from the last."""
-    ending = subprocess.run(command, capture_output=True, text=True)
-    assert ending.returncode == exit_code, ending
-    return ending.stdout.splitlines()[:-1]
+ACCESS_LIST = pack_list(users=[(5, 4)], groups=[])
 
 
 def start_tree():
@@ -45,7 +34,8 @@ def check_fewer_rights():
     os.setxattr("rootfs/shared", ACCESS, ACCESS_LIST)
 
     for command, group in [(SHIFT, 100005), (UNDO, 5), ([*SHIFT, "--discard-journal"], 100005)]:
-        named = sorted(line.split(":")[0].strip() for line in run(FEWER_RIGHTS + command, 1)[1:])
+        errors = report_of(FEWER_RIGHTS + command, 1)[1:]
+        named = sorted(line.split(":")[0].strip() for line in errors)
         assert named == ["./pipe", "./shared", "./wall"], named
         run(command, 0)
         for name in makers:
@@ -65,10 +55,10 @@ def check_second_name(is_undone):
         command = UNDO
 
     kill = [*TRACE, "-P", os.path.realpath("rootfs/b/su"), "-e", "inject=fchmod:signal=KILL"]
-    assert run([*kill, *command, "-j", "1"], 1) == [
+    assert report_of([*kill, *command, "-j", "1"], 1) == [
         "failed subtree ./b: its worker was killed by signal 9"]
     os.remove("rootfs/b/su")
-    assert run([*command, "--accept-changes"], 3) == ["left alone: ./b/su"]
+    assert report_of([*command, "--accept-changes"], 3) == ["left alone: ./b/su"]
     assert mode_of("a/su") == 0o4755, oct(mode_of("a/su"))
 
 
@@ -78,9 +68,7 @@ try:
     os.setxattr("probe", ACCESS, ACCESS_LIST)
     subprocess.run([*FEWER_RIGHTS, *TRACE, "true"], check=True)
 except (OSError, subprocess.CalledProcessError) as error:
-    with open(os.environ["SKIP_FILE"], "w") as reason:
-        reason.write(f"this needs root, access lists, setpriv and strace: {error}")
-    sys.exit(0)
+    skip(f"this needs root, access lists, setpriv and strace: {error}")
 
 check_fewer_rights()
 check_second_name(is_undone=True)

@@ -1,13 +1,11 @@
 #!/usr/bin/env python3
 """Checks that an odd tree takes the built program about as long as a plain one of its size."""
-import glob
 import os
 import resource
 import subprocess
 import sys
 
-# Every file keeps its owner, so this doesn't need root.
-MAPPINGS = ["--from", "0:4294967295", "--to", "0:4294967295"]
+from helpers import PROGRAM, SAME_IDS, journal_files, run
 
 
 def cpu_seconds():
@@ -17,8 +15,7 @@ def cpu_seconds():
 
 def time_shift(tree, exit_code=0):
     start = cpu_seconds()
-    run = subprocess.run([os.environ["PROGRAM"], "shift", tree, *MAPPINGS], capture_output=True)
-    assert run.returncode == exit_code, (run.stdout[-500:], run.stderr)
+    run([PROGRAM, "shift", tree, *SAME_IDS], exit_code)
     return cpu_seconds() - start
 
 
@@ -54,7 +51,7 @@ def time_removed(create):
     for number in range(150_000):
         create(f"wide/folder/{number}")
     plain = time_shift("wide")
-    remove("wide/folder", *glob.glob("wide.idshift/done-*"))
+    remove("wide/folder", *journal_files("done-*", tree="wide"))
     odd = time_shift("wide", exit_code=1)
     remove("wide", "wide.idshift")
     return plain, odd
