@@ -121,6 +121,26 @@ check_capability_shifted_to_host() {
   expect_equal "$(getcap -n to_host/ping)" "to_host/ping cap_net_raw=ep [rootid=100000]"
 }
 
+check_readme_example() (
+  mkdir demo
+  cd demo
+  mkdir -p rootfs/etc rootfs/home
+  touch rootfs/etc/passwd rootfs/home/notes rootfs/home/stray
+  chown -R 100000:100000 rootfs
+  chown 101000:101000 rootfs/home/notes
+  chown 7 rootfs/home/stray
+
+  expect_exit 3 "$PROGRAM" shift rootfs --from 100000:65536 --to 200000:65536
+  expect_equal "$(head -n -1 out)" "unmappable user 7: ./home/stray"
+  expect_equal "$(tail -n 1 out)" "6 files, 1 unmappable; 1 subtree, 0 failed"
+  expect_owner 201000:201000 rootfs/home/notes
+  expect_owner 7:100000 rootfs/home/stray
+  expect_owner 200000:200000 rootfs ! -name notes ! -name stray
+
+  expect_exit 0 "$PROGRAM" undo rootfs
+  expect_equal "$(cat out)" "6 files, 0 left alone; 1 subtree, 0 failed"
+)
+
 check_linked_copy() {
   mkdir original
   touch original/file
@@ -212,6 +232,7 @@ check_hindered_discard
 check_lost_report
 
 # Each of these has a tree of its own.
+check_readme_example
 check_capability_shifted_to_host
 check_linked_copy
 check_half_shifted_tree
