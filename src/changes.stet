@@ -1,7 +1,5 @@
 // Compares files with the survey, for the workers and for the runs that start them. Nothing here
 // changes a file.
-// Whether `found` is the file that was surveyed, either before its shift or after it. The user and
-// the group are judged apart, since a look during another worker's change may see one of each.
 import file_details
 import io
 import system
@@ -13,6 +11,8 @@ import ./privileges
 import ./problems { Problem, Reason }
 import ./survey { Record, Subtree }
 
+// Whether `found` is the file that was surveyed, either before its shift or after it. The user and
+// the group are judged apart, since a look during another worker's change may see one of each.
 pub fn is_as_surveyed(found: unix.Metadata, record: Record, shifted_owner: Owner) -> Bool {
   found.inode == record.inode
     and survey.kind_of(found.kind) == record.kind

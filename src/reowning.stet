@@ -1,6 +1,5 @@
 // Gives one file its shifted owner, or in an undo its surveyed one, with the privileges and the
 // access control lists that go with that owner. Both kinds of worker change files only this way.
-// `shifted_owner` is what the surveyed owner maps to. A shift gives it, and an undo takes it away.
 import file_details
 import io
 import system
@@ -12,6 +11,7 @@ import ./privileges
 import ./problems { Reason }
 import ./survey { Record }
 
+// `shifted_owner` is what the surveyed owner maps to. A shift gives it, and an undo takes it away.
 type Job {
   folder: read io.Folder,
   path: Str,
