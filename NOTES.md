@@ -59,7 +59,7 @@
 - A shift or an undo isn't begun if its journal would be in memory and the tree isn't, as for a disk that's mounted right inside /run. A restart would wipe the journal.
 - A journal is refused if it's for other mappings or for an earlier tree at the same path, if another user can write to it, or if it's a symbolic link.
 - A copy of a tree counts as another tree, to a journal and to a receipt. One that keeps attributes, as `cp -a` makes, keeps the mark too, and is refused.
-- A second run on the same tree is refused while the first is going.
+- A second run on the same tree is refused while the first is going, and may be for a few milliseconds after that one is killed.
 - An undo is refused for an outside name only if the file is a surveyed one that maps, at its surveyed path, even if it has changed. A resumed undo is refused for that too, in the subtrees that it has left to do.
 
 ### When work begins and ends

@@ -1,6 +1,7 @@
 #!/usr/bin/env python3
 """Kills the built program again and again while it shifts a large tree and undoes that."""
 import errno
+import fcntl
 import glob
 import os
 import signal
@@ -112,6 +113,15 @@ def count_in_journal(pattern):
     return len(journal_files(pattern))
 
 
+def wait_for_lock():
+    """A worker that a killed run was just starting shares that run's lock until its exec."""
+    journal = os.open("rootfs.idshift", os.O_RDONLY)
+    signal.alarm(5)  # This ends the script if the lock stays held.
+    fcntl.flock(journal, fcntl.LOCK_EX)
+    signal.alarm(0)
+    os.close(journal)
+
+
 def kill_when(is_time, command, exit_code, kill_signal=signal.SIGKILL, poll_seconds=0.001):
     """Signals a run, but not its workers, once it's time. Returns False if it had ended by then."""
     process = subprocess.Popen(command, stdout=subprocess.DEVNULL)
@@ -119,6 +129,8 @@ def kill_when(is_time, command, exit_code, kill_signal=signal.SIGKILL, poll_seco
         time.sleep(poll_seconds)
     process.send_signal(kill_signal)
     assert process.wait() in (exit_code, -kill_signal), process.returncode
+    if os.path.exists("rootfs.idshift"):
+        wait_for_lock()
     return process.returncode != exit_code
 
 
